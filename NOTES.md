@@ -1,0 +1,42 @@
+# Notes
+
+## Open questions about the spec
+Each has an answer for now, which the owner may want to change.
+
+- **Who chooses "the chosen hours"?** The organizer does, for each street. Readers can't narrow them, since that would be a way to get a daily total out of a day with holes.
+- **Does a hole in one direction hide the other direction's total?** No. Each direction has a total once it has no holes, and the street's total waits for both.
+- **Is the busiest hour a clock hour?** No. It's any four slots in a row, such as 7:45 to 8:45, as in a traffic engineer's peak hour.
+- **Is a date set aside for one street or for all?** For all of them.
+- **Can there be several organizers?** Yes. The first can make others, so that the job can be handed on.
+
+## Rules that must always hold
+A *slot* is a quarter of an hour on the clock, such as 8:00 to 8:15. A *count* is what one person saw in one slot, on one date, in one direction of one street.
+
+### Who may see and do what
+- A visitor who isn't signed in sees nothing of the project. Anyone can join, as a neighbor.
+- A neighbor sees every street, every count with its counter's name, and every date that's set aside.
+- Only an organizer can add, change or remove a street.
+- Only an organizer can set a date or a single count aside, or bring it back.
+- Nobody can save a count in someone else's name. Only its counter can correct or delete it, so not even an organizer can change what someone saw.
+- Only you can take or drop your turn to count. Only you and the organizers can see that it's yours, since it says where you'll be. Others see just that somebody is coming.
+- Only organizers see email addresses, invite people, disable them and give out roles.
+
+### Counts
+- Nobody has two counts of the same street, slot, date and direction.
+- Nobody saves a count of a slot that hasn't ended.
+- Counts that are set aside stay visible, and nobody can delete them.
+- A street that has counts can't be removed.
+
+### The typical day
+- People who count the same slot, date and direction are averaged as one observation.
+- A slot's figure is the average of its observations, so each date weighs the same, however many people counted on it.
+- A count that's set aside, or that was made on a weekend, changes no figure and fills no hole.
+- A slot that nobody has counted is a hole, and never a zero. A count of zero isn't a hole.
+- No daily total appears while any slot in the chosen hours is empty.
+- The busiest hour has no holes, and no other fully counted hour is busier.
+- Every hole is listed as needing a volunteer, ahead of every slot that has been counted.
+
+## Other rules
+- Cars, trucks and bicycles are all vehicles, in totals and in the busiest hour.
+- Of two equally busy hours, the earlier is shown.
+- Times are those on the street's own clocks, wherever the reader is.
