@@ -1,0 +1,40 @@
+// The streets that are being counted.
+import calls
+import tzdata
+import unicode
+import server/backend { Staff, Tx }
+import ../share/street_plan { StreetPlan }
+import ./access
+import ./state { State }
+
+pub data Street { key id: Text, plan: StreetPlan }
+
+export query list(db: State) -> List<Street> {
+  access.street_ids(db).map(id => Street { id, plan: access.street(db, id) })
+}
+
+export mutation add(_: Staff, edit db: State, edit tx: Tx, plan: StreetPlan) -> Text {
+  id = tx.new_id()
+  check_plan(db, id, plan)
+  db.streets.insert(id, state.Street { plan })
+  id
+}
+
+// Refuses a plan that would leave a volunteer unsure of what, or when, they're counting.
+fn check_plan(db: State, id: Str, plan: StreetPlan) {
+  for other_id in access.street_ids(db) {
+    if other_id != id and is_same_name(access.street(db, other_id).name, plan.name) {
+      fail calls.invalid("There's already a street with that name.", field: "name")
+    }
+  }
+
+  if is_same_name(plan.first_direction, plan.second_direction) {
+    fail calls.invalid("Give the two directions different names.", field: "second_direction")
+  }
+
+  if tzdata.load(plan.zone) is none {
+    fail calls.invalid("Choose a time zone from the list.", field: "zone")
+  }
+}
+
+fn is_same_name(a: Str, b: Str) -> Bool { unicode.name_key(a) == unicode.name_key(b) }
