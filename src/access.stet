@@ -7,7 +7,7 @@ import ../share/street_plan { StreetPlan }
 import ./roles { Role }
 import ./state { State }
 
-pub fn is_organizer(user: User) -> Bool { user.role >= Role.staff.rank() }
+pub fn is_organizer(user: User) -> Bool { user.role >= Role.organizer.rank() }
 
 // ## Streets
 // Everyone who has joined sees every street.

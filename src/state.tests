@@ -11,7 +11,7 @@ fn sample_state() -> State {
 
 // Returns whether the rules let `user_id` make this edit to the sample. Olga is the organizer.
 fn is_allowed(user_id: Str, make_edit: fn(edit State)) -> Bool {
-  role = if user_id == "olga" { Role.staff } else { Role.member }
+  role = if user_id == "olga" { Role.organizer } else { Role.neighbor }
   before = sample_state()
   var after = copy before, tx = saved_state.fake_tx(user_id, Moment.epoch(), role.rank())
   make_edit(edit after)

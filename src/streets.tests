@@ -17,7 +17,7 @@ pub fn elm_plan() -> StreetPlan {
 
 // Returns the organizer, and the id of a street that they've added.
 pub fn with_elm() -> (TestClient, Text) {
-  organizer = signed_in("admin")
+  organizer = signed_in("olga")
   id = organizer.send(Server.streets.add(elm_plan()))
   (organizer, id)
 }

@@ -1,4 +1,6 @@
 // What the screens share.
+import widgets/dialog
+import widgets/toasts
 import ./sign_in { SignInAgain }
 
 // Goes around every screen.
@@ -11,10 +13,21 @@ pub view Layout(children: view()) {
     <main class="flow narrow">children()</main>
   </div>
 
+  <dialog.ConfirmDialog/>
+  <toasts.ToastList/>
+
   // The last title wins, and the screen's may be private.
   if Server.session_ended { <title>"Sign in again"</title> }
 }
 
 // An input and its label. If what's typed is refused, Stet puts the reason after the label, inside
 // the div.
-pub view Field(label: Str, ...input) {<div><label>{label} <input .../></label></div>}
+pub view Field(label: Str, hint: Str = "", ...input) {
+  <div>
+    <label>
+      {label}
+      <input aria-label={label} .../>
+      if not hint.is_empty() { <small>{hint}</small> }
+    </label>
+  </div>
+}
