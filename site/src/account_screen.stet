@@ -2,9 +2,9 @@
 import editing { Draft }
 import widgets/toasts
 import ../../src/account { UserName }
-import ./layout { Field, Layout }
+import ./layout { Field, Shell }
 
-view AccountScreen() at "/account" in Layout {
+view AccountScreen() at "/account" in Shell {
   live name = await Server.account.my_name()
 
   <title>"Your account"</title>

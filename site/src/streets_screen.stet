@@ -1,13 +1,12 @@
 // The first screen, which lists the streets.
-import ./layout { Layout }
+import ./layout { Shell }
 import ../../src/streets
 
-view StreetsScreen() at "/" in Layout {
+view StreetsScreen() at "/" in Shell {
   live streets = await Server.streets.list()
 
   <header>
     <h1>"Streets"</h1>
-    <button on.click={Server.sign_out("/")}>"Sign out"</button>
   </header>
   for street in @streets {
     <h2>{street.plan.name}</h2>
