@@ -35,6 +35,10 @@
 main { overflow-wrap: break-word }
 .account-name { max-width: 10rem; overflow: hidden; text-overflow: ellipsis }
 
+/* A form that has a screen to itself. */
+.lone-form { width: 100%; max-width: 40rem; margin-inline: auto }
+.field-pair { display: grid; grid-template-columns: 1fr 1fr; gap: 1rem }
+
 /* A few fields and their button, on one line where there's room. */
 .inline-form { display: flex; flex-flow: row wrap; gap: 0.75rem; align-items: end; max-width: none }
 .inline-form > div { flex: 1 1 12rem }

@@ -1,9 +1,11 @@
 import server/access_test { Customer }
 import server/scenarios { anonymous }
 import server/two_worlds
+import ../share/street_plan { StreetPlan }
 import ./account { joined, signed_in }
 import ./main { play }
 import ./people { invited }
+import ./streets { elm_plan }
 
 // This fails if a user can see or change what's another's, or use what's for organizers. It finds
 // each export by itself, so whatever the app is meant to share is listed here.
@@ -13,6 +15,7 @@ test "each route keeps users apart" with scenarios {
     :shared("/_calls/account/join"),
     :shared("/_calls/reset/*"),
     :shared("/_calls/streets/list"),
+    :shared("/_calls/streets/one"),
   ])
 }
 
@@ -32,6 +35,14 @@ test "only organizers can tell what a member's email address is" with scenarios 
   })
 }
 
+const only_for_organizers: List<Text> = [
+  "/_calls/people/*",
+  "/_calls/streets/add",
+  "/_calls/streets/change",
+  "/_calls/streets/remove",
+  "/_calls/streets/time_zones",
+]
+
 // This is called for each of two users, on one server. If the test can't make an export work, it
 // prints a line to add here, and a release waits for that.
 fn set_up_users(name: Str) -> Customer {
@@ -41,10 +52,11 @@ fn set_up_users(name: Str) -> Customer {
   // The test has the organizer demote and disable an account, which mustn't be the leaver's.
   _ = invited("spare-{name}")
   (leaver, leaver_id) = invited("left-{name}", :organizer)
+  _ = organizer.send(Server.streets.add(StreetPlan { ..elm_plan(), name: "{name} Street" }))
   Customer {
     people: [user],
     staff: [copy organizer],  // They may see every user's data.
-    staff_only: ["/_calls/people/*", "/_calls/streets/add"],
+    staff_only: only_for_organizers,
     refused: [(signed_out, "/_calls/account/my_name")],
     leavers: [(leaver, organizer.new_call(Server.people.set_disabled(leaver_id, true)))],
   }

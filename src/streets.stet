@@ -1,5 +1,5 @@
 // The streets that are being counted.
-import calls
+import calls { Edit, Seen }
 import tzdata
 import unicode
 import server/backend { Staff, Tx }
@@ -9,15 +9,30 @@ import ./state { State }
 
 pub data Street { key id: Text, plan: StreetPlan }
 
-export query list(db: State) -> List<Street> {
-  access.street_ids(db).map(id => Street { id, plan: access.street(db, id) })
-}
+export query list(db: State) -> List<Street> { access.street_ids(db).map(id => one(db, id)) }
+
+export query one(db: State, id: Text) -> Street { Street { id, plan: access.street(db, id) } }
+
+export query time_zones(_: Staff) -> List<Text> { tzdata.names() }
 
 export mutation add(_: Staff, edit db: State, edit tx: Tx, plan: StreetPlan) -> Text {
   id = tx.new_id()
   check_plan(db, id, plan)
   db.streets.insert(id, state.Street { plan })
   id
+}
+
+export mutation change(_: Staff, edit db: State, id: Text, edited: Edit<StreetPlan>) -> StreetPlan {
+  plan = edited.over(access.street(db, id))
+  check_plan(db, id, plan)
+  db.streets.put(id, state.Street { plan })
+  plan
+}
+
+export mutation remove(_: Staff, edit db: State, seen: Seen<Street>) {
+  id = seen.value.id
+  seen.check_unchanged(one(db, id))
+  db.streets.remove(id)
 }
 
 // Refuses a plan that would leave a volunteer unsure of what, or when, they're counting.

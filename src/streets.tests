@@ -29,10 +29,60 @@ test "a neighbor sees the streets that the organizer has added" with scenarios, 
   })
 }
 
-test "only an organizer can add a street" with scenarios {
+test "the organizer adds a street, changes its hours and removes it" with scenarios, test_tabs {
   play(() => {
-    expect joined("ann").send(Server.streets.add(elm_plan())) fails e and e.kind is :forbidden
-    expect anonymous().send(Server.streets.add(elm_plan())) fails e and e.kind is :signed_out
+    organizer = signed_in("olga")
+    tab = organizer.open_tab("/")
+    tab.click("Add a street")
+    tab.type("Street", "Elm Street")
+    tab.type("Time zone", "new york")
+    tab.click("America/New_York")
+    tab.click("Add street")
+    [street] = organizer.send(Server.streets.list()) else panic("one street was added")
+    expect street.plan == StreetPlan {
+      ..elm_plan(),
+      spot: "",
+      hours: Hours { start: 7, end: 19 },
+      zone: "America/New_York",
+    }
+
+    tab.visit("/streets/{street.id}/edit")
+    tab.type("Count until", "6 AM")
+    tab.click("Save")
+    expect tab.has_text(css("form"), "The hours have to end after they start.")
+    tab.type("Count until", "10 AM")
+    tab.click("Save")
+    expect organizer.send(Server.streets.one(street.id)).plan.hours.end == 10
+
+    tab.visit("/streets/{street.id}/edit")
+    tab.click("Remove street")
+    tab.click("Remove")
+    expect tab.address() == "/" and organizer.send(Server.streets.list()).is_empty()
+  })
+}
+
+test "only an organizer can add, change or remove a street" with scenarios, test_tabs {
+  play(() => {
+    ((_, id), ann) = (with_elm(), joined("ann"))
+    oak = StreetPlan { ..elm_plan(), name: "Oak Avenue" }
+    seen = Seen.of(ann.send(Server.streets.one(id)))
+    expect ann.send(Server.streets.add(oak)) fails e and e.kind is :forbidden
+    expect ann.send(Server.streets.change(id, Edit.of(elm_plan(), oak))) fails e
+      and e.kind is :forbidden
+    expect ann.send(Server.streets.remove(seen)) fails e and e.kind is :forbidden
+    expect anonymous().send(Server.streets.add(oak)) fails e and e.kind is :signed_out
+    expect not ann.open_tab("/").is_visible("Add a street")
+  })
+}
+
+test "an organizer whose screen is behind doesn't undo another's change" with scenarios {
+  play(() => {
+    (organizer, id) = with_elm()
+    renaming = Edit.of(elm_plan(), StreetPlan { ..elm_plan(), name: "Elm at Fifth" })
+    moving = Edit.of(elm_plan(), StreetPlan { ..elm_plan(), spot: "By the mailbox" })
+    _ = organizer.send(Server.streets.change(id, renaming))
+    expect organizer.send(Server.streets.change(id, moving)) fails e
+      and e.code == "changed_elsewhere"
   })
 }
 

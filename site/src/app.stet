@@ -6,6 +6,7 @@ import ./account_screen
 import ./layout { Layout }
 import ./people_screen
 import ./reset_screens
+import ./street_form
 import ./streets_screen
 import ./welcome { Welcome }
 
