@@ -40,3 +40,6 @@ A *slot* is a quarter of an hour on the clock, such as 8:00 to 8:15. A *count* i
 - Cars, trucks and bicycles are all vehicles, in totals and in the busiest hour.
 - Of two equally busy hours, the earlier is shown.
 - Times are those on the street's own clocks, wherever the reader is.
+- No two streets have the same name, and nor do a street's two directions. Renaming a direction keeps its counts.
+- A count has 0 to 2,000 of each kind of vehicle, and is at most 366 days old when it's saved.
+- A slot is taken to have ended a minute early, in case a phone's clock is fast.

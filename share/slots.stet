@@ -1,10 +1,20 @@
 // The quarters of an hour that a day is divided into.
+import time
 
 pub const slots_per_hour = 4
 pub const minutes_per_slot = 15
 
 // Slots are numbered from midnight, so slot 33 runs from 8:15 to 8:30.
 pub type Slot = Int where 0 <= it < 96, "Choose a quarter of an hour."
+
+// One slot on one date, which is as long as anyone counts for.
+pub data Spell { date: time.Date, slot: Slot }
+
+pub Spell is Ordered
+
+pub fn Spell.containing(date: time.Date, clock: time.TimeOfDay) -> Spell {
+  Spell { date, slot: clock.hour * slots_per_hour + clock.minute / minutes_per_slot }
+}
 
 // A whole hour on the clock. Midnight is 0 at the start of the day, and 24 at its end.
 pub type Hour = Int where 0 <= it <= 24

@@ -1,5 +1,6 @@
 // What an organizer decides about a street.
 import ./slots { Hours }
+import ./traffic { Direction }
 
 // A form shows the message that follows each `where`.
 pub type StreetName = Text
@@ -17,4 +18,8 @@ pub data StreetPlan {
   second_direction: DirectionName,
   hours: Hours,
   zone: Text,  // a time zone, such as America/Chicago
+}
+
+pub fn StreetPlan.direction_name(self, direction: Direction) -> Text {
+  if direction is :first { @first_direction } else { @second_direction }
 }

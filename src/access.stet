@@ -5,7 +5,7 @@ import calls
 import server/backend { Staff, User }
 import ../share/street_plan { StreetPlan }
 import ./roles { Role }
-import ./state { State }
+import ./state { Count, State }
 
 pub fn is_organizer(user: User) -> Bool { user.role >= Role.organizer.rank() }
 
@@ -17,4 +17,15 @@ pub fn street_ids(db: State) -> List<Text> { db.streets.all().keys() }
 pub fn street(db: State, id: Str) -> StreetPlan {
   db.streets.get(id)?.plan
     else fail calls.not_found("There's no such street. It may have been removed.")
+}
+
+// ## Counts
+// Everyone who has joined sees every count, but only its counter may change what it says.
+
+pub fn has_counts(db: State, street_id: Str) -> Bool {
+  db.counts.count_by(it => it.street, street_id) > 0
+}
+
+pub fn is_repeat(db: State, count: Count) -> Bool {
+  db.counts.find(it => it.occasion, count.occasion()) is not none
 }

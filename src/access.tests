@@ -3,6 +3,7 @@ import server/scenarios { anonymous }
 import server/two_worlds
 import ../share/street_plan { StreetPlan }
 import ./account { joined, signed_in }
+import ./counts { cars, february, sheet_at }
 import ./main { play }
 import ./people { invited }
 import ./streets { elm_plan }
@@ -14,6 +15,7 @@ test "each route keeps users apart" with scenarios {
   access_test.run(play, set_up_users, [
     :shared("/_calls/account/join"),
     :shared("/_calls/reset/*"),
+    :shared("/_calls/counts/add"),
     :shared("/_calls/streets/list"),
     :shared("/_calls/streets/one"),
   ])
@@ -52,7 +54,8 @@ fn set_up_users(name: Str) -> Customer {
   // The test has the organizer demote and disable an account, which mustn't be the leaver's.
   _ = invited("spare-{name}")
   (leaver, leaver_id) = invited("left-{name}", :organizer)
-  _ = organizer.send(Server.streets.add(StreetPlan { ..elm_plan(), name: "{name} Street" }))
+  street_id = organizer.send(Server.streets.add(StreetPlan { ..elm_plan(), name: "{name} Street" }))
+  user.send(Server.counts.add(street_id, sheet_at(february(1), "08:00", cars(5))))
   Customer {
     people: [user],
     staff: [copy organizer],  // They may see every user's data.

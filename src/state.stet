@@ -1,10 +1,14 @@
 // What the server saves, and the rules that it follows. Rows are held in memory, and each change is
 // synced to a log on disk before the reply is sent.
+import time
 import server/members
 import server/saved_state
 import server/store
+import ../share/slots { Spell }
 import ../share/street_plan { StreetPlan }
+import ../share/traffic { Direction, Note, Tally }
 import ./roles { Role }
+import ./street_clock
 
 // A form shows the message that follows each `where`.
 pub type UserName = Text
@@ -12,10 +16,36 @@ pub type UserName = Text
 
 pub data Street { plan: StreetPlan }
 
+pub data Count {
+  street_id: Text,
+  counter_id: Text,
+  spell: Spell,
+  direction: Direction,
+  tally: Tally,
+  note: Note,
+}
+
+// The street, the counter, the date, the slot and the direction, which no two counts share.
+pub type Occasion = (Text, Text, time.Date, Int, Int)
+
+pub fn Count.occasion(self) -> Occasion {
+  (@street_id, @counter_id, @spell.date, @spell.slot, Int(@direction))
+}
+
+pub data CountIndexes { street: store.Index<Text>, occasion: store.Index<Occasion> }
+
+pub CountIndexes is store.Indexes<Text, Count> {
+  fn add_keys(edit self, _id: Text, count: Count) {
+    @street.add(count.street_id)
+    @occasion.add_unique(count.occasion())
+  }
+}
+
 pub type State {
   // By user id. Show these to others, and not email addresses.
   pub names: store.Table<Text, UserName> = store.Table(),
-  pub streets: store.Table<Text, Street> = store.Table(),  // by id
+  pub streets: store.Table<Text, Street> = store.Table(),                              // by id
+  pub counts: store.Table<Text, Count, store.InMemory, CountIndexes> = store.Table(),  // by id
 }
 
 pub State is store.Tables
@@ -41,7 +71,7 @@ pub State is saved_state.Stored {
   // nothing is saved, and `stet prove` shows that no mutation breaks a `keeps_rule`.
   fn rules(before: State, after: State, edit tx: saved_state.Tx) {
     // A new table won't compile until it's listed here.
-    State { names, streets } = after
+    State { names, streets, counts } = after
     is_organizer = tx.role >= Role.organizer.rank()
 
     only_own_name = names.all_changes(before.names, (member_id, _, _) => member_id == tx.user_id)
@@ -52,5 +82,38 @@ pub State is saved_state.Stored {
       streets.all_changes(before.streets, (_, _, _) => is_organizer),
     )
     proved require kept_streets
+
+    only_own_counts = counts.all_changes(before.counts, (_, old_count, new_count) => {
+      (old_count is none or old_count?.counter_id == tx.user_id)
+        and (new_count is none or new_count?.counter_id == tx.user_id)
+    })
+
+    kept_own_counts =
+      tx.keeps_rule("only its counter can save, correct or delete a count", only_own_counts)
+    proved require kept_own_counts
+
+    have_ended = counts.all_new_values(
+      before.counts,
+      count => (count.street_id, count.spell),
+      ((street_id, spell)) => streets.get(street_id) is some(street)
+        and street_clock.has_ended(spell, street.plan.zone, tx.now),
+    )
+    kept_ended = tx.keeps_rule("nobody saves a count of a slot that hasn't ended", have_ended)
+    proved require kept_ended
+  }
+
+  // These are proved too, and a release tests them on the rows that it starts with.
+  fn invariants(before: State, after: State, edit checks: saved_state.Checks) {
+    State { streets, counts, .. } = after
+
+    on_a_street =
+      counts.all_new_values(before.counts, count => count.street_id, id => streets.has(id))
+    none_stranded = streets.all_changes(before.streets, (id, _, _) => {
+      streets.has(id) or counts.count_by(it => it.street, id) == 0
+    })
+
+    kept_counted_streets =
+      checks.keeps_rule("every count's street exists", on_a_street and none_stranded)
+    proved require kept_counted_streets
   }
 }

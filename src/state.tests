@@ -1,11 +1,18 @@
 // These tests break each rule in `State.rules` on purpose. The mutations never do, so nothing else
 // would notice if a rule were weakened or removed.
+import ./counts { cars, february, march, spell_at }
 import ./streets { elm_plan }
+
+fn count_by(counter_id: Str) -> Count {
+  spell = spell_at(february(1), "08:00")
+  Count { street_id: "elm", counter_id, spell, direction: :first, tally: cars(5), note: "" }
+}
 
 fn sample_state() -> State {
   var sample = State {}
   sample.streets.insert("elm", Street { plan: elm_plan() })
   sample.streets.insert("oak", Street { plan: elm_plan() })
+  sample.counts.insert("ann's", count_by("ann"))
   sample
 }
 
@@ -13,7 +20,7 @@ fn sample_state() -> State {
 fn is_allowed(user_id: Str, make_edit: fn(edit State)) -> Bool {
   role = if user_id == "olga" { Role.organizer } else { Role.neighbor }
   before = sample_state()
-  var after = copy before, tx = saved_state.fake_tx(user_id, Moment.epoch(), role.rank())
+  var after = copy before, tx = saved_state.fake_tx(user_id, march(1).start_of_day(), role.rank())
   make_edit(edit after)
   saved_state.run_rules(before, after, edit tx)
   tx.broken_rule is none
@@ -30,4 +37,26 @@ test "only an organizer can add, change or remove a street" {
   street_id = each("elm", "ash")
   expect is_allowed(user_id, db => db.streets.put(street_id, renamed)) == (user_id == "olga")
   expect is_allowed(user_id, db => db.streets.remove("oak")) == (user_id == "olga")
+}
+
+test "only its counter can save, correct or delete a count" {
+  user_id = each("ann", "bo", "olga")
+  corrected = Count { ..count_by("ann"), tally: cars(6) }
+  expect is_allowed(user_id, db => db.counts.put("new", count_by("bo"))) == (user_id == "bo")
+  expect is_allowed(user_id, db => db.counts.put("ann's", corrected)) == (user_id == "ann")
+  expect is_allowed(user_id, db => db.counts.remove("ann's")) == (user_id == "ann")
+  expect not is_allowed(user_id, db => db.counts.put("ann's", count_by("bo")))
+}
+
+test "nobody saves a count of a slot that hasn't ended" {
+  early = Count { ..count_by("ann"), spell: spell_at(march(1), "00:00") }
+  expect not is_allowed("ann", db => db.counts.put(each("new", "ann's"), early))
+}
+
+test "every count's street exists" {
+  expect not is_allowed("olga", db => db.streets.remove("elm"))
+  expect not is_allowed("bo", db => db.counts.put("new", Count {
+    ..count_by("bo"),
+    street_id: "ash",
+  }))
 }

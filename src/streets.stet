@@ -32,6 +32,10 @@ export mutation change(_: Staff, edit db: State, id: Text, edited: Edit<StreetPl
 export mutation remove(_: Staff, edit db: State, seen: Seen<Street>) {
   id = seen.value.id
   seen.check_unchanged(one(db, id))
+  if access.has_counts(db, id) {
+    fail calls.invalid("Neighbors have counted on this street, so it can't be removed.")
+  }
+
   db.streets.remove(id)
 }
 

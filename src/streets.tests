@@ -2,6 +2,7 @@ import test_tabs { css }
 import server/scenarios { TestClient, anonymous }
 import ../share/slots { Hours }
 import ./account { joined, signed_in }
+import ./counts { cars, february, sheet_at }
 import ./main { play }
 
 pub fn elm_plan() -> StreetPlan {
@@ -99,5 +100,15 @@ test "a street needs a name of its own, two directions and a real time zone" wit
     for (plan, field) in mistakes {
       expect organizer.send(Server.streets.add(plan)) fails e and e.field == field
     }
+  })
+}
+
+test "a street isn't removed if someone has counted on it since it was shown" with scenarios {
+  play(() => {
+    (organizer, elm) = with_elm()
+    seen = Seen.of(organizer.send(Server.streets.one(elm)))
+    joined("ann").send(Server.counts.add(elm, sheet_at(february(1), "08:00", cars(5))))
+    expect organizer.send(Server.streets.remove(seen)) fails e
+      and e.message.contains("Neighbors have counted")
   })
 }

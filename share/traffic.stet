@@ -1,0 +1,18 @@
+// What a volunteer counts.
+
+// A street's organizer gives its two directions their names.
+pub type Direction = first | second
+
+pub table Vehicle | label: Str {
+  car             | "Cars"
+  truck           | "Trucks"
+  bicycle         | "Bicycles"
+}
+
+// The limit is more than two a second, which nobody can count by eye.
+pub type Passed = Int where 0 <= it <= 2_000, "Enter a whole number from 0 to 2,000."
+
+// What passed one person, in one direction, in a quarter of an hour.
+pub data Tally { cars: Passed, trucks: Passed, bicycles: Passed }
+
+pub type Note = Text where it.char_count() <= 200, "Keep the note to 200 characters."

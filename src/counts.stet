@@ -1,0 +1,55 @@
+// The counts that neighbors have made.
+import calls
+import time
+import server/backend { Tx, User }
+import ../share/slots { Spell }
+import ../share/street_plan { StreetPlan }
+import ../share/traffic { Direction, Note, Tally }
+import ./access
+import ./state { Count, State }
+import ./street_clock
+
+// What someone brings back from the curb. They may have watched either direction, or both.
+pub data Sheet { spell: Spell, first: Tally?, second: Tally?, note: Note = "" }
+
+const oldest_days = 366
+
+// Saves a count for each direction on the sheet, or none if either is refused.
+export mutation add(user: User, edit db: State, edit tx: Tx, street_id: Text, sheet: Sheet) {
+  plan = access.street(db, street_id)
+  check_sheet(sheet, plan, tx.now)
+  for direction in Direction.all {
+    tally = (if direction is :first { sheet.first } else { sheet.second }) else continue
+    count = Count {
+      street_id,
+      counter_id: user.id,
+      spell: sheet.spell,
+      direction,
+      tally,
+      note: sheet.note,
+    }
+
+    if access.is_repeat(db, count) {
+      fail calls.invalid(
+        "You've already saved a count of “{plan.direction_name(direction)}” for that quarter of an hour. You can correct it under Counts."
+      )
+    }
+
+    db.counts.insert(tx.new_id(), count)
+  }
+}
+
+fn check_sheet(sheet: Sheet, plan: StreetPlan, now: Moment) {
+  if sheet.first is none and sheet.second is none {
+    fail calls.invalid("Choose at least one direction.")
+  }
+
+  if not street_clock.has_ended(sheet.spell, plan.zone, now) {
+    fail calls.invalid("That quarter of an hour hasn't ended yet. Check the date and the time.")
+  }
+
+  today = street_clock.current_spell(plan.zone, now).date
+  if time.days_between(sheet.spell.date, today) > oldest_days {
+    fail calls.invalid("That's more than a year ago. Check the date.")
+  }
+}
