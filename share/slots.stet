@@ -2,10 +2,11 @@
 import time
 
 pub const slots_per_hour = 4
+pub const slots_per_day = 96
 pub const minutes_per_slot = 15
 
 // Slots are numbered from midnight, so slot 33 runs from 8:15 to 8:30.
-pub type Slot = Int where 0 <= it < 96, "Choose a quarter of an hour."
+pub type Slot = Int where 0 <= it < slots_per_day, "Choose a quarter of an hour."
 
 // One slot on one date, which is as long as anyone counts for.
 pub data Spell { date: time.Date, slot: Slot }
@@ -27,6 +28,20 @@ pub fn Hours.label(self) -> Text { "{hour_label(@start)} to {hour_label(@end)}" 
 
 pub fn hour_label(hour: Int) -> Text { "{on_clock_face(hour)} {half_of_day(hour)}" }
 
+pub fn slot_label(slot: Int) -> Text { span_label(slot, slot + 1) }
+
+// Names the time from the start of one slot to the start of another.
+pub fn span_label(start: Int, end: Int) -> Text {
+  (start_half, end_half) = (half_of_day(start / slots_per_hour), half_of_day(end / slots_per_hour))
+  if start_half == end_half { return "{start_time(start)}–{start_time(end)} {end_half}" }
+  "{start_time(start)} {start_half}–{start_time(end)} {end_half}"
+}
+
+fn start_time(slot: Int) -> Text {
+  minute = slot % slots_per_hour * minutes_per_slot
+  "{on_clock_face(slot / slots_per_hour)}:{minute.zero_pad(2)}"
+}
+
 fn on_clock_face(hour: Int) -> Int { (hour + 11) % 12 + 1 }
 
 fn half_of_day(hour: Int) -> Text {
@@ -35,3 +50,7 @@ fn half_of_day(hour: Int) -> Text {
 
 expect Hours { start: 7, end: 19 }.label() == "7 AM to 7 PM"
 expect [0, 11, 12, 13, 24].map(hour_label) == ["12 AM", "11 AM", "12 PM", "1 PM", "12 AM"]
+expect slot_label(0) == "12:00–12:15 AM"
+expect slot_label(33) == "8:15–8:30 AM"
+expect slot_label(47) == "11:45 AM–12:00 PM"
+expect slot_label(95) == "11:45 PM–12:00 AM"

@@ -33,15 +33,20 @@
 .crossing-sign > svg { width: 64%; height: 64%; color: #1c1917; rotate: -45deg }
 
 main { overflow-wrap: break-word }
+.aside { display: block; color: var(--muted-foreground) }
 .account-name { max-width: 10rem; overflow: hidden; text-overflow: ellipsis }
 
 /* A form that has a screen to itself. */
 .lone-form { width: 100%; max-width: 40rem; margin-inline: auto }
-.field-pair { display: grid; grid-template-columns: 1fr 1fr; gap: 1rem }
+.field-pair { display: grid; grid-template-columns: repeat(2, minmax(0, 1fr)); gap: 0.75rem }
+.field-triple { display: grid; grid-template-columns: repeat(3, minmax(0, 1fr)); gap: 0.75rem }
+.direction-fields { display: grid; gap: 0.75rem; padding: 0.9rem; border-radius: var(--radius); background: var(--muted) }
+.direction-fields > label { font-weight: 600 }
 
 /* A few fields and their button, on one line where there's room. */
 .inline-form { display: flex; flex-flow: row wrap; gap: 0.75rem; align-items: end; max-width: none }
 .inline-form > div { flex: 1 1 12rem }
+.inline-form > button { align-self: end }
 
 .sign-in { width: 100%; max-width: 24rem; margin-inline: auto }
 .signed-out { visibility: hidden }
@@ -50,3 +55,7 @@ main { overflow-wrap: break-word }
 .sign-in-again > .row { order: -1 }
 .sign-in-again::backdrop { background: var(--background) }
 fieldset[name=code] { display: contents }
+
+@media print {
+  .screen-only { display: none }
+}

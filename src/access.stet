@@ -22,6 +22,15 @@ pub fn street(db: State, id: Str) -> StreetPlan {
 // ## Counts
 // Everyone who has joined sees every count, but only its counter may change what it says.
 
+// By id, in the order that they were saved.
+pub fn counts_on(db: State, street_id: Str) -> Map<Text, Count> {
+  var counts = Map<Text, Count>()
+  for row in db.counts.all_with_key(it => it.street, street_id) { counts[row.key()] = row.value() }
+  counts
+}
+
+pub fn is_counter(user: User, count: Count) -> Bool { count.counter_id == user.id }
+
 pub fn has_counts(db: State, street_id: Str) -> Bool {
   db.counts.count_by(it => it.street, street_id) > 0
 }

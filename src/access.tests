@@ -16,6 +16,7 @@ test "each route keeps users apart" with scenarios {
     :shared("/_calls/account/join"),
     :shared("/_calls/reset/*"),
     :shared("/_calls/counts/add"),
+    :shared("/_calls/counts/on_street"),
     :shared("/_calls/streets/list"),
     :shared("/_calls/streets/one"),
   ])

@@ -1,18 +1,51 @@
 // The counts that neighbors have made.
 import calls
+import fields
 import time
 import server/backend { Tx, User }
-import ../share/slots { Spell }
+import ../share/slots { Slot, Spell }
 import ../share/street_plan { StreetPlan }
 import ../share/traffic { Direction, Note, Tally }
 import ./access
+import ./account
 import ./state { Count, State }
 import ./street_clock
 
 // What someone brings back from the curb. They may have watched either direction, or both.
 pub data Sheet { spell: Spell, first: Tally?, second: Tally?, note: Note = "" }
 
+// The part of a count that its counter can correct.
+pub data Reading { tally: Tally, note: Note }
+
+pub data ListedCount {
+  key id: Text,
+  date: time.Date,
+  slot: Slot,
+  direction: Text,
+  reading: Reading,
+  counter: Text,
+  is_mine: Bool,
+}
+
+pub ListedCount is fields.Fields
+
 const oldest_days = 366
+
+// The latest come first.
+export query on_street(user: User, db: State, street_id: Text) -> List<ListedCount> {
+  plan = access.street(db, street_id)
+  listed = access.counts_on(db, street_id).map((id, count) => ListedCount {
+    id,
+    date: count.spell.date,
+    slot: count.spell.slot,
+    direction: plan.direction_name(count.direction),
+    reading: Reading { tally: count.tally, note: count.note },
+    counter: account.name_of(db, count.counter_id),
+    is_mine: access.is_counter(user, count),
+  })
+
+  listed.sorted_by(count => (-count.date.day_number(), -count.slot))
+}
 
 // Saves a count for each direction on the sheet, or none if either is refused.
 export mutation add(user: User, edit db: State, edit tx: Tx, street_id: Text, sheet: Sheet) {

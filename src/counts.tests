@@ -1,5 +1,6 @@
 // A scene starts on Monday, March 1, 2027, just after 9:00 UTC.
 import tasks
+import test_tabs { BrowserTab, css }
 import server/scenarios { anonymous, kill, start, wait }
 import ./account { joined }
 import ./main { play }
@@ -80,5 +81,57 @@ test "when two people each send the same slot twice at once, each gets one count
       is_saved = tasks.map_index(4, i => counters[i % 2].post_call(saving).status() == 200)
       expect is_saved[0] != is_saved[2] and is_saved[1] != is_saved[3]
     })
+  })
+}
+
+// ## Through the page
+
+// Returns each of the table's rows, with a bar between the cells that aren't blank.
+pub fn table_rows(tab: BrowserTab) -> List<Text> {
+  List.filled_by(tab.count(css("tbody tr")), i => {
+    cells = tab.texts(css("tbody tr:nth-child({i + 1}) > *"))
+    cells.filter(cell => not cell.is_blank()).join(" | ")
+  })
+}
+
+fn type_tally(tab: BrowserTab, direction: Str, passed: [Str]) {
+  for i, kind in ["Cars", "Trucks", "Bicycles"] { tab.type("{kind}, {direction}", passed[i]) }
+}
+
+test "a neighbor enters a count from paper, and it's saved once whatever the network does"
+    with scenarios, test_tabs {
+  play(() => {
+    (_, elm) = with_elm()
+    tab = joined("ann").open_tab("/streets/{elm}/counts")
+    expect tab.is_visible("Nobody has counted here yet.")
+    tab.click("Enter a count")
+    tab.type("Date", "2027-02-02")
+    tab.type("Time", "8:15–8:30 AM")
+    type_tally(tab, "Northbound", ["41", "3", "7"])
+    type_tally(tab, "Southbound", ["22", "0", "1"])
+    tab.set_network(each(:ok, :lost_request(1), :lost_reply(1), :repeat(5s)))
+    tab.click("Save count")
+    wait(45s)
+    expect table_rows(tab) == [
+      "Tue, Feb 2, 2027 | 8:15–8:30 AM | Northbound | 41 | 3 | 7 | ann",
+      "Tue, Feb 2, 2027 | 8:15–8:30 AM | Southbound | 22 | 0 | 1 | ann",
+    ]
+  })
+}
+
+test "a mistake is explained, and a blank is never saved as a zero" with scenarios, test_tabs {
+  play(() => {
+    ((_, elm), ann) = (with_elm(), joined("ann"))
+    tab = ann.open_tab("/streets/{elm}/enter")
+    type_tally(tab, "Northbound", ["-4", "0", "0"])
+    tab.click("Save count")
+    expect tab.is_visible("Enter a whole number from 0 to 2,000.")
+    tab.type("Cars, Northbound", "4")
+    tab.click("Save count")
+    expect ann.send(Server.counts.on_street(elm)).is_empty()
+
+    tab.click("I counted Southbound")
+    tab.click("Save count")
+    expect table_rows(tab) == ["Mon, Mar 1, 2027 | 8:45–9:00 AM | Northbound | 4 | 0 | 0 | ann"]
   })
 }

@@ -3,6 +3,8 @@
 import calls { CallError }
 import site
 import ./account_screen
+import ./counts_screen
+import ./entry_screen
 import ./layout { Layout }
 import ./people_screen
 import ./reset_screens

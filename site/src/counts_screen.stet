@@ -1,0 +1,31 @@
+// Every count of a street, whether or not its typical day uses it.
+import extra/data_table { DataTable, column }
+import ../../share/slots { slot_label }
+import ../../src/counts { ListedCount }
+import ./street_layout { StreetLayout }
+import ./street_time { date_label }
+
+view CountsScreen(id: Text) at "/streets/{id}/counts" in StreetLayout {
+  live listed = await Server.counts.on_street(id)
+  live columns = [
+    column("date", "Date"),
+    column("slot", "Time", searchable: false),
+    column("direction", "Direction", filter: true),
+    column("reading.tally.cars", "Cars"),
+    column("reading.tally.trucks", "Trucks"),
+    column("reading.tally.bicycles", "Bicycles"),
+    column("counter", "Counted by", filter: true, cell_class: "wrap", also_shows: ["reading.note"]),
+  ]
+  live table = data_table.table(@listed, count => count.id, @columns, default_sort: "-date")
+
+  <DataTable table={@table} label="Counts" empty="Nobody has counted here yet.">
+    view cell(count, field) {
+      match field {
+        "date" => "{date_label(count.date)}"
+        "slot" => "{slot_label(count.slot)}"
+        "counter" => <div>{count.counter}<small class="aside">{count.reading.note}</small></div>
+        else => "{@table.cell_text(count, field)}"
+      }
+    }
+  </DataTable>
+}
