@@ -31,6 +31,19 @@ pub fn counts_on(db: State, street_id: Str) -> Map<Text, Count> {
 
 pub fn is_counter(user: User, count: Count) -> Bool { count.counter_id == user.id }
 
+pub fn any_count(db: State, id: Str) -> Count {
+  db.counts.get(id) else fail calls.not_found("That count has been deleted.")
+}
+
+pub fn own_count(db: State, user: User, id: Str) -> Count {
+  saved = any_count(db, id)
+  if not is_counter(user, saved) {
+    fail calls.forbidden("Only the person who made a count can correct or delete it.")
+  }
+
+  saved
+}
+
 pub fn has_counts(db: State, street_id: Str) -> Bool {
   db.counts.count_by(it => it.street, street_id) > 0
 }

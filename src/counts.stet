@@ -1,5 +1,5 @@
 // The counts that neighbors have made.
-import calls
+import calls { Edit, Seen }
 import fields
 import time
 import server/backend { Tx, User }
@@ -16,6 +16,8 @@ pub data Sheet { spell: Spell, first: Tally?, second: Tally?, note: Note = "" }
 
 // The part of a count that its counter can correct.
 pub data Reading { tally: Tally, note: Note }
+
+fn Reading.new(count: Count) -> Reading { Reading { tally: count.tally, note: count.note } }
 
 pub data ListedCount {
   key id: Text,
@@ -39,7 +41,7 @@ export query on_street(user: User, db: State, street_id: Text) -> List<ListedCou
     date: count.spell.date,
     slot: count.spell.slot,
     direction: plan.direction_name(count.direction),
-    reading: Reading { tally: count.tally, note: count.note },
+    reading: Reading(count),
     counter: account.name_of(db, count.counter_id),
     is_mine: access.is_counter(user, count),
   })
@@ -85,4 +87,17 @@ fn check_sheet(sheet: Sheet, plan: StreetPlan, now: Moment) {
   if time.days_between(sheet.spell.date, today) > oldest_days {
     fail calls.invalid("That's more than a year ago. Check the date.")
   }
+}
+
+export mutation correct(user: User, edit db: State, id: Text, edited: Edit<Reading>) -> Reading {
+  saved = access.own_count(db, user, id)
+  reading = edited.over(Reading(saved))
+  db.counts.put(id, Count { ..saved, tally: reading.tally, note: reading.note })
+  reading
+}
+
+export mutation delete(user: User, edit db: State, id: Text, seen: Seen<Reading>) {
+  saved = access.own_count(db, user, id)
+  seen.check_unchanged(Reading(saved))
+  db.counts.remove(id)
 }

@@ -1,7 +1,7 @@
 // A scene starts on Monday, March 1, 2027, just after 9:00 UTC.
 import tasks
 import test_tabs { BrowserTab, css }
-import server/scenarios { anonymous, kill, start, wait }
+import server/scenarios { TestClient, anonymous, kill, start, wait }
 import ./account { joined }
 import ./main { play }
 import ./streets { elm_plan, with_elm }
@@ -20,6 +20,10 @@ pub fn cars(passed: Int) -> Tally { Tally { cars: passed, trucks: 0, bicycles: 0
 
 pub fn sheet_at(date: time.Date, start: Str, first: Tally?, second: Tally? = none) -> Sheet {
   Sheet { spell: spell_at(date, start), first, second }
+}
+
+pub fn latest_count(reader: TestClient, street_id: Str) -> ListedCount {
+  copy reader.send(Server.counts.on_street(street_id))[0]
 }
 
 test "a slot can't be counted until it has ended" with scenarios {
@@ -84,6 +88,38 @@ test "when two people each send the same slot twice at once, each gets one count
   })
 }
 
+test "nobody else can correct or delete a count, not even an organizer" with scenarios {
+  play(() => {
+    ((olga, elm), ann) = (with_elm(), joined("ann"))
+    ann.send(Server.counts.add(elm, sheet_at(february(1), "08:00", cars(5))))
+    for other in [olga, joined("bo")] {
+      count = latest_count(other, elm)
+      inflating = Edit.of(count.reading, Reading { tally: cars(500), note: "" })
+      expect not count.is_mine
+      expect other.send(Server.counts.correct(count.id, inflating)) fails e and e.kind is :forbidden
+      expect other.send(Server.counts.delete(count.id, Seen.of(count.reading))) fails e
+        and e.kind is :forbidden
+    }
+  })
+}
+
+test "a screen that's behind can't undo or delete a correction" with scenarios {
+  play(() => {
+    ((_, elm), ann) = (with_elm(), joined("ann"))
+    ann.send(Server.counts.add(elm, sheet_at(february(1), "08:00", cars(5))))
+    ListedCount { id, reading, .. } = latest_count(ann, elm)
+    _ = ann.send(Server.counts.correct(id, Edit.of(reading, Reading {
+      ..reading,
+      tally: cars(50),
+    })))
+
+    noting = Edit.of(reading, Reading { ..reading, note: "Rain" })
+    expect ann.send(Server.counts.correct(id, noting)) fails e and e.code == "changed_elsewhere"
+    expect ann.send(Server.counts.delete(id, Seen.of(reading))) fails e
+      and e.code == "changed_elsewhere"
+  })
+}
+
 // ## Through the page
 
 // Returns each of the table's rows, with a bar between the cells that aren't blank.
@@ -133,5 +169,22 @@ test "a mistake is explained, and a blank is never saved as a zero" with scenari
     tab.click("I counted Southbound")
     tab.click("Save count")
     expect table_rows(tab) == ["Mon, Mar 1, 2027 | 8:45–9:00 AM | Northbound | 4 | 0 | 0 | ann"]
+  })
+}
+
+test "a neighbor corrects their count, and then deletes it" with scenarios, test_tabs {
+  play(() => {
+    ((_, elm), ann) = (with_elm(), joined("ann"))
+    ann.send(Server.counts.add(elm, sheet_at(february(1), "08:00", cars(500))))
+    tab = ann.open_tab("/streets/{elm}/counts")
+    tab.click("Correct Northbound, Mon, Feb 1, 8:00–8:15 AM")
+    tab.type("Cars", "50")
+    tab.click("Save")
+    expect table_rows(tab) == ["Mon, Feb 1, 2027 | 8:00–8:15 AM | Northbound | 50 | 0 | 0 | ann"]
+
+    tab.click("Correct Northbound, Mon, Feb 1, 8:00–8:15 AM")
+    tab.click("Delete")
+    tab.click("Delete it")
+    expect tab.is_visible("Nobody has counted here yet.")
   })
 }

@@ -1,7 +1,9 @@
 // Every count of a street, whether or not its typical day uses it.
+import icons { Icon }
 import extra/data_table { DataTable, column }
 import ../../share/slots { slot_label }
 import ../../src/counts { ListedCount }
+import ./count_dialogs { CorrectCount, describe }
 import ./street_layout { StreetLayout }
 import ./street_time { date_label }
 
@@ -15,8 +17,10 @@ view CountsScreen(id: Text) at "/streets/{id}/counts" in StreetLayout {
     column("reading.tally.trucks", "Trucks"),
     column("reading.tally.bicycles", "Bicycles"),
     column("counter", "Counted by", filter: true, cell_class: "wrap", also_shows: ["reading.note"]),
+    data_table.actions_column("Change", width: 96),
   ]
   live table = data_table.table(@listed, count => count.id, @columns, default_sort: "-date")
+  var correcting: Text? = none
 
   <DataTable table={@table} label="Counts" empty="Nobody has counted here yet.">
     view cell(count, field) {
@@ -24,8 +28,25 @@ view CountsScreen(id: Text) at "/streets/{id}/counts" in StreetLayout {
         "date" => "{date_label(count.date)}"
         "slot" => "{slot_label(count.slot)}"
         "counter" => <div>{count.counter}<small class="aside">{count.reading.note}</small></div>
+        "actions" => <RowButtons count={count} on.correct={@correcting = count.id}/>
         else => "{@table.cell_text(count, field)}"
       }
     }
   </DataTable>
+  if @listed.first_where(count => count.id == @correcting) is some(count) {
+    <CorrectCount count={count} key={count.id} on.close={@correcting = none}/>
+  }
+}
+
+view RowButtons(count: ListedCount, on.correct) {
+  if count.is_mine {
+    <button
+      class="ghost icon small"
+      aria-label="Correct {describe(count)}"
+      data-tip="Correct or delete"
+      on.click={on.correct()}
+    >
+      <Icon name={icons.pencil}/>
+    </button>
+  }
 }

@@ -1,0 +1,63 @@
+// What can be done to a count once it's saved.
+import calls
+import editing { Draft }
+import widgets/dialog { Dialog }
+import ../../share/slots { slot_label }
+import ../../src/counts { ListedCount }
+import ./entry_screen { PassedField }
+import ./layout { Field }
+import ./street_time { day_label }
+
+pub fn describe(count: ListedCount) -> Text {
+  "{count.direction}, {day_label(count.date)}, {slot_label(count.slot)}"
+}
+
+pub view CorrectCount(count: ListedCount, on.close) {
+  var draft = Draft.of(count.reading)
+
+  <Dialog aria-label="Correct your count" on.close={on.close()}>
+    <form
+      edits={edit @draft}
+      key={count.id}
+      on.submit={
+        await Server.counts.correct(count.id, form)
+        on.close()
+      }
+    >
+      <hgroup><h2>"Correct your count"</h2><p>{describe(count)}</p></hgroup>
+      <div class="field-triple">
+        <PassedField label="Cars" value={edit @draft.tally.cars}/>
+        <PassedField label="Trucks" value={edit @draft.tally.trucks}/>
+        <PassedField label="Bicycles" value={edit @draft.tally.bicycles}/>
+      </div>
+      <Field label="Note" value={edit @draft.note}/>
+      <p class="muted">"If the date, time or direction is wrong, delete it and enter it again."</p>
+      <footer>
+        <button class="primary">"Save"</button>
+        <button type="button" on.click={on.close()}>"Cancel"</button>
+        <DeleteButton count={count}/>
+      </footer>
+    </form>
+  </Dialog>
+}
+
+view DeleteButton(count: ListedCount) {
+  live decision = calls.deciding_on(count.reading)
+
+  <button
+    type="button"
+    class="ghost danger"
+    on.click={
+      if await dialog.confirm(
+        "Delete this count?",
+        describe(count),
+        accept: "Delete it",
+        is_destructive: true,
+      ) {
+        await Server.counts.delete(count.id, @decision.seen)
+      }
+    }
+  >
+    "Delete"
+  </button>
+}
