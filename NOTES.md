@@ -43,3 +43,6 @@ A *slot* is a quarter of an hour on the clock, such as 8:00 to 8:15. A *count* i
 - No two streets have the same name, and nor do a street's two directions. Renaming a direction keeps its counts.
 - A count has 0 to 2,000 of each kind of vehicle, and is at most 366 days old when it's saved.
 - A slot is taken to have ended a minute early, in case a phone's clock is fast.
+- A count from a weekend, or from outside the street's hours, is saved and listed but isn't used. The second kind comes into use if the hours are widened.
+- A date can be set aside before it comes. It needs a reason, which everyone sees.
+- A correction changes a count's numbers and note. To change its date, slot or direction, delete it and enter it again.

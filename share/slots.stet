@@ -24,6 +24,12 @@ pub type Hour = Int where 0 <= it <= 24
 pub data Hours { start: Hour, end: Hour }
   where start < end, "The hours have to end after they start."
 
+pub fn Hours.first_slot(self) -> Int { @start * slots_per_hour }
+
+pub fn Hours.slot_count(self) -> Int { (@end - @start) * slots_per_hour }
+
+pub fn Hours.has(self, slot: Slot) -> Bool { 0 <= slot - @first_slot() < @slot_count() }
+
 pub fn Hours.label(self) -> Text { "{hour_label(@start)} to {hour_label(@end)}" }
 
 pub fn hour_label(hour: Int) -> Text { "{on_clock_face(hour)} {half_of_day(hour)}" }

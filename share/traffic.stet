@@ -16,3 +16,7 @@ pub type Passed = Int where 0 <= it <= 2_000, "Enter a whole number from 0 to 2,
 pub data Tally { cars: Passed, trucks: Passed, bicycles: Passed }
 
 pub type Note = Text where it.char_count() <= 200, "Keep the note to 200 characters."
+
+// Why an organizer has set something aside.
+pub type Reason = Text
+  where not it.is_blank() and it.char_count() <= 100, "Give a reason of up to 100 characters."

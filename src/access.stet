@@ -2,8 +2,11 @@
 // test the user themselves. What only an organizer may do takes `Staff`, which the server supplies
 // to nobody else.
 import calls
+import time
 import server/backend { Staff, User }
+import ../share/standing { Scope }
 import ../share/street_plan { StreetPlan }
+import ../share/traffic { Reason }
 import ./roles { Role }
 import ./state { Count, State }
 
@@ -50,4 +53,19 @@ pub fn has_counts(db: State, street_id: Str) -> Bool {
 
 pub fn is_repeat(db: State, count: Count) -> Bool {
   db.counts.find(it => it.occasion, count.occasion()) is not none
+}
+
+pub fn counts_made_on(db: State, date: time.Date) -> Int { db.counts.count_by(it => it.date, date) }
+
+// ## Dates that are set aside
+// Everyone who has joined sees them, and why.
+
+pub fn dates_set_aside(db: State) -> Map<time.Date, Reason> {
+  var reasons = Map<time.Date, Reason>()
+  for row in db.dates_set_aside.all() { reasons[row.key()] = row.value() }
+  reasons
+}
+
+pub fn scope(db: State, street_id: Str) -> Scope {
+  Scope { hours: street(db, street_id).hours, dates_set_aside: db.dates_set_aside.all().keys() }
 }

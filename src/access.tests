@@ -17,6 +17,7 @@ test "each route keeps users apart" with scenarios {
     :shared("/_calls/reset/*"),
     :shared("/_calls/counts/add"),
     :shared("/_calls/counts/on_street"),
+    :shared("/_calls/set_aside/dates"),
     :shared("/_calls/streets/list"),
     :shared("/_calls/streets/one"),
   ])
@@ -40,6 +41,8 @@ test "only organizers can tell what a member's email address is" with scenarios 
 
 const only_for_organizers: List<Text> = [
   "/_calls/people/*",
+  "/_calls/set_aside/add_date",
+  "/_calls/set_aside/restore_date",
   "/_calls/streets/add",
   "/_calls/streets/change",
   "/_calls/streets/remove",

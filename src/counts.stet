@@ -4,6 +4,7 @@ import fields
 import time
 import server/backend { Tx, User }
 import ../share/slots { Slot, Spell }
+import ../share/standing { Standing }
 import ../share/street_plan { StreetPlan }
 import ../share/traffic { Direction, Note, Tally }
 import ./access
@@ -27,6 +28,8 @@ pub data ListedCount {
   reading: Reading,
   counter: Text,
   is_mine: Bool,
+  standing: Standing,
+  set_aside_for: Text?,
 }
 
 pub ListedCount is fields.Fields
@@ -36,6 +39,7 @@ const oldest_days = 366
 // The latest come first.
 export query on_street(user: User, db: State, street_id: Text) -> List<ListedCount> {
   plan = access.street(db, street_id)
+  (scope, reasons) = (access.scope(db, street_id), access.dates_set_aside(db))
   listed = access.counts_on(db, street_id).map((id, count) => ListedCount {
     id,
     date: count.spell.date,
@@ -44,6 +48,8 @@ export query on_street(user: User, db: State, street_id: Text) -> List<ListedCou
     reading: Reading(count),
     counter: account.name_of(db, count.counter_id),
     is_mine: access.is_counter(user, count),
+    standing: scope.standing(count.spell),
+    set_aside_for: reasons.get(count.spell.date),
   })
 
   listed.sorted_by(count => (-count.date.day_number(), -count.slot))
@@ -99,5 +105,11 @@ export mutation correct(user: User, edit db: State, id: Text, edited: Edit<Readi
 export mutation delete(user: User, edit db: State, id: Text, seen: Seen<Reading>) {
   saved = access.own_count(db, user, id)
   seen.check_unchanged(Reading(saved))
+  if db.is_set_aside(saved) {
+    fail calls.invalid(
+      "This count has been set aside, so it has to stay visible. It affects no figures."
+    )
+  }
+
   db.counts.remove(id)
 }

@@ -149,8 +149,8 @@ test "a neighbor enters a count from paper, and it's saved once whatever the net
     tab.click("Save count")
     wait(45s)
     expect table_rows(tab) == [
-      "Tue, Feb 2, 2027 | 8:15–8:30 AM | Northbound | 41 | 3 | 7 | ann",
-      "Tue, Feb 2, 2027 | 8:15–8:30 AM | Southbound | 22 | 0 | 1 | ann",
+      "Tue, Feb 2, 2027 | 8:15–8:30 AM | Northbound | 41 | 3 | 7 | ann | In the typical day",
+      "Tue, Feb 2, 2027 | 8:15–8:30 AM | Southbound | 22 | 0 | 1 | ann | In the typical day",
     ]
   })
 }
@@ -168,7 +168,8 @@ test "a mistake is explained, and a blank is never saved as a zero" with scenari
 
     tab.click("I counted Southbound")
     tab.click("Save count")
-    expect table_rows(tab) == ["Mon, Mar 1, 2027 | 8:45–9:00 AM | Northbound | 4 | 0 | 0 | ann"]
+    expect table_rows(tab)
+      == ["Mon, Mar 1, 2027 | 8:45–9:00 AM | Northbound | 4 | 0 | 0 | ann | In the typical day"]
   })
 }
 
@@ -180,7 +181,8 @@ test "a neighbor corrects their count, and then deletes it" with scenarios, test
     tab.click("Correct Northbound, Mon, Feb 1, 8:00–8:15 AM")
     tab.type("Cars", "50")
     tab.click("Save")
-    expect table_rows(tab) == ["Mon, Feb 1, 2027 | 8:00–8:15 AM | Northbound | 50 | 0 | 0 | ann"]
+    expect table_rows(tab)
+      == ["Mon, Feb 1, 2027 | 8:00–8:15 AM | Northbound | 50 | 0 | 0 | ann | In the typical day"]
 
     tab.click("Correct Northbound, Mon, Feb 1, 8:00–8:15 AM")
     tab.click("Delete")

@@ -6,6 +6,7 @@ import ./account_mail
 import ./counts
 import ./people
 import ./reset
+import ./set_aside
 import ./state { database }
 import ./streets
 
@@ -22,6 +23,7 @@ pub fn add(edit router: backend.Router) {
   counts.add_routes(edit router)
   people.add_routes(edit router)
   reset.add_routes(edit router)
+  set_aside.add_routes(edit router)
   streets.add_routes(edit router)
   backend.add_sign_out(edit router, database)
   router.background(() => account_mail.send_codes(database))

@@ -6,7 +6,7 @@ import server/saved_state
 import server/store
 import ../share/slots { Spell }
 import ../share/street_plan { StreetPlan }
-import ../share/traffic { Direction, Note, Tally }
+import ../share/traffic { Direction, Note, Reason, Tally }
 import ./roles { Role }
 import ./street_clock
 
@@ -32,11 +32,16 @@ pub fn Count.occasion(self) -> Occasion {
   (@street_id, @counter_id, @spell.date, @spell.slot, Int(@direction))
 }
 
-pub data CountIndexes { street: store.Index<Text>, occasion: store.Index<Occasion> }
+pub data CountIndexes {
+  street: store.Index<Text>,
+  date: store.Index<time.Date>,
+  occasion: store.Index<Occasion>,
+}
 
 pub CountIndexes is store.Indexes<Text, Count> {
   fn add_keys(edit self, _id: Text, count: Count) {
     @street.add(count.street_id)
+    @date.add(count.spell.date)
     @occasion.add_unique(count.occasion())
   }
 }
@@ -46,9 +51,12 @@ pub type State {
   pub names: store.Table<Text, UserName> = store.Table(),
   pub streets: store.Table<Text, Street> = store.Table(),                              // by id
   pub counts: store.Table<Text, Count, store.InMemory, CountIndexes> = store.Table(),  // by id
+  pub dates_set_aside: store.Table<time.Date, Reason> = store.Table(),
 }
 
 pub State is store.Tables
+
+pub fn State.is_set_aside(self, count: Count) -> Bool { @dates_set_aside.has(count.spell.date) }
 
 pub const database = saved_state.Database<State>.new()
 
@@ -71,7 +79,7 @@ pub State is saved_state.Stored {
   // nothing is saved, and `stet prove` shows that no mutation breaks a `keeps_rule`.
   fn rules(before: State, after: State, edit tx: saved_state.Tx) {
     // A new table won't compile until it's listed here.
-    State { names, streets, counts } = after
+    State { names, streets, counts, dates_set_aside } = after
     is_organizer = tx.role >= Role.organizer.rank()
 
     only_own_name = names.all_changes(before.names, (member_id, _, _) => member_id == tx.user_id)
@@ -100,6 +108,20 @@ pub State is saved_state.Stored {
     )
     kept_ended = tx.keeps_rule("nobody saves a count of a slot that hasn't ended", have_ended)
     proved require kept_ended
+
+    kept_dates = tx.keeps_rule(
+      "only an organizer can set a date aside or bring it back",
+      dates_set_aside.all_changes(before.dates_set_aside, (_, _, _) => is_organizer),
+    )
+    proved require kept_dates
+
+    stay_visible = counts.all_changes(before.counts, (_, old_count, new_count) => {
+      previous = old_count else return true
+      new_count is not none or not after.is_set_aside(previous)
+    })
+
+    kept_visible = tx.keeps_rule("counts that are set aside are never deleted", stay_visible)
+    proved require kept_visible
   }
 
   // These are proved too, and a release tests them on the rows that it starts with.

@@ -13,6 +13,8 @@ fn sample_state() -> State {
   sample.streets.insert("elm", Street { plan: elm_plan() })
   sample.streets.insert("oak", Street { plan: elm_plan() })
   sample.counts.insert("ann's", count_by("ann"))
+  sample.counts.insert("parade", Count { ..count_by("ann"), spell: spell_at(february(2), "08:00") })
+  sample.dates_set_aside.insert(february(2), "Parade")
   sample
 }
 
@@ -59,4 +61,15 @@ test "every count's street exists" {
     ..count_by("bo"),
     street_id: "ash",
   }))
+}
+
+test "only an organizer can set a date aside or bring it back" {
+  user_id = each("olga", "ann")
+  expect is_allowed(user_id, db => db.dates_set_aside.put(february(1), "Snow"))
+    == (user_id == "olga")
+  expect is_allowed(user_id, db => db.dates_set_aside.remove(february(2))) == (user_id == "olga")
+}
+
+test "counts that are set aside are never deleted" {
+  expect not is_allowed("ann", db => db.counts.remove("parade"))
 }

@@ -4,6 +4,7 @@ import calls { CallError }
 import site
 import ./account_screen
 import ./counts_screen
+import ./dates_screen
 import ./entry_screen
 import ./layout { Layout }
 import ./people_screen

@@ -35,7 +35,7 @@ pub view CorrectCount(count: ListedCount, on.close) {
       <footer>
         <button class="primary">"Save"</button>
         <button type="button" on.click={on.close()}>"Cancel"</button>
-        <DeleteButton count={count}/>
+        if count.set_aside_for is none { <DeleteButton count={count}/> }
       </footer>
     </form>
   </Dialog>

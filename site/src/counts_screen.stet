@@ -1,7 +1,8 @@
 // Every count of a street, whether or not its typical day uses it.
 import icons { Icon }
-import extra/data_table { DataTable, column }
+import extra/data_table { DataTable, FilterOption, column }
 import ../../share/slots { slot_label }
+import ../../share/standing { Standing }
 import ../../src/counts { ListedCount }
 import ./count_dialogs { CorrectCount, describe }
 import ./street_layout { StreetLayout }
@@ -9,6 +10,7 @@ import ./street_time { date_label }
 
 view CountsScreen(id: Text) at "/streets/{id}/counts" in StreetLayout {
   live listed = await Server.counts.on_street(id)
+  live standings = Standing.all.map(it => FilterOption { value: it.name, label: it.label })
   live columns = [
     column("date", "Date"),
     column("slot", "Time", searchable: false),
@@ -17,6 +19,9 @@ view CountsScreen(id: Text) at "/streets/{id}/counts" in StreetLayout {
     column("reading.tally.trucks", "Trucks"),
     column("reading.tally.bicycles", "Bicycles"),
     column("counter", "Counted by", filter: true, cell_class: "wrap", also_shows: ["reading.note"]),
+    column("standing", "Status", options: @standings, cell_class: "wrap", also_shows: [
+      "set_aside_for",
+    ]),
     data_table.actions_column("Change", width: 96),
   ]
   live table = data_table.table(@listed, count => count.id, @columns, default_sort: "-date")
@@ -28,6 +33,7 @@ view CountsScreen(id: Text) at "/streets/{id}/counts" in StreetLayout {
         "date" => "{date_label(count.date)}"
         "slot" => "{slot_label(count.slot)}"
         "counter" => <div>{count.counter}<small class="aside">{count.reading.note}</small></div>
+        "standing" => <StandingBadge count={count}/>
         "actions" => <RowButtons count={count} on.correct={@correcting = count.id}/>
         else => "{@table.cell_text(count, field)}"
       }
@@ -36,6 +42,19 @@ view CountsScreen(id: Text) at "/streets/{id}/counts" in StreetLayout {
   if @listed.first_where(count => count.id == @correcting) is some(count) {
     <CorrectCount count={count} key={count.id} on.close={@correcting = none}/>
   }
+}
+
+view StandingBadge(count: ListedCount) {
+  <div>
+    <span
+      class="badge"
+      class.success={count.standing is :used}
+      class.warning={count.set_aside_for is not none}
+    >
+      {count.standing.label}
+    </span>
+    if count.set_aside_for is some(reason) { " " <small class="aside">{reason}</small> }
+  </div>
 }
 
 view RowButtons(count: ListedCount, on.correct) {

@@ -40,6 +40,9 @@ pub view Shell(children: view()) in Layout {
         <NavLink href="/" is_current={@section == "streets"}>
           <Icon name={icons.signpost}/>"Streets"
         </NavLink>
+        <NavLink href="/dates" is_current={@section == "dates"}>
+          <Icon name={icons.calendar_off}/>"Unusual dates"
+        </NavLink>
         if @is_organizer {
           <NavLink href="/people" is_current={@section == "people"}>
             <Icon name={icons.users}/>"People"

@@ -1,0 +1,77 @@
+import test_tabs { css }
+import server/scenarios { becomes_true }
+import ./account { joined }
+import ./counts { cars, february, latest_count, sheet_at, table_rows }
+import ./main { play }
+import ./streets { with_elm }
+
+test "a date's counts stay visible while it's set aside, and it can be brought back"
+    with scenarios, test_tabs {
+  play(() => {
+    ((olga, elm), ann) = (with_elm(), joined("ann"))
+    ann.send(Server.counts.add(elm, sheet_at(february(1), "08:00", cars(40))))
+    ann.send(Server.counts.add(elm, sheet_at(february(2), "08:00", cars(3), cars(4))))
+    (office, tab) = (olga.open_tab("/dates"), ann.open_tab("/streets/{elm}/counts"))
+    office.type("Date", "2027-02-02")
+    office.type("What's unusual about it?", "Parade")
+    office.click("Set date aside")
+    expect office.texts(css("li small")) == ["Tue, Feb 2, 2027 · 2 counts left out"]
+    expect becomes_true(5s, () => tab.count(css(".badge.warning")) == 2)
+    expect table_rows(tab) == [
+      "Tue, Feb 2, 2027 | 8:00–8:15 AM | Northbound | 3 | 0 | 0 | ann | Date set aside Parade",
+      "Tue, Feb 2, 2027 | 8:00–8:15 AM | Southbound | 4 | 0 | 0 | ann | Date set aside Parade",
+      "Mon, Feb 1, 2027 | 8:00–8:15 AM | Northbound | 40 | 0 | 0 | ann | In the typical day",
+    ]
+
+    office.click("Bring back Tue, Feb 2, 2027")
+    expect office.is_visible("No dates have been set aside.")
+    expect latest_count(ann, elm).standing is :used
+  })
+}
+
+test "a neighbor sees the dates, but can't set one aside or bring one back"
+    with scenarios, test_tabs {
+  play(() => {
+    ((olga, _), ann) = (with_elm(), joined("ann"))
+    olga.send(Server.set_aside.add_date(february(2), "Parade"))
+    seen = Seen.of(UnusualDate { date: february(2), reason: "Parade" })
+    expect ann.send(Server.set_aside.add_date(february(3), "Too quiet")) fails e
+      and e.kind is :forbidden
+    expect ann.send(Server.set_aside.restore_date(seen)) fails e and e.kind is :forbidden
+    tab = ann.open_tab("/dates")
+    expect tab.is_visible("Parade") and tab.count(css("main button")) == 0
+  })
+}
+
+test "setting a date aside again doesn't replace its reason" with scenarios {
+  play(() => {
+    (olga, _) = with_elm()
+    olga.send(Server.set_aside.add_date(february(2), "Parade"))
+    expect olga.send(Server.set_aside.add_date(february(2), "Snow")) fails e and e.field == "date"
+  })
+}
+
+test "a count can't be deleted while its date is set aside" with scenarios {
+  play(() => {
+    ((olga, elm), ann) = (with_elm(), joined("ann"))
+    ann.send(Server.counts.add(elm, sheet_at(february(2), "08:00", cars(3))))
+    count = latest_count(ann, elm)
+    olga.send(Server.set_aside.add_date(february(2), "Parade"))
+    expect ann.send(Server.counts.delete(count.id, Seen.of(count.reading))) fails e
+      and e.message.contains("has to stay visible")
+  })
+}
+
+test "counts from a weekend or from outside the hours are kept, and marked" with scenarios {
+  play(() => {
+    (olga, elm) = with_elm()
+    for (day, start) in [
+      (7, "08:00"), (6, "08:00"), (5, "09:00"), (5, "08:45"), (5, "07:00"), (5, "06:45"),
+    ] {
+      olga.send(Server.counts.add(elm, sheet_at(february(day), start, cars(3))))
+    }
+
+    expect olga.send(Server.counts.on_street(elm)).map(count => count.standing)
+      == [:weekend, :weekend, :outside_hours, :used, :used, :outside_hours]
+  })
+}
