@@ -5,6 +5,7 @@ import ./slots { Hours, Spell }
 pub table Standing | label: Str {
   used             | "In the typical day"
   date_set_aside   | "Date set aside"
+  count_set_aside  | "Count set aside"
   weekend          | "Weekend"
   outside_hours    | "Outside the hours"
 }
@@ -16,14 +17,16 @@ pub fn is_weekday(date: time.Date) -> Bool { date.weekday() <= friday }
 // The hours and the dates that a street's typical day is made from.
 pub data Scope { hours: Hours, dates_set_aside: List<time.Date> }
 
-pub fn Scope.standing(self, spell: Spell) -> Standing {
-  // A count is used if it's from Monday to Friday, within the hours, on a date that isn't set
-  // aside.
+pub fn Scope.standing(self, spell: Spell, is_set_aside: Bool) -> Standing {
+  // A count is used if it's from Monday to Friday and within the hours, unless it or its date has
+  // been set aside.
   claim (result is :used)
     == (spell.date.weekday() is 1..=5
       and @hours.start <= spell.slot / 4 < @hours.end
-      and not @dates_set_aside.has(spell.date))
+      and not @dates_set_aside.has(spell.date)
+      and not is_set_aside)
 
+  if is_set_aside { return :count_set_aside }
   if @dates_set_aside.has(spell.date) { return :date_set_aside }
   if not is_weekday(spell.date) { return :weekend }
   if @hours.has(spell.slot) { :used } else { :outside_hours }

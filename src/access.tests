@@ -1,9 +1,10 @@
+import calls { Edit }
 import server/access_test { Customer }
 import server/scenarios { anonymous }
 import server/two_worlds
 import ../share/street_plan { StreetPlan }
 import ./account { joined, signed_in }
-import ./counts { cars, february, sheet_at }
+import ./counts { cars, february, latest_count, sheet_at }
 import ./main { play }
 import ./people { invited }
 import ./streets { elm_plan }
@@ -41,7 +42,9 @@ test "only organizers can tell what a member's email address is" with scenarios 
 
 const only_for_organizers: List<Text> = [
   "/_calls/people/*",
+  "/_calls/set_aside/add_count",
   "/_calls/set_aside/add_date",
+  "/_calls/set_aside/restore_count",
   "/_calls/set_aside/restore_date",
   "/_calls/streets/add",
   "/_calls/streets/change",
@@ -60,6 +63,8 @@ fn set_up_users(name: Str) -> Customer {
   (leaver, leaver_id) = invited("left-{name}", :organizer)
   street_id = organizer.send(Server.streets.add(StreetPlan { ..elm_plan(), name: "{name} Street" }))
   user.send(Server.counts.add(street_id, sheet_at(february(1), "08:00", cars(5))))
+  count = latest_count(user, street_id)
+  _ = user.send(Server.counts.correct(count.id, Edit.of(count.reading, count.reading)))
   Customer {
     people: [user],
     staff: [copy organizer],  // They may see every user's data.

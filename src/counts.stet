@@ -18,7 +18,7 @@ pub data Sheet { spell: Spell, first: Tally?, second: Tally?, note: Note = "" }
 // The part of a count that its counter can correct.
 pub data Reading { tally: Tally, note: Note }
 
-fn Reading.new(count: Count) -> Reading { Reading { tally: count.tally, note: count.note } }
+pub fn Reading.new(count: Count) -> Reading { Reading { tally: count.tally, note: count.note } }
 
 pub data ListedCount {
   key id: Text,
@@ -48,8 +48,8 @@ export query on_street(user: User, db: State, street_id: Text) -> List<ListedCou
     reading: Reading(count),
     counter: account.name_of(db, count.counter_id),
     is_mine: access.is_counter(user, count),
-    standing: scope.standing(count.spell),
-    set_aside_for: reasons.get(count.spell.date),
+    standing: scope.standing(count.spell, is_set_aside: count.set_aside_for is not none),
+    set_aside_for: count.set_aside_for else reasons.get(count.spell.date),
   })
 
   listed.sorted_by(count => (-count.date.day_number(), -count.slot))

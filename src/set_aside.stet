@@ -1,10 +1,11 @@
-// Leaving an unusual date out of the typical day. Nothing is deleted.
+// Leaving an unusual date, or one doubtful count, out of the typical day. Nothing is deleted.
 import calls { Seen }
 import time
 import server/backend { Staff }
 import ../share/traffic { Reason }
 import ./access
-import ./state { State }
+import ./counts { Reading }
+import ./state { Count, State }
 
 pub data UnusualDate { date: time.Date, reason: Reason }
 
@@ -34,4 +35,19 @@ export mutation restore_date(_: Staff, edit db: State, seen: Seen<UnusualDate>) 
   reason = access.dates_set_aside(db).get(date) else return
   seen.check_unchanged(UnusualDate { date, reason })
   db.dates_set_aside.remove(date)
+}
+
+// Its counter may have corrected it meanwhile, so this takes the numbers that the organizer saw.
+export mutation add_count(_: Staff, edit db: State, id: Text, seen: Seen<Reading>, reason: Reason) {
+  mark_count(edit db, id, seen, reason)
+}
+
+export mutation restore_count(_: Staff, edit db: State, id: Text, seen: Seen<Reading>) {
+  mark_count(edit db, id, seen, none)
+}
+
+fn mark_count(edit db: State, id: Str, seen: Seen<Reading>, set_aside_for: Reason?) {
+  saved = access.any_count(db, id)
+  seen.check_unchanged(Reading(saved))
+  db.counts.put(id, Count { ..saved, set_aside_for })
 }

@@ -1,3 +1,4 @@
+import calls { Edit }
 import test_tabs { css }
 import server/scenarios { becomes_true }
 import ./account { joined }
@@ -73,5 +74,44 @@ test "counts from a weekend or from outside the hours are kept, and marked" with
 
     expect olga.send(Server.counts.on_street(elm)).map(count => count.standing)
       == [:weekend, :weekend, :outside_hours, :used, :used, :outside_hours]
+  })
+}
+
+test "the organizer sets one doubtful count aside, and brings it back" with scenarios, test_tabs {
+  play(() => {
+    ((olga, elm), ann) = (with_elm(), joined("ann"))
+    ann.send(Server.counts.add(elm, sheet_at(february(1), "08:00", cars(400))))
+    tab = olga.open_tab("/streets/{elm}/counts")
+    tab.click("Set aside Northbound, Mon, Feb 1, 8:00–8:15 AM")
+    tab.type("Reason", "A typo?")
+    tab.click("Set count aside")
+    expect table_rows(tab) == [
+      "Mon, Feb 1, 2027 | 8:00–8:15 AM | Northbound | 400 | 0 | 0 | ann | Count set aside A typo?",
+    ]
+
+    count = latest_count(ann, elm)
+    (id, seen) = (count.id, Seen.of(count.reading))
+    expect ann.send(Server.set_aside.restore_count(id, seen)) fails e and e.kind is :forbidden
+    expect ann.send(Server.set_aside.add_count(id, seen, "No")) fails e and e.kind is :forbidden
+    expect ann.send(Server.counts.delete(id, seen)) fails e and e.message.contains("stay visible")
+
+    tab.click("Bring back Northbound, Mon, Feb 1, 8:00–8:15 AM")
+    expect latest_count(ann, elm).standing is :used
+  })
+}
+
+test "a count isn't set aside if it was corrected after the organizer saw it" with scenarios {
+  play(() => {
+    ((olga, elm), ann) = (with_elm(), joined("ann"))
+    ann.send(Server.counts.add(elm, sheet_at(february(1), "08:00", cars(400))))
+    count = latest_count(olga, elm)
+    _ = ann.send(Server.counts.correct(count.id, Edit.of(count.reading, Reading {
+      tally: cars(40),
+      note: "",
+    })))
+
+    expect olga.send(
+      Server.set_aside.add_count(count.id, Seen.of(count.reading), "A typo?")
+    ) fails e and e.code == "changed_elsewhere"
   })
 }

@@ -23,6 +23,11 @@ pub data Count {
   direction: Direction,
   tally: Tally,
   note: Note,
+  set_aside_for: Reason? = none,
+}
+
+fn Count.says_the_same(self, other: Count) -> Bool {
+  other == Count { ..self, set_aside_for: other.set_aside_for }
 }
 
 // The street, the counter, the date, the slot and the direction, which no two counts share.
@@ -56,7 +61,9 @@ pub type State {
 
 pub State is store.Tables
 
-pub fn State.is_set_aside(self, count: Count) -> Bool { @dates_set_aside.has(count.spell.date) }
+pub fn State.is_set_aside(self, count: Count) -> Bool {
+  count.set_aside_for is not none or @dates_set_aside.has(count.spell.date)
+}
 
 pub const database = saved_state.Database<State>.new()
 
@@ -92,8 +99,15 @@ pub State is saved_state.Stored {
     proved require kept_streets
 
     only_own_counts = counts.all_changes(before.counts, (_, old_count, new_count) => {
-      (old_count is none or old_count?.counter_id == tx.user_id)
-        and (new_count is none or new_count?.counter_id == tx.user_id)
+      match (old_count, new_count) {
+        (some(was), some(now)) => if was.counter_id == tx.user_id {
+          now.counter_id == tx.user_id
+        } else {
+          was.says_the_same(now)
+        }
+        (some(count), none) | (none, some(count)) => count.counter_id == tx.user_id
+        (none, none) => true
+      }
     })
 
     kept_own_counts =
@@ -114,6 +128,16 @@ pub State is saved_state.Stored {
       dates_set_aside.all_changes(before.dates_set_aside, (_, _, _) => is_organizer),
     )
     proved require kept_dates
+
+    none_set_aside = counts.all_changes(before.counts, (_, old_count, new_count) => {
+      old_count?.set_aside_for == new_count?.set_aside_for
+    })
+
+    kept_doubts = tx.keeps_rule(
+      "only an organizer can set a count aside or bring it back",
+      is_organizer or none_set_aside,
+    )
+    proved require kept_doubts
 
     stay_visible = counts.all_changes(before.counts, (_, old_count, new_count) => {
       previous = old_count else return true

@@ -14,6 +14,7 @@ fn sample_state() -> State {
   sample.streets.insert("oak", Street { plan: elm_plan() })
   sample.counts.insert("ann's", count_by("ann"))
   sample.counts.insert("parade", Count { ..count_by("ann"), spell: spell_at(february(2), "08:00") })
+  sample.counts.insert("doubted", Count { ..count_by("cy"), set_aside_for: "A typo" })
   sample.dates_set_aside.insert(february(2), "Parade")
   sample
 }
@@ -72,4 +73,14 @@ test "only an organizer can set a date aside or bring it back" {
 
 test "counts that are set aside are never deleted" {
   expect not is_allowed("ann", db => db.counts.remove("parade"))
+}
+
+test "only an organizer can set a count aside or bring it back" {
+  user_id = each("olga", "bo")
+  doubted = Count { ..count_by("ann"), set_aside_for: "A typo" }
+  expect is_allowed(user_id, db => db.counts.put("ann's", doubted)) == (user_id == "olga")
+  expect not is_allowed("ann", db => db.counts.put("ann's", doubted))
+  expect is_allowed("olga", db => db.counts.put("doubted", count_by("cy")))
+  expect not is_allowed("cy", db => db.counts.put("doubted", count_by("cy")))
+  expect not is_allowed("cy", db => db.counts.remove("doubted"))
 }

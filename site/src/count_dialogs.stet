@@ -7,6 +7,7 @@ import ../../src/counts { ListedCount }
 import ./entry_screen { PassedField }
 import ./layout { Field }
 import ./street_time { day_label }
+import ../../src/set_aside
 
 pub fn describe(count: ListedCount) -> Text {
   "{count.direction}, {day_label(count.date)}, {slot_label(count.slot)}"
@@ -60,4 +61,30 @@ view DeleteButton(count: ListedCount) {
   >
     "Delete"
   </button>
+}
+
+pub view SetCountAside(count: ListedCount, on.close) {
+  live decision = calls.deciding_on(count.reading)
+
+  <Dialog aria-label="Set this count aside" on.close={on.close()}>
+    <form
+      key={count.id}
+      on.submit={
+        await Server.set_aside.add_count(count.id, @decision.seen, form)
+        on.close()
+      }
+    >
+      <hgroup><h2>"Set {count.counter}'s count aside"</h2><p>{describe(count)}</p></hgroup>
+      <Field
+        label="Reason"
+        name="reason"
+        hint="The count stays visible, with this beside it, but is left out of the averages."
+        required
+      />
+      <footer>
+        <button class="primary">"Set count aside"</button>
+        <button type="button" on.click={on.close()}>"Cancel"</button>
+      </footer>
+    </form>
+  </Dialog>
 }

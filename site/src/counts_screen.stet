@@ -1,15 +1,19 @@
 // Every count of a street, whether or not its typical day uses it.
+import calls
 import icons { Icon }
 import extra/data_table { DataTable, FilterOption, column }
 import ../../share/slots { slot_label }
 import ../../share/standing { Standing }
+import ../../src/account
 import ../../src/counts { ListedCount }
-import ./count_dialogs { CorrectCount, describe }
+import ./count_dialogs { CorrectCount, SetCountAside, describe }
 import ./street_layout { StreetLayout }
 import ./street_time { date_label }
+import ../../src/set_aside
 
 view CountsScreen(id: Text) at "/streets/{id}/counts" in StreetLayout {
   live listed = await Server.counts.on_street(id)
+  live is_organizer = await Server.account.is_organizer()
   live standings = Standing.all.map(it => FilterOption { value: it.name, label: it.label })
   live columns = [
     column("date", "Date"),
@@ -26,6 +30,7 @@ view CountsScreen(id: Text) at "/streets/{id}/counts" in StreetLayout {
   ]
   live table = data_table.table(@listed, count => count.id, @columns, default_sort: "-date")
   var correcting: Text? = none
+  var doubting: Text? = none
 
   <DataTable table={@table} label="Counts" empty="Nobody has counted here yet.">
     view cell(count, field) {
@@ -34,13 +39,21 @@ view CountsScreen(id: Text) at "/streets/{id}/counts" in StreetLayout {
         "slot" => "{slot_label(count.slot)}"
         "counter" => <div>{count.counter}<small class="aside">{count.reading.note}</small></div>
         "standing" => <StandingBadge count={count}/>
-        "actions" => <RowButtons count={count} on.correct={@correcting = count.id}/>
+        "actions" => <RowButtons
+          count={count}
+          is_organizer={@is_organizer}
+          on.correct={@correcting = count.id}
+          on.doubt={@doubting = count.id}
+        />
         else => "{@table.cell_text(count, field)}"
       }
     }
   </DataTable>
   if @listed.first_where(count => count.id == @correcting) is some(count) {
     <CorrectCount count={count} key={count.id} on.close={@correcting = none}/>
+  }
+  if @listed.first_where(count => count.id == @doubting) is some(count) {
+    <SetCountAside count={count} key={count.id} on.close={@doubting = none}/>
   }
 }
 
@@ -57,15 +70,26 @@ view StandingBadge(count: ListedCount) {
   </div>
 }
 
-view RowButtons(count: ListedCount, on.correct) {
+view RowButtons(count: ListedCount, is_organizer: Bool, on.correct, on.doubt) {
+  live decision = calls.deciding_on(count.reading)
+
   if count.is_mine {
-    <button
-      class="ghost icon small"
-      aria-label="Correct {describe(count)}"
-      data-tip="Correct or delete"
-      on.click={on.correct()}
-    >
-      <Icon name={icons.pencil}/>
-    </button>
+    <RowButton verb="Correct" icon={icons.pencil} count={count} on.click={on.correct()}/>
   }
+  if is_organizer and count.standing is :count_set_aside {
+    <RowButton
+      verb="Bring back"
+      icon={icons.undo_2}
+      count={count}
+      on.click={await Server.set_aside.restore_count(count.id, @decision.seen)}
+    />
+  } else if is_organizer {
+    <RowButton verb="Set aside" icon={icons.circle_slash} count={count} on.click={on.doubt()}/>
+  }
+}
+
+view RowButton(verb: Literal, icon: icons.Drawing, count: ListedCount, ...button) {
+  <button class="ghost icon small" aria-label="{verb} {describe(count)}" data-tip={verb} ...>
+    <Icon name={icon}/>
+  </button>
 }
