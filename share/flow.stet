@@ -1,0 +1,88 @@
+// Averages of traffic, which needn't be whole vehicles.
+import ./traffic { Tally, Vehicle }
+
+// Averages are kept in parts of a vehicle, and are only rounded to be shown. Every number up to 16
+// divides this one, so the usual averages are exact.
+pub const parts_per_vehicle = 720_720
+
+pub data Flow { cars: Size, trucks: Size, bicycles: Size }
+
+pub fn Flow.new(tally: Tally) -> Flow {
+  Flow {
+    cars: tally.cars * parts_per_vehicle,
+    trucks: tally.trucks * parts_per_vehicle,
+    bicycles: tally.bicycles * parts_per_vehicle,
+  }
+}
+
+pub fn Flow.parts_of(self, vehicle: Vehicle) -> Size {
+  match vehicle {
+    :car => @cars
+    :truck => @trucks
+    :bicycle => @bicycles
+  }
+}
+
+pub fn Flow.parts(self) -> Int { @cars + @trucks + @bicycles }
+
+pub fn sum(flows: [Flow]) -> Flow {
+  Flow {
+    cars: flows.sum(flow => flow.cars),
+    trucks: flows.sum(flow => flow.trucks),
+    bicycles: flows.sum(flow => flow.bicycles),
+  }
+}
+
+// Whether `average` is the total divided by `count`, to within one part.
+pub spec fn is_share(average: Int, total: Int, count: Int) -> Bool {
+  average * count <= total < (average + 1) * count
+}
+
+pub spec fn is_mean(average: Flow, flows: [Flow]) -> Bool {
+  is_share(average.cars, flows.sum(flow => flow.cars), flows.size)
+    and is_share(average.trucks, flows.sum(flow => flow.trucks), flows.size)
+    and is_share(average.bicycles, flows.sum(flow => flow.bicycles), flows.size)
+}
+
+pub fn mean(flows: [Flow]) -> Flow {
+  require not flows.is_empty()
+  claim is_mean(result, flows)
+
+  Flow { cars, trucks, bicycles } = sum(flows)
+  Flow { cars: cars / flows.size, trucks: trucks / flows.size, bicycles: bicycles / flows.size }
+}
+
+pub spec fn is_at_most(flow: Flow, most: Flow) -> Bool {
+  flow.cars <= most.cars and flow.trucks <= most.trucks and flow.bicycles <= most.bicycles
+}
+
+proof fn sum_is_bounded(flows: [Flow], most: Flow) {
+  require every flow in flows { is_at_most(flow, most) }
+  claim flows.sum(flow => flow.cars) <= most.cars * flows.size
+  claim flows.sum(flow => flow.trucks) <= most.trucks * flows.size
+  claim flows.sum(flow => flow.bicycles) <= most.bicycles * flows.size
+
+  if not flows.is_empty() { sum_is_bounded(flows[1..], most) }
+}
+
+pub proof fn mean_is_bounded(average: Flow, flows: [Flow], most: Flow) {
+  require is_mean(average, flows)
+  require every flow in flows { is_at_most(flow, most) }
+  claim is_at_most(average, most)
+
+  sum_is_bounded(flows, most)
+}
+
+// Rounds to the nearest vehicle.
+pub fn whole(parts: Int) -> Int { (parts + parts_per_vehicle / 2) / parts_per_vehicle }
+
+// Writes a number of vehicles to the nearest tenth, as in 12.5 or 12.
+pub fn in_tenths(parts: Int) -> Text {
+  tenths = whole(parts * 10)
+  vehicles = (tenths / 10).with_commas()
+  if tenths % 10 == 0 { vehicles } else { "{vehicles}.{tenths % 10}" }
+}
+
+expect whole(parts_per_vehicle * 5 / 2) == 3 and whole(parts_per_vehicle * 7 / 3) == 2
+expect in_tenths(parts_per_vehicle * 38 / 3) == "12.7"
+expect in_tenths(parts_per_vehicle * 1_200 - 1) == "1,200"
