@@ -25,11 +25,11 @@ pub fn Flow.parts_of(self, vehicle: Vehicle) -> Size {
 
 pub fn Flow.parts(self) -> Int { @cars + @trucks + @bicycles }
 
-pub fn sum(flows: [Flow]) -> Flow {
+pub fn Flow.plus(self, other: Flow) -> Flow {
   Flow {
-    cars: flows.sum(flow => flow.cars),
-    trucks: flows.sum(flow => flow.trucks),
-    bicycles: flows.sum(flow => flow.bicycles),
+    cars: @cars + other.cars,
+    trucks: @trucks + other.trucks,
+    bicycles: @bicycles + other.bicycles,
   }
 }
 
@@ -48,8 +48,11 @@ pub fn mean(flows: [Flow]) -> Flow {
   require not flows.is_empty()
   claim is_mean(result, flows)
 
-  Flow { cars, trucks, bicycles } = sum(flows)
-  Flow { cars: cars / flows.size, trucks: trucks / flows.size, bicycles: bicycles / flows.size }
+  Flow {
+    cars: flows.sum(flow => flow.cars) / flows.size,
+    trucks: flows.sum(flow => flow.trucks) / flows.size,
+    bicycles: flows.sum(flow => flow.bicycles) / flows.size,
+  }
 }
 
 pub spec fn is_at_most(flow: Flow, most: Flow) -> Bool {

@@ -1,0 +1,33 @@
+import ./flow { whole }
+import ./traffic { Tally }
+
+fn profile_of(cars_by_slot: [Int?]) -> Profile {
+  Profile(cars_by_slot.map(slot => slot.map(cars => SlotAverage {
+    flow: Flow(Tally { cars, trucks: 0, bicycles: 0 }),
+    dates: 1,
+  })))
+}
+
+fn busiest_of(cars_by_slot: [Int?]) -> (Int, Int)? {
+  hour = try profile_of(cars_by_slot).busiest
+  (hour.position, whole(hour.flow.parts()))
+}
+
+test "one hole is enough to withhold the total, but a zero isn't" {
+  expect profile_of([1, 2, 3, none]).total is none
+  expect profile_of([1, 2, 3, 0]).total is some(total) and whole(total.parts()) == 6
+}
+
+test "the busiest hour may start in any slot, including the last that fits" {
+  expect busiest_of([1, 5, 5, 5, 5, 1, 1, 1]) == (1, 20)
+  expect busiest_of([1, 1, 1, 1, 1, 1, 1, 9]) == (4, 12)
+}
+
+test "an hour with a hole isn't the busiest, however heavy the rest of it is" {
+  expect busiest_of([900, 900, 900, none, 1, 2, 3, 4]) == (4, 10)
+  expect busiest_of([9, 9, 9, none, 9, 9, 9, none]) is none
+}
+
+test "the earlier of two equally busy hours is shown" {
+  expect busiest_of([0, 2, 2, 2, 2, 2, 2, 0]) == (1, 8)
+}

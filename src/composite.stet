@@ -1,0 +1,122 @@
+// Stitches a street's counts into its typical weekday.
+import ../share/averaging { Observation, SlotAverage, slot_average }
+import ../share/flow { Flow }
+import ../share/profile { Profile, both_ways }
+import ../share/slots { Hours }
+import ../share/standing { Scope }
+import ../share/traffic { Direction }
+import ./state { Count }
+
+pub data TypicalDay { hours: Hours, first: Profile, second: Profile, both: Profile }
+
+pub fn is_used(count: Count, scope: Scope) -> Bool {
+  scope.standing(count.spell, is_set_aside: count.set_aside_for is not none) is :used
+}
+
+spec fn is_ordinary(count: Count, scope: Scope) -> Bool {
+  count.spell.date.weekday() <= 5
+    and count.set_aside_for is none
+    and not scope.dates_set_aside.has(count.spell.date)
+}
+
+spec fn is_counted(counts: [Count], scope: Scope, direction: Direction, slot: Int) -> Bool {
+  any count in counts {
+    count.direction == direction and count.spell.slot == slot and is_ordinary(count, scope)
+  }
+}
+
+spec fn has_no_holes(counts: [Count], scope: Scope, direction: Direction) -> Bool {
+  Hours { start, end } = scope.hours
+  every position in 0..(end - start) * 4 {
+    is_counted(counts, scope, direction, start * 4 + position)
+  }
+}
+
+pub fn stitch(counts: [Count], scope: Scope) -> TypicalDay {
+  // A daily total appears exactly when no slot in the chosen hours is empty.
+  claim (result.first.total is not none) == has_no_holes(counts, scope, :first)
+  claim (result.second.total is not none) == has_no_holes(counts, scope, :second)
+  claim (result.both.total is none) == (result.first.total is none or result.second.total is none)
+
+  used = counts.filter(count => is_used(count, scope))
+  first = averages(used, scope.hours, :first)
+  second = averages(used, scope.hours, :second)
+  proof holes_are_uncounted(counts, scope, :first, used, first)
+  proof holes_are_uncounted(counts, scope, :second, used, second)
+  both = List.filled_by(first.size, position => both_ways(first[position], second[position]))
+  TypicalDay {
+    hours: scope.hours,
+    first: Profile(first),
+    second: Profile(second),
+    both: Profile(both),
+  }
+}
+
+fn averages(used: [Count], hours: Hours, direction: Direction) -> List<SlotAverage?> {
+  claim has_holes_of(result, used, hours, direction)
+
+  List.filled_by(
+    hours.slot_count(),
+    position => slot_average(seen_in(used, direction, hours.first_slot() + position)),
+  )
+}
+
+pub fn seen_in(used: [Count], direction: Direction, slot: Int) -> List<Observation> {
+  claim result.is_empty() != has_count(used, direction, slot)
+
+  used
+    .filter(count => count.spell.slot == slot and count.direction == direction)
+    .map(count => Observation { date: count.spell.date, flow: Flow(count.tally) })
+}
+
+// Whatever is counted on a parade day, or on a weekend, the typical day stays exactly as it was.
+pub proof fn unusual_counts_change_nothing(
+  counts: [Count],
+  at: Size,
+  others: [Count],
+  scope: Scope,
+) {
+  require at < counts.size and others == counts[..at] + counts[at + 1..]
+  require not is_ordinary(counts[at], scope)
+  claim if stitch(counts, scope) returns with_it {
+    if stitch(others, scope) returns without_it { with_it == without_it }
+  }
+
+  prove counts == counts[..at] + [counts[at]] + counts[at + 1..]
+  prove counts.filter(count => is_used(count, scope))
+    == others.filter(count => is_used(count, scope))
+}
+
+// ## Steps in the proof of `stitch`
+
+spec fn has_count(used: [Count], direction: Direction, slot: Int) -> Bool {
+  any count in used { count.direction == direction and count.spell.slot == slot }
+}
+
+spec fn has_holes_of(
+  slots: [SlotAverage?],
+  used: [Count],
+  hours: Hours,
+  direction: Direction,
+) -> Bool {
+  slots.size == hours.slot_count() and every position in 0..slots.size {
+    (slots[position] is not none) == has_count(used, direction, hours.first_slot() + position)
+  }
+}
+
+proof fn holes_are_uncounted(
+  counts: [Count],
+  scope: Scope,
+  direction: Direction,
+  used: [Count],
+  slots: [SlotAverage?],
+) {
+  require used == counts.filter(count => is_used(count, scope))
+  require has_holes_of(slots, used, scope.hours, direction)
+  claim (any slot in slots { slot is none }) != has_no_holes(counts, scope, direction)
+
+  prove every position in 0..slots.size {
+    (slots[position] is not none)
+      == is_counted(counts, scope, direction, scope.hours.start * 4 + position)
+  }
+}
