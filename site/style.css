@@ -36,6 +36,8 @@ main { overflow-wrap: break-word }
 .aside { display: block; color: var(--muted-foreground) }
 .account-name { max-width: 10rem; overflow: hidden; text-overflow: ellipsis }
 
+.cards { display: grid; grid-template-columns: repeat(auto-fit, minmax(min(13rem, 100%), 1fr)); gap: 1rem }
+
 /* A form that has a screen to itself. */
 .lone-form { width: 100%; max-width: 40rem; margin-inline: auto }
 .field-pair { display: grid; grid-template-columns: repeat(2, minmax(0, 1fr)); gap: 0.75rem }

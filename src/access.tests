@@ -21,6 +21,7 @@ test "each route keeps users apart" with scenarios {
     :shared("/_calls/set_aside/dates"),
     :shared("/_calls/streets/list"),
     :shared("/_calls/streets/one"),
+    :shared("/_calls/typical_day/*"),
   ])
 }
 

@@ -1,5 +1,4 @@
 // Compares the typical day with a slow, plain version that works in floating point.
-import time
 import ../share/flow { parts_per_vehicle }
 import ../share/slots { Spell }
 import ../share/traffic { Tally }

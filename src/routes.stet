@@ -9,6 +9,7 @@ import ./reset
 import ./set_aside
 import ./state { database }
 import ./streets
+import ./typical_day
 
 // To keep one user from filling the server, add `calls_per_tenant` (`stet doc OVERLOAD`).
 pub fn config() -> http.Config {
@@ -25,6 +26,7 @@ pub fn add(edit router: backend.Router) {
   reset.add_routes(edit router)
   set_aside.add_routes(edit router)
   streets.add_routes(edit router)
+  typical_day.add_routes(edit router)
   backend.add_sign_out(edit router, database)
   router.background(() => account_mail.send_codes(database))
   router.background(() => account_mail.send_links(database))

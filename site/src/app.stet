@@ -5,6 +5,7 @@ import site
 import ./account_screen
 import ./counts_screen
 import ./dates_screen
+import ./day_screen
 import ./entry_screen
 import ./layout { Layout }
 import ./people_screen

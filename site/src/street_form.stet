@@ -28,8 +28,8 @@ view NewStreet() at "/streets/new" in Shell {
     edits={edit @draft}
     key={1}
     on.submit={
-      _ = await Server.streets.add(form)
-      router.push("/")
+      id = await Server.streets.add(form)
+      router.push("/streets/{id}")
     }
   >
     <h1>"Add a street"</h1>
@@ -53,7 +53,7 @@ view EditStreet(id: Text) at "/streets/{id}/edit" in Shell {
     key={id}
     on.submit={
       await Server.streets.change(id, form)
-      router.push("/")
+      router.push("/streets/{id}")
     }
   >
     <hgroup>
@@ -63,7 +63,7 @@ view EditStreet(id: Text) at "/streets/{id}/edit" in Shell {
     <PlanFields plan={edit @draft} zones={@zones}/>
     <footer>
       <RemoveButton street={@street}/>
-      <button type="button" class="end" on.click={router.push("/")}>"Cancel"</button>
+      <button type="button" on.click={router.push("/streets/{id}")}>"Cancel"</button>
       <button class="primary">"Save"</button>
     </footer>
   </form>

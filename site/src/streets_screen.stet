@@ -15,7 +15,7 @@ view StreetsScreen() at "/" in Shell {
     }
   </header>
   for street in @streets {
-    <h2><a href="/streets/{street.id}/counts">{street.plan.name}</a></h2>
+    <h2><a href="/streets/{street.id}">{street.plan.name}</a></h2>
     <p>{street.plan.hours.label()}</p>
     if @is_organizer { <a href="/streets/{street.id}/edit">"Edit street"</a> }
   }

@@ -1,0 +1,102 @@
+// The typical day, drawn as a road with one direction's traffic on each side.
+import ../../share/averaging { SlotAverage }
+import ../../share/flow { in_tenths, parts_per_vehicle }
+import ../../share/profile { Profile }
+import ../../share/slots { Hours, hour_label, slot_label, slots_per_hour }
+import ../../share/traffic { Direction, Vehicle }
+import ../../src/composite { TypicalDay }
+import ../../src/streets { Street }
+
+pub view DayChart(street: Street, day: TypicalDay) {
+  // Both sides have the same scale, so that they can be compared.
+  live scale = scale_for(day.first.slots + day.second.slots)
+
+  <figure class="card chart">
+    <Lane street={street} direction={:first} profile={day.first} hours={day.hours} scale={@scale}/>
+    <Road hours={day.hours}/>
+    <Lane
+      street={street}
+      direction={:second}
+      profile={day.second}
+      hours={day.hours}
+      scale={@scale}
+    />
+    <Legend/>
+  </figure>
+}
+
+// Returns a round number of vehicles that no bar is taller than.
+fn scale_for(slots: [SlotAverage?]) -> Int {
+  tallest = (slots.map(slot => slot?.flow.parts() else 0).max() else 0).ceil_div(parts_per_vehicle)
+  step = if tallest <= 100 { 10 } else if tallest <= 400 { 20 } else { 100 }
+  max(tallest.ceil_div(step), 1) * step
+}
+
+fn percent(part: Int, whole: Int) -> F64 { (F64(part) * 10_000.0 / F64(whole)).round() / 100.0 }
+
+view Lane(street: Street, direction: Direction, profile: Profile, hours: Hours, scale: Int) {
+  live name = street.plan.direction_name(direction)
+
+  <div class="side {direction.name}" role="group" aria-label={@name}>
+    <h3>{@name}</h3>
+    <div class="lane">
+      if profile.busiest is some(hour) {
+        <div
+          class="busiest"
+          style.left="{percent(hour.position, profile.slots.size)}%"
+          style.width="{percent(slots_per_hour, profile.slots.size)}%"
+        ></div>
+      }
+      <span class="gridline half">{scale / 2}</span>
+      <span class="gridline full">{scale}</span>
+      for position, average in profile.slots key position {
+        slot = hours.first_slot() + position
+        words = "{@name}, {slot_label(slot)}: {describe(average)}"
+        <span class="slot" role="img" aria-label={words} data-tip={words}>
+          <Bar average={average} scale={scale}/>
+        </span>
+      }
+    </div>
+  </div>
+}
+
+fn describe(slot: SlotAverage?) -> Text {
+  average = slot else return "not counted"
+  "{in_tenths(average.flow.parts())} on average, from {average.dates.with_noun("date", "dates")}"
+}
+
+view Bar(average: SlotAverage?, scale: Int) {
+  if average is some(known) {
+    <span class="bar" class.thin={known.dates == 1}>
+      for vehicle in Vehicle.all {
+        <span
+          class="{vehicle.name}"
+          style.height="{percent(known.flow.parts_of(vehicle), scale * parts_per_vehicle)}%"
+        ></span>
+      }
+    </span>
+  } else {
+    <span class="hole hatched"></span>
+  }
+}
+
+view Road(hours: Hours) {
+  <div
+    class="road"
+    class.long={hours.end - hours.start > 6}
+    class.very-long={hours.end - hours.start > 14}
+    aria-hidden="true"
+  >
+    for hour in hours.start..hours.end { <span>{hour_label(hour)}</span> }
+  </div>
+}
+
+view Legend() {
+  <figcaption>
+    <span class="unit">"Vehicles per quarter hour"</span>
+    for vehicle in Vehicle.all { <span><i class="{vehicle.name}"></i>{vehicle.label}</span> }
+    <span><i class="car thin"></i>"One date only"</span>
+    <span><i class="hatched"></i>"Not counted"</span>
+    <span><i class="busiest-key"></i>"Busiest hour"</span>
+  </figcaption>
+}

@@ -1,0 +1,51 @@
+// What a typical day shows: its busiest hour, and its total if it has no holes.
+import ../../share/flow { Flow, whole }
+import ../../share/profile { BusiestHour, Profile }
+import ../../share/slots { Hours, slots_per_hour, span_label }
+
+pub view Findings(name: Str, profile: Profile, hours: Hours) {
+  <div class="card findings" role="group" aria-label="Findings: {name}">
+    <h2>{name}</h2>
+    <dl>
+      <div class="peak">
+        <dt>"Busiest fully counted hour"</dt>
+        if profile.busiest is some(hour) {
+          <dd class="figure">{hour_span(hour, hours)}</dd>
+          <dd>"{vehicles(hour.flow)}{pace(whole(hour.flow.parts()))}"</dd>
+        } else {
+          <dd class="figure missing">"None yet"</dd>
+          <dd>"It takes four counted slots in a row"</dd>
+        }
+      </div>
+      <div class="total">
+        <dt>"Daily total, {hours.label()}"</dt>
+        if profile.total is some(total) {
+          <dd class="figure">{vehicles(total)}</dd>
+          <dd>{mix(total)}</dd>
+        } else {
+          <dd class="figure missing">"No total yet"</dd>
+          <dd>"{profile.holes()} of {profile.slots.size} slots still empty"</dd>
+        }
+      </div>
+    </dl>
+  </div>
+}
+
+pub fn hour_span(hour: BusiestHour, hours: Hours) -> Text {
+  start = hours.first_slot() + hour.position
+  span_label(start, start + slots_per_hour)
+}
+
+pub fn vehicles(flow: Flow) -> Text { whole(flow.parts()).with_noun("vehicle", "vehicles") }
+
+// Cars are left out, since three rounded numbers needn't add up to the rounded total.
+fn mix(flow: Flow) -> Text {
+  trucks = whole(flow.trucks).with_noun("truck", "trucks")
+  "Including {trucks} and {whole(flow.bicycles).with_noun("bicycle", "bicycles")}"
+}
+
+// Says what an hour's traffic is like for someone who's waiting to cross.
+fn pace(vehicles_an_hour: Int) -> Text {
+  if vehicles_an_hour is not 30..=1_800 { return "" }
+  ", about one every {(3_600 + vehicles_an_hour / 2) / vehicles_an_hour} seconds"
+}

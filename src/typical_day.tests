@@ -1,0 +1,125 @@
+import calls { Edit }
+import test_tabs { BrowserTab, css }
+import server/scenarios { TestClient, wait }
+import ../share/slots { Hours }
+import ../share/street_plan { StreetPlan }
+import ../share/traffic { Tally }
+import ./account { joined }
+import ./counts { cars, february, sheet_at }
+import ./main { play }
+import ./streets { elm_plan, with_elm }
+import ./set_aside
+
+// Returns the organizer, Ann and Elm Street, whose typical day is this:
+//
+//   slot         7:00  7:15  7:30  7:45  8:00  8:15  8:30  8:45
+//   northbound     10    20    30    40    50    45    25     5
+//   southbound      4     0     8    12     6  hole    70    80
+//
+// Northbound at 8:00, Ann and Bo saw 30 and 50 on Monday, and Ann saw 60 on Tuesday. The hole has
+// only been counted on a Saturday and during a parade.
+pub fn counted_elm() -> (TestClient, TestClient, Text) {
+  ((olga, elm), ann, bo) = (with_elm(), joined("ann"), joined("bo"))
+  for sheet in [
+    sheet_at(february(1), "07:00", cars(10), cars(4)),
+    sheet_at(february(1), "07:15", cars(20), cars(0)),
+    sheet_at(february(1), "07:30", cars(30), cars(8)),
+    sheet_at(february(1), "07:45", Tally { cars: 28, trucks: 4, bicycles: 8 }, cars(12)),
+    sheet_at(february(1), "08:00", cars(30), cars(5)),
+    sheet_at(february(2), "08:00", cars(60), cars(7)),
+    sheet_at(february(2), "08:15", cars(45)),
+    sheet_at(february(2), "08:30", cars(25), cars(70)),
+    sheet_at(february(2), "08:45", cars(5), cars(80)),
+    sheet_at(february(3), "08:15", cars(900), cars(900)),
+    sheet_at(february(6), "08:15", cars(1), cars(1)),
+  ] {
+    ann.send(Server.counts.add(elm, sheet))
+  }
+
+  bo.send(Server.counts.add(elm, sheet_at(february(1), "08:00", cars(50))))
+  olga.send(Server.set_aside.add_date(february(3), "Parade"))
+  (olga, ann, elm)
+}
+
+fn finding(tab: BrowserTab, name: Str, kind: Str) -> Text {
+  tab.texts(css("[aria-label='Findings: {name}'] .{kind} dd")).join(" | ")
+}
+
+test "each direction has its own busiest hour, which never spans a hole" with scenarios, test_tabs {
+  play(() => {
+    (_, ann, elm) = counted_elm()
+    tab = ann.open_tab("/streets/{elm}")
+    expect finding(tab, "Northbound", "peak")
+      == "7:30–8:30 AM | 165 vehicles, about one every 22 seconds"
+    expect finding(tab, "Southbound", "peak") == "7:15–8:15 AM | 26 vehicles"
+    expect finding(tab, "Both directions", "peak")
+      == "7:15–8:15 AM | 166 vehicles, about one every 22 seconds"
+  })
+}
+
+test "a total appears when the last hole is filled, and goes when that date is set aside"
+    with scenarios, test_tabs {
+  play(() => {
+    (olga, ann, elm) = counted_elm()
+    tab = ann.open_tab("/streets/{elm}")
+    no_total = "No total yet | 1 of 8 slots still empty"
+    expect finding(tab, "Northbound", "total") == "225 vehicles | Including 4 trucks and 8 bicycles"
+    expect finding(tab, "Southbound", "total") == no_total
+    expect finding(tab, "Both directions", "total") == no_total
+
+    olga.send(Server.counts.add(elm, sheet_at(february(4), "08:15", none, cars(1_000))))
+    wait(3s)
+    expect finding(tab, "Southbound", "total")
+      == "1,180 vehicles | Including 0 trucks and 0 bicycles"
+    expect finding(tab, "Both directions", "total")
+      == "1,405 vehicles | Including 4 trucks and 8 bicycles"
+
+    olga.send(Server.set_aside.add_date(february(4), "Detour"))
+    wait(3s)
+    expect finding(tab, "Both directions", "total") == no_total
+  })
+}
+
+test "widening the hours takes the total away" with scenarios {
+  play(() => {
+    (olga, ann, elm) = counted_elm()
+    wider = StreetPlan { ..elm_plan(), hours: Hours { start: 6, end: 9 } }
+    _ = olga.send(Server.streets.change(elm, Edit.of(elm_plan(), wider)))
+    northbound = ann.send(Server.typical_day.of_street(elm)).first
+    expect northbound.total is none and northbound.holes() == 4
+  })
+}
+
+fn style_of(tab: BrowserTab, selector: Str) -> Text {
+  tab.attribute(css(selector), "style") else ""
+}
+
+test "the chart draws each bar to scale, and a hole where there's no count"
+    with scenarios, test_tabs {
+  play(() => {
+    (_, ann, elm) = counted_elm()
+    tab = ann.open_tab("/streets/{elm}")
+    expect tab.texts(css(".gridline")) == ["40", "80", "40", "80"]
+    expect tab.texts(css(".road span")) == ["7 AM", "8 AM"]
+
+    mixed = ".first [aria-label='Northbound, 7:45–8:00 AM: 40 on average, from 1 date'] .thin"
+    expect ["car", "truck", "bicycle"].map(kind => style_of(tab, "{mixed} .{kind}"))
+      == ["height: 35%;", "height: 5%;", "height: 10%;"]
+    averaged = "[aria-label='Northbound, 8:00–8:15 AM: 50 on average, from 2 dates']"
+    expect style_of(tab, "{averaged} .bar:not(.thin) .car") == "height: 62.5%;"
+    expect style_of(tab, ".first .busiest") == "left: 25%; width: 50%;"
+
+    expect tab.count(css(".hole")) == 1
+    expect tab.count(css(".second [aria-label='Southbound, 8:15–8:30 AM: not counted'] .hole")) == 1
+  })
+}
+
+test "a new street is all holes, whatever has been counted on another" with scenarios, test_tabs {
+  play(() => {
+    (olga, ann, _) = counted_elm()
+    oak = olga.send(Server.streets.add(StreetPlan { ..elm_plan(), name: "Oak Avenue" }))
+    tab = ann.open_tab("/streets/{oak}")
+    expect tab.count(css(".hole")) == 16
+    expect finding(tab, "Northbound", "peak") == "None yet | It takes four counted slots in a row"
+  })
+}
