@@ -123,3 +123,42 @@ test "a new street is all holes, whatever has been counted on another" with scen
     expect finding(tab, "Northbound", "peak") == "None yet | It takes four counted slots in a row"
   })
 }
+
+test "holes are asked for first, and then the slots with the fewest dates"
+    with scenarios, test_tabs {
+  play(() => {
+    (_, ann, elm) = counted_elm()
+    for day in [8, 9] {
+      ann.send(Server.counts.add(elm, sheet_at(february(day), "07:00", cars(1), cars(1))))
+    }
+
+    ann.send(Server.counts.add(elm, sheet_at(february(8), "07:15", none, cars(1))))
+    tab = ann.open_tab("/streets/{elm}")
+    (slots, reasons) = (tab.texts(css(".need strong")), tab.texts(css(".need small")))
+    expect List.filled_by(slots.size, i => "{slots[i]} {reasons[i]}") == [
+      "8:15–8:30 AM Not counted: Southbound",
+      "7:30–7:45 AM Only 1 date: both directions",
+      "7:45–8:00 AM Only 1 date: both directions",
+      "8:30–8:45 AM Only 1 date: both directions",
+      "8:45–9:00 AM Only 1 date: both directions",
+      "7:15–7:30 AM Only 1 date: Northbound",
+      "8:00–8:15 AM Only 2 dates: both directions",
+    ]
+  })
+}
+
+test "the first screen gives a street's total only once both directions are full"
+    with scenarios, test_tabs {
+  play(() => {
+    (_, ann, elm) = counted_elm()
+    tab = ann.open_tab("/")
+    expect tab.texts(css(".progress")) == ["1 of 8 slots still empty"]
+    expect tab.texts(css(".peak")) == ["Busiest counted hour: 7:15–8:15 AM, 166 vehicles"]
+    expect tab.count(css(".skyline .hatched")) == 1
+
+    ann.send(Server.counts.add(elm, sheet_at(february(4), "08:15", none, cars(10))))
+    wait(3s)
+    expect tab.texts(css(".progress")) == ["415 vehicles on a typical weekday"]
+    expect tab.texts(css(".peak")) == ["Busiest counted hour: 8:00–9:00 AM, 291 vehicles"]
+  })
+}

@@ -32,7 +32,7 @@ fn scale_for(slots: [SlotAverage?]) -> Int {
   max(tallest.ceil_div(step), 1) * step
 }
 
-fn percent(part: Int, whole: Int) -> F64 { (F64(part) * 10_000.0 / F64(whole)).round() / 100.0 }
+pub fn percent(part: Int, whole: Int) -> F64 { (F64(part) * 10_000.0 / F64(whole)).round() / 100.0 }
 
 view Lane(street: Street, direction: Direction, profile: Profile, hours: Hours, scale: Int) {
   live name = street.plan.direction_name(direction)

@@ -3,6 +3,7 @@ import ../../src/streets
 import ../../src/typical_day
 import ./day_chart { DayChart }
 import ./findings { Findings }
+import ./needs_list { NeedsList }
 import ./street_layout { StreetLayout }
 
 view DayScreen(id: Text) at "/streets/{id}" in StreetLayout {
@@ -15,4 +16,5 @@ view DayScreen(id: Text) at "/streets/{id}" in StreetLayout {
     <Findings name={@street.plan.first_direction} profile={@day.first} hours={@day.hours}/>
     <Findings name={@street.plan.second_direction} profile={@day.second} hours={@day.hours}/>
   </div>
+  <NeedsList street={@street} day={@day}/>
 }
