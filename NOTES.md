@@ -18,7 +18,6 @@ A *slot* is a quarter of an hour on the clock, such as 8:00 to 8:15. A *count* i
 - Only an organizer can add, change or remove a street.
 - Only an organizer can set a date or a single count aside, or bring it back.
 - Nobody can save a count in someone else's name. Only its counter can correct or delete it, so not even an organizer can change what someone saw.
-- Only you can take or drop your turn to count. Only you and the organizers can see that it's yours, since it says where you'll be. Others see just that somebody is coming.
 - Only organizers see email addresses, invite people, disable them and give out roles.
 
 ### Counts
