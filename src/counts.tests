@@ -190,3 +190,66 @@ test "a neighbor corrects their count, and then deletes it" with scenarios, test
     expect tab.is_visible("Nobody has counted here yet.")
   })
 }
+
+// ## At the curb
+
+test "taps last through a reload and a lost signal, and are saved for the slot they began in"
+    with scenarios, test_tabs {
+  set_time_limit(120s)
+  play(() => {
+    (_, elm) = with_elm()
+    tab = joined("ann").open_tab("/streets/{elm}")
+    tab.click("Count now")
+    expect tab.is_visible("Count 9:00–9:15 AM") and tab.has_text(css(".alert"), "Outside the hours")
+    tab.click("Count both directions")
+    for key in ["f", "f", "l"] { tab.press(key) }
+    for label in ["Cars, Northbound", "Trucks, Northbound", "Trucks, Southbound"] {
+      tab.click(label)
+    }
+
+    tab.click("Undo last tap")
+    tab.reload()
+    tab.set_network(:offline)
+    tab.double_click("Cars, Southbound")
+    expect tab.texts(css(".key strong")) == ["3", "1", "0", "2", "0", "1"]
+    expect not tab.is_visible("Save count")
+
+    wait(16m)
+    tab.set_network(:ok)
+    tab.press("f")
+    tab.click("Save count")
+    tab.click("Counts")
+    expect table_rows(tab) == [
+      "Mon, Mar 1, 2027 | 9:00–9:15 AM | Northbound | 3 | 1 | 0 | ann | Outside the hours",
+      "Mon, Mar 1, 2027 | 9:00–9:15 AM | Southbound | 2 | 0 | 1 | ann | Outside the hours",
+    ]
+    tab.click("Count now")
+    expect tab.is_visible("Count both directions")
+  })
+}
+
+test "a latecomer waits for the street's next slot, and saves only the direction they watched"
+    with scenarios, test_tabs {
+  set_time_limit(120s)
+  play(() => {
+    (olga, _) = with_elm()
+    lake = olga.send(Server.streets.add(StreetPlan {
+      ..elm_plan(),
+      name: "Lake Street",
+      zone: "America/Chicago",
+    }))
+
+    wait(14m)
+    tab = olga.open_tab("/streets/{lake}/count")
+    tab.click("Count only Southbound")
+    expect tab.is_disabled("Cars, Southbound") and tab.has_text(css("h1"), "Starts in")
+    wait(61s)
+    tab.click("Cars, Southbound")
+    wait(15m)
+    tab.click("Save count")
+    tab.click("Counts")
+    expect table_rows(tab) == [
+      "Mon, Mar 1, 2027 | 3:15–3:30 AM | Southbound | 1 | 0 | 0 | Organizer | Outside the hours",
+    ]
+  })
+}

@@ -4,6 +4,7 @@ import calls { CallError }
 import site
 import ./account_screen
 import ./counts_screen
+import ./curb_screen
 import ./dates_screen
 import ./day_screen
 import ./entry_screen

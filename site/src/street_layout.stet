@@ -22,6 +22,7 @@ pub view StreetLayout(id: Text, children: view()) at "/streets/{id}" in Shell {
       <a class="button" href="/streets/{id}/enter">
         <Icon name={icons.clipboard_pen}/>"Enter a count"
       </a>
+      <a class="button primary" href="/streets/{id}/count"><Icon name={icons.timer}/>"Count now"</a>
     </div>
   </header>
   <nav class="street-nav" aria-label="This street">

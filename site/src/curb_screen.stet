@@ -1,0 +1,130 @@
+// Counting at the curb, from getting ready to saving.
+import icons { Icon }
+import router
+import storage
+import widgets/dialog
+import widgets/toasts
+import ../../share/slots { slot_label }
+import ../../share/standing { Scope }
+import ../../share/street_plan { StreetPlan }
+import ../../share/traffic { Direction, Note }
+import ../../src/counts { Sheet }
+import ../../src/streets { Street }
+import ../../src/typical_day
+import ./clicker { Clicker, Tap, next_start }
+import ./layout { Field, Shell }
+import ./street_time { day_label, spell_at }
+import ./tap_pad { Countdown, TapPad }
+
+view CurbScreen(id: Text) at "/streets/{id}/count" in Shell {
+  live street = await Server.streets.one(id)
+  live scope = await Server.typical_day.scope(id)
+
+  // The taps are kept on the device, so that a reload or a lost signal doesn't waste the effort.
+  live kept = storage.slot<Clicker?>("clicker-{id}", none, area: :unsent)
+  var now = Clock.now()
+
+  task tick {
+    loop {
+      await sleep(500ms)
+      @now = Clock.now()
+    }
+  }
+
+  fn add(tap: Tap) {
+    tapped_at = Clock.now()
+    @kept.change(it => if edit it is some(current) { current.add(tap, tapped_at) })
+  }
+
+  action discard() {
+    skip if running
+
+    if await dialog.confirm("Discard this count?", accept: "Discard it", is_destructive: true) {
+      @kept.set(none)
+    }
+  }
+
+  <title>"Counting on {@street.plan.name}"</title>
+  <div class="lone-form stack">
+    if @kept.value is some(current) {
+      <Countdown plan={@street.plan} current={current} now={@now}/>
+      <TapPad
+        plan={@street.plan}
+        current={current}
+        stage={current.stage(@now)}
+        on.tap={add(value)}
+      />
+      <div class="row">
+        <button
+          disabled={current.taps.is_empty()}
+          on.click={@kept.change(it => if edit it is some(latest) { latest.undo() })}
+        >
+          <Icon name={icons.undo_2}/>"Undo last tap"
+        </button>
+        <button class="ghost end" on.click={discard()}>"Discard"</button>
+      </div>
+      if current.stage(@now) is :finished {
+        <SaveForm street={@street} finished={current} on.save={@kept.set(none)}/>
+      }
+    } else {
+      <GettingReady
+        plan={@street.plan}
+        scope={@scope}
+        now={@now}
+        on.start={
+          @now = Clock.now()
+          @kept.set(Clicker { starts_at: next_start(@now), directions: value })
+        }
+      />
+    }
+  </div>
+}
+
+view GettingReady(plan: StreetPlan, scope: Scope, now: Moment, on.start: List<Direction>) {
+  live spell = spell_at(next_start(now), plan.zone)
+  live standing = scope.standing(@spell, is_set_aside: false)
+
+  <div class="card stack">
+    <hgroup>
+      <h1>"Count {slot_label(@spell.slot)}"</h1>
+      <p>"{plan.name}. {plan.spot}"</p>
+    </hgroup>
+    if @standing is not :used {
+      <p class="alert warning">
+        "{@standing.label}: this count will be listed, but won't go into the typical day."
+      </p>
+    }
+    <p>
+      "Stand well back from the road, and tap once for everything that passes. Count buses as trucks, and vans and motorcycles as cars."
+    </p>
+    <button class="primary" on.click={on.start([:first, :second])}>"Count both directions"</button>
+    for direction in Direction.all {
+      <button on.click={on.start([direction])}>
+        "Count only {plan.direction_name(direction)}"
+      </button>
+    }
+  </div>
+}
+
+view SaveForm(street: Street, finished: Clicker, on.save) {
+  action save(note: Note) {
+    skip if running
+
+    spell = spell_at(finished.starts_at, street.plan.zone)
+    await Server.counts.add(street.id, Sheet {
+      spell,
+      first: finished.tally(:first),
+      second: finished.tally(:second),
+      note,
+    })
+
+    toasts.show("Your count is saved. Thank you!", kind: :success)
+    router.push("/streets/{street.id}")
+    await on.save()
+  }
+
+  <form class="inline-form" on.submit={save(form)}>
+    <Field label="Note" name="note" placeholder="Anything odd, such as rain"/>
+    <button class="primary">"Save count"</button>
+  </form>
+}

@@ -1,0 +1,87 @@
+// The timer and the big buttons that someone uses while they watch the road.
+import icons { Icon }
+import widgets/shortcuts { Command }
+import ../../share/slots { slot_label }
+import ../../share/street_plan { StreetPlan }
+import ../../share/traffic { Direction, Vehicle }
+import ./clicker { Clicker, Stage, Tap }
+import ./street_time { day_label, spell_at }
+
+// Each hand has a direction, with cars under its first finger.
+table key_for(direction: Direction, vehicle: Vehicle) -> shortcuts.Keys {
+  :first  | :car     => "f"
+  :first  | :truck   => "d"
+  :first  | :bicycle => "s"
+  :second | :car     => "j"
+  :second | :truck   => "k"
+  :second | :bicycle => "l"
+}
+
+fn icon_for(vehicle: Vehicle) -> icons.Drawing {
+  match vehicle {
+    :car => icons.car
+    :truck => icons.truck
+    :bicycle => icons.bike
+  }
+}
+
+pub view Countdown(plan: StreetPlan, current: Clicker, now: Moment) {
+  live spell = spell_at(current.starts_at, plan.zone)
+
+  <hgroup class="countdown">
+    <h1>
+      match current.stage(now) {
+        :waiting => "Starts in {minutes_and_seconds(current.starts_at - now)}"
+        :counting => "{minutes_and_seconds(current.ends_at() - now)} left"
+        :finished => "Time's up"
+      }
+    </h1>
+    <p>"{plan.name} · {day_label(@spell.date)}, {slot_label(@spell.slot)}"</p>
+  </hgroup>
+}
+
+fn minutes_and_seconds(left: Duration) -> Text {
+  seconds = left.ms().ceil_div(1_000)
+  "{seconds / 60}:{(seconds % 60).zero_pad(2)}"
+}
+
+pub view TapPad(plan: StreetPlan, current: Clicker, stage: Stage, on.tap: Tap) {
+  live commands = current.directions.flat_map(direction => Vehicle.all.map(vehicle => Command {
+    id: Tap { direction, vehicle },
+    label: vehicle.label,
+    keys: key_for(direction, vehicle),
+  }))
+
+  var listener = shortcuts.Listener()
+
+  <div
+    class="pad"
+    tabindex="-1"
+    autofocus={stage is :counting}
+    on.keydown={
+      if not event.repeat and @listener.press(event, @commands) is some(tap) { on.tap(tap) }
+    }
+  >
+    for direction in current.directions {
+      <div class="pad-column">
+        <h2>{plan.direction_name(direction)}</h2>
+        for vehicle in Vehicle.all {
+          tap = Tap { direction, vehicle }
+          <button
+            class="plain key {vehicle.name}"
+            aria-label="{vehicle.label}, {plan.direction_name(direction)}"
+            disabled={stage is not :counting}
+            on.click={on.tap(tap)}
+          >
+            <strong>{current.passed(tap)}</strong>
+            <span>
+              <Icon name={icon_for(vehicle)}/>
+              {vehicle.label}
+              <span class="wide-only"><shortcuts.KeyCaps keys={key_for(direction, vehicle)}/></span>
+            </span>
+          </button>
+        }
+      </div>
+    }
+  </div>
+}
