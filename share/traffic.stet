@@ -15,6 +15,8 @@ pub type Passed = Int where 0 <= it <= 2_000, "Enter a whole number from 0 to 2,
 // What passed one person, in one direction, in a quarter of an hour.
 pub data Tally { cars: Passed, trucks: Passed, bicycles: Passed }
 
+pub fn Tally.total(self) -> Int { @cars + @trucks + @bicycles }
+
 pub type Note = Text where it.char_count() <= 200, "Keep the note to 200 characters."
 
 // Why an organizer has set something aside.

@@ -7,8 +7,8 @@ import ../share/traffic { Tally }
 import ./account { joined }
 import ./counts { cars, february, sheet_at }
 import ./main { play }
-import ./streets { elm_plan, with_elm }
 import ./set_aside
+import ./streets { elm_plan, with_elm }
 
 // Returns the organizer, Ann and Elm Street, whose typical day is this:
 //
@@ -160,5 +160,21 @@ test "the first screen gives a street's total only once both directions are full
     wait(3s)
     expect tab.texts(css(".progress")) == ["415 vehicles on a typical weekday"]
     expect tab.texts(css(".peak")) == ["Busiest counted hour: 8:00–9:00 AM, 291 vehicles"]
+  })
+}
+
+test "a bar leads to the counts that its average comes from" with scenarios, test_tabs {
+  play(() => {
+    (_, ann, elm) = counted_elm()
+    tab = ann.open_tab("/streets/{elm}")
+    tab.click("Northbound, 8:00–8:15 AM: 50 on average, from 2 dates")
+    expect tab.texts(css(".working strong")) == ["Average 50", "Average 6"]
+    expect tab.texts(css(".working:first-child td")).filter(cell => not cell.is_blank())
+      == ["Mon, Feb 1, 2027", "30 by ann, 50 by bo", "40", "Tue, Feb 2, 2027", "60 by ann", "60"]
+
+    tab.click("Earlier slot")
+    expect tab.is_visible("Average 40 · cars 28, trucks 4, bicycles 8")
+    tab.visit("/streets/{elm}/slots/33")
+    expect tab.texts(css(".working strong")) == ["Average 45"] and tab.count(css(".empty")) == 1
   })
 }

@@ -11,6 +11,7 @@ import ./entry_screen
 import ./layout { Layout }
 import ./people_screen
 import ./reset_screens
+import ./slot_screen
 import ./street_form
 import ./streets_screen
 import ./welcome { Welcome }

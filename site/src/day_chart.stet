@@ -52,9 +52,14 @@ view Lane(street: Street, direction: Direction, profile: Profile, hours: Hours, 
       for position, average in profile.slots key position {
         slot = hours.first_slot() + position
         words = "{@name}, {slot_label(slot)}: {describe(average)}"
-        <span class="slot" role="img" aria-label={words} data-tip={words}>
+        <a
+          class="slot"
+          href="/streets/{street.id}/slots/{slot}"
+          aria-label={words}
+          data-tip={words}
+        >
           <Bar average={average} scale={scale}/>
-        </span>
+        </a>
       }
     </div>
   </div>

@@ -15,6 +15,7 @@
   overflow: hidden;
 }
 
+.need:hover { border-color: var(--ring) }
 .need small { color: var(--muted-foreground) }
 .marker { position: absolute; inset: 0 auto 0 0; width: 0.85rem }
 .marker:not(.hatched) { background: var(--cars); opacity: 0.55 }

@@ -38,11 +38,11 @@ pub view NeedsList(street: Street, day: TypicalDay) {
 }
 
 view NeedCard(street: Street, need: Coverage) {
-  <div class="need">
+  <a class="need" href="/streets/{street.id}/slots/{need.slot}">
     <i class="marker" class.hatched={need.fewest_dates() == 0}></i>
     <strong>{slot_label(need.slot)}</strong>
     <small>{shortfall(need, street.plan)}</small>
-  </div>
+  </a>
 }
 
 fn shortfall(need: Coverage, plan: StreetPlan) -> Text {

@@ -26,7 +26,7 @@ pub view StreetLayout(id: Text, children: view()) at "/streets/{id}" in Shell {
     </div>
   </header>
   <nav class="street-nav" aria-label="This street">
-    <NavLink href="/streets/{id}" is_current={@section == ""}>"Typical weekday"</NavLink>
+    <NavLink href="/streets/{id}" is_current={@section != "counts"}>"Typical weekday"</NavLink>
     <NavLink href="/streets/{id}/counts" is_current={@section == "counts"}>"Counts"</NavLink>
     if @is_organizer { <a class="end" href="/streets/{id}/edit">"Edit street"</a> }
   </nav>

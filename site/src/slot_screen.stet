@@ -1,0 +1,77 @@
+// One slot of the typical day, and the counts that its figures come from.
+import icons { Icon }
+import extra/data_table { column }
+import ../../share/flow { in_tenths }
+import ../../share/slots { Slot, slot_label }
+import ../../src/streets
+import ../../src/typical_day { Working }
+import ./street_layout { StreetLayout }
+import ./street_time { date_label }
+
+view SlotScreen(id: Text, slot: Slot) at "/streets/{id}/slots/{slot}" in StreetLayout {
+  live street = await Server.streets.one(id)
+  live workings = await Server.typical_day.workings(id, slot)
+
+  <div class="row">
+    <h2>{slot_label(slot)}</h2>
+    <span class="end"></span>
+    if Slot.of(slot - 1) is some(earlier) and @street.plan.hours.has(earlier) {
+      <a class="button icon" href="/streets/{id}/slots/{earlier}" aria-label="Earlier slot">
+        <Icon name={icons.chevron_left}/>
+      </a>
+    }
+    if Slot.of(slot + 1) is some(later) and @street.plan.hours.has(later) {
+      <a class="button icon" href="/streets/{id}/slots/{later}" aria-label="Later slot">
+        <Icon name={icons.chevron_right}/>
+      </a>
+    }
+  </div>
+  <div class="cards roomy">
+    for working in @workings key working.direction { <WorkingCard working={working}/> }
+  </div>
+}
+
+view WorkingCard(working: Working) {
+  live columns = [
+    column("date", "Date"),
+    column("counted", "Counted", sortable: false, cell_class: "wrap"),
+    column("parts", "Vehicles"),
+  ]
+  live table = data_table.table(
+    working.dates,
+    line => "{line.date}",
+    @columns,
+    default_sort: "date",
+    is_paged: false,
+  )
+
+  <div class="card stack working">
+    <hgroup>
+      <h3>{working.direction}</h3>
+      if working.average?.flow is some(average) {
+        <p>
+          <strong>"Average {in_tenths(average.parts())}"</strong>
+          " · cars {in_tenths(average.cars)}, trucks {in_tenths(average.trucks)}, bicycles {in_tenths(average.bicycles)}"
+        </p>
+      }
+    </hgroup>
+    if working.average is none {
+      <p class="empty">"Nobody has a count of this on an ordinary weekday yet."</p>
+    } else {
+      <data_table.Table
+        table={@table}
+        label={working.direction}
+        cards={false}
+        style.max-height="24rem"
+      >
+        view cell(line, field) {
+          match field {
+            "date" => "{date_label(line.date)}"
+            "counted" => "{line.counted}"
+            else => "{in_tenths(line.parts)}"
+          }
+        }
+      </data_table.Table>
+    }
+  </div>
+}
