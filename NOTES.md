@@ -18,6 +18,7 @@ A *slot* is a quarter of an hour on the clock, such as 8:00 to 8:15. A *count* i
 - Only an organizer can add, change or remove a street.
 - Only an organizer can set a date or a single count aside, or bring it back.
 - Nobody can save a count in someone else's name. Only its counter can correct or delete it, so not even an organizer can change what someone saw.
+- Only you can take or drop your turn to count. Only you and the organizers can see that it's yours, since it says where you'll be. Others see just that somebody is coming.
 - Only organizers see email addresses, invite people, disable them and give out roles.
 
 ### Counts
@@ -48,3 +49,4 @@ A *slot* is a quarter of an hour on the clock, such as 8:00 to 8:15. A *count* i
 - A single count that's set aside stays so when it's corrected, until an organizer brings it back.
 - A slot is listed as needing a volunteer until it has three dates in each direction. The fewest dates come first, and then the earliest.
 - The tap counter always runs for 15 minutes. It starts at once in a slot's first three minutes, and otherwise waits for the next slot. Its taps stay on the device until they're saved or discarded.
+- A turn can be taken in the next 14 days, for a time that the typical day would use. Several people can take the same one, but nobody has two at once. It goes when its count is saved or its street is removed, and nobody needs one to count.

@@ -23,7 +23,7 @@ For the arithmetic (src/composite.stet and share/), whatever counts it's given:
 - Given each slot's number of dates, the ranking of slots that need a volunteer has every hole, ahead of the rest.
 
 ## What's only tested
-Everything else. That includes all that the page shows and how it rounds, that a street's own counts and hours are the ones stitched, who can see what, and accounts. That nobody has two counts of the same slot, date and direction is checked by the store on every save.
+Everything else. That includes all that the page shows and how it rounds, that a street's own counts and hours are the ones stitched, who can see what, turns, and accounts. That nobody has two counts of the same slot, date and direction is checked by the store on every save.
 
 Nothing can tell whether a count is honest, or stop one person from joining twice. An organizer can set a doubtful count aside, and disable an account.
 

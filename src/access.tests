@@ -4,10 +4,11 @@ import server/scenarios { anonymous }
 import server/two_worlds
 import ../share/street_plan { StreetPlan }
 import ./account { joined, signed_in }
-import ./counts { cars, february, latest_count, sheet_at }
+import ./counts { cars, february, latest_count, march, sheet_at, spell_at }
 import ./main { play }
 import ./people { invited }
 import ./streets { elm_plan }
+import ./turns
 
 // This fails if a user can see or change what's another's, or use what's for organizers. It finds
 // each export by itself, so whatever the app is meant to share is listed here.
@@ -21,6 +22,9 @@ test "each route keeps users apart" with scenarios {
     :shared("/_calls/set_aside/dates"),
     :shared("/_calls/streets/list"),
     :shared("/_calls/streets/one"),
+    :shared("/_calls/turns/coming"),
+    :shared("/_calls/turns/offers"),
+    :shared("/_calls/turns/sign_up"),
     :shared("/_calls/typical_day/*"),
   ])
 }
@@ -66,6 +70,7 @@ fn set_up_users(name: Str) -> Customer {
   user.send(Server.counts.add(street_id, sheet_at(february(1), "08:00", cars(5))))
   count = latest_count(user, street_id)
   _ = user.send(Server.counts.correct(count.id, Edit.of(count.reading, count.reading)))
+  user.send(Server.turns.sign_up(street_id, spell_at(march(2), "08:00")))
   Customer {
     people: [user],
     staff: [copy organizer],  // They may see every user's data.

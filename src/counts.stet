@@ -59,6 +59,7 @@ export query on_street(user: User, db: State, street_id: Text) -> List<ListedCou
 export mutation add(user: User, edit db: State, edit tx: Tx, street_id: Text, sheet: Sheet) {
   plan = access.street(db, street_id)
   check_sheet(sheet, plan, tx.now)
+  db.drop_turn(user, sheet.spell, street_id)
   for direction in Direction.all {
     tally = (if direction is :first { sheet.first } else { sheet.second }) else continue
     count = Count {

@@ -9,6 +9,7 @@ import ./reset
 import ./set_aside
 import ./state { database }
 import ./streets
+import ./turns
 import ./typical_day
 
 // To keep one user from filling the server, add `calls_per_tenant` (`stet doc OVERLOAD`).
@@ -26,6 +27,7 @@ pub fn add(edit router: backend.Router) {
   reset.add_routes(edit router)
   set_aside.add_routes(edit router)
   streets.add_routes(edit router)
+  turns.add_routes(edit router)
   typical_day.add_routes(edit router)
   backend.add_sign_out(edit router, database)
   router.background(() => account_mail.send_codes(database))

@@ -1,6 +1,9 @@
 // What the server saves, and the rules that it follows. Rows are held in memory, and each change is
 // synced to a log on disk before the reply is sent.
+part turn_access
+
 import time
+import server/backend { User }
 import server/members
 import server/saved_state
 import server/store
@@ -51,12 +54,22 @@ pub CountIndexes is store.Indexes<Text, Count> {
   }
 }
 
+// The volunteer, the date and the slot, so nobody is due on two streets at once.
+pub type TurnKey = (Text, time.Date, Int)
+
+pub data TurnIndexes { street: store.Index<Text> }
+
+pub TurnIndexes is store.Indexes<TurnKey, Text> {
+  fn add_keys(edit self, _key: TurnKey, street_id: Text) { @street.add(street_id) }
+}
+
 pub type State {
   // By user id. Show these to others, and not email addresses.
   pub names: store.Table<Text, UserName> = store.Table(),
   pub streets: store.Table<Text, Street> = store.Table(),                              // by id
   pub counts: store.Table<Text, Count, store.InMemory, CountIndexes> = store.Table(),  // by id
   pub dates_set_aside: store.Table<time.Date, Reason> = store.Table(),
+  turns: store.Table<TurnKey, Text, store.InMemory, TurnIndexes> = store.Table(),  // to street ids
 }
 
 pub State is store.Tables
@@ -86,7 +99,7 @@ pub State is saved_state.Stored {
   // nothing is saved, and `stet prove` shows that no mutation breaks a `keeps_rule`.
   fn rules(before: State, after: State, edit tx: saved_state.Tx) {
     // A new table won't compile until it's listed here.
-    State { names, streets, counts, dates_set_aside } = after
+    State { names, streets, counts, dates_set_aside, turns } = after
     is_organizer = tx.role >= Role.organizer.rank()
 
     only_own_name = names.all_changes(before.names, (member_id, _, _) => member_id == tx.user_id)
@@ -146,6 +159,15 @@ pub State is saved_state.Stored {
 
     kept_visible = tx.keeps_rule("counts that are set aside are never deleted", stay_visible)
     proved require kept_visible
+
+    only_own_turns = turns.all_changes(before.turns, (key, old_street, new_street) => {
+      key.0 == tx.user_id or (new_street is none and old_street is some(id) and not streets.has(id))
+    })
+
+    tx.guard_rule(
+      "only you can take or drop your turn, unless its street is removed",
+      only_own_turns,
+    )
   }
 
   // These are proved too, and a release tests them on the rows that it starts with.

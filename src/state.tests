@@ -15,6 +15,7 @@ fn sample_state() -> State {
   sample.counts.insert("ann's", count_by("ann"))
   sample.counts.insert("parade", Count { ..count_by("ann"), spell: spell_at(february(2), "08:00") })
   sample.counts.insert("doubted", Count { ..count_by("cy"), set_aside_for: "A typo" })
+  sample.turns.insert(("ann", march(2), 32), "elm")
   sample.dates_set_aside.insert(february(2), "Parade")
   sample
 }
@@ -83,4 +84,10 @@ test "only an organizer can set a count aside or bring it back" {
   expect is_allowed("olga", db => db.counts.put("doubted", count_by("cy")))
   expect not is_allowed("cy", db => db.counts.put("doubted", count_by("cy")))
   expect not is_allowed("cy", db => db.counts.remove("doubted"))
+}
+
+test "only you can take or drop your turn, unless its street is removed" {
+  user_id = each("ann", "bo", "olga")
+  expect is_allowed(user_id, db => db.turns.put(("ann", march(3), 32), "elm")) == (user_id == "ann")
+  expect is_allowed(user_id, db => db.turns.remove(("ann", march(2), 32))) == (user_id == "ann")
 }

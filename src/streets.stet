@@ -36,6 +36,7 @@ export mutation remove(_: Staff, edit db: State, seen: Seen<Street>) {
     fail calls.invalid("Neighbors have counted on this street, so it can't be removed.")
   }
 
+  db.clear_turns(id)
   db.streets.remove(id)
 }
 

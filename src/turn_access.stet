@@ -1,0 +1,40 @@
+// Who may see and change the turns that people have taken. A turn says where someone will be, so
+// its table is private, and these are the only ways to it.
+part of state
+
+pub data Turn { volunteer_id: Text, spell: Spell, street_id: Text }
+
+fn turn_key(volunteer_id: Str, spell: Spell) -> TurnKey { (volunteer_id, spell.date, spell.slot) }
+
+// An organizer sees everyone's turns, and anyone else just their own.
+pub fn State.turns_seen_by(self, user: User) -> List<Turn> {
+  everyones = @turns.all().map(row => {
+    (volunteer_id, date, slot) = row.key()
+    Turn { volunteer_id, spell: Spell { date, slot }, street_id: row.value() }
+  })
+
+  everyones.filter(turn => turn.volunteer_id == user.id or user.role >= Role.organizer.rank())
+}
+
+// Anyone may know when somebody is coming. The spells are sorted, so their order doesn't say who.
+pub fn State.spells_taken(self, street_id: Str) -> List<Spell> {
+  keys = @turns.all_with_key(it => it.street, street_id).keys()
+  keys.map(((_, date, slot)) => Spell { date, slot }).sorted()
+}
+
+// Returns the street that this user is due on.
+pub fn State.own_turn(self, user: User, spell: Spell) -> Text? {
+  @turns.get(turn_key(user.id, spell))
+}
+
+pub fn State.take_turn(edit self, user: User, spell: Spell, street_id: Str) {
+  @turns.put(turn_key(user.id, spell), street_id)
+}
+
+pub fn State.drop_turn(edit self, user: User, spell: Spell, street_id: Str) {
+  if @own_turn(user, spell) == street_id { @turns.remove(turn_key(user.id, spell)) }
+}
+
+pub fn State.clear_turns(edit self, street_id: Str) {
+  for key in @turns.all_with_key(it => it.street, street_id).keys() { @turns.remove(key) }
+}

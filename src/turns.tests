@@ -1,0 +1,64 @@
+import calls { Seen }
+import server/scenarios { anonymous, wait }
+import server/two_worlds
+import ../share/street_plan { StreetPlan }
+import ./account { joined }
+import ./counts { cars, march, sheet_at, spell_at }
+import ./main { play }
+import ./set_aside
+import ./streets { elm_plan, with_elm }
+
+test "a turn can only be taken for a coming time that the typical day will use" with scenarios {
+  play(() => {
+    ((olga, elm), ann) = (with_elm(), joined("ann"))
+    olga.send(Server.set_aside.add_date(march(3), "Parade"))
+    expect ann.send(Server.turns.offers(elm, 32)).map(offer => offer.spell.date.day)
+      == [2, 4, 5, 8, 9, 10, 11, 12]
+    for (day, start) in [(1, "08:00"), (2, "12:00"), (3, "08:00"), (6, "08:00"), (15, "08:00")] {
+      expect ann.send(Server.turns.sign_up(elm, spell_at(march(day), start))) fails e
+        and e.message.contains("Choose another")
+    }
+  })
+}
+
+test "nobody is due on two streets at once, and a removed street's turns go with it"
+    with scenarios {
+  play(() => {
+    ((olga, elm), ann, spell) = (with_elm(), joined("ann"), spell_at(march(2), "08:00"))
+    oak = olga.send(Server.streets.add(StreetPlan { ..elm_plan(), name: "Oak Avenue" }))
+    ann.send(Server.turns.sign_up(elm, spell))
+    expect ann.send(Server.turns.sign_up(oak, spell)) fails e
+      and e.message.contains("turn on Elm Street")
+    olga.send(Server.streets.remove(Seen.of(olga.send(Server.streets.one(elm)))))
+    expect ann.send(Server.turns.list()).is_empty()
+  })
+}
+
+test "a turn that has passed covers no slot, and waits for its count" with scenarios {
+  play(() => {
+    ((olga, elm), ann, spell) = (with_elm(), joined("ann"), spell_at(march(2), "08:00"))
+    ann.send(Server.turns.sign_up(elm, spell))
+    olga.send(Server.turns.withdraw(elm, spell))
+    expect olga.send(Server.turns.list()).map(turn => turn.volunteer) == ["ann"]
+    wait(24h)
+    expect olga.send(Server.turns.coming(elm)).is_empty()
+    expect ann.send(Server.turns.list()).map(turn => turn.has_ended) == [true]
+    ann.send(Server.counts.add(elm, sheet_at(march(2), "08:00", cars(5))))
+    expect ann.send(Server.turns.list()).is_empty()
+  })
+}
+
+test "a neighbor can't tell who has taken a turn" with scenarios {
+  set_time_limit(5m)
+  two_worlds.run(play, worlds => {
+    ((_, elm), ann, bo, cy) = (with_elm(), joined("ann"), joined("bo"), joined("cy"))
+    signing_up = Server.turns.sign_up(elm, spell_at(march(2), "08:00"))
+    _ = worlds.secretly_either(
+      owner: ann,
+      outsiders: [cy, anonymous()],
+      () => ann.post_call(signing_up),
+      () => bo.post_call(signing_up),
+    )
+    _ = cy.send(Server.turns.offers(elm, 32))
+  })
+}
