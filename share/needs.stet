@@ -1,5 +1,6 @@
 // Which slots most need another volunteer.
 import ./averaging { SlotAverage }
+import ./slots { Spell }
 
 // One date could be a fluke, so a slot is asked for until it has this many in each direction.
 pub const enough_dates = 3
@@ -19,7 +20,8 @@ pub fn coverage(first_slot: Int, first: [SlotAverage?], second: [SlotAverage?]) 
 
 spec fn has_hole(slot: Coverage) -> Bool { slot.first_dates == 0 or slot.second_dates == 0 }
 
-pub fn most_needed(slots: [Coverage]) -> List<Coverage> {
+// `coming` has the turns that people have taken. A promise isn't a count, so it only settles a tie.
+pub fn most_needed(slots: [Coverage], coming: [Spell]) -> List<Coverage> {
   // Every hole is listed, ahead of every slot that has been counted both ways.
   claim every slot in slots {
     if has_hole(slot) { result.has(slot) }
@@ -35,6 +37,7 @@ pub fn most_needed(slots: [Coverage]) -> List<Coverage> {
   // Sorts are stable, so the last one matters most, and the clock settles any tie that's left.
   var needed = slots.filter(slot => slot.fewest_dates() < enough_dates)
   needed.sort_by(slot => slot.first_dates + slot.second_dates)
+  needed.sort_by(slot => coming.count(spell => spell.slot == slot.slot))
   needed.sort_by(slot => slot.fewest_dates())
   needed
 }

@@ -1,4 +1,5 @@
 import calls { Seen }
+import test_tabs { css }
 import server/scenarios { anonymous, wait }
 import server/two_worlds
 import ../share/street_plan { StreetPlan }
@@ -60,5 +61,37 @@ test "a neighbor can't tell who has taken a turn" with scenarios {
       () => bo.post_call(signing_up),
     )
     _ = cy.send(Server.turns.offers(elm, 32))
+  })
+}
+
+test "a neighbor takes a turn at a hole, and others are steered to the next one"
+    with scenarios, test_tabs {
+  set_time_limit(120s)
+  play(() => {
+    (_, elm) = with_elm()
+    (ann, bo) = (joined("ann").open_tab("/streets/{elm}"), joined("bo").open_tab("/streets/{elm}"))
+    ann.click(css(".needs li:first-child a"))
+    ann.click("Wed, Mar 3 Free")
+    expect ann.is_visible("Your turn")
+    wait(3s)
+    slots = bo.texts(css(".need strong"))
+    expect slots.first() == "7:15–7:30 AM" and slots.last() == "7:00–7:15 AM"
+    expect bo.texts(css(".needs li:last-child .badge")) == ["Someone's coming Wed, Mar 3"]
+
+    ann.click("Your turns")
+    ann.click("Drop Wed, Mar 3, 7:00–7:15 AM")
+    wait(3s)
+    expect bo.texts(css(".need strong")).first() == "7:00–7:15 AM"
+  })
+}
+
+test "a turn that has ended leads to a form with its date and time" with scenarios, test_tabs {
+  play(() => {
+    ((_, elm), ann) = (with_elm(), joined("ann"))
+    ann.send(Server.turns.sign_up(elm, spell_at(march(2), "07:30")))
+    wait(48h)
+    tab = ann.open_tab("/turns")
+    tab.click("Enter your count")
+    expect tab.value("Date") == "2027-03-02" and tab.value("Time") == "30"
   })
 }

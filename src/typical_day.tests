@@ -175,6 +175,7 @@ test "a bar leads to the counts that its average comes from" with scenarios, tes
     tab.click("Earlier slot")
     expect tab.is_visible("Average 40 · cars 28, trucks 4, bicycles 8")
     tab.visit("/streets/{elm}/slots/33")
-    expect tab.texts(css(".working strong")) == ["Average 45"] and tab.count(css(".empty")) == 1
+    expect tab.texts(css(".working strong")) == ["Average 45"]
+      and tab.count(css(".working .alert")) == 1
   })
 }

@@ -14,6 +14,7 @@ import ./reset_screens
 import ./slot_screen
 import ./street_form
 import ./streets_screen
+import ./turn_views
 import ./welcome { Welcome }
 
 // The page's settings, which an ordinary app leaves as they are.

@@ -1,5 +1,6 @@
 // A street's first screen, which has its typical weekday.
 import ../../src/streets
+import ../../src/turns
 import ../../src/typical_day
 import ./day_chart { DayChart }
 import ./findings { Findings }
@@ -9,6 +10,7 @@ import ./street_layout { StreetLayout }
 view DayScreen(id: Text) at "/streets/{id}" in StreetLayout {
   live street = await Server.streets.one(id)
   live day = await Server.typical_day.of_street(id)
+  live coming = await Server.turns.coming(id)
 
   <DayChart street={@street} day={@day}/>
   <div class="cards">
@@ -16,5 +18,5 @@ view DayScreen(id: Text) at "/streets/{id}" in StreetLayout {
     <Findings name={@street.plan.first_direction} profile={@day.first} hours={@day.hours}/>
     <Findings name={@street.plan.second_direction} profile={@day.second} hours={@day.hours}/>
   </div>
-  <NeedsList street={@street} day={@day}/>
+  <NeedsList street={@street} day={@day} coming={@coming}/>
 }

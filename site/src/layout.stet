@@ -40,6 +40,9 @@ pub view Shell(children: view()) in Layout {
         <NavLink href="/" is_current={@section == "streets"}>
           <Icon name={icons.signpost}/>"Streets"
         </NavLink>
+        <NavLink href="/turns" is_current={@section == "turns"}>
+          <Icon name={icons.hand}/>"Your turns"
+        </NavLink>
         <NavLink href="/dates" is_current={@section == "dates"}>
           <Icon name={icons.calendar_off}/>"Unusual dates"
         </NavLink>

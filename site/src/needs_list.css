@@ -17,5 +17,6 @@
 
 .need:hover { border-color: var(--ring) }
 .need small { color: var(--muted-foreground) }
+.need .badge { justify-self: start; margin-top: 0.2rem }
 .marker { position: absolute; inset: 0 auto 0 0; width: 0.85rem }
 .marker:not(.hatched) { background: var(--cars); opacity: 0.55 }

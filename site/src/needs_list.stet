@@ -1,15 +1,16 @@
 // The slots that most need another volunteer.
 import ../../share/needs { Coverage, enough_dates }
-import ../../share/slots { slot_label }
+import ../../share/slots { Spell, slot_label }
 import ../../share/street_plan { StreetPlan }
 import ../../src/composite { TypicalDay }
 import ../../src/streets { Street }
+import ./street_time { day_label }
 
 const shown_at_first = 8
 
-pub view NeedsList(street: Street, day: TypicalDay) {
-  live needed =
-    needs.most_needed(needs.coverage(day.hours.first_slot(), day.first.slots, day.second.slots))
+pub view NeedsList(street: Street, day: TypicalDay, coming: List<Spell>) {
+  live coverage = needs.coverage(day.hours.first_slot(), day.first.slots, day.second.slots)
+  live needed = needs.most_needed(@coverage, coming)
   var shows_all = false
 
   <section class="screen-only">
@@ -24,7 +25,15 @@ pub view NeedsList(street: Street, day: TypicalDay) {
     }
     <ol class="needs">
       for rank, need in @needed key need.slot {
-        if @shows_all or rank < shown_at_first { <li><NeedCard street={street} need={need}/></li> }
+        if @shows_all or rank < shown_at_first {
+          <li>
+            <NeedCard
+              street={street}
+              need={need}
+              next_turn={coming.first_where(spell => spell.slot == need.slot)}
+            />
+          </li>
+        }
       }
     </ol>
     if @needed.size > shown_at_first {
@@ -37,11 +46,14 @@ pub view NeedsList(street: Street, day: TypicalDay) {
   </section>
 }
 
-view NeedCard(street: Street, need: Coverage) {
+view NeedCard(street: Street, need: Coverage, next_turn: Spell?) {
   <a class="need" href="/streets/{street.id}/slots/{need.slot}">
     <i class="marker" class.hatched={need.fewest_dates() == 0}></i>
     <strong>{slot_label(need.slot)}</strong>
     <small>{shortfall(need, street.plan)}</small>
+    if next_turn is some(spell) {
+      <span class="badge success">"Someone's coming {day_label(spell.date)}"</span>
+    }
   </a>
 }
 

@@ -4,13 +4,16 @@ import extra/data_table { column }
 import ../../share/flow { in_tenths }
 import ../../share/slots { Slot, slot_label }
 import ../../src/streets
+import ../../src/turns
 import ../../src/typical_day { Working }
 import ./street_layout { StreetLayout }
 import ./street_time { date_label }
+import ./turn_views { TurnPicker }
 
 view SlotScreen(id: Text, slot: Slot) at "/streets/{id}/slots/{slot}" in StreetLayout {
   live street = await Server.streets.one(id)
   live workings = await Server.typical_day.workings(id, slot)
+  live offers = await Server.turns.offers(id, slot)
 
   <div class="row">
     <h2>{slot_label(slot)}</h2>
@@ -29,6 +32,9 @@ view SlotScreen(id: Text, slot: Slot) at "/streets/{id}/slots/{slot}" in StreetL
   <div class="cards roomy">
     for working in @workings key working.direction { <WorkingCard working={working}/> }
   </div>
+  if not @offers.is_empty() {
+    <TurnPicker street_id={id} slot={slot} offers={@offers}/>
+  }
 }
 
 view WorkingCard(working: Working) {
@@ -56,7 +62,7 @@ view WorkingCard(working: Working) {
       }
     </hgroup>
     if working.average is none {
-      <p class="empty">"Nobody has a count of this on an ordinary weekday yet."</p>
+      <p class="alert warning">"Not yet counted on an ordinary weekday."</p>
     } else {
       <data_table.Table
         table={@table}
