@@ -191,6 +191,19 @@ test "a neighbor corrects their count, and then deletes it" with scenarios, test
   })
 }
 
+test "the spreadsheet has every count, and a note can't run as a formula"
+    with scenarios, test_tabs {
+  play(() => {
+    ((_, elm), ann) = (with_elm(), joined("ann"))
+    sheet = sheet_at(february(6), "08:00", Tally { cars: 9, trucks: 2, bicycles: 1 })
+    ann.send(Server.counts.add(elm, Sheet { ..sheet, note: "=1+1" }))
+    tab = ann.open_tab("/streets/{elm}/counts")
+    tab.click("Download all")
+    expect tab.downloads()[0].text().lines()[1]
+      == `"2027-02-06","8:00–8:15 AM","Northbound","9","2","1","ann","'=1+1","Weekend",""`
+  })
+}
+
 // ## At the curb
 
 test "taps last through a reload and a lost signal, and are saved for the slot they began in"

@@ -77,6 +77,7 @@ test "a total appears when the last hole is filled, and goes when that date is s
     olga.send(Server.set_aside.add_date(february(4), "Detour"))
     wait(3s)
     expect finding(tab, "Both directions", "total") == no_total
+    expect tab.is_visible("Dates left out: Thu, Feb 4, 2027 (Detour); Wed, Feb 3, 2027 (Parade).")
   })
 }
 

@@ -1,4 +1,5 @@
 // Every count of a street, whether or not its typical day uses it.
+import browser
 import calls
 import icons { Icon }
 import extra/data_table { DataTable, FilterOption, column }
@@ -6,10 +7,11 @@ import ../../share/slots { slot_label }
 import ../../share/standing { Standing }
 import ../../src/account
 import ../../src/counts { ListedCount }
+import ../../src/set_aside
 import ./count_dialogs { CorrectCount, SetCountAside, describe }
+import ./spreadsheet
 import ./street_layout { StreetLayout }
 import ./street_time { date_label }
-import ../../src/set_aside
 
 view CountsScreen(id: Text) at "/streets/{id}/counts" in StreetLayout {
   live listed = await Server.counts.on_street(id)
@@ -33,6 +35,11 @@ view CountsScreen(id: Text) at "/streets/{id}/counts" in StreetLayout {
   var doubting: Text? = none
 
   <DataTable table={@table} label="Counts" empty="Nobody has counted here yet.">
+    view buttons() {
+      <button on.click={Files.download(File([spreadsheet.as_csv(@listed)], "traffic-counts.csv"))}>
+        <Icon name={icons.download}/>"Download all"
+      </button>
+    }
     view cell(count, field) {
       match field {
         "date" => "{date_label(count.date)}"

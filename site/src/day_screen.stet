@@ -1,4 +1,6 @@
 // A street's first screen, which has its typical weekday.
+import icons { Icon }
+import ../../src/set_aside { ListedDate }
 import ../../src/streets
 import ../../src/turns
 import ../../src/typical_day
@@ -6,11 +8,13 @@ import ./day_chart { DayChart }
 import ./findings { Findings }
 import ./needs_list { NeedsList }
 import ./street_layout { StreetLayout }
+import ./street_time { date_label }
 
 view DayScreen(id: Text) at "/streets/{id}" in StreetLayout {
   live street = await Server.streets.one(id)
   live day = await Server.typical_day.of_street(id)
   live coming = await Server.turns.coming(id)
+  live dates = await Server.set_aside.dates()
 
   <DayChart street={@street} day={@day}/>
   <div class="cards">
@@ -19,4 +23,25 @@ view DayScreen(id: Text) at "/streets/{id}" in StreetLayout {
     <Findings name={@street.plan.second_direction} profile={@day.second} hours={@day.hours}/>
   </div>
   <NeedsList street={@street} day={@day} coming={@coming}/>
+  <Method dates={@dates}/>
+}
+
+// A printout may be read by someone who has never seen the app, so it has to explain itself.
+view Method(dates: List<ListedDate>) {
+  live left_out = dates.map(it => "{date_label(it.unusual.date)} ({it.unusual.reason})")
+
+  <section>
+    <header>
+      <h2>"How these figures are made"</h2>
+      <button class="screen-only" on.click={Window.print()}>
+        <Icon name={icons.printer}/>"Print as a report"
+      </button>
+    </header>
+    <p class="muted">
+      "Neighbors count for a quarter of an hour at a time. People who count the same slot, date and direction are averaged as one observation, and each bar is the average of its observations from Monday to Friday. Nothing is guessed, so an uncounted slot stays a hole, and there's no daily total until every hole is filled. Figures are rounded last, so they may not quite add up."
+    </p>
+    if not dates.is_empty() {
+      <p class="muted">"Dates left out: {@left_out.join("; ")}."</p>
+    }
+  </section>
 }
