@@ -215,12 +215,13 @@ test "taps last through a reload and a lost signal, and are saved for the slot t
     tab.click("Count now")
     expect tab.is_visible("Count 9:00–9:15 AM") and tab.has_text(css(".alert"), "Outside the hours")
     tab.click("Count both directions")
-    for key in ["f", "f", "l"] { tab.press(key) }
+    for key in ["f", "f"] { tab.press(key) }
     for label in ["Cars, Northbound", "Trucks, Northbound", "Trucks, Southbound"] {
       tab.click(label)
     }
 
     tab.click("Undo last tap")
+    tab.press("l")
     tab.reload()
     tab.set_network(:offline)
     tab.double_click("Cars, Southbound")

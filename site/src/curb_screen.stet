@@ -3,6 +3,7 @@ import icons { Icon }
 import router
 import storage
 import widgets/dialog
+import widgets/shortcuts
 import widgets/toasts
 import ../../share/slots { slot_label }
 import ../../share/standing { Scope }
@@ -13,8 +14,9 @@ import ../../src/streets { Street }
 import ../../src/typical_day
 import ./clicker { Clicker, Tap, next_start }
 import ./layout { Field, Shell }
+import ./screen_lock
 import ./street_time { day_label, spell_at }
-import ./tap_pad { Countdown, TapPad }
+import ./tap_pad { Countdown, TapPad, key_commands }
 
 view CurbScreen(id: Text) at "/streets/{id}/count" in Shell {
   live street = await Server.streets.one(id)
@@ -22,13 +24,21 @@ view CurbScreen(id: Text) at "/streets/{id}/count" in Shell {
 
   // The taps are kept on the device, so that a reload or a lost signal doesn't waste the effort.
   live kept = storage.slot<Clicker?>("clicker-{id}", none, area: :unsent)
+  live commands = key_commands(@kept.value?.directions else [])
+  var listener = shortcuts.Listener()
   var now = Clock.now()
 
   task tick {
     loop {
-      await sleep(500ms)
+      await sleep(1s)
       @now = Clock.now()
     }
+  }
+
+  task stay_awake {
+    run while @kept.value?.stage(@now) is some(:waiting | :counting)
+
+    await screen_lock.hold_off()
   }
 
   fn add(tap: Tap) {
@@ -45,7 +55,10 @@ view CurbScreen(id: Text) at "/streets/{id}/count" in Shell {
   }
 
   <title>"Counting on {@street.plan.name}"</title>
-  <div class="lone-form stack">
+  <div
+    class="lone-form stack"
+    on.keydown={if not event.repeat and @listener.press(event, @commands) is some(tap) { add(tap) }}
+  >
     if @kept.value is some(current) {
       <Countdown plan={@street.plan} current={current} now={@now}/>
       <TapPad
@@ -123,6 +136,7 @@ view SaveForm(street: Street, finished: Clicker, on.save) {
     await on.save()
   }
 
+  <p class="muted">"Only save this if you watched for the whole quarter of an hour."</p>
   <form class="inline-form" on.submit={save(form)}>
     <Field label="Note" name="note" placeholder="Anything odd, such as rain"/>
     <button class="primary">"Save count"</button>

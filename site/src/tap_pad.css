@@ -1,7 +1,7 @@
 .countdown { justify-items: center; text-align: center }
 .countdown h1 { font-size: 2.5rem; font-variant-numeric: tabular-nums }
 
-.pad { display: grid; grid-auto-flow: column; grid-auto-columns: minmax(0, 1fr); grid-template-rows: auto 1.5fr 1fr 1fr; gap: 0.6rem; outline: none }
+.pad { display: grid; grid-auto-flow: column; grid-auto-columns: minmax(0, 1fr); grid-template-rows: auto 1.5fr 1fr 1fr; gap: 0.6rem }
 .pad-column { display: grid; grid-row: span 4; grid-template-rows: subgrid }
 h2 { font-size: 1rem; text-align: center }
 

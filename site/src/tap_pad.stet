@@ -17,6 +17,18 @@ table key_for(direction: Direction, vehicle: Vehicle) -> shortcuts.Keys {
   :second | :bicycle => "l"
 }
 
+pub fn key_commands(directions: [Direction]) -> List<Command<Tap>> {
+  var commands = List<Command<Tap>>()
+  for direction in directions {
+    for vehicle in Vehicle.all {
+      keys = key_for(direction, vehicle)
+      commands.push(Command { id: Tap { direction, vehicle }, label: vehicle.label, keys })
+    }
+  }
+
+  commands
+}
+
 fn icon_for(vehicle: Vehicle) -> icons.Drawing {
   match vehicle {
     :car => icons.car
@@ -36,7 +48,7 @@ pub view Countdown(plan: StreetPlan, current: Clicker, now: Moment) {
         :finished => "Time's up"
       }
     </h1>
-    <p>"{plan.name} · {day_label(@spell.date)}, {slot_label(@spell.slot)}"</p>
+    <p>{plan.name}<br/>"{day_label(@spell.date)}, {slot_label(@spell.slot)}"</p>
   </hgroup>
 }
 
@@ -46,22 +58,7 @@ fn minutes_and_seconds(left: Duration) -> Text {
 }
 
 pub view TapPad(plan: StreetPlan, current: Clicker, stage: Stage, on.tap: Tap) {
-  live commands = current.directions.flat_map(direction => Vehicle.all.map(vehicle => Command {
-    id: Tap { direction, vehicle },
-    label: vehicle.label,
-    keys: key_for(direction, vehicle),
-  }))
-
-  var listener = shortcuts.Listener()
-
-  <div
-    class="pad"
-    tabindex="-1"
-    autofocus={stage is :counting}
-    on.keydown={
-      if not event.repeat and @listener.press(event, @commands) is some(tap) { on.tap(tap) }
-    }
-  >
+  <div class="pad">
     for direction in current.directions {
       <div class="pad-column">
         <h2>{plan.direction_name(direction)}</h2>
