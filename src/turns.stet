@@ -2,6 +2,7 @@
 import calls
 import server/backend { Now, Tx, User }
 import ../share/slots { Slot, Spell }
+import ../share/standing { Standing }
 import ./access
 import ./account
 import ./state { State }
@@ -18,7 +19,9 @@ pub data ListedTurn {
   spell: Spell,
   volunteer: Text,
   is_mine: Bool,
+  is_today: Bool,
   has_ended: Bool,
+  standing: Standing,
 }
 
 // Returns the coming chances to count this slot for the typical day, starting with any under way.
@@ -62,7 +65,9 @@ export query list(user: User, now: Now, db: State) -> List<ListedTurn> {
       spell: turn.spell,
       volunteer: account.name_of(db, turn.volunteer_id),
       is_mine: turn.volunteer_id == user.id,
+      is_today: turn.spell.date == street_clock.current_spell(plan.zone, now).date,
       has_ended: street_clock.has_ended(turn.spell, plan.zone, now),
+      standing: access.scope(db, turn.street_id).standing(turn.spell, is_set_aside: false),
     }
   })
 

@@ -95,3 +95,13 @@ test "a turn that has ended leads to a form with its date and time" with scenari
     expect tab.value("Date") == "2027-03-02" and tab.value("Time") == "30"
   })
 }
+
+test "a volunteer is told if their turn's date has been set aside since" with scenarios, test_tabs {
+  play(() => {
+    ((olga, elm), ann) = (with_elm(), joined("ann"))
+    ann.send(Server.turns.sign_up(elm, spell_at(march(2), "07:30")))
+    olga.send(Server.set_aside.add_date(march(2), "Parade"))
+    expect ann.open_tab("/turns").is_visible("Date set aside")
+    expect ann.send(Server.turns.coming(elm)).is_empty()
+  })
+}

@@ -7,3 +7,6 @@
 .offer[aria-pressed=true] small { color: inherit }
 
 @media (max-width: 44rem) { .offers { grid-template-columns: repeat(2, 1fr) } }
+
+.turn { flex-wrap: wrap }
+.turn > div { flex: 1 1 15rem }

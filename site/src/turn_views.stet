@@ -74,8 +74,9 @@ view TurnList(listed: List<ListedTurn>) {
 view TurnRow(turn: ListedTurn) {
   live label = "{day_label(turn.spell.date)}, {slot_label(turn.spell.slot)}"
 
-  <li>
+  <li class="turn">
     <div><strong>{@label}</strong><small>{turn.street}</small></div>
+    if turn.standing is not :used { <span class="badge warning">{turn.standing.label}</span> }
     if not turn.is_mine {
       <span>{turn.volunteer}</span>
     } else {
@@ -86,7 +87,7 @@ view TurnRow(turn: ListedTurn) {
         >
           "Enter your count"
         </a>
-      } else {
+      } else if turn.is_today {
         <a class="button" href="/streets/{turn.street_id}/count">
           <Icon name={icons.timer}/>"Open the counter"
         </a>
