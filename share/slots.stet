@@ -30,7 +30,10 @@ pub fn Hours.slot_count(self) -> Int { (@end - @start) * slots_per_hour }
 
 pub fn Hours.has(self, slot: Slot) -> Bool { 0 <= slot - @first_slot() < @slot_count() }
 
-pub fn Hours.label(self) -> Text { "{hour_label(@start)} to {hour_label(@end)}" }
+pub fn Hours.label(self) -> Text {
+  if @slot_count() == slots_per_day { return "all 24 hours" }
+  "{hour_label(@start)} to {hour_label(@end)}"
+}
 
 pub fn hour_label(hour: Int) -> Text { "{on_clock_face(hour)} {half_of_day(hour)}" }
 
@@ -55,6 +58,7 @@ fn half_of_day(hour: Int) -> Text {
 }
 
 expect Hours { start: 7, end: 19 }.label() == "7 AM to 7 PM"
+expect Hours { start: 0, end: 24 }.label() == "all 24 hours"
 expect [0, 11, 12, 13, 24].map(hour_label) == ["12 AM", "11 AM", "12 PM", "1 PM", "12 AM"]
 expect slot_label(0) == "12:00–12:15 AM"
 expect slot_label(33) == "8:15–8:30 AM"

@@ -37,7 +37,8 @@ main { overflow-wrap: break-word }
 .account-name { max-width: 10rem; overflow: hidden; text-overflow: ellipsis }
 
 .cards { display: grid; grid-template-columns: repeat(auto-fit, minmax(min(13rem, 100%), 1fr)); gap: 1rem }
-.cards.roomy { grid-template-columns: repeat(auto-fit, minmax(min(24rem, 100%), 1fr)); align-items: start }
+.cards.roomy { grid-template-columns: repeat(auto-fit, minmax(min(24rem, 100%), 1fr)) }
+.cards > .stack { align-content: start; justify-content: stretch }
 
 /* A form that has a screen to itself. */
 .lone-form { width: 100%; max-width: 40rem; margin-inline: auto }

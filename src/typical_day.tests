@@ -159,7 +159,7 @@ test "the first screen gives a street's total only once both directions are full
 
     ann.send(Server.counts.add(elm, sheet_at(february(4), "08:15", none, cars(10))))
     wait(3s)
-    expect tab.texts(css(".progress")) == ["415 vehicles on a typical weekday"]
+    expect tab.texts(css(".progress")) == ["415 vehicles a weekday, 7 AM to 9 AM"]
     expect tab.texts(css(".peak")) == ["Busiest counted hour: 8:00–9:00 AM, 291 vehicles"]
   })
 }

@@ -38,7 +38,7 @@ view Method(dates: List<ListedDate>) {
       </button>
     </header>
     <p class="muted">
-      "Neighbors count for a quarter of an hour at a time. People who count the same slot, date and direction are averaged as one observation, and each bar is the average of its observations from Monday to Friday. Nothing is guessed, so an uncounted slot stays a hole, and there's no daily total until every hole is filled. Figures are rounded last, so they may not quite add up."
+      "Neighbors count for a quarter of an hour at a time. People who count the same slot, date and direction are averaged as one observation, and each bar is the average of its observations from Monday to Friday, leaving out any that an organizer has set aside. Nothing is guessed, so an uncounted slot stays a hole, and there's no daily total until every hole is filled. Figures are rounded last, so they may not quite add up."
     </p>
     if not dates.is_empty() {
       <p class="muted">"Dates left out: {@left_out.join("; ")}."</p>

@@ -17,7 +17,7 @@ pub view NeedsList(street: Street, day: TypicalDay, coming: List<Spell>) {
     <hgroup>
       <h2>"Where another volunteer is needed most"</h2>
       <p>
-        "Holes come first. After that, we aim for {enough_dates} different dates in every slot."
+        "Choose a slot to take a turn. Holes come first, and then those with under {enough_dates} dates."
       </p>
     </hgroup>
     if @needed.is_empty() {

@@ -16,8 +16,8 @@ view SlotScreen(id: Text, slot: Slot) at "/streets/{id}/slots/{slot}" in StreetL
   live offers = await Server.turns.offers(id, slot)
 
   <div class="row">
-    <h2>{slot_label(slot)}</h2>
-    <span class="end"></span>
+    <h2>"Weekdays, {slot_label(slot)}"</h2>
+    <a class="end" href="/streets/{id}">"Whole day"</a>
     if Slot.of(slot - 1) is some(earlier) and @street.plan.hours.has(earlier) {
       <a class="button icon" href="/streets/{id}/slots/{earlier}" aria-label="Earlier slot">
         <Icon name={icons.chevron_left}/>

@@ -44,7 +44,7 @@ view StreetCard(overview: Overview) {
     <Skyline profile={profile}/>
     <p class="progress">
       if profile.total is some(total) {
-        <span class="badge success">"{vehicles(total)} on a typical weekday"</span>
+        <span class="badge success">"{vehicles(total)} a weekday, {plan.hours.label()}"</span>
       } else {
         <span class="badge warning">
           "{profile.holes()} of {profile.slots.size} slots still empty"
