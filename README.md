@@ -16,10 +16,10 @@ For every change that the server can make (src/state.stet):
 - No count is saved unless the street's clock says that its slot has ended. Reading that clock is only tested.
 
 For the arithmetic (src/composite.stet and share/), whatever counts it's given:
-- In a slot and direction, each date gives one observation, which is the average of its counts, and the slot's figure is the average of those. It's never more than the most that someone saw. Picking out a slot's counts is only tested.
+- In a slot and direction, each date gives one observation, which is the average of its counts, and the slot's figure is the average of those. For each kind of vehicle, it's never more than the highest count. Picking out a slot's counts and passing on their numbers is only tested.
 - A count that's set aside, or is from a date that's set aside or a weekend, changes nothing in the typical day.
 - A direction has a daily total exactly when every slot in the chosen hours has an ordinary weekday's count, and the street has one exactly when both directions do.
-- The search for the busiest hour gives one with no holes, and no fully counted hour is busier. Adding the two directions together first is only tested.
+- The search for the busiest hour gives one with no holes, and no fully counted hour is busier. Giving it the right slots, and adding the two directions together, is only tested.
 - Given each slot's number of dates, the ranking of slots that need a volunteer has every hole, ahead of the rest.
 
 ## What's only tested

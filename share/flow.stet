@@ -23,7 +23,12 @@ pub fn Flow.parts_of(self, vehicle: Vehicle) -> Size {
   }
 }
 
-pub fn Flow.parts(self) -> Int { @cars + @trucks + @bicycles }
+pub fn Flow.parts(self) -> Int {
+  // The busiest hour's claims rely on this, so only this one would notice a kind being left out.
+  claim result == @parts_of(:car) + @parts_of(:truck) + @parts_of(:bicycle)
+
+  @cars + @trucks + @bicycles
+}
 
 pub fn Flow.plus(self, other: Flow) -> Flow {
   Flow {

@@ -11,6 +11,7 @@ pub data Profile { slots: List<SlotAverage?>, total: Flow?, busiest: BusiestHour
 
 pub fn Profile.new(slots: [SlotAverage?]) -> Profile {
   claim (result.total is none) == (any slot in slots { slot is none })
+  claim result.slots == slots and result.busiest == busiest_hour(slots)
 
   Profile { slots, total: total_of(slots), busiest: busiest_hour(slots) }
 }

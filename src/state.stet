@@ -154,7 +154,8 @@ pub State is saved_state.Stored {
 
     stay_visible = counts.all_changes(before.counts, (_, old_count, new_count) => {
       previous = old_count else return true
-      new_count is not none or not after.is_set_aside(previous)
+      new_count is not none
+        or (previous.set_aside_for is none and not dates_set_aside.has(previous.spell.date))
     })
 
     kept_visible = tx.keeps_rule("counts that are set aside are never deleted", stay_visible)
