@@ -38,6 +38,7 @@ A *slot* is a quarter of an hour on the clock, such as 8:00 to 8:15. A *count* i
 
 ## Other rules
 - Cars, trucks and bicycles are all vehicles, in totals and in the busiest hour.
+- Counters are asked to count buses as trucks, and vans and motorcycles as cars.
 - Of two equally busy hours, the earlier is shown.
 - Times are those on the street's own clocks, wherever the reader is.
 - No two streets have the same name, and nor do a street's two directions. Renaming a direction keeps its counts.

@@ -32,7 +32,11 @@ pub view CorrectCount(count: ListedCount, on.close) {
         <PassedField label="Bicycles" value={edit @draft.tally.bicycles}/>
       </div>
       <Field label="Note" value={edit @draft.note}/>
-      <p class="muted">"If the date, time or direction is wrong, delete it and enter it again."</p>
+      if count.set_aside_for is none {
+        <p class="muted">
+          "If the date, time or direction is wrong, delete it and enter it again."
+        </p>
+      }
       <footer>
         <button class="primary">"Save"</button>
         <button type="button" on.click={on.close()}>"Cancel"</button>

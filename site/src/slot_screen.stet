@@ -43,13 +43,8 @@ view WorkingCard(working: Working) {
     column("counted", "Counted", sortable: false, cell_class: "wrap"),
     column("parts", "Vehicles"),
   ]
-  live table = data_table.table(
-    working.dates,
-    line => "{line.date}",
-    @columns,
-    default_sort: "date",
-    is_paged: false,
-  )
+  live table =
+    data_table.table(working.dates, line => "{line.date}", @columns, default_sort: "date")
 
   <div class="card stack working">
     <hgroup>
@@ -64,12 +59,7 @@ view WorkingCard(working: Working) {
     if working.average is none {
       <p class="alert warning">"Not yet counted on an ordinary weekday."</p>
     } else {
-      <data_table.Table
-        table={@table}
-        label={working.direction}
-        cards={false}
-        style.max-height="24rem"
-      >
+      <data_table.Table table={@table} label={working.direction}>
         view cell(line, field) {
           match field {
             "date" => "{date_label(line.date)}"
@@ -78,6 +68,7 @@ view WorkingCard(working: Working) {
           }
         }
       </data_table.Table>
+      if @table.page_count > 1 { <data_table.Footer table={@table}/> }
     }
   </div>
 }
