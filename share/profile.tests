@@ -31,3 +31,18 @@ test "an hour with a hole isn't the busiest, however heavy the rest of it is" {
 test "the earlier of two equally busy hours is shown" {
   expect busiest_of([0, 2, 2, 2, 2, 2, 2, 0]) == (1, 8)
 }
+
+test "a tie goes to the earlier hour across a hole, and on a street where nothing passed" {
+  expect busiest_of([1, 2, 3, 4, none, 4, 3, 2, 1]) == (0, 10)
+  expect busiest_of([none, 0, 0, 0, 0, 0]) == (1, 0)
+}
+
+fn counted(cars: Int, trucks: Int, bicycles: Int, dates: Size) -> SlotAverage {
+  SlotAverage { flow: Flow(Tally { cars, trucks, bicycles }), dates }
+}
+
+test "the whole street has both directions' traffic, and a hole wherever either has one" {
+  (north, south) = (counted(10, 2, 3, dates: 4), counted(50, 7, 1, dates: 2))
+  expect both_ways(north, south) == counted(60, 9, 4, dates: 2)
+  expect both_ways(north, none) is none and both_ways(none, south) is none
+}
