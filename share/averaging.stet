@@ -1,17 +1,43 @@
 // How the counts of one slot, in one direction, become one figure.
 import time
 import ./flow { Flow, is_at_most, is_mean, mean, mean_is_bounded }
+import ./traffic { Vehicle }
 
 // The traffic on one date. It's what one person saw, or the average of what several did.
 pub data Observation { date: time.Date, flow: Flow }
 
 pub data SlotAverage { flow: Flow, dates: Size }
 
+// Each date that was counted, once.
+spec fn dates_in(seen: [Observation]) -> [time.Date] {
+  last = seen.last() else return []
+  earlier = dates_in(seen[..seen.size - 1])
+  if earlier.has(last.date) { earlier } else { earlier + [last.date] }
+}
+
+spec fn average_on(seen: [Observation], date: time.Date, vehicle: Vehicle) -> Int {
+  that_day = seen.filter(it => it.date == date)
+  that_day.sum(it => it.flow.parts_of(vehicle)) / max(that_day.size, 1)
+}
+
+// A slot that nobody has counted is a hole. Otherwise its figure, for each kind of vehicle, is the
+// average over its dates of each date's average. Both averages are rounded down to a whole part.
+pub spec fn is_average_of_dates(figure: SlotAverage?, seen: [Observation]) -> Bool {
+  average = figure else return seen.is_empty()
+  dates = dates_in(seen)
+  dates.size > 0
+    and average.dates == dates.size
+    and average.flow.cars == dates.sum(date => average_on(seen, date, :car)) / dates.size
+    and average.flow.trucks == dates.sum(date => average_on(seen, date, :truck)) / dates.size
+    and average.flow.bicycles == dates.sum(date => average_on(seen, date, :bicycle)) / dates.size
+}
+
 fn flows_on(seen: [Observation], date: time.Date) -> List<Flow> {
   seen.filter(it => it.date == date).map(it => it.flow)
 }
 
 fn dates_of(seen: [Observation]) -> List<time.Date> {
+  claim result == dates_in(seen)
   claim every one in seen { result.has(one.date) }
   claim every date in result { seen.any(it => it.date == date) }
   claim every later in 0..result.size {
@@ -39,11 +65,20 @@ pub fn one_per_date(seen: [Observation]) -> List<Observation> {
     is_mean(merged.flow, seen.filter(it => it.date == merged.date).map(it => it.flow))
   }
 
+  // The same, in the terms of `is_average_of_dates`.
+  claim result.map(it => it.date) == dates_in(seen)
+  claim every merged in result {
+    merged.flow.cars == average_on(seen, merged.date, :car)
+      and merged.flow.trucks == average_on(seen, merged.date, :truck)
+      and merged.flow.bicycles == average_on(seen, merged.date, :bicycle)
+  }
+
   dates_of(seen).map(date => Observation { date, flow: mean(flows_on(seen, date)) })
 }
 
 // Returns none for a hole.
 pub fn slot_average(seen: [Observation]) -> SlotAverage? {
+  claim is_average_of_dates(result, seen)
   claim (result is none) == seen.is_empty()
   claim if result is some(average) {
     is_mean(average.flow, one_per_date(seen).map(it => it.flow))
@@ -52,6 +87,12 @@ pub fn slot_average(seen: [Observation]) -> SlotAverage? {
 
   if seen.is_empty() { return none }
   observations = one_per_date(seen)
+  prove observations.sum(it => it.flow.cars)
+    == dates_in(seen).sum(date => average_on(seen, date, :car))
+  prove observations.sum(it => it.flow.trucks)
+    == dates_in(seen).sum(date => average_on(seen, date, :truck))
+  prove observations.sum(it => it.flow.bicycles)
+    == dates_in(seen).sum(date => average_on(seen, date, :bicycle))
   SlotAverage { flow: mean(observations.map(it => it.flow)), dates: observations.size }
 }
 

@@ -8,6 +8,10 @@ pub const parts_per_vehicle = 720_720
 pub data Flow { cars: Size, trucks: Size, bicycles: Size }
 
 pub fn Flow.new(tally: Tally) -> Flow {
+  claim result.cars == tally.cars * parts_per_vehicle
+    and result.trucks == tally.trucks * parts_per_vehicle
+    and result.bicycles == tally.bicycles * parts_per_vehicle
+
   Flow {
     cars: tally.cars * parts_per_vehicle,
     trucks: tally.trucks * parts_per_vehicle,

@@ -1,7 +1,7 @@
 // Stitches a street's counts into its typical weekday.
-import ../share/averaging { Observation, SlotAverage, slot_average }
+import ../share/averaging { Observation, SlotAverage, is_average_of_dates, slot_average }
 import ../share/flow { Flow }
-import ../share/profile { Profile, both_ways }
+import ../share/profile { Profile, both_ways, is_both_ways }
 import ../share/slots { Hours }
 import ../share/standing { Scope }
 import ../share/traffic { Direction }
@@ -32,7 +32,47 @@ spec fn has_no_holes(counts: [Count], scope: Scope, direction: Direction) -> Boo
   }
 }
 
+// What was seen in this slot and direction on ordinary weekdays.
+pub spec fn ordinary_sightings(
+  counts: [Count],
+  scope: Scope,
+  direction: Direction,
+  slot: Int,
+) -> [Observation] {
+  counts
+    .filter(it => it.direction == direction and it.spell.slot == slot and is_ordinary(it, scope))
+    .map(it => Observation { date: it.spell.date, flow: Flow(it.tally) })
+}
+
+// Whether there's a figure or a hole for each slot in the chosen hours, made from its own counts.
+spec fn are_figures(
+  slots: [SlotAverage?],
+  counts: [Count],
+  scope: Scope,
+  direction: Direction,
+) -> Bool {
+  Hours { start, end } = scope.hours
+  slots.size == (end - start) * 4 and every position, figure in slots {
+    is_average_of_dates(figure, ordinary_sightings(counts, scope, direction, start * 4 + position))
+  }
+}
+
+// Whether every slot, total and busiest hour in `day` is the one that these counts give.
+pub spec fn is_typical_day(day: TypicalDay, counts: [Count], scope: Scope) -> Bool {
+  TypicalDay { hours, first, second, both } = day
+  hours == scope.hours
+    and are_figures(first.slots, counts, scope, :first)
+    and are_figures(second.slots, counts, scope, :second)
+    and both.slots.size == first.slots.size
+    and (every at, slot in both.slots { is_both_ways(slot, first.slots[at], second.slots[at]) })
+    and first.adds_up()
+    and second.adds_up()
+    and both.adds_up()
+}
+
 pub fn stitch(counts: [Count], scope: Scope) -> TypicalDay {
+  claim is_typical_day(result, counts, scope)
+
   // A daily total appears exactly when no slot in the chosen hours is empty.
   claim (result.first.total is not none) == has_no_holes(counts, scope, :first)
   claim (result.second.total is not none) == has_no_holes(counts, scope, :second)
@@ -43,6 +83,8 @@ pub fn stitch(counts: [Count], scope: Scope) -> TypicalDay {
   second = averages(used, scope.hours, :second)
   proof holes_are_uncounted(counts, scope, :first, used, first)
   proof holes_are_uncounted(counts, scope, :second, used, second)
+  proof figures_are_ordinary(counts, scope, :first, used, first)
+  proof figures_are_ordinary(counts, scope, :second, used, second)
   both = List.filled_by(first.size, position => both_ways(first[position], second[position]))
   TypicalDay {
     hours: scope.hours,
@@ -54,6 +96,9 @@ pub fn stitch(counts: [Count], scope: Scope) -> TypicalDay {
 
 fn averages(used: [Count], hours: Hours, direction: Direction) -> List<SlotAverage?> {
   claim has_holes_of(result, used, hours, direction)
+  claim every position, figure in result {
+    is_average_of_dates(figure, sightings(used, direction, hours.start * 4 + position))
+  }
 
   List.filled_by(
     hours.slot_count(),
@@ -63,6 +108,7 @@ fn averages(used: [Count], hours: Hours, direction: Direction) -> List<SlotAvera
 
 pub fn seen_in(used: [Count], direction: Direction, slot: Int) -> List<Observation> {
   claim result.is_empty() != has_count(used, direction, slot)
+  claim result == sightings(used, direction, slot)
 
   used
     .filter(count => count.spell.slot == slot and count.direction == direction)
@@ -93,6 +139,12 @@ spec fn has_count(used: [Count], direction: Direction, slot: Int) -> Bool {
   any count in used { count.direction == direction and count.spell.slot == slot }
 }
 
+spec fn sightings(used: [Count], direction: Direction, slot: Int) -> [Observation] {
+  used
+    .filter(it => it.direction == direction and it.spell.slot == slot)
+    .map(it => Observation { date: it.spell.date, flow: Flow(it.tally) })
+}
+
 spec fn has_holes_of(
   slots: [SlotAverage?],
   used: [Count],
@@ -119,4 +171,48 @@ proof fn holes_are_uncounted(
     (slots[position] is not none)
       == is_counted(counts, scope, direction, scope.hours.start * 4 + position)
   }
+}
+
+proof fn figures_are_ordinary(
+  counts: [Count],
+  scope: Scope,
+  direction: Direction,
+  used: [Count],
+  slots: [SlotAverage?],
+) {
+  spec first_slot = scope.hours.start * 4
+
+  require used == counts.filter(count => is_used(count, scope))
+  require slots.size == scope.hours.slot_count()
+  require every position, figure in slots {
+    is_average_of_dates(figure, sightings(used, direction, first_slot + position))
+  }
+
+  claim are_figures(slots, counts, scope, direction)
+
+  prove every position in 0..slots.size {
+    sightings(used, direction, first_slot + position)
+      == ordinary_sightings(counts, scope, direction, first_slot + position)
+  } by {
+    used_are_ordinary(counts, scope, direction, first_slot + position)
+  }
+}
+
+proof fn used_are_ordinary(counts: [Count], scope: Scope, direction: Direction, slot: Int) {
+  require scope.hours.start * 4 <= slot < scope.hours.end * 4
+  claim sightings(counts.filter(count => is_used(count, scope)), direction, slot)
+    == ordinary_sightings(counts, scope, direction, slot)
+
+  prove every count in counts {
+    if count.spell.slot == slot { is_used(count, scope) == is_ordinary(count, scope) }
+  }
+
+  prove identical(
+    counts
+      .filter(count => is_used(count, scope))
+      .filter(it => it.direction == direction and it.spell.slot == slot),
+    counts.filter(
+      it => it.direction == direction and it.spell.slot == slot and is_ordinary(it, scope)
+    ),
+  )
 }

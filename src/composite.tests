@@ -21,32 +21,114 @@ fn saved(drawn: Drawn) -> Count {
   }
 }
 
-fn plain_average(all: [Drawn], parade: Day, direction: Direction, slot: Int) -> F64? {
-  var total = 0.0, dates = 0
-  for day in 3..=5 {
-    that_day = all.filter(
-      it => (it.day, it.slot, it.direction) == (day, slot, direction) and not it.is_doubted
-    )
-    if day == parade or that_day.is_empty() { continue }
-    vehicles = that_day.sum(it => it.tally.cars + it.tally.trucks + it.tally.bicycles)
-    total += F64(vehicles) / F64(that_day.size)
-    dates += 1
+// Cars, trucks and bicycles.
+type Mix = [F64; 3]
+
+data PlainSlot { mix: Mix, dates: Int }
+
+fn added(mixes: [Mix], divided_by: Int = 1) -> Mix {
+  var total = [0.0; 3]
+  for mix in mixes {
+    for kind in 0..3 { total[kind] += mix[kind] / F64(divided_by) }
   }
 
-  if dates == 0 { none } else { total / F64(dates) }
+  total
+}
+
+fn plain_average(all: [Count], parade: Day, direction: Direction, slot: Int) -> PlainSlot? {
+  var by_date = List<Mix>()
+  for day in 3..=5 {
+    spell = Spell { date: february(day), slot }
+    that_day =
+      all.filter(it => it.spell == spell and it.direction == direction and it.set_aside_for is none)
+    if day == parade or that_day.is_empty() { continue }
+    mixes = that_day.map(it => [F64(it.tally.cars), F64(it.tally.trucks), F64(it.tally.bicycles)])
+    by_date.push(added(mixes, divided_by: mixes.size))
+  }
+
+  if by_date.is_empty() { return none }
+  PlainSlot { mix: added(by_date, divided_by: by_date.size), dates: by_date.size }
+}
+
+fn plain_both_ways(first: PlainSlot?, second: PlainSlot?) -> PlainSlot? {
+  (some(one), some(other)) = (first, second) else return none
+  PlainSlot { mix: added([one.mix, other.mix]), dates: min(one.dates, other.dates) }
+}
+
+fn plain_total(slots: [PlainSlot?]) -> Mix? {
+  known = slots.filter_map(slot => slot?.mix)
+  if known.size == slots.size { added(known) } else { none }
+}
+
+const tolerance = 0.00001
+
+fn plain_busiest_start(slots: [PlainSlot?]) -> Int? {
+  by_start = List.filled_by(slots.size - 3, start => plain_total(slots[start..start + 4])?.sum())
+  var most = 0.0
+  for vehicles in by_start { most = max(most, vehicles else 0.0) }
+  by_start.find_where(hour => hour is some(vehicles) and vehicles > most - tolerance)
+}
+
+fn agrees(flow: Flow?, expected: Mix?) -> Bool {
+  (some(known), some(mix)) = (flow, expected) else return flow is none and expected is none
+  for kind, parts in [known.cars, known.trucks, known.bicycles] {
+    if (F64(parts) / F64(parts_per_vehicle) - mix[kind]).abs() >= tolerance { return false }
+  }
+
+  true
+}
+
+fn expect_profile(profile: Profile, expected: [PlainSlot?]) {
+  expect profile.slots.size == expected.size
+  for position, slot in profile.slots {
+    expect agrees(slot?.flow, expected[position]?.mix) and slot?.dates == expected[position]?.dates
+    if slot is some(average) and expected[position] is some(plain) {
+      expect (F64(average.flow.parts()) / F64(parts_per_vehicle) - plain.mix.sum()).abs()
+        < tolerance
+    }
+  }
+
+  expect agrees(profile.total, plain_total(expected))
+  expect profile.busiest?.position == plain_busiest_start(expected)
+  if profile.busiest is some(hour) {
+    expect agrees(hour.flow, plain_total(expected[hour.position..hour.position + 4]))
+  }
+}
+
+fn expect_plain_day(all: [Count], parade: Day, hours: Hours) {
+  day = stitch(all, Scope { hours, dates_set_aside: [february(parade)] })
+  slots = List.filled_by((hours.end - hours.start) * 4, position => hours.start * 4 + position)
+  first = slots.map(slot => plain_average(all, parade, :first, slot))
+  second = slots.map(slot => plain_average(all, parade, :second, slot))
+  expect day.hours == hours
+  expect_profile(day.first, first)
+  expect_profile(day.second, second)
+  expect_profile(day.both, List.filled_by(slots.size, at => plain_both_ways(first[at], second[at])))
 }
 
 test "every slot matches a plain average of averages" (all: List<Drawn>, parade: Day) {
-  scope = Scope { hours: Hours { start: 8, end: 9 }, dates_set_aside: [february(parade)] }
-  day = stitch(all.map(saved), scope)
-  for (direction, profile) in [(Direction.first, day.first), (Direction.second, day.second)] {
-    expect profile.slots.size == 4
-    for position, slot in profile.slots {
-      expected = plain_average(all, parade, direction, 32 + position)
-      expect (slot is none) == (expected is none)
-      if slot is some(average) and expected is some(vehicles) {
-        expect (F64(average.flow.parts()) / F64(parts_per_vehicle) - vehicles).abs() < 0.00001
-      }
-    }
+  expect_plain_day(all.map(saved), parade, Hours { start: 8, end: 9 })
+}
+
+type Few = Int where 0 <= it <= 2
+type Extras = List<Drawn> where it.size <= 8
+
+// Scattered counts seldom fill a day, so this one starts with a Wednesday on which every slot was
+// counted both ways, apart from those in `gaps`. Its traffic is so light that hours often tie.
+test "a day that's full, or nearly so, has the plain version's totals and busiest hours" (
+  wednesday: [(Few, Few, Few); 16],
+  gaps: (u8?, u8?),
+  extras: Extras,
+  parade: Day,
+) {
+  var all = extras.map(saved)
+  for index, (cars, trucks, bicycles) in wednesday {
+    if [gaps.0, gaps.1].any(gap => gap is some(at) and at % 16 == index) { continue }
+    (direction, tally) = (Direction.all[index % 2], Tally { cars, trucks, bicycles })
+    var count = saved(Drawn { day: 3, slot: 32, direction, tally, is_doubted: false })
+    count.spell.slot += index / 2
+    all.push(count)
   }
+
+  expect_plain_day(all, parade, Hours { start: 8, end: 10 })
 }
