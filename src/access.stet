@@ -27,6 +27,13 @@ pub fn street(db: State, id: Str) -> StreetPlan {
 
 // By id, in the order that they were saved.
 pub fn counts_on(db: State, street_id: Str) -> Map<Text, Count> {
+  // It has every count of this street, just as it's saved, and no other.
+  claim every id: Text {
+    if db.counts.row(id) is some(saved) and saved.street_id == street_id { result.get(id) == saved }
+  }
+
+  claim every id, count in result { db.counts.row(id) == count and count.street_id == street_id }
+
   var counts = Map<Text, Count>()
   for row in db.counts.all_with_key(it => it.street, street_id) { counts[row.key()] = row.value() }
   counts
@@ -61,11 +68,23 @@ pub fn counts_made_on(db: State, date: time.Date) -> Int { db.counts.count_by(it
 // Everyone who has joined sees them, and why.
 
 pub fn dates_set_aside(db: State) -> Map<time.Date, Reason> {
+  claim every date: time.Date { result.get(date) == db.dates_set_aside.row(date) }
+
   var reasons = Map<time.Date, Reason>()
   for row in db.dates_set_aside.all() { reasons[row.key()] = row.value() }
   reasons
 }
 
+// Whether it has this street's hours, and exactly the dates that are set aside.
+pub spec fn is_scope_of(found: Scope, db: State, street_id: Str) -> Bool {
+  db.streets.row(street_id)?.plan.hours == found.hours and every date: time.Date {
+    found.dates_set_aside.has(date) == (db.dates_set_aside.row(date) is not none)
+  }
+}
+
 pub fn scope(db: State, street_id: Str) -> Scope {
+  claim fails == (db.streets.row(street_id) is none)
+  claim if succeeds { is_scope_of(result, db, street_id) }
+
   Scope { hours: street(db, street_id).hours, dates_set_aside: db.dates_set_aside.all().keys() }
 }

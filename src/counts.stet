@@ -36,8 +36,53 @@ pub ListedCount is fields.Fields
 
 const oldest_days = 366
 
+// Whether it says who saw what, when and in which direction, just as that's saved.
+spec fn ListedCount.shows(self, saved: Count, db: State) -> Bool {
+  street = db.streets.row(saved.street_id) else return false
+  direction = match saved.direction {
+    :first => street.plan.first_direction
+    :second => street.plan.second_direction
+  }
+
+  @reading.tally == saved.tally
+    and @reading.note == saved.note
+    and @date == saved.spell.date
+    and @slot == saved.spell.slot
+    and @direction == direction
+    and @counter == (db.names.row(saved.counter_id) else "")
+}
+
+// Whether it's marked as set aside, with the organizer's reason, exactly when it or its date is.
+spec fn ListedCount.is_marked_like(self, saved: Count, db: State) -> Bool {
+  reason = saved.set_aside_for else db.dates_set_aside.row(saved.spell.date)
+  @set_aside_for == reason
+    and (@standing is :count_set_aside | :date_set_aside) == (reason is not none)
+}
+
 // The latest come first.
 export query on_street(user: User, db: State, street_id: Text) -> List<ListedCount> {
+  claim fails == (db.streets.row(street_id) is none)
+
+  // Whoever asks, every count of the street is listed, even if it or its date is set aside.
+  claim if succeeds {
+    every id: Text {
+      if db.counts.row(id)?.street_id == street_id {
+        any listed in result { listed.id == id }
+      }
+    }
+  }
+
+  // Nothing else is listed, and nothing twice.
+  claim if succeeds { result.all_distinct(listed => listed.id) }
+  claim if succeeds {
+    every listed in result {
+      db.counts.row(listed.id) is some(saved)
+        and saved.street_id == street_id
+        and listed.shows(saved, db)
+        and listed.is_marked_like(saved, db)
+    }
+  }
+
   plan = access.street(db, street_id)
   (scope, reasons) = (access.scope(db, street_id), access.dates_set_aside(db))
   listed = access.counts_on(db, street_id).map((id, count) => ListedCount {

@@ -1,10 +1,12 @@
 import calls { Edit }
 import test_tabs { css }
 import server/scenarios { becomes_true }
+import ../share/street_plan { StreetPlan }
+import ../share/traffic { Tally }
 import ./account { joined }
 import ./counts { cars, february, latest_count, sheet_at, table_rows }
 import ./main { play }
-import ./streets { with_elm }
+import ./streets { elm_plan, with_elm }
 
 test "a date's counts stay visible while it's set aside, and it can be brought back"
     with scenarios, test_tabs {
@@ -113,5 +115,24 @@ test "a count isn't set aside if it was corrected after the organizer saw it" wi
     expect olga.send(
       Server.set_aside.add_count(count.id, Seen.of(count.reading), "A typo?")
     ) fails e and e.code == "changed_elsewhere"
+  })
+}
+
+test "a street lists all of its own counts as they were saved, whatever is set aside"
+    with scenarios {
+  play(() => {
+    ((olga, elm), ann) = (with_elm(), joined("ann"))
+    oak = olga.send(Server.streets.add(StreetPlan { ..elm_plan(), name: "Oak Avenue" }))
+    mixed = Tally { cars: 9, trucks: 2, bicycles: 1 }
+    ann.send(Server.counts.add(elm, sheet_at(february(2), "08:00", mixed, cars(4))))
+    ann.send(Server.counts.add(oak, sheet_at(february(2), "08:00", cars(70))))
+    doubted = latest_count(olga, elm)
+    olga.send(Server.set_aside.add_count(doubted.id, Seen.of(doubted.reading), "A typo?"))
+    olga.send(Server.set_aside.add_date(february(2), "Parade"))
+
+    listed = joined("bo").send(Server.counts.on_street(elm))
+    expect listed.map(count => count.reading.tally) == [mixed, cars(4)]
+    expect listed.map(count => count.set_aside_for else "") == ["A typo?", "Parade"]
+    expect latest_count(ann, oak).standing is :date_set_aside
   })
 }
