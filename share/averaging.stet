@@ -9,13 +9,13 @@ pub data Observation { date: time.Date, flow: Flow }
 pub data SlotAverage { flow: Flow, dates: Size }
 
 // Each date that was counted, once.
-spec fn dates_in(seen: [Observation]) -> [time.Date] {
+pub spec fn dates_in(seen: [Observation]) -> [time.Date] {
   last = seen.last() else return []
   earlier = dates_in(seen[..seen.size - 1])
   if earlier.has(last.date) { earlier } else { earlier + [last.date] }
 }
 
-spec fn average_on(seen: [Observation], date: time.Date, vehicle: Vehicle) -> Int {
+pub spec fn average_on(seen: [Observation], date: time.Date, vehicle: Vehicle) -> Int {
   that_day = seen.filter(it => it.date == date)
   that_day.sum(it => it.flow.parts_of(vehicle)) / max(that_day.size, 1)
 }

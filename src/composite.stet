@@ -133,13 +133,13 @@ pub proof fn unusual_counts_change_nothing(
     == others.filter(count => is_used(count, scope))
 }
 
-// ## Steps in the proof of `stitch`
+// ## Steps in the proofs of `stitch` and of the workings
 
 spec fn has_count(used: [Count], direction: Direction, slot: Int) -> Bool {
   any count in used { count.direction == direction and count.spell.slot == slot }
 }
 
-spec fn sightings(used: [Count], direction: Direction, slot: Int) -> [Observation] {
+pub spec fn sightings(used: [Count], direction: Direction, slot: Int) -> [Observation] {
   used
     .filter(it => it.direction == direction and it.spell.slot == slot)
     .map(it => Observation { date: it.spell.date, flow: Flow(it.tally) })
@@ -215,4 +215,40 @@ proof fn used_are_ordinary(counts: [Count], scope: Scope, direction: Direction, 
       it => it.direction == direction and it.spell.slot == slot and is_ordinary(it, scope)
     ),
   )
+}
+
+// `typical_day.workings` narrows the counts to one slot first, and ends up with those that `stitch` uses.
+pub proof fn narrowed_are_ordinary(counts: [Count], scope: Scope, direction: Direction, slot: Int) {
+  spec used = counts.filter(count => count.spell.slot == slot and is_used(count, scope))
+
+  require scope.hours.start * 4 <= slot < scope.hours.end * 4
+
+  claim sightings(used, direction, slot) == ordinary_sightings(counts, scope, direction, slot)
+
+  prove every count in counts {
+    if count.spell.slot == slot {
+      is_used(count, scope) == is_ordinary(count, scope)
+    }
+  }
+
+  two_filters_are_one(
+    counts,
+    count => count.spell.slot == slot and is_used(count, scope),
+    it => it.direction == direction and it.spell.slot == slot,
+    it => it.direction == direction and it.spell.slot == slot and is_ordinary(it, scope),
+  )
+}
+
+proof fn two_filters_are_one(
+  counts: [Count],
+  first: fn(Count) -> Bool,
+  second: fn(Count) -> Bool,
+  both: fn(Count) -> Bool,
+) {
+  require every count in counts { (first(count) and second(count)) == both(count) }
+  claim identical(counts.filter(first).filter(second), counts.filter(both))
+
+  if not counts.is_empty() {
+    two_filters_are_one(counts[..counts.size - 1], first, second, both)
+  }
 }

@@ -180,3 +180,21 @@ test "a bar leads to the counts that its average comes from" with scenarios, tes
       and tab.count(css(".working .alert")) == 1
   })
 }
+
+test "every slot's workings have its bar's figure, and none outside the hours has one"
+    with scenarios {
+  play(() => {
+    (olga, ann, elm) = counted_elm()
+    oak = olga.send(Server.streets.add(StreetPlan { ..elm_plan(), name: "Oak Avenue" }))
+    ann.send(Server.counts.add(oak, sheet_at(february(4), "08:15", cars(7), cars(7))))
+    ann.send(Server.counts.add(elm, sheet_at(february(4), "09:00", cars(7), cars(7))))
+    day = ann.send(Server.typical_day.of_street(elm))
+    for position in 0..8 {
+      expect ann.send(Server.typical_day.workings(elm, 28 + position)).map(it => it.average)
+        == [day.first.slots[position], day.second.slots[position]]
+    }
+
+    expect day.second.slots[5] is none
+    expect ann.send(Server.typical_day.workings(elm, 36)).all(it => it.average is none)
+  })
+}
