@@ -217,7 +217,8 @@ proof fn used_are_ordinary(counts: [Count], scope: Scope, direction: Direction, 
   )
 }
 
-// `typical_day.workings` narrows the counts to one slot first, and ends up with those that `stitch` uses.
+// `typical_day.workings` narrows the counts to one slot first, and ends up with those that `stitch`
+// uses.
 pub proof fn narrowed_are_ordinary(counts: [Count], scope: Scope, direction: Direction, slot: Int) {
   spec used = counts.filter(count => count.spell.slot == slot and is_used(count, scope))
 
@@ -226,9 +227,7 @@ pub proof fn narrowed_are_ordinary(counts: [Count], scope: Scope, direction: Dir
   claim sightings(used, direction, slot) == ordinary_sightings(counts, scope, direction, slot)
 
   prove every count in counts {
-    if count.spell.slot == slot {
-      is_used(count, scope) == is_ordinary(count, scope)
-    }
+    if count.spell.slot == slot { is_used(count, scope) == is_ordinary(count, scope) }
   }
 
   two_filters_are_one(

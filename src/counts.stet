@@ -100,8 +100,56 @@ export query on_street(user: User, db: State, street_id: Text) -> List<ListedCou
   listed.sorted_by(count => (-count.date.day_number(), -count.slot))
 }
 
+// The count that this sheet has for one direction, if that was watched.
+spec fn Sheet.count(self, street_id: Text, counter_id: Text, direction: Direction) -> Count? {
+  tally = try match direction {
+    :first => @first
+    :second => @second
+  }
+
+  Count { street_id, counter_id, spell: @spell, direction, tally, note: @note }
+}
+
+spec fn is_saved(db: State, sent: Count?) -> Bool {
+  sent is none or any id: Text { db.counts.row(id) == sent }
+}
+
+spec fn is_repeated(db: State, sent: Count?) -> Bool {
+  sent is some(count) and any id: Text {
+    db.counts.row(id) is some(saved)
+      and saved.street_id == count.street_id
+      and saved.counter_id == count.counter_id
+      and saved.spell == count.spell
+      and saved.direction == count.direction
+  }
+}
+
+spec fn is_timely(spell: Spell, zone: Str, now: Moment) -> Bool {
+  street_clock.has_ended(spell, zone, now)
+    and time.days_between(spell.date, street_clock.current_spell(zone, now).date) <= 366
+}
+
 // Saves a count for each direction on the sheet, or none if either is refused.
 export mutation add(user: User, edit db: State, edit tx: Tx, street_id: Text, sheet: Sheet) {
+  spec first = sheet.count(street_id, user.id, :first)
+  spec second = sheet.count(street_id, user.id, :second)
+
+  // Every good sheet is accepted, and no other.
+  claim succeeds
+    == ((old db).streets.row(street_id) is some(street)
+      and is_timely(sheet.spell, street.plan.zone, (old tx).now)
+      and (first is not none or second is not none)
+      and not is_repeated(old db, first)
+      and not is_repeated(old db, second))
+
+  // What's on the sheet is saved just as it was sent, and no other count is added or changed.
+  claim if succeeds { is_saved(db, first) and is_saved(db, second) }
+  claim every id: Text {
+    db.counts.row(id) == (old db).counts.row(id)
+      or ((old db).counts.row(id) is none
+        and (db.counts.row(id) == first or db.counts.row(id) == second))
+  }
+
   plan = access.street(db, street_id)
   check_sheet(sheet, plan, tx.now)
   db.drop_turn(user, sheet.spell, street_id)
@@ -142,6 +190,14 @@ fn check_sheet(sheet: Sheet, plan: StreetPlan, now: Moment) {
 }
 
 export mutation correct(user: User, edit db: State, id: Text, edited: Edit<Reading>) -> Reading {
+  // The new numbers and note are saved, and nothing else about this count or any other changes.
+  claim if succeeds {
+    (old db).counts.row(id) is some(was)
+      and result == edited.over(Reading { tally: was.tally, note: was.note })
+      and db.counts.row(id) == Count { ..was, tally: result.tally, note: result.note }
+      and db.counts.differs_only_at((old db).counts, id)
+  }
+
   saved = access.own_count(db, user, id)
   reading = edited.over(Reading(saved))
   db.counts.put(id, Count { ..saved, tally: reading.tally, note: reading.note })
@@ -149,6 +205,10 @@ export mutation correct(user: User, edit db: State, id: Text, edited: Edit<Readi
 }
 
 export mutation delete(user: User, edit db: State, id: Text, seen: Seen<Reading>) {
+  claim if succeeds {
+    db.counts.row(id) is none and db.counts.differs_only_at((old db).counts, id)
+  }
+
   saved = access.own_count(db, user, id)
   seen.check_unchanged(Reading(saved))
   if db.is_set_aside(saved) {

@@ -61,6 +61,8 @@ test "a count needs an account, a street, a direction and a recent date" with sc
       and e.message == "Choose at least one direction."
     long_ago = sheet_at(time.Date { year: 2026, month: 2, day: 27 }, "08:00", cars(5))
     expect ann.send(Server.counts.add(elm, long_ago)) fails e and e.message.contains("a year ago")
+    oldest = sheet_at(time.Date { year: 2026, month: 2, day: 28 }, "08:00", cars(5))
+    ann.send(Server.counts.add(elm, oldest))
   })
 }
 

@@ -23,6 +23,15 @@ export query dates(db: State) -> List<ListedDate> {
 }
 
 export mutation add_date(_: Staff, edit db: State, date: time.Date, reason: Reason) {
+  // An organizer can set aside any date that isn't already, and that touches no count.
+  claim succeeds == ((old db).dates_set_aside.row(date) is none)
+  claim if succeeds {
+    db.dates_set_aside.row(date) == reason
+      and db.dates_set_aside.differs_only_at((old db).dates_set_aside, date)
+  }
+
+  claim identical(db.counts, (old db).counts)
+
   if access.dates_set_aside(db).has(date) {
     fail calls.invalid("That date has already been set aside.", field: "date")
   }
@@ -31,18 +40,37 @@ export mutation add_date(_: Staff, edit db: State, date: time.Date, reason: Reas
 }
 
 export mutation restore_date(_: Staff, edit db: State, seen: Seen<UnusualDate>) {
+  // Just that date comes back, and no count is touched.
+  claim if succeeds { db.dates_set_aside.row(seen.value.date) is none }
+  claim every other: time.Date {
+    other == seen.value.date or db.dates_set_aside.row(other) == (old db).dates_set_aside.row(other)
+  }
+
+  claim identical(db.counts, (old db).counts)
+
   date = seen.value.date
   reason = access.dates_set_aside(db).get(date) else return
   seen.check_unchanged(UnusualDate { date, reason })
   db.dates_set_aside.remove(date)
 }
 
+// Whether one count has been set aside for this reason, or brought back, with no other change.
+spec fn is_marked(db: State, before: State, id: Str, set_aside_for: Reason?) -> Bool {
+  before.counts.row(id) is some(was)
+    and db.counts.row(id) == Count { ..was, set_aside_for }
+    and db.counts.differs_only_at(before.counts, id)
+}
+
 // Its counter may have corrected it meanwhile, so this takes the numbers that the organizer saw.
 export mutation add_count(_: Staff, edit db: State, id: Text, seen: Seen<Reading>, reason: Reason) {
+  claim if succeeds { is_marked(db, old db, id, reason) }
+
   mark_count(edit db, id, seen, reason)
 }
 
 export mutation restore_count(_: Staff, edit db: State, id: Text, seen: Seen<Reading>) {
+  claim if succeeds { is_marked(db, old db, id, none) }
+
   mark_count(edit db, id, seen, none)
 }
 
