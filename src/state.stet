@@ -127,6 +127,18 @@ pub State is saved_state.Stored {
       tx.keeps_rule("only its counter can save, correct or delete a count", only_own_counts)
     proved require kept_own_counts
 
+    // Otherwise a count could be moved off a date that's set aside, or out of its street's list.
+    stay_put = counts.all_changes(before.counts, (_, old_count, new_count) => {
+      (some(was), some(now)) = (old_count, new_count) else return true
+      now.street_id == was.street_id and now.spell == was.spell and now.direction == was.direction
+    })
+
+    kept_in_place = tx.keeps_rule(
+      "a saved count never moves to another street, date, slot or direction",
+      stay_put,
+    )
+    proved require kept_in_place
+
     have_ended = counts.all_new_values(
       before.counts,
       count => (count.street_id, count.spell),
@@ -165,10 +177,11 @@ pub State is saved_state.Stored {
       key.0 == tx.user_id or (new_street is none and old_street is some(id) and not streets.has(id))
     })
 
-    tx.guard_rule(
+    kept_turns = tx.keeps_rule(
       "only you can take or drop your turn, unless its street is removed",
       only_own_turns,
     )
+    proved require kept_turns
   }
 
   // These are proved too, and a release tests them on the rows that it starts with.

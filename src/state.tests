@@ -52,6 +52,21 @@ test "only its counter can save, correct or delete a count" {
   expect not is_allowed(user_id, db => db.counts.put("ann's", count_by("bo")))
 }
 
+test "a saved count never moves to another street, date, slot or direction" {
+  on_parade_day = Count { ..count_by("ann"), spell: spell_at(february(2), "08:00") }
+  for moved in [
+    Count { ..on_parade_day, street_id: "oak" },
+    Count { ..on_parade_day, spell: spell_at(february(3), "08:00") },
+    Count { ..on_parade_day, spell: spell_at(february(2), "08:15") },
+    Count { ..on_parade_day, direction: :second },
+  ] {
+    expect not is_allowed("ann", db => db.counts.put("parade", moved))
+  }
+
+  corrected = Count { ..on_parade_day, tally: cars(6), note: "Miscounted" }
+  expect is_allowed("ann", db => db.counts.put("parade", corrected))
+}
+
 test "nobody saves a count of a slot that hasn't ended" {
   early = Count { ..count_by("ann"), spell: spell_at(march(1), "00:00") }
   expect not is_allowed("ann", db => db.counts.put(each("new", "ann's"), early))

@@ -36,5 +36,11 @@ pub fn State.drop_turn(edit self, user: User, spell: Spell, street_id: Str) {
 }
 
 pub fn State.clear_turns(edit self, street_id: Str) {
+  // Turns on other streets are left alone.
+  claim every key: TurnKey {
+    @turns.row(key) == (old @turns).row(key)
+      or (@turns.row(key) is none and (old @turns).row(key) == street_id)
+  }
+
   for key in @turns.all_with_key(it => it.street, street_id).keys() { @turns.remove(key) }
 }
