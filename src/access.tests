@@ -7,8 +7,10 @@ import ./account { joined, signed_in }
 import ./counts { cars, february, latest_count, march, sheet_at, spell_at }
 import ./main { play }
 import ./people { invited }
+import ./set_aside
 import ./streets { elm_plan }
 import ./turns
+import ./typical_day { counted_elm }
 
 // This fails if a user can see or change what's another's, or use what's for organizers. It finds
 // each export by itself, so whatever the app is meant to share is listed here.
@@ -78,4 +80,25 @@ fn set_up_users(name: Str) -> Customer {
     refused: [(signed_out, "/_calls/account/my_name")],
     leavers: [(leaver, organizer.new_call(Server.people.set_disabled(leaver_id, true)))],
   }
+}
+
+// The first test lets a `:shared` route answer anyone, so it wouldn't notice a stray `by anyone`.
+test "a visitor who isn't signed in sees nothing of the project" with scenarios {
+  play(() => {
+    ((_, _, elm), visitor) = (counted_elm(), anonymous())
+    for reply in [
+      visitor.post_call(Server.counts.on_street(elm)),
+      visitor.post_call(Server.set_aside.dates()),
+      visitor.post_call(Server.streets.list()),
+      visitor.post_call(Server.streets.one(elm)),
+      visitor.post_call(Server.turns.coming(elm)),
+      visitor.post_call(Server.turns.offers(elm, 32)),
+      visitor.post_call(Server.typical_day.of_street(elm)),
+      visitor.post_call(Server.typical_day.overviews()),
+      visitor.post_call(Server.typical_day.scope(elm)),
+      visitor.post_call(Server.typical_day.workings(elm, 32)),
+    ] {
+      expect reply.status() == 401
+    }
+  })
 }

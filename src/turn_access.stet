@@ -8,6 +8,10 @@ fn turn_key(volunteer_id: Str, spell: Spell) -> TurnKey { (volunteer_id, spell.d
 
 // An organizer sees everyone's turns, and anyone else just their own.
 pub fn State.turns_seen_by(self, user: User) -> List<Turn> {
+  claim if user.role < Role.organizer.rank() {
+    every turn in result { turn.volunteer_id == user.id }
+  }
+
   everyones = @turns.all().map(row => {
     (volunteer_id, date, slot) = row.key()
     Turn { volunteer_id, spell: Spell { date, slot }, street_id: row.value() }

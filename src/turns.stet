@@ -5,6 +5,7 @@ import ../share/slots { Slot, Spell }
 import ../share/standing { Standing }
 import ./access
 import ./account
+import ./roles { Role }
 import ./state { State }
 import ./street_clock
 
@@ -57,6 +58,13 @@ export query coming(now: Now, db: State, street_id: Text) -> List<Spell> {
 
 // Someone's own turn stays listed after it has ended, as a reminder to enter its count.
 export query list(user: User, now: Now, db: State) -> List<ListedTurn> {
+  // A neighbor's list never names anyone else.
+  claim if succeeds and user.role < Role.organizer.rank() {
+    every turn in result {
+      turn.is_mine and turn.volunteer == (db.names.row(user.id) else "")
+    }
+  }
+
   listed = db.turns_seen_by(user).map(turn => {
     plan = access.street(db, turn.street_id)
     ListedTurn {

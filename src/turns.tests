@@ -1,11 +1,12 @@
 import calls { Seen }
 import test_tabs { css }
-import server/scenarios { anonymous, wait }
+import server/scenarios { anonymous, checkpoint, wait }
 import server/two_worlds
 import ../share/street_plan { StreetPlan }
-import ./account { joined }
+import ./account { joined, mailed_code }
 import ./counts { cars, march, sheet_at, spell_at }
 import ./main { play }
+import ./reset
 import ./set_aside
 import ./streets { elm_plan, with_elm }
 
@@ -61,6 +62,13 @@ test "a neighbor can't tell who has taken a turn" with scenarios {
       () => bo.post_call(signing_up),
     )
     _ = cy.send(Server.turns.offers(elm, 32))
+
+    // The test can't guess a mailed code. Using one signs its member out, so these are bystanders'.
+    for (outsider, bystander) in [(cy, "di"), (anonymous(), "ed")] {
+      (_, since) = (joined(bystander), checkpoint())
+      outsider.send(Server.reset.send_link("{bystander}@example.com"))
+      outsider.send(Server.reset.set_password(mailed_code(bystander, since), "another-password"))
+    }
   })
 }
 
