@@ -1,4 +1,5 @@
 import calls { Edit }
+import tasks
 import test_tabs { css }
 import server/scenarios { becomes_true }
 import ../share/street_plan { StreetPlan }
@@ -134,5 +135,25 @@ test "a street lists all of its own counts as they were saved, whatever is set a
     expect listed.map(count => count.reading.tally) == [mixed, cars(4)]
     expect listed.map(count => count.set_aside_for else "") == ["A typo?", "Parade"]
     expect latest_count(ann, oak).standing is :date_set_aside
+  })
+}
+
+test "when a count is deleted just as it's set aside, only one of those happens" with scenarios {
+  play(() => {
+    ((olga, elm), ann) = (with_elm(), joined("ann"))
+    ann.send(Server.counts.add(elm, sheet_at(february(1), "08:00", cars(5))))
+    count = latest_count(ann, elm)
+    seen = Seen.of(count.reading)
+    simulate(only: [], () => {
+      statuses = tasks.map_index(2, i => if i == 0 {
+        olga.post_call(Server.set_aside.add_count(count.id, seen, "A typo")).status()
+      } else {
+        ann.post_call(Server.counts.delete(count.id, seen)).status()
+      })
+
+      standings = ann.send(Server.counts.on_street(elm)).map(it => it.standing)
+      expect (statuses == [200, 400] and standings == [:count_set_aside])
+        or (statuses == [404, 200] and standings.is_empty())
+    })
   })
 }

@@ -1,0 +1,178 @@
+// Takes drawn steps on both the server and a plain list, and compares what a neighbor then sees.
+import calls { Edit, Seen }
+import server/scenarios { TestClient, kill, start }
+import ../share/slots { Hours, Spell }
+import ../share/standing { Scope }
+import ../share/street_plan { StreetPlan }
+import ../share/traffic { Direction, Tally }
+import ./account { joined }
+import ./composite { stitch }
+import ./counts { Reading, Sheet, february }
+import ./main { play }
+import ./set_aside { UnusualDate }
+import ./state { Count }
+import ./streets { elm_plan, with_elm }
+
+// The ranges are narrow, so that steps often meet. February 6 is a Saturday, and the slots are on
+// either side of 8:00, which is where a street's hours may end.
+type Day = Int where 4 <= it <= 6
+type NearbySlot = Int where 31 <= it <= 32
+type Either = Int where 0 <= it <= 1
+
+data Outing { street: Either, counter: Either, day: Day, slot: NearbySlot, direction: Direction }
+
+// A u8 picks one of the counts that have been saved.
+type Step =
+  | save(Outing, Tally)
+  | correct(u8, Tally)
+  | delete(u8)
+  | toggle_count(u8)
+  | toggle_date(Day)
+  | toggle_hours(Either)
+  | restart
+
+type Outings = [(Outing, Tally); 4]
+type Steps = List<Step> where it.size <= 12
+
+data ModelStreet { id: Text, plan: StreetPlan }
+data ModelCount { id: Text, counter: Either, count: Count }
+
+data Model {
+  organizer: TestClient,
+  counters: List<TestClient>,
+  streets: List<ModelStreet>,
+  counts: List<ModelCount> = [],
+  parades: List<Day> = [],
+}
+
+const counter_names: [Str] = ["ann", "bo"]
+
+fn Model.new() -> Model {
+  ((organizer, elm), oak_plan) = (with_elm(), StreetPlan { ..elm_plan(), name: "Oak Avenue" })
+  oak = organizer.send(Server.streets.add(oak_plan))
+  Model {
+    organizer,
+    counters: counter_names.map(name => joined(name)),
+    streets: [ModelStreet { id: elm, plan: elm_plan() }, ModelStreet { id: oak, plan: oak_plan }],
+  }
+}
+
+fn reading_of(count: Count) -> Reading { Reading { tally: count.tally, note: count.note } }
+
+fn Model.pick(self, choice: u8) -> Size? {
+  if @counts.is_empty() { none } else { Int(choice) % @counts.size }
+}
+
+fn Model.save(edit self, outing: Outing, tally: Tally) {
+  Outing { street, counter, day, slot, direction } = outing
+  (street_id, spell) = (copy @streets[street].id, Spell { date: february(day), slot })
+  sheet = Sheet {
+    spell,
+    first: if direction is :first { tally } else { none },
+    second: if direction is :second { tally } else { none },
+    note: "Dry",
+  }
+
+  is_repeat = @counts.any(
+    it => it.counter == counter
+      and (it.count.street_id, it.count.spell, it.count.direction) == (street_id, spell, direction)
+  )
+  reply = @counters[counter].post_call(Server.counts.add(street_id, sheet))
+  expect reply.status() == if is_repeat { 400 } else { 200 }
+  if is_repeat { return }
+
+  listed = @organizer.send(Server.counts.on_street(street_id))
+  id = listed.first_where(row => not @counts.any(it => it.id == row.id))?.id
+    else panic("the new count isn't listed")
+  count = Count { street_id, counter_id: "", spell, direction, tally, note: "Dry" }
+  @counts.push(ModelCount { id, counter, count })
+}
+
+fn Model.take_step(edit self, step: Step) {
+  match step {
+    :save(outing, tally) => @save(outing, tally)
+    :correct(choice, tally) => {
+      at = @pick(choice) else return
+      ModelCount { id, counter, count } = copy @counts[at]
+      edited = Edit.of(reading_of(count), Reading { tally, note: "Corrected" })
+      _ = @counters[counter].send(Server.counts.correct(id, edited))
+      @counts[at].count = Count { ..count, tally, note: "Corrected" }
+    }
+    :delete(choice) => {
+      at = @pick(choice) else return
+      ModelCount { id, counter, count } = copy @counts[at]
+      must_stay = count.set_aside_for is not none or @parades.any(it => it == count.spell.date.day)
+      reply = @counters[counter].post_call(Server.counts.delete(id, Seen.of(reading_of(count))))
+      expect reply.status() == if must_stay { 400 } else { 200 }
+      if not must_stay { _ = @counts.remove(at) }
+    }
+    :toggle_count(choice) => {
+      at = @pick(choice) else return
+      ModelCount { id, count, .. } = copy @counts[at]
+      if count.set_aside_for is none {
+        @organizer.send(Server.set_aside.add_count(id, Seen.of(reading_of(count)), "A typo"))
+        @counts[at].count.set_aside_for = "A typo"
+      } else {
+        @organizer.send(Server.set_aside.restore_count(id, Seen.of(reading_of(count))))
+        @counts[at].count.set_aside_for = none
+      }
+    }
+    :toggle_date(day) => if @parades.has(day) {
+      parade = UnusualDate { date: february(day), reason: "Parade" }
+      @organizer.send(Server.set_aside.restore_date(Seen.of(parade)))
+      @parades.retain(it => it != day)
+    } else {
+      @organizer.send(Server.set_aside.add_date(february(day), "Parade"))
+      @parades.push(day)
+    }
+    :toggle_hours(street) => {
+      ModelStreet { id, plan } = copy @streets[street]
+      @streets[street].plan.hours = Hours { start: 7, end: if plan.hours.end == 9 { 8 } else { 9 } }
+      _ = @organizer.send(Server.streets.change(id, Edit.of(plan, @streets[street].plan)))
+    }
+    :restart => {
+      kill()
+      start([])
+    }
+  }
+}
+
+// composite.tests has a plain version of `stitch`, so this only asks what the server gives it.
+fn Model.expect_street(self, street: ModelStreet) {
+  (reader, own) = (@counters[0], @counts.filter(it => it.count.street_id == street.id))
+  listed = reader.send(Server.counts.on_street(street.id))
+  latest_first = own.sorted_by(it => (-it.count.spell.date.day, -it.count.spell.slot))
+  expect listed.map(row => row.id) == latest_first.map(it => it.id)
+  for position, row in listed {
+    ModelCount { counter, count, .. } = latest_first[position]
+    is_parade = @parades.any(day => day == row.date.day)
+    expect row.reading == reading_of(count)
+    expect Spell { date: row.date, slot: row.slot } == count.spell
+    expect row.direction == ["Northbound", "Southbound"][Int(count.direction)]
+    expect row.counter == counter_names[counter] and row.is_mine == (counter == 0)
+    expect (row.set_aside_for is not none) == (is_parade or count.set_aside_for is not none)
+    expect (row.standing is :used)
+      == (row.set_aside_for is none and row.date.day != 6 and row.slot < street.plan.hours.end * 4)
+  }
+
+  day = reader.send(Server.typical_day.of_street(street.id))
+  scope = Scope { hours: street.plan.hours, dates_set_aside: @parades.map(it => february(it)) }
+  expect day == stitch(own.map(it => it.count), scope)
+  for slot in 31..min(33, street.plan.hours.end * 4) {
+    expect reader.send(Server.typical_day.workings(street.id, slot)).map(it => it.average)
+      == [day.first.slots[slot - 28], day.second.slots[slot - 28]]
+  }
+}
+
+test "the server agrees with a plain list of counts" (outings: Outings, steps: Steps)
+    with scenarios {
+  set_time_limit(120s)
+  play(() => {
+    var model = Model()
+    for (outing, tally) in outings { model.save(outing, tally) }
+    for step in steps {
+      model.take_step(step)
+      for street in model.streets { model.expect_street(street) }
+    }
+  })
+}
