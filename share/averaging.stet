@@ -87,6 +87,8 @@ pub fn slot_average(seen: [Observation]) -> SlotAverage? {
 
   if seen.is_empty() { return none }
   observations = one_per_date(seen)
+
+  // Adding up the observations is the same as adding up each date's average.
   prove observations.sum(it => it.flow.cars)
     == dates_in(seen).sum(date => average_on(seen, date, :car))
   prove observations.sum(it => it.flow.trucks)
@@ -106,6 +108,7 @@ pub proof fn never_inflated(seen: [Observation], most: Flow) {
     mean_is_bounded(merged.flow, seen.filter(it => it.date == merged.date).map(it => it.flow), most)
   }
 
+  // No date's average is over the limit, so nor is the average of those.
   if slot_average(seen) is some(average) {
     mean_is_bounded(average.flow, one_per_date(seen).map(it => it.flow), most)
   }

@@ -81,10 +81,15 @@ pub fn stitch(counts: [Count], scope: Scope) -> TypicalDay {
   used = counts.filter(count => is_used(count, scope))
   first = averages(used, scope.hours, :first)
   second = averages(used, scope.hours, :second)
-  proof holes_are_uncounted(counts, scope, :first, used, first)
-  proof holes_are_uncounted(counts, scope, :second, used, second)
-  proof figures_are_ordinary(counts, scope, :first, used, first)
-  proof figures_are_ordinary(counts, scope, :second, used, second)
+
+  // Within the hours, the counts that are used are just the ordinary ones.
+  proof {
+    holes_are_uncounted(counts, scope, :first, used, first)
+    holes_are_uncounted(counts, scope, :second, used, second)
+    figures_are_ordinary(counts, scope, :first, used, first)
+    figures_are_ordinary(counts, scope, :second, used, second)
+  }
+
   both = List.filled_by(first.size, position => both_ways(first[position], second[position]))
   TypicalDay {
     hours: scope.hours,
@@ -128,7 +133,6 @@ pub proof fn unusual_counts_change_nothing(
     if stitch(others, scope) returns without_it { with_it == without_it }
   }
 
-  prove counts == counts[..at] + [counts[at]] + counts[at + 1..]
   prove counts.filter(count => is_used(count, scope))
     == others.filter(count => is_used(count, scope))
 }
@@ -166,11 +170,6 @@ proof fn holes_are_uncounted(
   require used == counts.filter(count => is_used(count, scope))
   require has_holes_of(slots, used, scope.hours, direction)
   claim (any slot in slots { slot is none }) != has_no_holes(counts, scope, direction)
-
-  prove every position in 0..slots.size {
-    (slots[position] is not none)
-      == is_counted(counts, scope, direction, scope.hours.start * 4 + position)
-  }
 }
 
 proof fn figures_are_ordinary(
@@ -225,10 +224,6 @@ pub proof fn narrowed_are_ordinary(counts: [Count], scope: Scope, direction: Dir
   require scope.hours.start * 4 <= slot < scope.hours.end * 4
 
   claim sightings(used, direction, slot) == ordinary_sightings(counts, scope, direction, slot)
-
-  prove every count in counts {
-    if count.spell.slot == slot { is_used(count, scope) == is_ordinary(count, scope) }
-  }
 
   two_filters_are_one(
     counts,

@@ -111,6 +111,8 @@ export query workings(db: State, id: Text, slot: Slot) -> List<Working> {
   used = access.counts_on(db, id)
     .values()
     .filter(count => count.spell.slot == slot and composite.is_used(count, street_scope))
+
+  // These are the counts that the slot's bars are made from.
   proof if street_scope.hours.has(slot) {
     composite.narrowed_are_ordinary(access.counts_on(db, id).values(), street_scope, :first, slot)
     composite.narrowed_are_ordinary(access.counts_on(db, id).values(), street_scope, :second, slot)
