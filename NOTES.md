@@ -8,6 +8,7 @@ Each has an answer for now, which the owner may want to change.
 - **Is the busiest hour a clock hour?** No. It's any four slots in a row, such as 7:45 to 8:45, as in a traffic engineer's peak hour.
 - **Is a date set aside for one street or for all?** For all of them.
 - **Can there be several organizers?** Yes. The first can make others, so that the job can be handed on.
+- **Must a tie for the busiest hour be exact?** For now, hours are compared by their slots' figures, which are rounded down to 1/720,720 of a vehicle. That's exact for the usual numbers of dates and counters. With others, such as 17 dates in a slot, two equally busy hours can differ by that rounding, and the later may be shown.
 
 ## Rules that must always hold
 A *slot* is a quarter of an hour on the clock, such as 8:00 to 8:15. A *count* is what one person saw in one slot, on one date, in one direction of one street.
@@ -24,6 +25,7 @@ A *slot* is a quarter of an hour on the clock, such as 8:00 to 8:15. A *count* i
 ### Counts
 - Nobody has two counts of the same street, slot, date and direction.
 - Nobody saves a count of a slot that hasn't ended.
+- A saved count never moves to another street, date, slot or direction.
 - Counts that are set aside stay visible, and nobody can delete them.
 - A street that has counts can't be removed.
 

@@ -11,19 +11,45 @@ Then open http://127.0.0.1:8081, sign in as that organizer, and add a street. An
 ## What's proved
 For every change that the server can make (src/state.stet):
 - Only an organizer can add, change or remove a street, and only an organizer can set a date or a count aside or bring it back.
-- Only its counter can save, correct or delete a count.
+- Only its counter can save, correct or delete a count, and it never moves to another street, date, slot or direction.
 - A count that's set aside is never deleted, and nor is a street that has counts.
-- No count is saved unless the street's clock says that its slot has ended. Reading that clock is only tested.
+- No count is saved unless the street's clock says that its slot has ended.
+- Only you can take or drop your turn, unless its street is removed.
 
-For the arithmetic (src/composite.stet and share/), whatever counts it's given:
-- In a slot and direction, each date gives one observation, which is the average of its counts, and the slot's figure is the average of those. For each kind of vehicle, it's never more than the highest count. Picking out a slot's counts and passing on their numbers is only tested.
-- A count that's set aside, or is from a date that's set aside or a weekend, changes nothing in the typical day.
-- A direction has a daily total exactly when every slot in the chosen hours has an ordinary weekday's count, and the street has one exactly when both directions do.
-- The search for the busiest hour gives one with no holes, and no fully counted hour is busier. Giving it the right slots, and adding the two directions together, is only tested.
-- Given each slot's number of dates, the ranking of slots that need a volunteer has every hole, ahead of the rest.
+For the counts (src/counts.stet and src/set_aside.stet):
+- A count is accepted exactly when its street exists, it has a direction, its slot has ended, it's at most 366 days old, and its counter hasn't saved it before. It's saved just as it was sent.
+- Correcting a count, deleting it, setting it aside or bringing it back does just that, and changes no other count.
+- An organizer can set aside any date that isn't already. Neither that nor bringing it back changes a count or another date.
+- A street's list has each of its counts once, and no others, with the saved numbers, note, date, slot, direction and counter. Those that are set aside are there too, marked with the reason.
+
+For the typical day that the server sends (src/typical_day.stet, src/composite.stet and share/):
+- It's made from all of that street's saved counts and no others, with the street's own hours and every date that's set aside.
+- In each slot and direction, and for each kind of vehicle, the figure is the average over dates of each date's average. It's never more than the highest count.
+- A count that's set aside, or is from a date that's set aside or a weekend, changes nothing. A slot is a hole exactly when it has no other count.
+- A slot for both directions together is the sum of the two, or a hole if either is.
+- A direction has a daily total exactly when it has no holes, and the street has one exactly when both directions do. Each total is the sum of its slots.
+- There's a busiest hour whenever some hour is fully counted. It has no holes, its figure is the sum of its four slots, no fully counted hour is busier, and no earlier one is as busy.
+- The workings behind a bar have that bar's figure, and each date's average. The list of streets has every street, with the same figures as its own screen.
+
+For the volunteers (share/needs.stet and src/turns.stet):
+- Given a typical day, the ranking has each slot with under three dates in either direction, just once, and no others. They're in the order that NOTES.md gives, so every hole comes first.
+- A neighbor's list of turns names nobody else.
+
+### Where the proofs stop
+- They end at what the server sends, and at the ranking's result. That the page draws those, and gives the ranking the right day and turns, is only tested.
+- Averages are rounded down to 1/720,720 of a vehicle, and totals and busiest hours are proved of those figures. NOTES.md says what that means for a tie.
+- Reading a street's clock is only tested, and so is finding out who has signed in.
+- They take the word of Stet's libraries, such as the store, and say nothing of a request that panics.
+- The rules for changes don't cover rows that were saved before the rule was added. That every count's street exists is also checked when a new build starts on such rows.
+
+## What's checked at run time
+On every save, the store checks that nobody has two counts of the same street, slot, date and direction, and that only an organizer sets someone else's name.
 
 ## What's only tested
-Everything else. That includes all that the page shows and how it rounds, that a street's own counts and hours are the ones stitched, who can see what, turns, and accounts. That nobody has two counts of the same slot, date and direction is checked by the store on every save.
+Everything else. That includes how the page rounds, the tap counter, the order of a street's counts, who saw how many in the workings, streets' names, which turns can be taken, and accounts. It also includes that a fair request to correct, delete or set aside a count, or to bring anything back, is accepted.
+
+- **Who can see what** is only tested, apart from the list of turns. Two tests play a scene twice, with a different email address or a different volunteer for a turn, and compare all that outsiders are sent. Another asks as a visitor for each thing that neighbors share, so add any new shared query to it, in src/access.tests.
+- **Plain versions** check the code and its claims from another side. src/composite.tests works out drawn days in floating point, and src/routes.tests takes drawn steps on both the server and a plain list of counts.
 
 Nothing can tell whether a count is honest, or stop one person from joining twice. An organizer can set a doubtful count aside, and disable an account.
 
