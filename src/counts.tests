@@ -269,3 +269,16 @@ test "a latecomer waits for the street's next slot, and saves only the direction
     ]
   })
 }
+
+test "two thumbs that are down at once count a vehicle each" with scenarios, test_tabs {
+  set_time_limit(120s)
+  play(() => {
+    (olga, elm) = with_elm()
+    tab = olga.open_tab("/streets/{elm}/count")
+    tab.click("Count both directions")
+    tab.finger_down("Cars, Northbound", 20.0, 20.0, finger: 1)
+    tab.finger_down("Cars, Southbound", 20.0, 20.0, finger: 2)
+    for finger in [1, 2] { tab.finger_up(finger: finger) }
+    expect tab.texts(css(".key strong")) == ["1", "0", "0", "1", "0", "0"]
+  })
+}
