@@ -282,3 +282,45 @@ test "two thumbs that are down at once count a vehicle each" with scenarios, tes
     expect tab.texts(css(".key strong")) == ["1", "0", "0", "1", "0", "0"]
   })
 }
+
+const pad_keys: [(Str, Str)] = [
+  ("Cars, Northbound", "f"), ("Trucks, Northbound", "d"), ("Bicycles, Northbound", "s"),
+  ("Cars, Southbound", "j"), ("Trucks, Southbound", "k"), ("Bicycles, Southbound", "l"),
+]
+
+type Press = finger | mouse | enter | shortcut
+
+test "each press counts one vehicle, however it's made" with scenarios, test_tabs {
+  set_time_limit(120s)
+  play(() => {
+    (olga, elm) = with_elm()
+    tab = olga.open_tab("/streets/{elm}/count")
+    tab.click("Count both directions")
+    var expected = List.filled(pad_keys.size, 0)
+    for position, (label, shortcut) in pad_keys {
+      for press in Press.all {
+        match press {
+          :finger => tab.tap(label)
+          :mouse => tab.click(label)
+          :enter => tab.press_in(label, "enter")
+          :shortcut => tab.press(shortcut)
+        }
+
+        expected[position] += 1
+        expect tab.texts(css(".key strong")) == expected.map(passed => "{passed}")
+      }
+
+      // One thumb rests on this key while the other taps each of them.
+      tab.finger_down(label, 20.0, 20.0, finger: 1)
+      for other, (other_label, _) in pad_keys {
+        tab.finger_down(other_label, 80.0, 20.0, finger: 2)
+        tab.finger_up(finger: 2)
+        expected[other] += 1
+      }
+
+      tab.finger_up(finger: 1)
+      expected[position] += 1
+      expect tab.texts(css(".key strong")) == expected.map(passed => "{passed}")
+    }
+  })
+}
