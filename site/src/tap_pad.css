@@ -5,7 +5,7 @@
 .pad-column { display: grid; grid-row: span 4; grid-template-rows: subgrid }
 h2 { font-size: 1rem; text-align: center }
 
-/* Quick taps mustn't zoom the page or select its text. */
+/* Quick taps, or two thumbs at once, mustn't zoom the page or select its text. */
 .key {
   display: grid;
   place-content: center;
@@ -14,7 +14,7 @@ h2 { font-size: 1rem; text-align: center }
   border: 2px solid var(--color);
   border-radius: 0.9rem;
   background: color-mix(in srgb, var(--color) 14%, var(--card));
-  touch-action: manipulation;
+  touch-action: pan-y;
   user-select: none;
 }
 

@@ -57,6 +57,8 @@ fn minutes_and_seconds(left: Duration) -> Text {
   "{seconds / 60}:{(seconds % 60).zero_pad(2)}"
 }
 
+// A browser sends no click for a touch that overlaps another. So each finger is counted as it's
+// lifted, and any click that would follow is prevented.
 pub view TapPad(plan: StreetPlan, current: Clicker, stage: Stage, on.tap: Tap) {
   <div class="pad">
     for direction in current.directions {
@@ -69,6 +71,8 @@ pub view TapPad(plan: StreetPlan, current: Clicker, stage: Stage, on.tap: Tap) {
             aria-label="{vehicle.label}, {plan.direction_name(direction)}"
             disabled={stage is not :counting}
             on.click={on.tap(tap)}
+            on.pointerup={if event.touch { on.tap(tap) }}
+            on.touchend.prevent={}
           >
             <strong>{current.passed(tap)}</strong>
             <span>
