@@ -324,3 +324,31 @@ test "each press counts one vehicle, however it's made" with scenarios, test_tab
     }
   })
 }
+
+// Returns a tab whose count of 9:00 has just ended, with one car northbound.
+fn finished_counting(counter: TestClient, street_id: Str) -> BrowserTab {
+  tab = counter.open_tab("/streets/{street_id}/count")
+  tab.click("Count only Northbound")
+  tab.press("f")
+
+  // The counter's screen is drawn every second, which would make the wait slow.
+  tab.click("Your turns")
+  wait(15m)
+  tab.back()
+  tab
+}
+
+test "a slow save doesn't wipe the count that was begun meanwhile" with scenarios, test_tabs {
+  play(() => {
+    (olga, elm) = with_elm()
+    tab = finished_counting(olga, elm)
+    tab.set_network(:late_reply(20s))
+    for button in ["Save count", "Discard", "Discard it", "Count only Southbound"] {
+      tab.click(button)
+    }
+
+    tab.press("j")
+    wait(30s)
+    expect tab.texts(css(".key strong")) == ["1", "0", "0"]
+  })
+}
