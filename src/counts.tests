@@ -352,3 +352,41 @@ test "a slow save doesn't wipe the count that was begun meanwhile" with scenario
     expect tab.texts(css(".key strong")) == ["1", "0", "0"]
   })
 }
+
+type Ending = slow_request | slow_reply | open_dialog
+type Place = same_screen | screen_reopened | other_tab
+
+const overlaps: [(Ending, Place)] = [
+  (:slow_request, :same_screen), (:slow_request, :screen_reopened), (:slow_request, :other_tab),
+  (:slow_reply, :same_screen), (:slow_reply, :screen_reopened), (:slow_reply, :other_tab),
+  (:open_dialog, :other_tab),  // The dialog blocks its own tab.
+]
+
+test "saving or discarding one count leaves the next, however late that happens"
+    with scenarios, test_tabs {
+  set_time_limit(120s)
+  play(() => {
+    ((olga, elm), (ending, place)) = (with_elm(), overlaps[each(0..overlaps.size)])
+    first_tab = finished_counting(olga, elm)
+    if ending is :slow_request { first_tab.set_network(:late_request(8s)) }
+    if ending is :slow_reply { first_tab.set_network(:late_reply(8s)) }
+    first_tab.click(if ending is :open_dialog { "Discard" } else { "Save count" })
+
+    tab = if place is :other_tab { olga.open_tab("/streets/{elm}/count") } else { first_tab }
+    if place is :screen_reopened {
+      tab.click("Your turns")
+      tab.back()
+    }
+
+    for button in ["Discard", "Discard it", "Count only Southbound"] { tab.click(button) }
+    tab.press("j")
+    if ending is :open_dialog { first_tab.click("Discard it") }
+    wait(30s)
+    tab.press("k")
+    tab.reload()
+    expect tab.texts(css(".key strong")) == ["1", "1", "0"]
+
+    saved = olga.send(Server.counts.on_street(elm)).map(count => count.reading.tally)
+    expect saved == List.filled(if ending is :open_dialog { 0 } else { 1 }, cars(1))
+  })
+}
