@@ -390,3 +390,17 @@ test "saving or discarding one count leaves the next, however late that happens"
     expect saved == List.filled(if ending is :open_dialog { 0 } else { 1 }, cars(1))
   })
 }
+
+test "someone who leaves during a save isn't moved, or asked to save it again"
+    with scenarios, test_tabs {
+  play(() => {
+    (olga, elm) = with_elm()
+    tab = finished_counting(olga, elm)
+    tab.set_network(:late_reply(8s))
+    for button in ["Save count", "Your turns"] { tab.click(button) }
+    wait(30s)
+    expect tab.address() == "/turns"
+    tab.back()
+    expect tab.is_visible("Count both directions")
+  })
+}

@@ -46,11 +46,16 @@ view CurbScreen(id: Text) at "/streets/{id}/count" in Shell {
     @kept.change(it => if edit it is some(current) { current.add(tap, tapped_at) })
   }
 
-  action discard() {
+  // By the time that a save or a dialog is answered, the next count may have begun.
+  fn forget(ended: Clicker) {
+    @kept.change(it => if it?.starts_at == ended.starts_at { it = none })
+  }
+
+  action discard(unwanted: Clicker) {
     skip if running
 
     if await dialog.confirm("Discard this count?", accept: "Discard it", is_destructive: true) {
-      @kept.set(none)
+      forget(unwanted)
     }
   }
 
@@ -74,10 +79,17 @@ view CurbScreen(id: Text) at "/streets/{id}/count" in Shell {
         >
           <Icon name={icons.undo_2}/>"Undo last tap"
         </button>
-        <button class="ghost end" on.click={discard()}>"Discard"</button>
+        <button class="ghost end" on.click={discard(current)}>"Discard"</button>
       </div>
       if current.stage(@now) is :finished {
-        <SaveForm street={@street} finished={current} on.save={@kept.set(none)}/>
+        <SaveForm
+          street={@street}
+          finished={current}
+          on.save={
+            forget(value)
+            if @kept.value is none { router.push("/streets/{id}") }
+          }
+        />
       }
     } else {
       <GettingReady
@@ -119,21 +131,21 @@ view GettingReady(plan: StreetPlan, scope: Scope, now: Moment, on.start: List<Di
   </div>
 }
 
-view SaveForm(street: Street, finished: Clicker, on.save) {
+view SaveForm(street: Street, finished: Clicker, on.save: Clicker) {
   action save(note: Note) {
     skip if running
 
-    spell = spell_at(finished.starts_at, street.plan.zone)
+    sent = copy finished
+    spell = spell_at(sent.starts_at, street.plan.zone)
     await Server.counts.add(street.id, Sheet {
       spell,
-      first: finished.tally(:first),
-      second: finished.tally(:second),
+      first: sent.tally(:first),
+      second: sent.tally(:second),
       note,
     })
 
     toasts.show("Your count is saved. Thank you!", kind: :success)
-    router.push("/streets/{street.id}")
-    await on.save()
+    await on.save(sent)
   }
 
   <p class="muted">"Only save this if you watched for the whole quarter of an hour."</p>
