@@ -175,6 +175,23 @@ test "a mistake is explained, and a blank is never saved as a zero" with scenari
   })
 }
 
+// Takes up the form's draft, if that's offered, and returns its date, slot and northbound cars.
+fn resumed_entry(tab: BrowserTab) -> List<Text> {
+  if tab.is_visible("Continue here") { tab.click("Continue here") }
+  ["Date", "Time", "Cars, Northbound"].map(label => tab.value(label))
+}
+
+test "a reload doesn't move half-entered numbers to a later slot" with scenarios, test_tabs {
+  play(() => {
+    (olga, elm) = with_elm()
+    tab = olga.open_tab("/streets/{elm}/enter")
+    tab.type("Cars, Northbound", "42")
+    wait(20m)
+    tab.reload()
+    expect resumed_entry(tab) == ["2027-03-01", "35", "42"]
+  })
+}
+
 test "a neighbor corrects their count, and then deletes it" with scenarios, test_tabs {
   play(() => {
     ((_, elm), ann) = (with_elm(), joined("ann"))
