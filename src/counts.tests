@@ -192,6 +192,47 @@ test "a reload doesn't move half-entered numbers to a later slot" with scenarios
   })
 }
 
+type Comeback = reload | back | link | new_tab
+
+test "an interrupted entry is saved for the slot that it was typed under, and then forgotten"
+    with scenarios, test_tabs {
+  set_time_limit(120s)
+  play(() => {
+    ((olga, elm), comeback) = (with_elm(), each(Comeback.reload, :back, :link, :new_tab))
+    var tab = olga.open_tab("/streets/{elm}/enter")
+    type_tally(tab, "Northbound", ["42", "3", "7"])
+    tab.click("I counted Southbound")
+    if comeback is :back | :link { tab.click("Streets") }
+    if comeback is :new_tab { tab.close() }
+    wait(if comeback is :new_tab { 20h } else { 20m })
+    match comeback {
+      :reload => tab.reload()
+      :back => tab.back()
+      :link => for link in [css(".street"), "Enter a count"] { tab.click(link) }
+      :new_tab => tab = olga.open_tab("/streets/{elm}/enter")
+    }
+
+    expect resumed_entry(tab) == ["2027-03-01", "35", "42"]
+    tab.click("Save count")
+    expect table_rows(tab) == [
+      "Mon, Mar 1, 2027 | 8:45–9:00 AM | Northbound | 42 | 3 | 7 | Organizer | In the typical day",
+    ]
+
+    tab.click("Enter a count")
+    expect resumed_entry(tab).last() == ""
+  })
+}
+
+test "an entry that's canceled doesn't come back" with scenarios, test_tabs {
+  play(() => {
+    (olga, elm) = with_elm()
+    tab = olga.open_tab("/streets/{elm}/enter")
+    tab.type("Cars, Northbound", "42")
+    for button in ["Cancel", "Enter a count"] { tab.click(button) }
+    expect resumed_entry(tab) == ["2027-03-01", "35", ""]
+  })
+}
+
 test "a neighbor corrects their count, and then deletes it" with scenarios, test_tabs {
   play(() => {
     ((_, elm), ann) = (with_elm(), joined("ann"))
