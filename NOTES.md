@@ -52,4 +52,5 @@ A *slot* is a quarter of an hour on the clock, such as 8:00 to 8:15. A *count* i
 - A single count that's set aside stays so when it's corrected, until an organizer brings it back.
 - A slot is listed as needing a volunteer until it has three dates in each direction. The fewest dates in its thinner direction come first, then the fewest turns taken, then the fewest dates in all, and then the earliest.
 - The tap counter always runs for 15 minutes. It starts at once in a slot's first three minutes, and otherwise waits for the next slot. Its taps stay on the device until they're saved or discarded.
+- A half-entered count stays on the device too, with the date and time that it was typed under, until it's saved or canceled.
 - A turn can be taken in the next 14 days, for a time that the typical day would use. Several people can take the same one, but nobody has two at once. It goes when its count is saved or its street is removed, and nobody needs one to count.

@@ -1,4 +1,5 @@
 // The form for a count that was made on paper.
+import drafts
 import editing { Draft }
 import router
 import time
@@ -40,6 +41,9 @@ view EnterCount(
       <h1>"Enter a count"</h1>
       <p>"{@street.plan.name}. Its typical day uses weekdays, {@street.plan.hours.label()}."</p>
     </hgroup>
+
+    // This keeps the numbers with the date and time that they were typed under.
+    <drafts.Autosave name="count"/>
     <div class="field-pair">
       <Field label="Date" type="date" value={edit @draft.spell.date} required/>
       <div>
@@ -59,7 +63,15 @@ view EnterCount(
       value={edit @draft.note}
     />
     <footer>
-      <button type="button" on.click={router.push("/streets/{id}/counts")}>"Cancel"</button>
+      <button
+        type="button"
+        on.click={
+          form.reset()
+          router.push("/streets/{id}/counts")
+        }
+      >
+        "Cancel"
+      </button>
       <button class="primary">"Save count"</button>
     </footer>
   </form>
