@@ -1,12 +1,13 @@
 import calls { Edit }
 import tasks
-import test_tabs { css }
-import server/scenarios { becomes_true }
+import test_tabs { BrowserTab, css }
+import server/scenarios { becomes_true, wait }
 import ../share/street_plan { StreetPlan }
 import ../share/traffic { Tally }
 import ./account { joined }
 import ./counts { cars, february, latest_count, sheet_at, table_rows }
 import ./main { play }
+import ./people { invited }
 import ./streets { elm_plan, with_elm }
 
 test "a date's counts stay visible while it's set aside, and it can be brought back"
@@ -116,6 +117,50 @@ test "a count isn't set aside if it was corrected after the organizer saw it" wi
     expect olga.send(
       Server.set_aside.add_count(count.id, Seen.of(count.reading), "A typo?")
     ) fails e and e.code == "changed_elsewhere"
+  })
+}
+
+const one_count = "Northbound, Mon, Feb 1, 8:00–8:15 AM"
+
+fn give_reason(tab: BrowserTab, reason: Str) {
+  tab.type("Reason", reason)
+  tab.click("Set count aside")
+}
+
+// Returns two organizers' tabs, on a street that has one count.
+fn two_offices() -> (BrowserTab, BrowserTab) {
+  ((olga, elm), (pat, _)) = (with_elm(), invited("pat", :organizer))
+  olga.send(Server.counts.add(elm, sheet_at(february(1), "08:00", cars(400))))
+  (olga.open_tab("/streets/{elm}/counts"), pat.open_tab("/streets/{elm}/counts"))
+}
+
+test "setting a count aside again doesn't replace its reason" with scenarios, test_tabs {
+  set_time_limit(120s)
+  play(() => {
+    (olga, pat) = two_offices()
+    for tab in [olga, pat] { tab.click("Set aside {one_count}") }
+    give_reason(olga, "Counted the wrong street")
+    give_reason(pat, "A typo?")
+    wait(3s)
+    expect olga.texts(css(".badge + .aside")) == ["Counted the wrong street"]
+    expect pat.is_visible("That count has already been set aside.")
+  })
+}
+
+test "a late Bring back doesn't undo a newer reason to set a count aside"
+    with scenarios, test_tabs {
+  set_time_limit(120s)
+  play(() => {
+    (olga, pat) = two_offices()
+    olga.click("Set aside {one_count}")
+    give_reason(olga, "A typo?")
+    wait(3s)
+    pat.set_network(:late_request(8s))
+    for tab in [pat, olga] { tab.click("Bring back {one_count}") }
+    olga.click("Set aside {one_count}")
+    give_reason(olga, "Counted the wrong street")
+    wait(15s)
+    expect olga.texts(css(".badge + .aside")) == ["Counted the wrong street"]
   })
 }
 
