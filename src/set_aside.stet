@@ -39,6 +39,9 @@ export mutation add_date(_: Staff, edit db: State, date: time.Date, reason: Reas
   db.dates_set_aside.put(date, reason)
 }
 
+// Nobody brings something back without having seen the reason that it's set aside for now.
+spec fn knows_why(seen: Str, saved: Reason?) -> Bool { saved is none or saved == seen }
+
 export mutation restore_date(_: Staff, edit db: State, seen: Seen<UnusualDate>) {
   // Just that date comes back, and no count is touched.
   claim if succeeds { db.dates_set_aside.row(seen.value.date) is none }
@@ -47,6 +50,7 @@ export mutation restore_date(_: Staff, edit db: State, seen: Seen<UnusualDate>) 
   }
 
   claim identical(db.counts, (old db).counts)
+  claim succeeds == knows_why(seen.value.reason, (old db).dates_set_aside.row(seen.value.date))
 
   date = seen.value.date
   reason = access.dates_set_aside(db).get(date) else return

@@ -78,6 +78,8 @@ pub fn State.is_set_aside(self, count: Count) -> Bool {
   count.set_aside_for is not none or @dates_set_aside.has(count.spell.date)
 }
 
+fn keeps_reason(was: Reason?, now: Reason?) -> Bool { was is none or now is none or now == was }
+
 pub const database = saved_state.Database<State>.new()
 
 // Users sign in with an email address that they've shown is theirs. Their session is in a cookie.
@@ -163,6 +165,18 @@ pub State is saved_state.Stored {
       is_organizer or none_set_aside,
     )
     proved require kept_doubts
+
+    same_for_dates =
+      dates_set_aside.all_changes(before.dates_set_aside, (_, was, now) => keeps_reason(was, now))
+    same_for_counts = counts.all_changes(
+      before.counts,
+      (_, was, now) => keeps_reason(was?.set_aside_for, now?.set_aside_for),
+    )
+    kept_reasons = tx.keeps_rule(
+      "a date or a count keeps its reason until it's brought back",
+      same_for_dates and same_for_counts,
+    )
+    proved require kept_reasons
 
     stay_visible = counts.all_changes(before.counts, (_, old_count, new_count) => {
       previous = old_count else return true

@@ -101,6 +101,14 @@ test "only an organizer can set a count aside or bring it back" {
   expect not is_allowed("cy", db => db.counts.remove("doubted"))
 }
 
+test "a date or a count keeps its reason until it's brought back" {
+  expect not is_allowed("olga", db => db.dates_set_aside.put(february(2), "Snow"))
+  reworded = Count { ..count_by("cy"), set_aside_for: "Too high" }
+  expect not is_allowed("olga", db => db.counts.put("doubted", reworded))
+  corrected = Count { ..count_by("cy"), tally: cars(6), set_aside_for: "A typo" }
+  expect is_allowed("cy", db => db.counts.put("doubted", corrected))
+}
+
 test "only you can take or drop your turn, unless its street is removed" {
   user_id = each("ann", "bo", "olga")
   expect is_allowed(user_id, db => db.turns.put(("ann", march(3), 32), "elm")) == (user_id == "ann")
