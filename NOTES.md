@@ -27,6 +27,7 @@ A *slot* is a quarter of an hour on the clock, such as 8:00 to 8:15. A *count* i
 - Nobody saves a count of a slot that hasn't ended.
 - A saved count never moves to another street, date, slot or direction.
 - Counts that are set aside stay visible, and nobody can delete them.
+- A date or a count that's set aside keeps its reason until it's brought back, by an organizer who has seen that reason.
 - A street that has counts can't be removed.
 
 ### The typical day

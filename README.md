@@ -15,6 +15,7 @@ For every change that the server can make (src/state.stet):
 - Only an organizer can add, change or remove a street, and only an organizer can set a date or a count aside or bring it back.
 - Only its counter can save, correct or delete a count, and it never moves to another street, date, slot or direction.
 - A count that's set aside is never deleted, and nor is a street that has counts.
+- A date or a count that's set aside keeps its reason until it's brought back.
 - No count is saved unless the street's clock says that its slot has ended.
 - Only you can take or drop your turn, unless its street is removed.
 
@@ -22,6 +23,7 @@ For the counts (src/counts.stet and src/set_aside.stet):
 - A count is accepted exactly when its street exists, it has a direction, its slot has ended, it's at most 366 days old, and its counter hasn't saved it before. It's saved just as it was sent.
 - Correcting a count, deleting it, setting it aside or bringing it back does just that, and changes no other count.
 - An organizer can set aside any date that isn't already. Neither that nor bringing it back changes a count or another date.
+- An organizer can set a count aside exactly when it isn't already, and its numbers and note are the ones that they saw. They can bring back a date or a count that's set aside exactly when it's as they saw it, reason and all.
 - A street's list has each of its counts once, and no others, with the saved numbers, note, date, slot, direction and counter. Those that are set aside are there too, marked with the reason.
 
 For the typical day that the server sends (src/typical_day.stet, src/composite.stet and share/):
@@ -48,7 +50,7 @@ For the volunteers (share/needs.stet and src/turns.stet):
 On every save, the store checks that nobody has two counts of the same street, slot, date and direction, and that only an organizer sets someone else's name.
 
 ## What's only tested
-Everything else. That includes how the page rounds, the tap counter, the order of a street's counts, who saw how many in the workings, streets' names, which turns can be taken, and accounts. It also includes that a fair request to correct, delete or set aside a count, or to bring anything back, is accepted.
+Everything else. That includes how the page rounds, the tap counter, the order of a street's counts, who saw how many in the workings, streets' names, which turns can be taken, and accounts. It also includes that a fair request to correct or delete a count is accepted.
 
 - **Who can see what** is only tested, apart from the list of turns. Two tests play a scene twice, with a different email address or a different volunteer for a turn, and compare all that outsiders are sent. Another asks as a visitor for each thing that neighbors share, so add any new shared query to it, in src/access.tests.
 - **Plain versions** check the code and its claims from another side. src/composite.tests works out drawn days in floating point, and src/routes.tests takes drawn steps on both the server and a plain list of counts.

@@ -9,7 +9,7 @@ import ./account { joined }
 import ./composite { stitch }
 import ./counts { Reading, Sheet, february }
 import ./main { play }
-import ./set_aside { UnusualDate }
+import ./set_aside { DoubtfulCount, UnusualDate }
 import ./state { Count }
 import ./streets { elm_plan, with_elm }
 
@@ -113,7 +113,8 @@ fn Model.take_step(edit self, step: Step) {
         @organizer.send(Server.set_aside.add_count(id, Seen.of(reading_of(count)), "A typo"))
         @counts[at].count.set_aside_for = "A typo"
       } else {
-        @organizer.send(Server.set_aside.restore_count(id, Seen.of(reading_of(count))))
+        doubtful = DoubtfulCount { reading: reading_of(count), reason: "A typo" }
+        @organizer.send(Server.set_aside.restore_count(id, Seen.of(doubtful)))
         @counts[at].count.set_aside_for = none
       }
     }

@@ -67,19 +67,32 @@ spec fn is_marked(db: State, before: State, id: Str, set_aside_for: Reason?) -> 
 
 // Its counter may have corrected it meanwhile, so this takes the numbers that the organizer saw.
 export mutation add_count(_: Staff, edit db: State, id: Text, seen: Seen<Reading>, reason: Reason) {
+  claim succeeds
+    == ((old db).counts.row(id) is some(was)
+      and seen.value == Reading(was)
+      and was.set_aside_for is none)
   claim if succeeds { is_marked(db, old db, id, reason) }
 
-  mark_count(edit db, id, seen, reason)
+  saved = access.any_count(db, id)
+  if saved.set_aside_for is not none {
+    fail calls.invalid("That count has already been set aside.")
+  }
+
+  seen.check_unchanged(Reading(saved))
+  db.counts.put(id, Count { ..saved, set_aside_for: reason })
 }
 
-export mutation restore_count(_: Staff, edit db: State, id: Text, seen: Seen<Reading>) {
+pub data DoubtfulCount { reading: Reading, reason: Text }
+
+export mutation restore_count(_: Staff, edit db: State, id: Text, seen: Seen<DoubtfulCount>) {
+  claim succeeds
+    == ((old db).counts.row(id) is some(was)
+      and knows_why(seen.value.reason, was.set_aside_for)
+      and (was.set_aside_for is none or seen.value.reading == Reading(was)))
   claim if succeeds { is_marked(db, old db, id, none) }
 
-  mark_count(edit db, id, seen, none)
-}
-
-fn mark_count(edit db: State, id: Str, seen: Seen<Reading>, set_aside_for: Reason?) {
   saved = access.any_count(db, id)
-  seen.check_unchanged(Reading(saved))
-  db.counts.put(id, Count { ..saved, set_aside_for })
+  reason = saved.set_aside_for else return
+  seen.check_unchanged(DoubtfulCount { reading: Reading(saved), reason })
+  db.counts.put(id, Count { ..saved, set_aside_for: none })
 }

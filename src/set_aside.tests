@@ -95,7 +95,8 @@ test "the organizer sets one doubtful count aside, and brings it back" with scen
 
     count = latest_count(ann, elm)
     (id, seen) = (count.id, Seen.of(count.reading))
-    expect ann.send(Server.set_aside.restore_count(id, seen)) fails e and e.kind is :forbidden
+    doubtful = Seen.of(DoubtfulCount { reading: count.reading, reason: "A typo?" })
+    expect ann.send(Server.set_aside.restore_count(id, doubtful)) fails e and e.kind is :forbidden
     expect ann.send(Server.set_aside.add_count(id, seen, "No")) fails e and e.kind is :forbidden
     expect ann.send(Server.counts.delete(id, seen)) fails e and e.message.contains("stay visible")
 

@@ -7,7 +7,7 @@ import ../../share/slots { slot_label }
 import ../../share/standing { Standing }
 import ../../src/account
 import ../../src/counts { ListedCount }
-import ../../src/set_aside
+import ../../src/set_aside { DoubtfulCount }
 import ./count_dialogs { CorrectCount, SetCountAside, describe }
 import ./spreadsheet
 import ./street_layout { StreetLayout }
@@ -78,21 +78,25 @@ view StandingBadge(count: ListedCount) {
 }
 
 view RowButtons(count: ListedCount, is_organizer: Bool, on.correct, on.doubt) {
-  live decision = calls.deciding_on(count.reading)
-
   if count.is_mine {
     <RowButton verb="Correct" icon={icons.pencil} count={count} on.click={on.correct()}/>
   }
-  if is_organizer and count.standing is :count_set_aside {
-    <RowButton
-      verb="Bring back"
-      icon={icons.undo_2}
-      count={count}
-      on.click={await Server.set_aside.restore_count(count.id, @decision.seen)}
-    />
+  if is_organizer and count.standing is :count_set_aside and count.set_aside_for is some(reason) {
+    <BringBackButton count={count} reason={reason}/>
   } else if is_organizer {
     <RowButton verb="Set aside" icon={icons.circle_slash} count={count} on.click={on.doubt()}/>
   }
+}
+
+view BringBackButton(count: ListedCount, reason: Text) {
+  live decision = calls.deciding_on(DoubtfulCount { reading: count.reading, reason })
+
+  <RowButton
+    verb="Bring back"
+    icon={icons.undo_2}
+    count={count}
+    on.click={await Server.set_aside.restore_count(count.id, @decision.seen)}
+  />
 }
 
 view RowButton(verb: Literal, icon: icons.Drawing, count: ListedCount, ...button) {
