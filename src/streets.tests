@@ -2,7 +2,7 @@ import test_tabs { css }
 import server/scenarios { TestClient, anonymous }
 import ../share/slots { Hours }
 import ./account { joined, signed_in }
-import ./counts { cars, february, sheet_at }
+import ./counts { cars, february, latest_count, sheet_at }
 import ./main { play }
 
 pub fn elm_plan() -> StreetPlan {
@@ -110,5 +110,21 @@ test "a street isn't removed if someone has counted on it since it was shown" wi
     joined("ann").send(Server.counts.add(elm, sheet_at(february(1), "08:00", cars(5))))
     expect organizer.send(Server.streets.remove(seen)) fails e
       and e.message.contains("Neighbors have counted")
+  })
+}
+
+test "swapping the directions' names doesn't turn saved counts around" with scenarios {
+  play(() => {
+    (organizer, elm) = with_elm()
+    organizer.send(Server.counts.add(elm, sheet_at(february(1), "08:00", cars(400))))
+    swapped = StreetPlan {
+      ..elm_plan(),
+      first_direction: "Southbound",
+      second_direction: "Northbound",
+    }
+
+    reply = organizer.post_call(Server.streets.change(elm, Edit.of(elm_plan(), swapped)))
+    expect latest_count(organizer, elm).direction == "Northbound"
+    expect reply.status() == 400 and reply.contains("the wrong way")
   })
 }
