@@ -3,6 +3,7 @@
 part turn_access
 
 import time
+import unicode
 import server/backend { User }
 import server/members
 import server/saved_state
@@ -78,6 +79,11 @@ pub fn State.is_set_aside(self, count: Count) -> Bool {
   count.set_aside_for is not none or @dates_set_aside.has(count.spell.date)
 }
 
+fn faces_the_same_way(was: StreetPlan, now: StreetPlan) -> Bool {
+  unicode.name_key(now.first_direction) != unicode.name_key(was.second_direction)
+    and unicode.name_key(now.second_direction) != unicode.name_key(was.first_direction)
+}
+
 fn keeps_reason(was: Reason?, now: Reason?) -> Bool { was is none or now is none or now == was }
 
 pub const database = saved_state.Database<State>.new()
@@ -140,6 +146,18 @@ pub State is saved_state.Stored {
       stay_put,
     )
     proved require kept_in_place
+
+    // To a reader, a count's direction is its name.
+    none_turned = streets.all_changes(before.streets, (id, old_street, new_street) => {
+      (some(was), some(now)) = (old_street, new_street) else return true
+      counts.count_by(it => it.street, id) == 0 or faces_the_same_way(was.plan, now.plan)
+    })
+
+    kept_facing = tx.keeps_rule(
+      "once a street has counts, neither direction takes the other's name",
+      none_turned,
+    )
+    proved require kept_facing
 
     have_ended = counts.all_new_values(
       before.counts,

@@ -67,6 +67,19 @@ test "a saved count never moves to another street, date, slot or direction" {
   expect is_allowed("ann", db => db.counts.put("parade", corrected))
 }
 
+test "once a street has counts, neither direction takes the other's name" {
+  for (first_direction, second_direction, is_turned) in [
+    ("Southbound", "Northbound", true),
+    (" southBOUND", "Uphill", true),
+    ("Downhill", "Northbound", true),
+    ("Uphill", "Downhill", false),
+  ] {
+    renamed = Street { plan: StreetPlan { ..elm_plan(), first_direction, second_direction } }
+    expect is_allowed("olga", db => db.streets.put("elm", renamed)) != is_turned
+    expect is_allowed("olga", db => db.streets.put("oak", renamed))
+  }
+}
+
 test "nobody saves a count of a slot that hasn't ended" {
   early = Count { ..count_by("ann"), spell: spell_at(march(1), "00:00") }
   expect not is_allowed("ann", db => db.counts.put(each("new", "ann's"), early))
