@@ -25,7 +25,7 @@ A *slot* is a quarter of an hour on the clock, such as 8:00 to 8:15. A *count* i
 ### Counts
 - Nobody has two counts of the same street, slot, date and direction.
 - Nobody saves a count of a slot that hasn't ended.
-- A saved count never moves to another street, date, slot or direction.
+- A saved count never moves to another street, date, slot or direction. So once a street has counts, no edit gives either direction the other's name.
 - Counts that are set aside stay visible, and nobody can delete them.
 - A date or a count that's set aside keeps its reason until it's brought back, by an organizer who has seen that reason.
 - A street that has counts can't be removed.

@@ -14,6 +14,7 @@ The tests of touches on the tap counter need Chromium.
 For every change that the server can make (src/state.stet):
 - Only an organizer can add, change or remove a street, and only an organizer can set a date or a count aside or bring it back.
 - Only its counter can save, correct or delete a count, and it never moves to another street, date, slot or direction.
+- Once a street has counts, no single edit gives either direction the other's name.
 - A count that's set aside is never deleted, and nor is a street that has counts.
 - A date or a count that's set aside keeps its reason until it's brought back.
 - No count is saved unless the street's clock says that its slot has ended.

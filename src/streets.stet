@@ -23,8 +23,17 @@ export mutation add(_: Staff, edit db: State, edit tx: Tx, plan: StreetPlan) -> 
 }
 
 export mutation change(_: Staff, edit db: State, id: Text, edited: Edit<StreetPlan>) -> StreetPlan {
-  plan = edited.over(access.street(db, id))
+  saved = access.street(db, id)
+  plan = edited.over(saved)
   check_plan(db, id, plan)
+  is_turned = is_same_name(plan.first_direction, saved.second_direction)
+    or is_same_name(plan.second_direction, saved.first_direction)
+  if is_turned and access.has_counts(db, id) {
+    fail calls.invalid(
+      "Neighbors have counted here, so giving one direction the other's name would show their counts going the wrong way."
+    )
+  }
+
   db.streets.put(id, state.Street { plan })
   plan
 }
