@@ -198,3 +198,16 @@ test "every slot's workings have its bar's figure, and none outside the hours ha
     expect ann.send(Server.typical_day.workings(elm, 36)).all(it => it.average is none)
   })
 }
+
+test "a counted slot isn't called uncounted when the hours are narrowed" with scenarios, test_tabs {
+  play(() => {
+    (olga, ann, elm) = counted_elm()
+    tab = ann.open_tab("/streets/{elm}/slots/32")
+    narrower = StreetPlan { ..elm_plan(), hours: Hours { start: 7, end: 8 } }
+    _ = olga.send(Server.streets.change(elm, Edit.of(elm_plan(), narrower)))
+    wait(3s)
+    expect tab.texts(css(".alert")) == [
+      "Outside the hours: the typical day only uses 7 AM to 8 AM. Any counts of this slot are listed under Counts.",
+    ]
+  })
+}
