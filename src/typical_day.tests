@@ -211,3 +211,17 @@ test "a counted slot isn't called uncounted when the hours are narrowed" with sc
     ]
   })
 }
+
+test "a slot's screen says that it's uncounted just where the chart has a hole"
+    with scenarios, test_tabs {
+  set_time_limit(120s)
+  play(() => {
+    (_, ann, elm) = counted_elm()
+    (chart, tab) = (ann.open_tab("/streets/{elm}"), ann.open_tab("/"))
+    for slot in 27..=36 {
+      tab.visit("/streets/{elm}/slots/{slot}")
+      expect tab.count(css(".alert", text: "Not yet counted on an ordinary weekday."))
+        == chart.count(css("[href='/streets/{elm}/slots/{slot}'] .hole"))
+    }
+  })
+}
