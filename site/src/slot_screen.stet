@@ -29,9 +29,15 @@ view SlotScreen(id: Text, slot: Slot) at "/streets/{id}/slots/{slot}" in StreetL
       </a>
     }
   </div>
-  <div class="cards roomy">
-    for working in @workings key working.direction { <WorkingCard working={working}/> }
-  </div>
+  if @street.plan.hours.has(slot) {
+    <div class="cards roomy">
+      for working in @workings key working.direction { <WorkingCard working={working}/> }
+    </div>
+  } else {
+    <p class="alert">
+      "Outside the hours: the typical day only uses {@street.plan.hours.label()}. Any counts of this slot are listed under Counts."
+    </p>
+  }
   if not @offers.is_empty() {
     <TurnPicker street_id={id} slot={slot} offers={@offers}/>
   }
