@@ -8,7 +8,12 @@ Each has an answer for now, which the owner may want to change.
 - **Is the busiest hour a clock hour?** No. It's any four slots in a row, such as 7:45 to 8:45, as in a traffic engineer's peak hour.
 - **Is a date set aside for one street or for all?** For all of them.
 - **Can there be several organizers?** Yes. The first can make others, so that the job can be handed on.
-- **Must a tie for the busiest hour be exact?** For now, hours are compared by their slots' figures, which are rounded down to 1/720,720 of a vehicle. That's exact for the usual numbers of dates and counters. With others, such as 17 dates in a slot, two equally busy hours can differ by that rounding, and the later may be shown.
+- **Must a tie for the busiest hour be exact?** For now, hours are compared by their slots' figures, which are rounded down to 1/720,720 of a vehicle. That isn't always exact, even with nine dates in a slot and three counters on one of them. Two equally busy hours can then differ by the rounding, and the later may be shown. The alternative is exact fractions.
+- **May a count be corrected while it's set aside?** For now it may, so that a typo can be mended. The old numbers aren't kept, so its counter can blank it to zeros, which hides them as well as deleting it would. The alternatives are to freeze it, or to show what it said before.
+- **What can an organizer do about a flood of false counts?** For now, only disable the account and set them aside one at a time. There's no quota, so anyone who joins can script about 70,000 counts on a street, which makes its list a download of up to 90 MB for good. The alternatives are to join by invitation only (share/joining.stet), or to let an organizer remove an account's counts, against the rules below.
+- **Must people's names differ?** For now they needn't. Anyone can take a neighbor's name, or "Organizer", and not even an organizer can then tell whose counts are whose. The alternatives are unique names, or showing organizers each counter's email address.
+- **Should a disabled account's turns go?** For now they stay, since only you can drop your turn. For up to 14 days, neighbors are told that someone is coming who can't sign in, and that slot ranks lower in a tie.
+- **Should a counted street's names be frozen?** For now only a direct swap of its directions is refused. An organizer can still swap them by way of other names, or rename the street, and its counts then seem to be of something else.
 
 ## Rules that must always hold
 A *slot* is a quarter of an hour on the clock, such as 8:00 to 8:15. A *count* is what one person saw in one slot, on one date, in one direction of one street.
@@ -47,6 +52,7 @@ A *slot* is a quarter of an hour on the clock, such as 8:00 to 8:15. A *count* i
 - No two streets have the same name, and nor do a street's two directions. Renaming a direction keeps its counts.
 - A count has 0 to 2,000 of each kind of vehicle, and is at most 366 days old when it's saved.
 - A slot is taken to have ended a minute early, in case a phone's clock is fast.
+- When the clocks go back, the repeated hour has just one set of slots, and a count that isn't saved by then has to wait until its slot ends a second time. When they go forward, the skipped hour's slots count as ended.
 - A count from a weekend, or from outside the street's hours, is saved and listed but isn't used. The second kind comes into use if the hours are widened.
 - A date can be set aside before it comes. It needs a reason, which everyone sees.
 - A correction changes a count's numbers and note. To change its date, slot or direction, delete it and enter it again.

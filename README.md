@@ -15,14 +15,14 @@ For every change that the server can make (src/state.stet):
 - Only an organizer can add, change or remove a street, and only an organizer can set a date or a count aside or bring it back.
 - Only its counter can save, correct or delete a count, and it never moves to another street, date, slot or direction.
 - Once a street has counts, no single edit gives either direction the other's name.
-- A count that's set aside is never deleted, and nor is a street that has counts.
+- A count that's set aside is never deleted, and nor is a street that has counts. The count can still be corrected.
 - A date or a count that's set aside keeps its reason until it's brought back.
 - No count is saved unless the street's clock says that its slot has ended.
 - Only you can take or drop your turn, unless its street is removed.
 
 For the counts (src/counts.stet and src/set_aside.stet):
 - A count is accepted exactly when its street exists, it has a direction, its slot has ended, it's at most 366 days old, and its counter hasn't saved it before. It's saved just as it was sent.
-- Correcting a count, deleting it, setting it aside or bringing it back does just that, and changes no other count.
+- Correcting a count, deleting it, setting it aside or bringing it back changes nothing else about it, and no other count.
 - An organizer can set aside any date that isn't already. Neither that nor bringing it back changes a count or another date.
 - An organizer can set a count aside exactly when it isn't already, and its numbers and note are the ones that they saw. They can bring back a date or a count that's set aside exactly when it's as they saw it, reason and all.
 - A street's list has each of its counts once, and no others, with the saved numbers, note, date, slot, direction and counter. Those that are set aside are there too, marked with the reason.
@@ -43,6 +43,7 @@ For the volunteers (share/needs.stet and src/turns.stet):
 ### Where the proofs stop
 - They end at what the server sends, and at the ranking's result. That the page draws those, and gives the ranking the right day and turns, is only tested.
 - Averages are rounded down to 1/720,720 of a vehicle, and totals and busiest hours are proved of those figures. NOTES.md says what that means for a tie.
+- They go by accounts, and two accounts can have the same name.
 - Reading a street's clock is only tested, and so is finding out who has signed in.
 - They take the word of Stet's libraries, such as the store, and say nothing of a request that panics.
 - The rules for changes don't cover rows that were saved before the rule was added. That every count's street exists is also checked when a new build starts on such rows.
@@ -51,7 +52,7 @@ For the volunteers (share/needs.stet and src/turns.stet):
 On every save, the store checks that nobody has two counts of the same street, slot, date and direction, and that only an organizer sets someone else's name.
 
 ## What's only tested
-Everything else. That includes how the page rounds, the tap counter, the order of a street's counts, who saw how many in the workings, streets' names, which turns can be taken, and accounts. It also includes that a fair request to correct or delete a count is accepted.
+Everything else. That includes how the page rounds, the tap counter, the order of a street's counts, which of them are marked as yours or as used, who saw how many in the workings, streets' names, which turns can be taken, and accounts. It also includes that a fair request to correct or delete a count is accepted.
 
 - **Who can see what** is only tested, apart from the list of turns. Two tests play a scene twice, with a different email address or a different volunteer for a turn, and compare all that outsiders are sent. Another asks as a visitor for each thing that neighbors share, so add any new shared query to it, in src/access.tests.
 - **Plain versions** check the code and its claims from another side. src/composite.tests works out drawn days in floating point, and src/routes.tests takes drawn steps on both the server and a plain list of counts.

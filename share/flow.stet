@@ -2,7 +2,8 @@
 import ./traffic { Tally, Vehicle }
 
 // Averages are kept in parts of a vehicle, and are only rounded to be shown. Every number up to 16
-// divides this one, so the usual averages are exact.
+// divides this one, so one date's average is usually exact. An average of those may be rounded
+// down.
 pub const parts_per_vehicle = 720_720
 
 pub data Flow { cars: Size, trucks: Size, bicycles: Size }
