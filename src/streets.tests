@@ -128,3 +128,20 @@ test "swapping the directions' names doesn't turn saved counts around" with scen
     expect reply.status() == 400 and reply.contains("the wrong way")
   })
 }
+
+test "directions can be swapped before the first count, and renamed after it" with scenarios {
+  play(() => {
+    (organizer, elm) = with_elm()
+    swapped = StreetPlan {
+      ..elm_plan(),
+      first_direction: "Southbound",
+      second_direction: "Northbound",
+    }
+
+    _ = organizer.send(Server.streets.change(elm, Edit.of(elm_plan(), swapped)))
+    organizer.send(Server.counts.add(elm, sheet_at(february(1), "08:00", cars(400))))
+    renamed = StreetPlan { ..swapped, first_direction: "Downhill" }
+    _ = organizer.send(Server.streets.change(elm, Edit.of(swapped, renamed)))
+    expect latest_count(organizer, elm).direction == "Downhill"
+  })
+}
