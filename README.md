@@ -8,7 +8,7 @@ Then open http://127.0.0.1:8081, sign in as that organizer, and add a street. An
 
     stet prove --thorough && stet test --thorough --scripts
 
-The tests of touches on the tap counter need Chromium.
+Some tests of the tap counter need Chromium.
 
 ## What's proved
 For every change that the server can make (src/state.stet):
