@@ -26,6 +26,12 @@ pub fn latest_count(reader: TestClient, street_id: Str) -> ListedCount {
   copy reader.send(Server.counts.on_street(street_id))[0]
 }
 
+pub fn correct_latest(counter: TestClient, street_id: Str, passed: Int) {
+  ListedCount { id, reading, .. } = latest_count(counter, street_id)
+  edited = Edit.of(reading, Reading { tally: cars(passed), note: "" })
+  _ = counter.send(Server.counts.correct(id, edited))
+}
+
 test "a slot can't be counted until it has ended" with scenarios {
   play(() => {
     ((_, elm), ann) = (with_elm(), joined("ann"))

@@ -5,7 +5,7 @@ import server/scenarios { becomes_true, wait }
 import ../share/street_plan { StreetPlan }
 import ../share/traffic { Tally }
 import ./account { joined }
-import ./counts { cars, february, latest_count, sheet_at, table_rows }
+import ./counts { cars, correct_latest, february, latest_count, sheet_at, table_rows }
 import ./main { play }
 import ./people { invited }
 import ./streets { elm_plan, with_elm }
@@ -201,5 +201,17 @@ test "when a count is deleted just as it's set aside, only one of those happens"
       expect (statuses == [200, 400] and standings == [:count_set_aside])
         or (statuses == [404, 200] and standings.is_empty())
     })
+  })
+}
+
+// ## Correcting a count that's set aside
+
+test "correcting a count to zeros doesn't hide what was set aside" with scenarios {
+  play(() => {
+    ((olga, elm), ann) = (with_elm(), joined("ann"))
+    ann.send(Server.counts.add(elm, sheet_at(february(1), "08:00", cars(40))))
+    olga.send(Server.set_aside.add_date(february(1), "Parade"))
+    correct_latest(ann, elm, 0)
+    expect joined("bo").post_call(Server.counts.on_street(elm)).contains(`"cars":40`)
   })
 }
