@@ -19,6 +19,9 @@ pub fn Tally.total(self) -> Int { @cars + @trucks + @bicycles }
 
 pub type Note = Text where it.char_count() <= 200, "Keep the note to 200 characters."
 
+// The part of a count that its counter can correct.
+pub data Reading { tally: Tally, note: Note }
+
 // Why an organizer has set something aside.
 pub type Reason = Text
   where not it.is_blank() and it.char_count() <= 100, "Give a reason of up to 100 characters."

@@ -6,7 +6,7 @@ import server/backend { Tx, User }
 import ../share/slots { Slot, Spell }
 import ../share/standing { Standing }
 import ../share/street_plan { StreetPlan }
-import ../share/traffic { Direction, Note, Tally }
+import ../share/traffic { Direction, Note, Reading, Tally }
 import ./access
 import ./account
 import ./state { Count, State }
@@ -14,11 +14,6 @@ import ./street_clock
 
 // What someone brings back from the curb. They may have watched either direction, or both.
 pub data Sheet { spell: Spell, first: Tally?, second: Tally?, note: Note = "" }
-
-// The part of a count that its counter can correct.
-pub data Reading { tally: Tally, note: Note }
-
-pub fn Reading.new(count: Count) -> Reading { Reading { tally: count.tally, note: count.note } }
 
 pub data ListedCount {
   key id: Text,
@@ -90,7 +85,7 @@ export query on_street(user: User, db: State, street_id: Text) -> List<ListedCou
     date: count.spell.date,
     slot: count.spell.slot,
     direction: plan.direction_name(count.direction),
-    reading: Reading(count),
+    reading: count.reading(),
     counter: account.name_of(db, count.counter_id),
     is_mine: access.is_counter(user, count),
     standing: scope.standing(count.spell, is_set_aside: count.set_aside_for is not none),
@@ -199,7 +194,7 @@ export mutation correct(user: User, edit db: State, id: Text, edited: Edit<Readi
   }
 
   saved = access.own_count(db, user, id)
-  reading = edited.over(Reading(saved))
+  reading = edited.over(saved.reading())
   db.counts.put(id, Count { ..saved, tally: reading.tally, note: reading.note })
   reading
 }
@@ -210,7 +205,7 @@ export mutation delete(user: User, edit db: State, id: Text, seen: Seen<Reading>
   }
 
   saved = access.own_count(db, user, id)
-  seen.check_unchanged(Reading(saved))
+  seen.check_unchanged(saved.reading())
   if db.is_set_aside(saved) {
     fail calls.invalid(
       "This count has been set aside, so it has to stay visible. It affects no figures."

@@ -4,10 +4,10 @@ import server/scenarios { TestClient, kill, start }
 import ../share/slots { Hours, Spell }
 import ../share/standing { Scope }
 import ../share/street_plan { StreetPlan }
-import ../share/traffic { Direction, Tally }
+import ../share/traffic { Direction, Reading, Tally }
 import ./account { joined }
 import ./composite { stitch }
-import ./counts { Reading, Sheet, february }
+import ./counts { Sheet, february }
 import ./main { play }
 import ./set_aside { DoubtfulCount, UnusualDate }
 import ./state { Count }

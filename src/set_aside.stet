@@ -2,9 +2,8 @@
 import calls { Seen }
 import time
 import server/backend { Staff }
-import ../share/traffic { Reason }
+import ../share/traffic { Reading, Reason }
 import ./access
-import ./counts { Reading }
 import ./state { Count, State }
 
 pub data UnusualDate { date: time.Date, reason: Reason }
@@ -69,7 +68,7 @@ spec fn is_marked(db: State, before: State, id: Str, set_aside_for: Reason?) -> 
 export mutation add_count(_: Staff, edit db: State, id: Text, seen: Seen<Reading>, reason: Reason) {
   claim succeeds
     == ((old db).counts.row(id) is some(was)
-      and seen.value == Reading(was)
+      and seen.value == was.reading()
       and was.set_aside_for is none)
   claim if succeeds { is_marked(db, old db, id, reason) }
 
@@ -78,7 +77,7 @@ export mutation add_count(_: Staff, edit db: State, id: Text, seen: Seen<Reading
     fail calls.invalid("That count has already been set aside.")
   }
 
-  seen.check_unchanged(Reading(saved))
+  seen.check_unchanged(saved.reading())
   db.counts.put(id, Count { ..saved, set_aside_for: reason })
 }
 
@@ -88,11 +87,11 @@ export mutation restore_count(_: Staff, edit db: State, id: Text, seen: Seen<Dou
   claim succeeds
     == ((old db).counts.row(id) is some(was)
       and knows_why(seen.value.reason, was.set_aside_for)
-      and (was.set_aside_for is none or seen.value.reading == Reading(was)))
+      and (was.set_aside_for is none or seen.value.reading == was.reading()))
   claim if succeeds { is_marked(db, old db, id, none) }
 
   saved = access.any_count(db, id)
   reason = saved.set_aside_for else return
-  seen.check_unchanged(DoubtfulCount { reading: Reading(saved), reason })
+  seen.check_unchanged(DoubtfulCount { reading: saved.reading(), reason })
   db.counts.put(id, Count { ..saved, set_aside_for: none })
 }

@@ -10,7 +10,7 @@ import server/saved_state
 import server/store
 import ../share/slots { Spell }
 import ../share/street_plan { StreetPlan }
-import ../share/traffic { Direction, Note, Reason, Tally }
+import ../share/traffic { Direction, Note, Reading, Reason, Tally }
 import ./roles { Role }
 import ./street_clock
 
@@ -20,6 +20,11 @@ pub type UserName = Text
 
 pub data Street { plan: StreetPlan }
 
+pub const most_earlier_readings = 3
+
+// What corrections have replaced while a count was set aside, oldest first.
+pub type EarlierReadings = List<Reading> where it.size <= most_earlier_readings
+
 pub data Count {
   street_id: Text,
   counter_id: Text,
@@ -28,7 +33,10 @@ pub data Count {
   tally: Tally,
   note: Note,
   set_aside_for: Reason? = none,
+  earlier: EarlierReadings = [],
 }
+
+pub fn Count.reading(self) -> Reading { Reading { tally: @tally, note: @note } }
 
 fn Count.says_the_same(self, other: Count) -> Bool {
   other == Count { ..self, set_aside_for: other.set_aside_for }
@@ -204,6 +212,17 @@ pub State is saved_state.Stored {
 
     kept_visible = tx.keeps_rule("counts that are set aside are never deleted", stay_visible)
     proved require kept_visible
+
+    none_wiped = counts.all_changes(before.counts, (_, old_count, new_count) => {
+      (some(was), some(now)) = (old_count, new_count) else return true
+      is_still_there = now.reading() == was.reading() or now.earlier.has(was.reading())
+      (is_still_there or not before.is_set_aside(was))
+        and was.earlier.all(reading => now.earlier.has(reading))
+    })
+
+    kept_readings =
+      tx.keeps_rule("a count keeps whatever is replaced while it's set aside", none_wiped)
+    proved require kept_readings
 
     only_own_turns = turns.all_changes(before.turns, (key, old_street, new_street) => {
       key.0 == tx.user_id or (new_street is none and old_street is some(id) and not streets.has(id))

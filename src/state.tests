@@ -3,6 +3,8 @@
 import ./counts { cars, february, march, spell_at }
 import ./streets { elm_plan }
 
+const five_cars = Reading { tally: cars(5), note: "" }
+
 fn count_by(counter_id: Str) -> Count {
   spell = spell_at(february(1), "08:00")
   Count { street_id: "elm", counter_id, spell, direction: :first, tally: cars(5), note: "" }
@@ -15,6 +17,7 @@ fn sample_state() -> State {
   sample.counts.insert("ann's", count_by("ann"))
   sample.counts.insert("parade", Count { ..count_by("ann"), spell: spell_at(february(2), "08:00") })
   sample.counts.insert("doubted", Count { ..count_by("cy"), set_aside_for: "A typo" })
+  sample.counts.insert("mended", Count { ..count_by("di"), tally: cars(6), earlier: [five_cars] })
   sample.turns.insert(("ann", march(2), 32), "elm")
   sample.dates_set_aside.insert(february(2), "Parade")
   sample
@@ -63,7 +66,7 @@ test "a saved count never moves to another street, date, slot or direction" {
     expect not is_allowed("ann", db => db.counts.put("parade", moved))
   }
 
-  corrected = Count { ..on_parade_day, tally: cars(6), note: "Miscounted" }
+  corrected = Count { ..on_parade_day, tally: cars(6), note: "Miscounted", earlier: [five_cars] }
   expect is_allowed("ann", db => db.counts.put("parade", corrected))
 }
 
@@ -104,6 +107,21 @@ test "counts that are set aside are never deleted" {
   expect not is_allowed("ann", db => db.counts.remove("parade"))
 }
 
+test "a count keeps whatever is replaced while it's set aside" {
+  id = each("parade", "doubted")
+  saved = sample_state().counts.get(id) else panic("not in the sample")
+  for wiped in [Count { ..saved, tally: cars(0) }, Count { ..saved, note: "Never mind" }] {
+    expect not is_allowed(saved.counter_id, db => db.counts.put(id, wiped))
+    kept = Count { ..wiped, earlier: [five_cars] }
+    expect is_allowed(saved.counter_id, db => db.counts.put(id, kept))
+  }
+}
+
+test "a count that has been brought back still keeps what it said earlier" {
+  forgetful = Count { ..count_by("di"), tally: cars(6) }
+  expect not is_allowed(each("di", "olga"), db => db.counts.put("mended", forgetful))
+}
+
 test "only an organizer can set a count aside or bring it back" {
   user_id = each("olga", "bo")
   doubted = Count { ..count_by("ann"), set_aside_for: "A typo" }
@@ -118,7 +136,13 @@ test "a date or a count keeps its reason until it's brought back" {
   expect not is_allowed("olga", db => db.dates_set_aside.put(february(2), "Snow"))
   reworded = Count { ..count_by("cy"), set_aside_for: "Too high" }
   expect not is_allowed("olga", db => db.counts.put("doubted", reworded))
-  corrected = Count { ..count_by("cy"), tally: cars(6), set_aside_for: "A typo" }
+  corrected = Count {
+    ..count_by("cy"),
+    tally: cars(6),
+    set_aside_for: "A typo",
+    earlier: [five_cars],
+  }
+
   expect is_allowed("cy", db => db.counts.put("doubted", corrected))
 }
 
