@@ -3,7 +3,7 @@
 ## Open questions about the spec
 Each has an answer for now, which the owner may want to change.
 
-- **May a count be corrected while it's set aside?** For now it may, so that a typo can be mended. The old numbers aren't kept, so its counter can blank it to zeros, which hides them as well as deleting it would. The alternatives are to freeze it, or to show what it said before.
+- **Should a count also keep what it said last while it was set aside?** The owner's rule is that "whatever a count has said while it was set aside" stays readable, but the owner's cases keep less. A count that's mended from 900 to 90, brought back and then corrected to 91 shows only the 900, so the 90 is gone. For now the cases win. So once a count is brought back, its counter can replace its present numbers without a trace, or delete it.
 - **Should a disabled account's turns go?** For now they stay, since only you can drop your turn. For up to 14 days, neighbors are told that someone is coming who can't sign in, and that slot ranks lower in a tie.
 
 ## Rules that must always hold
@@ -24,6 +24,7 @@ A *slot* is a quarter of an hour on the clock, such as 8:00 to 8:15. A *count* i
 - No account has more than 500 counts that were saved in the last 24 hours.
 - A saved count never moves to another street, date, slot or direction. So once a street has counts, no edit gives either direction the other's name.
 - Counts that are set aside stay visible, and nobody can delete them.
+- A correction made while a count is set aside, alone or by its date, keeps the numbers and note that it replaced. Every neighbor can read those for as long as the count exists, and they never enter a figure.
 - A date or a count that's set aside keeps its reason until it's brought back, by an organizer who has seen that reason.
 - Setting an account's counts aside, or bringing them back, deletes nothing, changes no numbers, and touches nobody else's counts.
 - A street that has counts can't be removed.
@@ -56,6 +57,8 @@ A *slot* is a quarter of an hour on the clock, such as 8:00 to 8:15. A *count* i
 - A date is set aside for every street, and can be before it comes. It needs a reason, which everyone sees.
 - A correction changes a count's numbers and note. To change its date, slot or direction, delete it and enter it again.
 - A single count that's set aside stays so when it's corrected, until an organizer brings it back.
+- A count keeps three earlier versions at most, and a correction that would need a fourth is refused. One that changes nothing keeps nothing, and nor does one made while the count isn't set aside.
+- Earlier versions are shown oldest first, marked "Earlier", in the list of counts and in its spreadsheet.
 - The 500 is over all streets, and holds for organizers too. A sheet that would go over is refused whole, and stays on the device. A count uses up one of the 500 until it's 24 hours old, even if it's set aside. Corrections, deleted counts and counts from before there was a limit use up none.
 - Once an account is disabled, an organizer can set all its counts aside with one reason, and is first told how many that is. A count that's already set aside alone keeps its reason, and one that's only set aside by its date gets the new one. Enabling the account doesn't bring them back.
 - An organizer can bring back, in one step, all of an account's counts that are set aside alone for one reason, whether or not it's disabled. That includes any that were given that very reason singly.

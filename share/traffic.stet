@@ -22,6 +22,17 @@ pub type Note = Text where it.char_count() <= 200, "Keep the note to 200 charact
 // The part of a count that its counter can correct.
 pub data Reading { tally: Tally, note: Note }
 
+pub fn Reading.label(self) -> Text {
+  Tally { cars, trucks, bicycles } = @tally
+  var parts: List<Text> = [
+    cars.with_noun("car", "cars"),
+    trucks.with_noun("truck", "trucks"),
+    bicycles.with_noun("bicycle", "bicycles"),
+  ]
+  if not @note.is_blank() { parts.push("“{@note}”") }
+  parts.join(", ")
+}
+
 // Why an organizer has set something aside.
 pub type Reason = Text
   where not it.is_blank() and it.char_count() <= 100, "Give a reason of up to 100 characters."

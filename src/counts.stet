@@ -9,7 +9,7 @@ import ../share/street_plan { StreetPlan }
 import ../share/traffic { Direction, Note, Reading, Tally }
 import ./access
 import ./account
-import ./state { Count, State }
+import ./state { Count, State, most_earlier_readings }
 import ./street_clock
 
 // What someone brings back from the curb. They may have watched either direction, or both.
@@ -21,6 +21,7 @@ pub data ListedCount {
   slot: Slot,
   direction: Text,
   reading: Reading,
+  earlier: List<Reading>,
   counter: Text,
   is_mine: Bool,
   standing: Standing,
@@ -41,6 +42,7 @@ spec fn ListedCount.shows(self, saved: Count, db: State) -> Bool {
 
   @reading.tally == saved.tally
     and @reading.note == saved.note
+    and @earlier == saved.earlier
     and @date == saved.spell.date
     and @slot == saved.spell.slot
     and @direction == direction
@@ -86,6 +88,7 @@ export query on_street(user: User, db: State, street_id: Text) -> List<ListedCou
     slot: count.spell.slot,
     direction: plan.direction_name(count.direction),
     reading: count.reading(),
+    earlier: count.earlier,
     counter: account.name_of(db, count.counter_id),
     is_mine: access.is_counter(user, count),
     standing: scope.standing(count.spell, is_set_aside: count.set_aside_for is not none),
@@ -184,18 +187,46 @@ fn check_sheet(sheet: Sheet, plan: StreetPlan, now: Moment) {
   }
 }
 
+// What a count has to keep once it has been corrected to say `reading`.
+spec fn kept_after(was: Count, reading: Reading, db: State) -> [Reading] {
+  replaced = Reading { tally: was.tally, note: was.note }
+  reason = was.set_aside_for else db.dates_set_aside.row(was.spell.date)
+  if reason is none or reading == replaced { was.earlier } else { was.earlier + [replaced] }
+}
+
 export mutation correct(user: User, edit db: State, id: Text, edited: Edit<Reading>) -> Reading {
-  // The new numbers and note are saved, and nothing else about this count or any other changes.
+  // Its counter's correction of what it now says is only refused if that would keep a fourth.
+  claim if (old db).counts.row(id) is some(was) and was.counter_id == user.id {
+    if edited.over(was.reading()) returns wanted {
+      succeeds == (kept_after(was, wanted, old db).size <= 3)
+    }
+  }
+
+  // The new numbers and note are saved, with any that have to be kept. Nothing else about this
+  // count or any other changes.
   claim if succeeds {
     (old db).counts.row(id) is some(was)
       and result == edited.over(Reading { tally: was.tally, note: was.note })
-      and db.counts.row(id) == Count { ..was, tally: result.tally, note: result.note }
+      and db.counts.row(id) is some(now)
+      and now.earlier == kept_after(was, result, old db)
+      and now == Count { ..was, tally: result.tally, note: result.note, earlier: now.earlier }
       and db.counts.differs_only_at((old db).counts, id)
   }
 
   saved = access.own_count(db, user, id)
   reading = edited.over(saved.reading())
-  db.counts.put(id, Count { ..saved, tally: reading.tally, note: reading.note })
+  var corrected = Count { ..saved, tally: reading.tally, note: reading.note }
+  if db.is_set_aside(saved) and reading != saved.reading() {
+    if saved.earlier.size == most_earlier_readings {
+      fail calls.invalid(
+        "This count is set aside, and already keeps {most_earlier_readings} earlier versions, which is the most it can. It can't be corrected again until an organizer brings it back."
+      )
+    }
+
+    corrected.earlier = saved.earlier + [saved.reading()]
+  }
+
+  db.counts.put(id, corrected)
   reading
 }
 

@@ -266,7 +266,7 @@ test "the spreadsheet has every count, and a note can't run as a formula"
     tab = ann.open_tab("/streets/{elm}/counts")
     tab.click("Download all")
     expect tab.downloads()[0].text().lines()[1]
-      == `"2027-02-06","8:00–8:15 AM","Northbound","9","2","1","ann","'=1+1","Weekend",""`
+      == `"2027-02-06","8:00–8:15 AM","Northbound","9","2","1","ann","'=1+1","Weekend","",""`
   })
 }
 

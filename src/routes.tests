@@ -25,6 +25,7 @@ data Outing { street: Either, counter: Either, day: Day, slot: NearbySlot, direc
 type Step =
   | save(Outing, Tally)
   | correct(u8, Tally)
+  | correct_nothing(u8)
   | delete(u8)
   | toggle_count(u8)
   | toggle_date(Day)
@@ -88,20 +89,36 @@ fn Model.save(edit self, outing: Outing, tally: Tally) {
   @counts.push(ModelCount { id, counter, count })
 }
 
+fn Model.is_set_aside(self, count: Count) -> Bool {
+  count.set_aside_for is not none or @parades.any(it => it == count.spell.date.day)
+}
+
+fn Model.correct(edit self, at: Size, reading: Reading) {
+  ModelCount { id, counter, count } = copy @counts[at]
+  var earlier: List<Reading> = copy count.earlier
+  if @is_set_aside(count) and reading != reading_of(count) { earlier.push(reading_of(count)) }
+  correcting = Server.counts.correct(id, Edit.of(reading_of(count), reading))
+  expect @counters[counter].post_call(correcting).status()
+    == if earlier.size > 3 { 400 } else { 200 }
+  if earlier.size > 3 { return }
+  @counts[at].count = Count { ..count, tally: reading.tally, note: reading.note, earlier }
+}
+
 fn Model.take_step(edit self, step: Step) {
   match step {
     :save(outing, tally) => @save(outing, tally)
     :correct(choice, tally) => {
       at = @pick(choice) else return
-      ModelCount { id, counter, count } = copy @counts[at]
-      edited = Edit.of(reading_of(count), Reading { tally, note: "Corrected" })
-      _ = @counters[counter].send(Server.counts.correct(id, edited))
-      @counts[at].count = Count { ..count, tally, note: "Corrected" }
+      @correct(at, Reading { tally, note: "Corrected" })
+    }
+    :correct_nothing(choice) => {
+      at = @pick(choice) else return
+      @correct(at, reading_of(@counts[at].count))
     }
     :delete(choice) => {
       at = @pick(choice) else return
       ModelCount { id, counter, count } = copy @counts[at]
-      must_stay = count.set_aside_for is not none or @parades.any(it => it == count.spell.date.day)
+      must_stay = @is_set_aside(count)
       reply = @counters[counter].post_call(Server.counts.delete(id, Seen.of(reading_of(count))))
       expect reply.status() == if must_stay { 400 } else { 200 }
       if not must_stay { _ = @counts.remove(at) }
@@ -147,7 +164,7 @@ fn Model.expect_street(self, street: ModelStreet) {
   for position, row in listed {
     ModelCount { counter, count, .. } = latest_first[position]
     is_parade = @parades.any(day => day == row.date.day)
-    expect row.reading == reading_of(count)
+    expect row.reading == reading_of(count) and row.earlier == count.earlier
     expect Spell { date: row.date, slot: row.slot } == count.spell
     expect row.direction == ["Northbound", "Southbound"][Int(count.direction)]
     expect row.counter == counter_names[counter] and row.is_mine == (counter == 0)

@@ -1,14 +1,18 @@
 import calls { Edit }
 import tasks
 import test_tabs { BrowserTab, css }
-import server/scenarios { becomes_true, wait }
+import server/scenarios { TestClient, becomes_true, wait }
+import ../share/flow { in_tenths }
 import ../share/street_plan { StreetPlan }
 import ../share/traffic { Tally }
 import ./account { joined }
-import ./counts { cars, correct_latest, february, latest_count, sheet_at, table_rows }
+import ./counts {
+  ListedCount, Sheet, cars, correct_latest, february, latest_count, sheet_at, table_rows,
+}
 import ./main { play }
 import ./people { invited }
 import ./streets { elm_plan, with_elm }
+import ./typical_day
 
 test "a date's counts stay visible while it's set aside, and it can be brought back"
     with scenarios, test_tabs {
@@ -213,5 +217,80 @@ test "correcting a count to zeros doesn't hide what was set aside" with scenario
     olga.send(Server.set_aside.add_date(february(1), "Parade"))
     correct_latest(ann, elm, 0)
     expect joined("bo").post_call(Server.counts.on_street(elm)).contains(`"cars":40`)
+  })
+}
+
+// The typical day's figure for northbound at 8:00, or none for a hole.
+fn figure(reader: TestClient, street_id: Str) -> Text? {
+  day = reader.send(Server.typical_day.of_street(street_id))
+  day.first.slots[4].map(average => in_tenths(average.flow.parts()))
+}
+
+test "a mended typo stays on show once its count is brought back, but enters no figure"
+    with scenarios, test_tabs {
+  set_time_limit(120s)
+  play(() => {
+    ((olga, elm), ann, bo) = (with_elm(), joined("ann"), joined("bo"))
+    ann.send(Server.counts.add(elm, sheet_at(february(1), "08:00", cars(900))))
+    ListedCount { id, reading, .. } = latest_count(olga, elm)
+    olga.send(Server.set_aside.add_count(id, Seen.of(reading), "Typo"))
+    correct_latest(ann, elm, 90)
+    tab = bo.open_tab("/streets/{elm}/counts")
+    expect table_rows(tab) == [
+      "Mon, Feb 1, 2027 | 8:00–8:15 AM | Northbound | 90 | 0 | 0 | ann | Count set aside Typo Earlier: 900 cars, 0 trucks, 0 bicycles",
+    ]
+    expect figure(bo, elm) is none
+
+    mended = DoubtfulCount { reading: latest_count(olga, elm).reading, reason: "Typo" }
+    olga.send(Server.set_aside.restore_count(id, Seen.of(mended)))
+    expect figure(bo, elm) == "90" and latest_count(bo, elm).earlier == [reading]
+
+    correct_latest(ann, elm, 91)
+    wait(3s)
+    expect table_rows(tab) == [
+      "Mon, Feb 1, 2027 | 8:00–8:15 AM | Northbound | 91 | 0 | 0 | ann | In the typical day Earlier: 900 cars, 0 trucks, 0 bicycles",
+    ]
+  })
+}
+
+test "a count keeps three earlier readings, and then waits to be brought back"
+    with scenarios, test_tabs {
+  set_time_limit(120s)
+  play(() => {
+    ((olga, elm), ann) = (with_elm(), joined("ann"))
+    sheet = Sheet { ..sheet_at(february(1), "08:00", cars(40)), note: "Floats" }
+    ann.send(Server.counts.add(elm, sheet))
+    olga.send(Server.set_aside.add_date(february(1), "Parade"))
+    for passed in [0, 0, 1, 2, 2] { correct_latest(ann, elm, passed) }
+
+    own_tab = ann.open_tab("/streets/{elm}/counts")
+    own_tab.click("Correct {one_count}")
+    own_tab.type("Cars", "3")
+    own_tab.click("Save")
+    expect own_tab.has_text(css("dialog"), "already keeps 3 earlier versions")
+    ListedCount { id, reading, earlier, .. } = latest_count(ann, elm)
+    expect reading.tally == cars(2)
+    expect ann.send(Server.counts.delete(id, Seen.of(reading))) fails e
+      and e.message.contains("has to stay visible")
+
+    tab = joined("bo").open_tab("/streets/{elm}/counts")
+    expect tab.texts(css(".earlier")) == [
+      "Earlier: 40 cars, 0 trucks, 0 bicycles, “Floats”",
+      "Earlier: 0 cars, 0 trucks, 0 bicycles",
+      "Earlier: 1 car, 0 trucks, 0 bicycles",
+    ]
+    tab.click("Download all")
+    expect tab.downloads()[0]
+      .text()
+      .lines()[1]
+      .ends_with(
+        `"Parade","40 cars, 0 trucks, 0 bicycles, “Floats”; 0 cars, 0 trucks, 0 bicycles; 1 car, 0 trucks, 0 bicycles"`
+      )
+
+    parade = UnusualDate { date: february(1), reason: "Parade" }
+    olga.send(Server.set_aside.restore_date(Seen.of(parade)))
+    correct_latest(ann, elm, 3)
+    corrected = latest_count(ann, elm)
+    expect corrected.reading.tally == cars(3) and corrected.earlier == earlier
   })
 }

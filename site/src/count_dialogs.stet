@@ -36,6 +36,10 @@ pub view CorrectCount(count: ListedCount, on.close) {
         <p class="muted">
           "If the date, time or direction is wrong, delete it and enter it again."
         </p>
+      } else {
+        <p class="muted">
+          "This count is set aside, so everyone will still see the numbers and note that you replace."
+        </p>
       }
       <footer>
         <button class="primary">"Save"</button>

@@ -74,6 +74,9 @@ view StandingBadge(count: ListedCount) {
       {count.standing.label}
     </span>
     if count.set_aside_for is some(reason) { " " <small class="aside">{reason}</small> }
+    for i, reading in count.earlier key i {
+      <small class="aside earlier">" " <strong>"Earlier:"</strong> " {reading.label()}"</small>
+    }
   </div>
 }
 

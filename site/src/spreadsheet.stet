@@ -11,13 +11,14 @@ pub fn as_csv(counts: [ListedCount]) -> Text {
   var sheet = csv.Writer.for_people(',')
   sheet.write_row([
     "Date", "Time", "Direction", "Cars", "Trucks", "Bicycles", "Counted by", "Note", "Status",
-    "Reason",
+    "Reason", "Earlier",
   ])
   for count in counts {
     Tally { cars, trucks, bicycles } = count.reading.tally
     cells: List<Text> = [
       "{count.date}", slot_label(count.slot), count.direction, "{cars}", "{trucks}", "{bicycles}",
       count.counter, count.reading.note, count.standing.label, count.set_aside_for else "",
+      count.earlier.map(reading => reading.label()).join("; "),
     ]
     sheet.write_row(cells)
   }
