@@ -2,10 +2,12 @@ import calls { Seen }
 import test_tabs { css }
 import server/scenarios { anonymous, checkpoint, wait }
 import server/two_worlds
+import ../share/slots { Hours }
 import ../share/street_plan { StreetPlan }
 import ./account { joined, mailed_code }
 import ./counts { cars, march, sheet_at, spell_at }
 import ./main { play }
+import ./people { invited }
 import ./reset
 import ./set_aside
 import ./streets { elm_plan, with_elm }
@@ -111,5 +113,35 @@ test "a volunteer is told if their turn's date has been set aside since" with sc
     olga.send(Server.set_aside.add_date(march(2), "Parade"))
     expect ann.open_tab("/turns").is_visible("Date set aside")
     expect ann.send(Server.turns.coming(elm)).is_empty()
+  })
+}
+
+// ## Disabled accounts
+
+test "nobody is said to be coming while their account is disabled" with scenarios, test_tabs {
+  set_time_limit(120s)
+  play(() => {
+    ((olga, _), (mal, mal_id), bo) = (with_elm(), invited("mal"), joined("bo"))
+    plan = StreetPlan { ..elm_plan(), name: "Oak Avenue", hours: Hours { start: 7, end: 8 } }
+    oak = olga.send(Server.streets.add(plan))
+    mal.send(Server.turns.sign_up(oak, spell_at(march(2), "07:00")))
+    (day_tab, slot_tab) = (bo.open_tab("/streets/{oak}"), bo.open_tab("/streets/{oak}/slots/28"))
+    office = olga.open_tab("/turns")
+    for is_disabled in [false, true, false] {
+      olga.send(Server.people.set_disabled(mal_id, is_disabled))
+      wait(3s)
+      needed = day_tab.texts(css(".need strong")).map(label => Text(label.first_bytes(4)))
+      if is_disabled {
+        expect needed == ["7:00", "7:15", "7:30", "7:45"]
+        expect day_tab.count(css(".need .badge")) == 0
+        expect slot_tab.is_visible("Tue, Mar 2 Free")
+        expect office.count(css(".turn")) == 0
+      } else {
+        expect needed == ["7:15", "7:30", "7:45", "7:00"]
+        expect day_tab.texts(css(".need .badge")) == ["Someone's coming Tue, Mar 2"]
+        expect slot_tab.is_visible("Tue, Mar 2 1 coming")
+        expect office.texts(css(".turn span")) == ["mal"]
+      }
+    }
   })
 }

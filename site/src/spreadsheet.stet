@@ -16,8 +16,16 @@ pub fn as_csv(counts: [ListedCount]) -> Text {
   for count in counts {
     Tally { cars, trucks, bicycles } = count.reading.tally
     cells: List<Text> = [
-      "{count.date}", slot_label(count.slot), count.direction, "{cars}", "{trucks}", "{bicycles}",
-      count.counter, count.reading.note, count.standing.label, count.set_aside_for else "",
+      "{count.date}",
+      slot_label(count.slot),
+      count.direction,
+      "{cars}",
+      "{trucks}",
+      "{bicycles}",
+      count.counter,
+      count.reading.note,
+      count.standing.label,
+      count.set_aside_for else "",
       count.earlier.map(reading => reading.label()).join("; "),
     ]
     sheet.write_row(cells)
