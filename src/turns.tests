@@ -145,3 +145,40 @@ test "nobody is said to be coming while their account is disabled" with scenario
     }
   })
 }
+
+// The ranges are narrow, so that volunteers often take the same turn.
+type Volunteer = Int where 0 <= it <= 1
+type Day = Int where 2 <= it <= 3
+type NearbySlot = Int where 28 <= it <= 29
+type Promises = [(Volunteer, Day, NearbySlot); 5]
+
+const volunteer_names: [Str] = ["ann", "mal"]
+
+test "everyone is shown just the turns of accounts that are enabled" (promises: Promises)
+    with scenarios {
+  set_time_limit(120s)
+  play(() => {
+    ((olga, elm), bo) = (with_elm(), joined("bo"))
+    volunteers = volunteer_names.map(name => invited(name))
+    var taken = List<(Spell, Text)>()
+    for (who, day, slot) in promises {
+      turn = (Spell { date: march(day), slot }, Text(volunteer_names[who]))
+      volunteers[who].0.send(Server.turns.sign_up(elm, turn.0))
+      if not taken.has(turn) { taken.push(turn) }
+    }
+
+    var disabled = Map<Text, Bool>()
+    for (who, is_disabled) in [(0, true), (1, true), (0, false), (1, false)] {
+      olga.send(Server.people.set_disabled(volunteers[who].1, is_disabled))
+      disabled[volunteer_names[who]] = is_disabled
+      shown = taken.filter(((_, name)) => disabled.get(name) != true).sorted()
+      expect olga.send(Server.turns.list()).map(it => (it.spell, it.volunteer)).sorted() == shown
+      for reader in [olga, bo] {
+        expect reader.send(Server.turns.coming(elm)) == shown.map(it => it.0)
+        for offer in [28, 29].flat_map(slot => reader.send(Server.turns.offers(elm, slot))) {
+          expect offer.others == shown.count(it => it.0 == offer.spell)
+        }
+      }
+    }
+  })
+}
