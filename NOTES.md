@@ -1,10 +1,7 @@
 # Notes
 
 ## Open questions about the spec
-Each has an answer for now, which the owner may want to change.
-
 - **Should a count also keep what it said last while it was set aside?** The owner's rule is that "whatever a count has said while it was set aside" stays readable, but the owner's cases keep less. A count that's mended from 900 to 90, brought back and then corrected to 91 shows only the 900, so the 90 is gone. For now the cases win. So once a count is brought back, its counter can replace its present numbers without a trace, or delete it.
-- **Should a disabled account's turns go?** For now they stay, since only you can drop your turn. For up to 14 days, neighbors are told that someone is coming who can't sign in, and that slot ranks lower in a tie.
 
 ## Rules that must always hold
 A *slot* is a quarter of an hour on the clock, such as 8:00 to 8:15. A *count* is what one person saw in one slot, on one date, in one direction of one street.
@@ -16,6 +13,7 @@ A *slot* is a quarter of an hour on the clock, such as 8:00 to 8:15. A *count* i
 - Only an organizer can set aside a date, a single count or an account's counts, or bring them back.
 - Nobody can save a count in someone else's name. Only its counter can correct or delete it, so not even an organizer can change what someone saw.
 - Only you can take or drop your turn to count. Only you and the organizers can see that it's yours, since it says where you'll be. Others see just that somebody is coming.
+- While an account is disabled, its turns are shown to nobody, and have no effect on the list of slots that need a volunteer. They aren't dropped, so they return if it's enabled.
 - Only organizers see email addresses, invite people, disable them and give out roles. An address is never sent to a neighbor, and never printed.
 
 ### Counts

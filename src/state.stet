@@ -5,7 +5,7 @@ part turn_access
 import time
 import unicode
 import server/backend { User }
-import server/members
+import server/members { Members }
 import server/saved_state
 import server/store
 import ../share/slots { Spell }

@@ -6,8 +6,13 @@ pub data Turn { volunteer_id: Text, spell: Spell, street_id: Text }
 
 fn turn_key(volunteer_id: Str, spell: Spell) -> TurnKey { (volunteer_id, spell.date, spell.slot) }
 
+// A disabled account's turns are kept, in case it's enabled again, but are shown to nobody.
+fn can_come(accounts: Members, volunteer_id: Str) -> Bool {
+  accounts.get(volunteer_id)?.disabled == false
+}
+
 // An organizer sees everyone's turns, and anyone else just their own.
-pub fn State.turns_seen_by(self, user: User) -> List<Turn> {
+pub fn State.turns_seen_by(self, accounts: Members, user: User) -> List<Turn> {
   claim if user.role < Role.organizer.rank() {
     every turn in result { turn.volunteer_id == user.id }
   }
@@ -17,13 +22,13 @@ pub fn State.turns_seen_by(self, user: User) -> List<Turn> {
     Turn { volunteer_id, spell: Spell { date, slot }, street_id: row.value() }
   })
 
-  everyones.filter(turn => turn.volunteer_id == user.id or user.role >= Role.organizer.rank())
+  everyones.filter(turn => can_come(accounts, turn.volunteer_id)).filter(turn => turn.volunteer_id == user.id or user.role >= Role.organizer.rank())
 }
 
 // Anyone may know when somebody is coming. The spells are sorted, so their order doesn't say who.
-pub fn State.spells_taken(self, street_id: Str) -> List<Spell> {
+pub fn State.spells_taken(self, accounts: Members, street_id: Str) -> List<Spell> {
   keys = @turns.all_with_key(it => it.street, street_id).keys()
-  keys.map(((_, date, slot)) => Spell { date, slot }).sorted()
+  keys.filter(((volunteer_id, _, _)) => can_come(accounts, volunteer_id)).map(((_, date, slot)) => Spell { date, slot }).sorted()
 }
 
 // Returns the street that this user is due on.

@@ -1,12 +1,13 @@
 // Signing up to count, so that neighbors don't all go out for the same hole.
 import calls
-import server/backend { Now, Tx, User }
+import server/backend { Now, Request, Tx, User }
+import server/members { Members }
 import ../share/slots { Slot, Spell }
 import ../share/standing { Standing }
 import ./access
 import ./account
 import ./roles { Role }
-import ./state { State }
+import ./state { State, database }
 import ./street_clock
 
 const days_ahead = 14
@@ -40,24 +41,46 @@ fn open_spells(db: State, street_id: Str, slot: Slot, now: Moment) -> List<Spell
   spells
 }
 
-export query offers(user: User, now: Now, db: State, street_id: Text, slot: Slot) -> List<Offer> {
-  taken = db.spells_taken(street_id)
-  open_spells(db, street_id, slot, now).map(spell => {
-    is_mine = db.own_turn(user, spell) == street_id
-    Offer { spell, is_mine, others: taken.count(it => it == spell) - (if is_mine { 1 } else { 0 }) }
+// These queries need to know whose account is disabled, which one that takes `db` can't ask.
+export query offers(
+  request: Request,
+  user: User,
+  now: Now,
+  street_id: Text,
+  slot: Slot,
+) -> List<Offer> {
+  accounts = database.members()
+  database.read(request, db => {
+    taken = db.spells_taken(accounts, street_id)
+    open_spells(db, street_id, slot, now).map(spell => {
+      is_mine = db.own_turn(user, spell) == street_id
+      Offer {
+        spell,
+        is_mine,
+        others: taken.count(it => it == spell) - (if is_mine { 1 } else { 0 }),
+      }
+    })
   })
 }
 
 // When somebody is coming to make a count that will be used, soonest first.
-export query coming(now: Now, db: State, street_id: Text) -> List<Spell> {
-  scope = access.scope(db, street_id)
-  current = street_clock.current_spell(access.street(db, street_id).zone, now)
-  db.spells_taken(street_id)
-    .filter(spell => spell >= current and scope.standing(spell, is_set_aside: false) is :used)
+export query coming(request: Request, now: Now, street_id: Text) -> List<Spell> {
+  accounts = database.members()
+  database.read(request, db => {
+    scope = access.scope(db, street_id)
+    current = street_clock.current_spell(access.street(db, street_id).zone, now)
+    db.spells_taken(accounts, street_id)
+      .filter(spell => spell >= current and scope.standing(spell, is_set_aside: false) is :used)
+  })
+}
+
+export query list(request: Request, user: User, now: Now) -> List<ListedTurn> {
+  accounts = database.members()
+  database.read(request, db => listed_for(db, accounts, user, now))
 }
 
 // Someone's own turn stays listed after it has ended, as a reminder to enter its count.
-export query list(user: User, now: Now, db: State) -> List<ListedTurn> {
+fn listed_for(db: State, accounts: Members, user: User, now: Moment) -> List<ListedTurn> {
   // A neighbor's list never names anyone else.
   claim if succeeds and user.role < Role.organizer.rank() {
     every turn in result {
@@ -65,7 +88,7 @@ export query list(user: User, now: Now, db: State) -> List<ListedTurn> {
     }
   }
 
-  listed = db.turns_seen_by(user).map(turn => {
+  listed = db.turns_seen_by(accounts, user).map(turn => {
     plan = access.street(db, turn.street_id)
     ListedTurn {
       street_id: turn.street_id,
