@@ -9,7 +9,7 @@ import ../share/street_plan { StreetPlan }
 import ../share/traffic { Direction, Note, Reading, Tally }
 import ./access
 import ./account
-import ./state { Count, State, most_earlier_readings }
+import ./state { Count, State, most_counts_a_day, most_earlier_readings }
 import ./street_clock
 
 // What someone brings back from the curb. They may have watched either direction, or both.
@@ -99,13 +99,19 @@ export query on_street(user: User, db: State, street_id: Text) -> List<ListedCou
 }
 
 // The count that this sheet has for one direction, if that was watched.
-spec fn Sheet.count(self, street_id: Text, counter_id: Text, direction: Direction) -> Count? {
+spec fn Sheet.count(
+  self,
+  street_id: Text,
+  counter_id: Text,
+  direction: Direction,
+  now: Moment,
+) -> Count? {
   tally = try match direction {
     :first => @first
     :second => @second
   }
 
-  Count { street_id, counter_id, spell: @spell, direction, tally, note: @note }
+  Count { street_id, counter_id, spell: @spell, direction, tally, note: @note, saved_at: now }
 }
 
 spec fn is_saved(db: State, sent: Count?) -> Bool {
@@ -127,10 +133,19 @@ spec fn is_timely(spell: Spell, zone: Str, now: Moment) -> Bool {
     and time.days_between(spell.date, street_clock.current_spell(zone, now).date) <= 366
 }
 
+// How much of its 500 an account has used.
+spec fn used_up(db: State, counter_id: Text, now: Moment) -> Int {
+  recent = db.counts.contents().filter((_, count) => {
+    count.counter_id == counter_id and count.saved_at is some(saved_at) and saved_at > now - 24h
+  })
+
+  recent.size()
+}
+
 // Saves a count for each direction on the sheet, or none if either is refused.
 export mutation add(user: User, edit db: State, edit tx: Tx, street_id: Text, sheet: Sheet) {
-  spec first = sheet.count(street_id, user.id, :first)
-  spec second = sheet.count(street_id, user.id, :second)
+  spec first = sheet.count(street_id, user.id, :first, (old tx).now)
+  spec second = sheet.count(street_id, user.id, :second, (old tx).now)
 
   // Every good sheet is accepted, and no other.
   claim succeeds
@@ -138,7 +153,9 @@ export mutation add(user: User, edit db: State, edit tx: Tx, street_id: Text, sh
       and is_timely(sheet.spell, street.plan.zone, (old tx).now)
       and (first is not none or second is not none)
       and not is_repeated(old db, first)
-      and not is_repeated(old db, second))
+      and not is_repeated(old db, second)
+      and used_up(old db, user.id, (old tx).now) + [first, second].count(it => it is not none)
+        <= 500)
 
   // What's on the sheet is saved just as it was sent, and no other count is added or changed.
   claim if succeeds { is_saved(db, first) and is_saved(db, second) }
@@ -160,6 +177,7 @@ export mutation add(user: User, edit db: State, edit tx: Tx, street_id: Text, sh
       direction,
       tally,
       note: sheet.note,
+      saved_at: tx.now,
     }
 
     if access.is_repeat(db, count) {
@@ -169,6 +187,12 @@ export mutation add(user: User, edit db: State, edit tx: Tx, street_id: Text, sh
     }
 
     db.counts.insert(tx.new_id(), count)
+  }
+
+  if db.saved_lately(user.id, tx.now) > most_counts_a_day {
+    fail calls.invalid(
+      "Nobody can save more than {most_counts_a_day} counts in 24 hours, and each direction is a count. What you entered stays on this device, so you can save it later."
+    )
   }
 }
 

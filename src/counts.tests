@@ -128,6 +128,68 @@ test "a screen that's behind can't undo or delete a correction" with scenarios {
   })
 }
 
+// ## The limit of 500
+
+// Saves this many counts, two to a sheet, from the start of February 8 onward.
+fn flood(counter: TestClient, street_id: Str, how_many: Int) {
+  for saved in 0..how_many by 2 {
+    spell = Spell { date: february(8 + saved / 2 / 96), slot: saved / 2 % 96 }
+    second: Tally? = if saved + 1 < how_many { cars(1) } else { none }
+    counter.send(Server.counts.add(street_id, Sheet { spell, first: cars(1), second }))
+  }
+}
+
+const over_limit = "more than 500 counts in 24 hours"
+
+test "an account saves at most 500 counts in 24 hours, over all streets" with scenarios {
+  set_time_limit(120s)
+  play(() => {
+    ((olga, elm), mal, bo) = (with_elm(), joined("mal"), joined("bo"))
+    oak = olga.send(Server.streets.add(StreetPlan { ..elm_plan(), name: "Oak Avenue" }))
+    wait(3h)
+    flood(mal, elm, 250)
+    flood(mal, oak, 249)
+    both = Server.counts.add(elm, sheet_at(february(1), "07:00", cars(5), cars(6)))
+    expect mal.send(both) fails e and e.message.contains(over_limit)
+    expect bo.send(Server.counts.on_street(elm)).size == 250
+
+    singles = ["07:00", "07:15", "07:30"].map(
+      at => Server.counts.add(elm, sheet_at(february(1), at, cars(5)))
+    )
+    mal.send(singles[0])
+    expect mal.send(singles[1]) fails e and e.message.contains(over_limit)
+    correct_latest(mal, oak, 9)
+    bo.send(singles[1])
+
+    unwanted = latest_count(mal, oak)
+    mal.send(Server.counts.delete(unwanted.id, Seen.of(unwanted.reading)))
+    mal.send(singles[1])
+    expect mal.send(singles[2]) fails e and e.message.contains(over_limit)
+
+    kill()
+    start([])
+    wait(24h - 1m)
+    expect mal.send(singles[2]) fails e and e.message.contains(over_limit)
+    wait(2m)
+    mal.send(singles[2])
+  })
+}
+
+test "not even an organizer gets past 500 by sending several sheets at once" with scenarios {
+  set_time_limit(120s)
+  play(() => {
+    (olga, elm) = with_elm()
+    flood(olga, elm, 497)
+    statuses = tasks.map_index(4, i => {
+      sheet = sheet_at(february(1 + i), "08:00", cars(5), cars(6))
+      olga.post_call(Server.counts.add(elm, sheet)).status()
+    })
+
+    expect statuses.sorted() == [200, 400, 400, 400]
+    expect olga.send(Server.counts.on_street(elm)).size == 499
+  })
+}
+
 // ## Through the page
 
 // Returns each of the table's rows, with a bar between the cells that aren't blank.
@@ -226,6 +288,33 @@ test "an interrupted entry is saved for the slot that it was typed under, and th
 
     tab.click("Enter a count")
     expect resumed_entry(tab).last() == ""
+  })
+}
+
+// Returns someone who has just saved 500 counts, and a street that has none of them.
+fn at_the_limit() -> (TestClient, Text) {
+  (olga, elm) = with_elm()
+  flood(olga, olga.send(Server.streets.add(StreetPlan { ..elm_plan(), name: "Oak Avenue" })), 500)
+  (olga, elm)
+}
+
+test "an entry that's over the limit stays on the device until it can be saved"
+    with scenarios, test_tabs {
+  set_time_limit(120s)
+  play(() => {
+    (olga, elm) = at_the_limit()
+    refused = olga.open_tab("/streets/{elm}/enter")
+    type_tally(refused, "Northbound", ["42", "3", "7"])
+    refused.type("Note", "Rain")
+    for button in ["I counted Southbound", "Save count"] { refused.click(button) }
+    expect refused.screen().contains(over_limit)
+    refused.close()
+
+    wait(25h)
+    tab = olga.open_tab("/streets/{elm}/enter")
+    expect resumed_entry(tab) == ["2027-03-01", "35", "42"]
+    tab.click("Save count")
+    expect latest_count(olga, elm).reading.label() == "42 cars, 3 trucks, 7 bicycles, “Rain”"
   })
 }
 
@@ -400,6 +489,26 @@ fn finished_counting(counter: TestClient, street_id: Str) -> BrowserTab {
   wait(15m)
   tab.back()
   tab
+}
+
+test "taps that are over the limit stay on the device until they can be saved"
+    with scenarios, test_tabs {
+  set_time_limit(120s)
+  play(() => {
+    (olga, elm) = at_the_limit()
+    refused = finished_counting(olga, elm)
+    refused.type("Note", "Rain")
+    refused.click("Save count")
+    expect refused.screen().contains(over_limit)
+    refused.close()
+
+    wait(24h)
+    tab = olga.open_tab("/streets/{elm}/count")
+    tab.click("Save count")
+    saved = latest_count(olga, elm)
+    expect Spell { date: saved.date, slot: saved.slot } == spell_at(march(1), "09:00")
+    expect saved.reading == Reading { tally: cars(1), note: "Rain" }
+  })
 }
 
 test "a slow save doesn't wipe the count that was begun meanwhile" with scenarios, test_tabs {

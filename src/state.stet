@@ -20,6 +20,7 @@ pub type UserName = Text
 
 pub data Street { plan: StreetPlan }
 
+pub const most_counts_a_day = 500
 pub const most_earlier_readings = 3
 
 // What corrections have replaced while a count was set aside, oldest first.
@@ -34,6 +35,7 @@ pub data Count {
   note: Note,
   set_aside_for: Reason? = none,
   earlier: EarlierReadings = [],
+  saved_at: Moment? = none,  // none for a count from before these times were kept
 }
 
 pub fn Count.reading(self) -> Reading { Reading { tally: @tally, note: @note } }
@@ -53,6 +55,7 @@ pub data CountIndexes {
   street: store.Index<Text>,
   date: store.Index<time.Date>,
   occasion: store.Index<Occasion>,
+  saved: store.Index<(Text, Moment)>,  // by whom, and when
 }
 
 pub CountIndexes is store.Indexes<Text, Count> {
@@ -60,6 +63,7 @@ pub CountIndexes is store.Indexes<Text, Count> {
     @street.add(count.street_id)
     @date.add(count.spell.date)
     @occasion.add_unique(count.occasion())
+    if count.saved_at is some(saved_at) { @saved.add((count.counter_id, saved_at)) }
   }
 }
 
@@ -85,6 +89,11 @@ pub State is store.Tables
 
 pub fn State.is_set_aside(self, count: Count) -> Bool {
   count.set_aside_for is not none or @dates_set_aside.has(count.spell.date)
+}
+
+// How many of this account's counts were saved in the last 24 hours.
+pub fn State.saved_lately(self, counter_id: Text, now: Moment) -> Int {
+  @counts.all_by(it => it.saved).under(counter_id).after((counter_id, now - 24h)).count()
 }
 
 fn faces_the_same_way(was: StreetPlan, now: StreetPlan) -> Bool {
@@ -175,6 +184,23 @@ pub State is saved_state.Stored {
     )
     kept_ended = tx.keeps_rule("nobody saves a count of a slot that hasn't ended", have_ended)
     proved require kept_ended
+
+    truly_dated = counts.all_changes(before.counts, (_, old_count, new_count) => {
+      now = new_count else return true
+      if old_count is some(was) { now.saved_at == was.saved_at } else { now.saved_at == tx.now }
+    })
+
+    kept_times = tx.keeps_rule("a count keeps the time that it was first saved", truly_dated)
+    proved require kept_times
+
+    within_limit = counts.all_changes(before.counts, (_, old_count, new_count) => {
+      (none, some(added)) = (old_count, new_count) else return true
+      after.saved_lately(added.counter_id, tx.now) <= most_counts_a_day
+    })
+
+    kept_limit =
+      tx.keeps_rule("no account has more than 500 counts from the last 24 hours", within_limit)
+    proved require kept_limit
 
     kept_dates = tx.keeps_rule(
       "only an organizer can set a date aside or bring it back",

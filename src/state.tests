@@ -7,7 +7,15 @@ const five_cars = Reading { tally: cars(5), note: "" }
 
 fn count_by(counter_id: Str) -> Count {
   spell = spell_at(february(1), "08:00")
-  Count { street_id: "elm", counter_id, spell, direction: :first, tally: cars(5), note: "" }
+  Count {
+    street_id: "elm",
+    counter_id,
+    spell,
+    direction: :first,
+    tally: cars(5),
+    note: "",
+    saved_at: march(1).start_of_day(),
+  }
 }
 
 fn sample_state() -> State {
@@ -86,6 +94,35 @@ test "once a street has counts, neither direction takes the other's name" {
 test "nobody saves a count of a slot that hasn't ended" {
   early = Count { ..count_by("ann"), spell: spell_at(march(1), "00:00") }
   expect not is_allowed("ann", db => db.counts.put(each("new", "ann's"), early))
+}
+
+test "a count keeps the time that it was first saved" {
+  saved_at = each(none, some(february(1).start_of_day()))
+  expect not is_allowed("bo", db => db.counts.put("new", Count { ..count_by("bo"), saved_at }))
+  expect not is_allowed("ann", db => db.counts.put("ann's", Count { ..count_by("ann"), saved_at }))
+}
+
+fn add_counts(edit db: State, counter_id: Str, how_many: Int, saved_at: Moment?) {
+  for i in 0..how_many {
+    spell = Spell { date: february(1 + i / 96), slot: i % 96 }
+    db.counts.insert("{counter_id} {i}", Count { ..count_by(counter_id), spell, saved_at })
+  }
+}
+
+test "no account has more than 500 counts from the last 24 hours" {
+  (user_id, how_many) = (each("bo", "olga"), each(500, 501))
+  expect is_allowed(user_id, db => add_counts(edit db, user_id, how_many, march(1).start_of_day()))
+    == (how_many == 500)
+}
+
+test "a count uses up none of the 500 once it's a day old, or if it has no time" {
+  var db = State {}
+  now = march(1).start_of_day()
+  add_counts(edit db, "ann", 1, now - 24h)
+  add_counts(edit db, "anna", 2, now - 24h + 1ms)
+  add_counts(edit db, "bo", 3, none)
+  add_counts(edit db, "cy", 4, now + 1h)  // The server's clock has been set back since.
+  expect ["ann", "anna", "bo", "cy"].map(id => db.saved_lately(id, now)) == [0, 2, 0, 4]
 }
 
 test "every count's street exists" {

@@ -22,13 +22,18 @@ pub fn State.turns_seen_by(self, accounts: Members, user: User) -> List<Turn> {
     Turn { volunteer_id, spell: Spell { date, slot }, street_id: row.value() }
   })
 
-  everyones.filter(turn => can_come(accounts, turn.volunteer_id)).filter(turn => turn.volunteer_id == user.id or user.role >= Role.organizer.rank())
+  everyones
+    .filter(turn => can_come(accounts, turn.volunteer_id))
+    .filter(turn => turn.volunteer_id == user.id or user.role >= Role.organizer.rank())
 }
 
 // Anyone may know when somebody is coming. The spells are sorted, so their order doesn't say who.
 pub fn State.spells_taken(self, accounts: Members, street_id: Str) -> List<Spell> {
   keys = @turns.all_with_key(it => it.street, street_id).keys()
-  keys.filter(((volunteer_id, _, _)) => can_come(accounts, volunteer_id)).map(((_, date, slot)) => Spell { date, slot }).sorted()
+  keys
+    .filter(((volunteer_id, _, _)) => can_come(accounts, volunteer_id))
+    .map(((_, date, slot)) => Spell { date, slot })
+    .sorted()
 }
 
 // Returns the street that this user is due on.

@@ -9,7 +9,12 @@ const allowed_lateness = 3m
 
 pub data Tap { direction: Direction, vehicle: Vehicle }
 
-pub data Clicker { starts_at: Moment, directions: List<Direction>, taps: List<Tap> = [] }
+pub data Clicker {
+  starts_at: Moment,
+  directions: List<Direction>,
+  taps: List<Tap> = [],
+  note: Text = "",
+}
 
 pub Clicker is Json
 

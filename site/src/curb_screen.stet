@@ -85,6 +85,7 @@ view CurbScreen(id: Text) at "/streets/{id}/count" in Shell {
         <SaveForm
           street={@street}
           finished={current}
+          on.note={@kept.change(it => if edit it is some(latest) { latest.note = value })}
           on.save={
             forget(value)
             if @kept.value is none { router.push("/streets/{id}") }
@@ -131,10 +132,11 @@ view GettingReady(plan: StreetPlan, scope: Scope, now: Moment, on.start: List<Di
   </div>
 }
 
-view SaveForm(street: Street, finished: Clicker, on.save: Clicker) {
+view SaveForm(street: Street, finished: Clicker, on.note: Text, on.save: Clicker) {
   action save(note: Note) {
     skip if running
 
+    on.note(note)  // If the count is refused, its note has to wait with its taps.
     sent = copy finished
     spell = spell_at(sent.starts_at, street.plan.zone)
     await Server.counts.add(street.id, Sheet {
@@ -150,7 +152,7 @@ view SaveForm(street: Street, finished: Clicker, on.save: Clicker) {
 
   <p class="muted">"Only save this if you watched for the whole quarter of an hour."</p>
   <form class="inline-form" on.submit={save(form)}>
-    <Field label="Note" name="note" placeholder="Anything odd, such as rain"/>
+    <Field label="Note" name="note" value={finished.note} placeholder="Anything odd, such as rain"/>
     <button class="primary">"Save count"</button>
   </form>
 }
