@@ -39,6 +39,22 @@ pub fn counts_on(db: State, street_id: Str) -> Map<Text, Count> {
   counts
 }
 
+// By id, on every street.
+pub fn counts_by(db: State, counter_id: Str) -> Map<Text, Count> {
+  // It has every count of this account, just as it's saved, and no other.
+  claim every id: Text {
+    if db.counts.row(id) is some(saved) and saved.counter_id == counter_id {
+      result.get(id) == saved
+    }
+  }
+
+  claim every id, count in result {
+    db.counts.row(id) == count and count.counter_id == counter_id
+  }
+
+  db.counts.all_with_key(it => it.counter, counter_id).to_map()
+}
+
 pub fn is_counter(user: User, count: Count) -> Bool { count.counter_id == user.id }
 
 pub fn any_count(db: State, id: Str) -> Count {

@@ -1,4 +1,4 @@
-import calls { Edit }
+import calls { Edit, Seen }
 import server/access_test { Customer }
 import server/scenarios { anonymous }
 import server/two_worlds
@@ -37,20 +37,28 @@ test "each route keeps users apart" with scenarios {
 test "only organizers can tell what a member's email address is" with scenarios {
   set_time_limit(5m)
   two_worlds.run(play, worlds => {
-    (organizer, (bo, _)) = (signed_in("olga"), invited("bo"))
+    (organizer, (bo, bo_id)) = (signed_in("olga"), invited("bo"))
     _ = worlds.secretly_either(
       owner: organizer,
       outsiders: [bo, anonymous()],
       () => organizer.post_call(Server.people.invite("Ann", "ann@example.com")),
       () => organizer.post_call(Server.people.invite("Ann", "amy@example.com")),
     )
+
+    // The test can't make up this call's arguments.
+    for outsider in [bo, anonymous()] {
+      _ = outsider.post_call(Server.set_aside.add_account(bo_id, Seen.of(0), "Made up"))
+    }
   })
 }
 
 const only_for_organizers: List<Text> = [
   "/_calls/people/*",
+  "/_calls/set_aside/add_account",
   "/_calls/set_aside/add_count",
   "/_calls/set_aside/add_date",
+  "/_calls/set_aside/of_account",
+  "/_calls/set_aside/restore_account",
   "/_calls/set_aside/restore_count",
   "/_calls/set_aside/restore_date",
   "/_calls/streets/add",

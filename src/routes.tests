@@ -4,12 +4,13 @@ import server/scenarios { TestClient, kill, start }
 import ../share/slots { Hours, Spell }
 import ../share/standing { Scope }
 import ../share/street_plan { StreetPlan }
-import ../share/traffic { Direction, Reading, Tally }
-import ./account { joined }
+import ../share/traffic { Direction, Reading, Reason, Tally }
+import ./account { joined, signed_in }
 import ./composite { stitch }
 import ./counts { Sheet, february }
 import ./main { play }
-import ./set_aside { DoubtfulCount, UnusualDate }
+import ./people { id_of }
+import ./set_aside { Batch, DoubtfulCount, UnusualDate }
 import ./state { Count }
 import ./streets { elm_plan, with_elm }
 
@@ -29,6 +30,8 @@ type Step =
   | delete(u8)
   | toggle_count(u8)
   | toggle_date(Day)
+  | set_account_aside(counter: Either, reason: Either)
+  | restore_account(counter: Either, reason: Either)
   | toggle_hours(Either)
   | restart
 
@@ -47,6 +50,7 @@ data Model {
 }
 
 const counter_names: [Str] = ["ann", "bo"]
+const reasons: List<Reason> = ["A typo", "Made up"]
 
 fn Model.new() -> Model {
   ((organizer, elm), oak_plan) = (with_elm(), StreetPlan { ..elm_plan(), name: "Oak Avenue" })
@@ -104,6 +108,18 @@ fn Model.correct(edit self, at: Size, reading: Reading) {
   @counts[at].count = Count { ..count, tally: reading.tally, note: reading.note, earlier }
 }
 
+// Returns how many counts it changed.
+fn Model.mark_all(edit self, counter: Either, from: Reason?, to: Reason?) -> Int {
+  var changed = 0
+  for edit saved in @counts {
+    if saved.counter != counter or saved.count.set_aside_for != from { continue }
+    saved.count.set_aside_for = to
+    changed += 1
+  }
+
+  changed
+}
+
 fn Model.take_step(edit self, step: Step) {
   match step {
     :save(outing, tally) => @save(outing, tally)
@@ -126,13 +142,13 @@ fn Model.take_step(edit self, step: Step) {
     :toggle_count(choice) => {
       at = @pick(choice) else return
       ModelCount { id, count, .. } = copy @counts[at]
-      if count.set_aside_for is none {
-        @organizer.send(Server.set_aside.add_count(id, Seen.of(reading_of(count)), "A typo"))
-        @counts[at].count.set_aside_for = "A typo"
-      } else {
-        doubtful = DoubtfulCount { reading: reading_of(count), reason: "A typo" }
+      if count.set_aside_for is some(reason) {
+        doubtful = DoubtfulCount { reading: reading_of(count), reason }
         @organizer.send(Server.set_aside.restore_count(id, Seen.of(doubtful)))
         @counts[at].count.set_aside_for = none
+      } else {
+        @organizer.send(Server.set_aside.add_count(id, Seen.of(reading_of(count)), "A typo"))
+        @counts[at].count.set_aside_for = "A typo"
       }
     }
     :toggle_date(day) => if @parades.has(day) {
@@ -142,6 +158,22 @@ fn Model.take_step(edit self, step: Step) {
     } else {
       @organizer.send(Server.set_aside.add_date(february(day), "Parade"))
       @parades.push(day)
+    }
+    :set_account_aside(counter, reason) => {
+      id = id_of(@organizer, counter_names[counter])
+      changed = @mark_all(counter, none, reasons[reason])
+      @organizer.send(Server.people.set_disabled(id, true))
+      expect @organizer.send(Server.set_aside.of_account(id)).remaining == changed
+      @organizer.send(Server.set_aside.add_account(id, Seen.of(changed), reasons[reason]))
+      @organizer.send(Server.people.set_disabled(id, false))
+      @counters[counter] = signed_in(counter_names[counter])
+    }
+    :restore_account(counter, reason) => {
+      id = id_of(@organizer, counter_names[counter])
+      batch = Batch { reason: reasons[reason], counts: @mark_all(counter, reasons[reason], none) }
+      expect @organizer.send(Server.set_aside.of_account(id)).batches.has(batch)
+        == (batch.counts > 0)
+      @organizer.send(Server.set_aside.restore_account(id, Seen.of(batch)))
     }
     :toggle_hours(street) => {
       ModelStreet { id, plan } = copy @streets[street]
@@ -169,6 +201,7 @@ fn Model.expect_street(self, street: ModelStreet) {
     expect row.direction == ["Northbound", "Southbound"][Int(count.direction)]
     expect row.counter == counter_names[counter] and row.is_mine == (counter == 0)
     expect (row.set_aside_for is not none) == (is_parade or count.set_aside_for is not none)
+    if count.set_aside_for is some(reason) { expect row.set_aside_for == reason }
     expect (row.standing is :used)
       == (row.set_aside_for is none and row.date.day != 6 and row.slot < street.plan.hours.end * 4)
   }

@@ -1,7 +1,8 @@
-// Leaving an unusual date, or one doubtful count, out of the typical day. Nothing is deleted.
+// Leaving an unusual date, one doubtful count or all of an account's counts out of the typical day.
+// Nothing is deleted.
 import calls { Seen }
 import time
-import server/backend { Staff }
+import server/backend { Staff, Tx }
 import ../share/traffic { Reading, Reason }
 import ./access
 import ./state { Count, State }
@@ -94,4 +95,77 @@ export mutation restore_count(_: Staff, edit db: State, id: Text, seen: Seen<Dou
   reason = saved.set_aside_for else return
   seen.check_unchanged(DoubtfulCount { reading: saved.reading(), reason })
   db.counts.put(id, Count { ..saved, set_aside_for: none })
+}
+
+// ## All of an account's counts
+
+// How many of an account's counts are set aside alone for one reason.
+pub data Batch { reason: Reason, counts: Int }
+
+// `remaining` is how many aren't set aside alone, whether or not their dates are.
+pub data AccountCounts { remaining: Int, batches: List<Batch> }
+
+export query of_account(_: Staff, db: State, counter_id: Text) -> AccountCounts {
+  var remaining = 0, sizes = Map<Reason, Int>()
+  for _, count in access.counts_by(db, counter_id) {
+    if count.set_aside_for is some(reason) {
+      sizes.get_or_insert(reason, 0) += 1
+    } else {
+      remaining += 1
+    }
+  }
+
+  AccountCounts { remaining, batches: sizes.map((reason, counts) => Batch { reason, counts }) }
+}
+
+// Whether each of this account's counts that was marked `from` is marked `to`, with no other change
+// to any count or date.
+spec fn are_marked(db: State, before: State, counter_id: Str, from: Reason?, to: Reason?) -> Bool {
+  identical(db.dates_set_aside, before.dates_set_aside) and every id: Text {
+    if before.counts.row(id) is some(was)
+        and was.counter_id == counter_id
+        and was.set_aside_for == from {
+      db.counts.row(id) == Count { ..was, set_aside_for: to }
+    } else {
+      db.counts.row(id) == before.counts.row(id)
+    }
+  }
+}
+
+const number_changed = "The number of counts has changed. Check it, and try again."
+
+// `seen` is how many counts the organizer was told that this would be.
+export mutation add_account(
+  _: Staff,
+  edit db: State,
+  edit tx: Tx,
+  counter_id: Text,
+  seen: Seen<Int>,
+  reason: Reason,
+) {
+  claim if succeeds { (old tx).members.get(counter_id)?.disabled == true }
+  claim if succeeds { are_marked(db, old db, counter_id, none, reason) }
+
+  if tx.members.get(counter_id)?.disabled != true {
+    fail calls.invalid("Disable this account before you set all its counts aside.")
+  }
+
+  chosen = marked_counts(db, counter_id, none)
+  seen.check_unchanged(chosen.size, message: number_changed)
+  for id, count in chosen { db.counts.put(id, Count { ..count, set_aside_for: reason }) }
+}
+
+export mutation restore_account(_: Staff, edit db: State, counter_id: Text, seen: Seen<Batch>) {
+  claim if succeeds { are_marked(db, old db, counter_id, seen.value.reason, none) }
+
+  reason = seen.value.reason
+  chosen = marked_counts(db, counter_id, reason)
+  seen.check_unchanged(Batch { reason, counts: chosen.size }, message: number_changed)
+  for id, count in chosen { db.counts.put(id, Count { ..count, set_aside_for: none }) }
+}
+
+fn marked_counts(db: State, counter_id: Str, set_aside_for: Reason?) -> Map<Text, Count> {
+  var counts = access.counts_by(db, counter_id)
+  counts.retain((_, count) => count.set_aside_for == set_aside_for)
+  counts
 }

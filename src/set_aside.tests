@@ -294,3 +294,92 @@ test "a count keeps three earlier readings, and then waits to be brought back"
     expect corrected.reading.tally == cars(3) and corrected.earlier == earlier
   })
 }
+
+// ## All of an account's counts
+
+data Study { olga: TestClient, ann: TestClient, mal_id: Text, elm: Text, oak: Text }
+
+// Mal has four counts. On Elm Street, February 3 is set aside alone, February 2 by its date, and
+// February 1 halves what Ann saw. The fourth is on Oak Avenue.
+fn spoiled_study() -> Study {
+  ((olga, elm), ann, (mal, mal_id)) = (with_elm(), joined("ann"), invited("mal"))
+  oak = olga.send(Server.streets.add(StreetPlan { ..elm_plan(), name: "Oak Avenue" }))
+  for (street_id, day, start) in [
+    (elm, 1, "08:00"),
+    (elm, 2, "07:00"),
+    (elm, 3, "08:00"),
+    (oak, 1, "08:00"),
+  ] {
+    mal.send(Server.counts.add(street_id, sheet_at(february(day), start, cars(0))))
+  }
+
+  ann.send(Server.counts.add(elm, sheet_at(february(1), "08:00", cars(40))))
+  set_latest_aside(olga, elm, "Typo")
+  olga.send(Server.set_aside.add_date(february(2), "Parade"))
+  Study { olga, ann, mal_id, elm, oak }
+}
+
+fn set_latest_aside(organizer: TestClient, street_id: Str, reason: Reason) {
+  count = latest_count(organizer, street_id)
+  organizer.send(Server.set_aside.add_count(count.id, Seen.of(count.reading), reason))
+}
+
+// What's beside each of this person's counts, on Elm Street from the latest, and then on Oak.
+fn Study.reasons(self, counter: Str) -> List<Text> {
+  listed = [@elm, @oak].flat_map(street_id => @ann.send(Server.counts.on_street(street_id)))
+  listed.filter(count => count.counter == counter).map(count => count.set_aside_for else "")
+}
+
+test "a disabled account's counts are set aside in one step, and brought back in another"
+    with scenarios {
+  play(() => {
+    study = spoiled_study()
+    (Study { olga, ann, mal_id, elm, oak }, bo) = (copy study, joined("bo"))
+    clearing = Server.set_aside.add_account(mal_id, Seen.of(3), "Made up")
+    expect olga.send(clearing) fails e and e.message.contains("Disable this account")
+    expect bo.send(clearing) fails e and e.kind is :forbidden
+    olga.send(Server.people.set_disabled(mal_id, true))
+    expect bo.send(clearing) fails e and e.kind is :forbidden
+    expect figure(bo, elm) == "20"
+
+    expect olga.send(Server.set_aside.of_account(mal_id)).remaining == 3
+    olga.send(clearing)
+    expect study.reasons("mal") == ["Typo", "Made up", "Made up", "Made up"]
+    parade = UnusualDate { date: february(2), reason: "Parade" }
+    olga.send(Server.set_aside.restore_date(Seen.of(parade)))
+    expect study.reasons("mal") == ["Typo", "Made up", "Made up", "Made up"]
+    expect figure(bo, elm) == "40"
+
+    ann.send(Server.counts.add(oak, sheet_at(february(4), "08:00", cars(7))))
+    set_latest_aside(olga, oak, "Made up")
+    olga.send(Server.people.set_disabled(mal_id, each(true, false)))
+    undoing =
+      Server.set_aside.restore_account(mal_id, Seen.of(Batch { reason: "Made up", counts: 3 }))
+    expect bo.send(undoing) fails e and e.kind is :forbidden
+    olga.send(undoing)
+    expect study.reasons("mal") == ["Typo", "", "", ""] and study.reasons("ann") == ["", "Made up"]
+    expect figure(bo, elm) == "20"
+  })
+}
+
+test "one of an account's counts can come back singly, and a step that's behind is refused"
+    with scenarios {
+  play(() => {
+    study = spoiled_study()
+    Study { olga, mal_id, oak, .. } = study
+    olga.send(Server.people.set_disabled(mal_id, true))
+    clearing = Server.set_aside.add_account(mal_id, Seen.of(3), "Made up")
+    olga.send(clearing)
+    ListedCount { id, reading, .. } = latest_count(olga, oak)
+    olga.send(Server.set_aside.restore_count(id, Seen.of(DoubtfulCount {
+      reading,
+      reason: "Made up",
+    })))
+
+    undoing =
+      Server.set_aside.restore_account(mal_id, Seen.of(Batch { reason: "Made up", counts: 3 }))
+    expect olga.send(clearing) fails e and e.code == "changed_elsewhere"
+    expect olga.send(undoing) fails e and e.code == "changed_elsewhere"
+    expect study.reasons("mal") == ["Typo", "Made up", "Made up", ""]
+  })
+}

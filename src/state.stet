@@ -53,6 +53,7 @@ pub fn Count.occasion(self) -> Occasion {
 
 pub data CountIndexes {
   street: store.Index<Text>,
+  counter: store.Index<Text>,
   date: store.Index<time.Date>,
   occasion: store.Index<Occasion>,
   saved: store.Index<(Text, Moment)>,  // by whom, and when
@@ -61,6 +62,7 @@ pub data CountIndexes {
 pub CountIndexes is store.Indexes<Text, Count> {
   fn add_keys(edit self, _id: Text, count: Count) {
     @street.add(count.street_id)
+    @counter.add(count.counter_id)
     @date.add(count.spell.date)
     @occasion.add_unique(count.occasion())
     if count.saved_at is some(saved_at) { @saved.add((count.counter_id, saved_at)) }
