@@ -383,3 +383,27 @@ test "one of an account's counts can come back singly, and a step that's behind 
     expect study.reasons("mal") == ["Typo", "Made up", "Made up", ""]
   })
 }
+
+test "the organizer is told how many counts an account has, sets them aside and undoes that"
+    with scenarios, test_tabs {
+  set_time_limit(120s)
+  play(() => {
+    study = spoiled_study()
+    tab = study.olga.open_tab("/people")
+    for button in ["Change mal@example.com", "Set aside or bring back counts"] { tab.click(button) }
+    expect tab.has_text(css("dialog"), "disable their account first")
+      and not tab.is_visible("Reason")
+    for button in ["Close", "Change mal@example.com", "Disable"] { tab.click(button) }
+
+    for button in ["Change mal@example.com", "Set aside or bring back counts"] { tab.click(button) }
+    tab.type("Reason", "Made up")
+    tab.click("Set 3 counts aside")
+    expect tab.texts(css("dialog li strong")) == ["Made up", "Typo"]
+    expect tab.texts(css("dialog li small")) == ["3 counts set aside", "1 count set aside"]
+    expect study.reasons("mal") == ["Typo", "Made up", "Made up", "Made up"]
+
+    tab.click("Bring back those set aside for Made up")
+    expect tab.texts(css("dialog li strong")) == ["Typo"]
+    expect study.reasons("mal") == ["Typo", "Parade", "", ""]
+  })
+}

@@ -5,6 +5,7 @@ import widgets/dialog
 import widgets/menus
 import widgets/toasts
 import ../../src/people { Person }
+import ./account_counts { AccountCountsDialog }
 import ./layout { Field, Shell }
 
 view PeopleScreen() at "/people" in Shell {
@@ -16,6 +17,7 @@ view PeopleScreen() at "/people" in Shell {
     data_table.actions_column("Change"),
   ]
   live table = data_table.table(@everyone, person => person.id, @columns, default_sort: "name")
+  var reviewing: Text? = none
 
   <title>"People"</title>
   <hgroup>
@@ -26,12 +28,17 @@ view PeopleScreen() at "/people" in Shell {
     view cell(person, field) {
       match field {
         "role" => <Standing person={person}/>
-        "actions" => if person.may_change { <PersonMenu person={person}/> }
+        "actions" => if person.may_change {
+          <PersonMenu person={person} on.review={@reviewing = person.id}/>
+        }
         else => "{@table.cell_text(person, field)}"
       }
     }
   </DataTable>
   <InviteForm/>
+  if @everyone.first_where(person => person.id == @reviewing) is some(person) {
+    <AccountCountsDialog person={person} key={person.id} on.close={@reviewing = none}/>
+  }
 }
 
 view Standing(person: Person) {
@@ -42,7 +49,7 @@ view Standing(person: Person) {
   </span>
 }
 
-view PersonMenu(person: Person) {
+view PersonMenu(person: Person, on.review) {
   action promote() {
     skip if running
 
@@ -64,6 +71,7 @@ view PersonMenu(person: Person) {
     <menus.MenuItem on.click={Server.people.set_disabled(person.id, not person.is_disabled)}>
       if person.is_disabled { "Enable" } else { "Disable" }
     </menus.MenuItem>
+    <menus.MenuItem on.click={on.review()}>"Set aside or bring back counts"</menus.MenuItem>
     if person.is_invited {
       <menus.MenuItem on.click={Server.people.withdraw(person.id)}>
         "Withdraw the invitation"
