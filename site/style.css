@@ -34,6 +34,8 @@
 
 main { overflow-wrap: break-word }
 .aside { display: block; color: var(--muted-foreground) }
+/* A note can say anything, so an address mustn't look like one. */
+.address { display: block; width: max-content; max-width: 14rem; font-family: ui-monospace, monospace; overflow-wrap: anywhere }
 .account-name { max-width: 10rem; overflow: hidden; text-overflow: ellipsis }
 
 .cards { display: grid; grid-template-columns: repeat(auto-fit, minmax(min(13rem, 100%), 1fr)); gap: 1rem }

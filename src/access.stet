@@ -57,6 +57,10 @@ pub fn counts_by(db: State, counter_id: Str) -> Map<Text, Count> {
 
 pub fn is_counter(user: User, count: Count) -> Bool { count.counter_id == user.id }
 
+pub fn visible_counter_id(user: User, count: Count) -> Text? {
+  if is_organizer(user) { count.counter_id } else { none }
+}
+
 pub fn any_count(db: State, id: Str) -> Count {
   db.counts.get(id) else fail calls.not_found("That count has been deleted.")
 }

@@ -9,6 +9,7 @@ import ../share/street_plan { StreetPlan }
 import ../share/traffic { Direction, Note, Reading, Tally }
 import ./access
 import ./account
+import ./roles { Role }
 import ./state { Count, State, most_counts_a_day, most_earlier_readings }
 import ./street_clock
 
@@ -23,6 +24,7 @@ pub data ListedCount {
   reading: Reading,
   earlier: List<Reading>,
   counter: Text,
+  counter_id: Text?,  // only for an organizer, who can look it up in the list of people
   is_mine: Bool,
   standing: Standing,
   set_aside_for: Text?,
@@ -80,6 +82,17 @@ export query on_street(user: User, db: State, street_id: Text) -> List<ListedCou
     }
   }
 
+  // An organizer is told which account made each count, and nobody else is.
+  claim if succeeds {
+    every listed in result {
+      if user.role >= Role.organizer.rank() {
+        listed.counter_id == db.counts.row(listed.id)?.counter_id
+      } else {
+        listed.counter_id is none
+      }
+    }
+  }
+
   plan = access.street(db, street_id)
   (scope, reasons) = (access.scope(db, street_id), access.dates_set_aside(db))
   listed = access.counts_on(db, street_id).map((id, count) => ListedCount {
@@ -90,6 +103,7 @@ export query on_street(user: User, db: State, street_id: Text) -> List<ListedCou
     reading: count.reading(),
     earlier: count.earlier,
     counter: account.name_of(db, count.counter_id),
+    counter_id: access.visible_counter_id(user, count),
     is_mine: access.is_counter(user, count),
     standing: scope.standing(count.spell, is_set_aside: count.set_aside_for is not none),
     set_aside_for: count.set_aside_for else reasons.get(count.spell.date),

@@ -283,7 +283,7 @@ test "an interrupted entry is saved for the slot that it was typed under, and th
     expect resumed_entry(tab) == ["2027-03-01", "35", "42"]
     tab.click("Save count")
     expect table_rows(tab) == [
-      "Mon, Mar 1, 2027 | 8:45–9:00 AM | Northbound | 42 | 3 | 7 | Organizer | In the typical day",
+      "Mon, Mar 1, 2027 | 8:45–9:00 AM | Northbound | 42 | 3 | 7 | Organizer olga@example.com | In the typical day",
     ]
 
     tab.click("Enter a count")
@@ -359,6 +359,50 @@ test "the spreadsheet has every count, and a note can't run as a formula"
   })
 }
 
+// Returns the organizer, and a street on which two people called ann have counted.
+fn with_namesakes() -> (TestClient, Text) {
+  ((olga, elm), ann, mal) = (with_elm(), joined("ann"), joined("mal"))
+  _ = mal.send(Server.account.rename(Edit.of("mal", "ann")))
+  ann.send(Server.counts.add(elm, sheet_at(february(2), "08:00", cars(40))))
+  mal.send(Server.counts.add(elm, sheet_at(february(1), "08:00", cars(0))))
+  (olga, elm)
+}
+
+test "an organizer sees each counter's address, but not on paper or in the spreadsheet"
+    with scenarios, test_tabs {
+  set_time_limit(120s)
+  play(() => {
+    (olga, elm) = with_namesakes()
+    tab = olga.open_tab("/streets/{elm}/counts")
+    expect table_rows(tab) == [
+      "Tue, Feb 2, 2027 | 8:00–8:15 AM | Northbound | 40 | 0 | 0 | ann ann@example.com | In the typical day",
+      "Mon, Feb 1, 2027 | 8:00–8:15 AM | Northbound | 0 | 0 | 0 | ann mal@example.com | In the typical day",
+    ]
+    tab.click("Download all")
+    expect not tab.downloads()[0].text().contains("@")
+
+    for address in ["/streets/{elm}/counts", "/people"] {
+      tab.visit(address)
+      for is_printing in [false, true] {
+        tab.set_printing(is_printing)
+        expect tab.has_text(css(".shell"), "ann")
+          and tab.has_text(css(".shell"), "@") != is_printing
+      }
+    }
+  })
+}
+
+test "a neighbor who reads the counts is sent no address" with scenarios, test_tabs {
+  set_time_limit(120s)
+  play(() => {
+    (_, elm) = with_namesakes()
+    tab = joined("bo").open_tab("/streets/{elm}/counts")
+    expect table_rows(tab).size == 2
+    for address in ["/streets/{elm}", "/streets/{elm}/slots/32", "/people"] { tab.visit(address) }
+    expect not tab.received_text().contains("@example.com")
+  })
+}
+
 // ## At the curb
 
 test "taps last through a reload and a lost signal, and are saved for the slot they began in"
@@ -418,7 +462,7 @@ test "a latecomer waits for the street's next slot, and saves only the direction
     tab.click("Save count")
     tab.click("Counts")
     expect table_rows(tab) == [
-      "Mon, Mar 1, 2027 | 3:15–3:30 AM | Southbound | 1 | 0 | 0 | Organizer | Outside the hours",
+      "Mon, Mar 1, 2027 | 3:15–3:30 AM | Southbound | 1 | 0 | 0 | Organizer olga@example.com | Outside the hours",
     ]
   })
 }

@@ -94,7 +94,7 @@ test "the organizer sets one doubtful count aside, and brings it back" with scen
     tab.type("Reason", "A typo?")
     tab.click("Set count aside")
     expect table_rows(tab) == [
-      "Mon, Feb 1, 2027 | 8:00–8:15 AM | Northbound | 400 | 0 | 0 | ann | Count set aside A typo?",
+      "Mon, Feb 1, 2027 | 8:00–8:15 AM | Northbound | 400 | 0 | 0 | ann ann@example.com | Count set aside A typo?",
     ]
 
     count = latest_count(ann, elm)

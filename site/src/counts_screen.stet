@@ -7,6 +7,7 @@ import ../../share/slots { slot_label }
 import ../../share/standing { Standing }
 import ../../src/account
 import ../../src/counts { ListedCount }
+import ../../src/people
 import ../../src/set_aside { DoubtfulCount }
 import ./count_dialogs { CorrectCount, SetCountAside, describe }
 import ./spreadsheet
@@ -16,6 +17,23 @@ import ./street_time { date_label }
 view CountsScreen(id: Text) at "/streets/{id}/counts" in StreetLayout {
   live listed = await Server.counts.on_street(id)
   live is_organizer = await Server.account.is_organizer()
+
+  if @is_organizer {
+    <OrganizersTable listed={@listed}/>
+  } else {
+    <CountsTable listed={@listed} is_organizer={false} addresses={Map()}/>
+  }
+}
+
+// This is a view of its own because anyone else would be refused its query.
+view OrganizersTable(listed: List<ListedCount>) {
+  live everyone = Server.people.list()
+  live addresses = Map.of(@everyone else [], person => (person.id, person.email))
+
+  <CountsTable listed={listed} is_organizer={true} addresses={@addresses}/>
+}
+
+view CountsTable(listed: List<ListedCount>, is_organizer: Bool, addresses: Map<Text, Text>) {
   live standings = Standing.all.map(it => FilterOption { value: it.name, label: it.label })
   live columns = [
     column("date", "Date"),
@@ -30,13 +48,13 @@ view CountsScreen(id: Text) at "/streets/{id}/counts" in StreetLayout {
     ]),
     data_table.actions_column("Change", width: 96),
   ]
-  live table = data_table.table(@listed, count => count.id, @columns, default_sort: "-date")
+  live table = data_table.table(listed, count => count.id, @columns, default_sort: "-date")
   var correcting: Text? = none
   var doubting: Text? = none
 
   <DataTable table={@table} label="Counts" empty="Nobody has counted here yet.">
     view buttons() {
-      <button on.click={Files.download(File([spreadsheet.as_csv(@listed)], "traffic-counts.csv"))}>
+      <button on.click={Files.download(File([spreadsheet.as_csv(listed)], "traffic-counts.csv"))}>
         <Icon name={icons.download}/>"Download all"
       </button>
     }
@@ -44,11 +62,11 @@ view CountsScreen(id: Text) at "/streets/{id}/counts" in StreetLayout {
       match field {
         "date" => "{date_label(count.date)}"
         "slot" => "{slot_label(count.slot)}"
-        "counter" => <div>{count.counter}<small class="aside">{count.reading.note}</small></div>
+        "counter" => <Counter count={count} addresses={addresses}/>
         "standing" => <StandingBadge count={count}/>
         "actions" => <RowButtons
           count={count}
-          is_organizer={@is_organizer}
+          is_organizer={is_organizer}
           on.correct={@correcting = count.id}
           on.doubt={@doubting = count.id}
         />
@@ -56,12 +74,22 @@ view CountsScreen(id: Text) at "/streets/{id}/counts" in StreetLayout {
       }
     }
   </DataTable>
-  if @listed.first_where(count => count.id == @correcting) is some(count) {
+  if listed.first_where(count => count.id == @correcting) is some(count) {
     <CorrectCount count={count} key={count.id} on.close={@correcting = none}/>
   }
-  if @listed.first_where(count => count.id == @doubting) is some(count) {
+  if listed.first_where(count => count.id == @doubting) is some(count) {
     <SetCountAside count={count} key={count.id} on.close={@doubting = none}/>
   }
+}
+
+view Counter(count: ListedCount, addresses: Map<Text, Text>) {
+  <div>
+    {count.counter}
+    if count.counter_id is some(id) and addresses.get(id) is some(address) {
+      <small class="address screen-only">" {address}"</small>
+    }
+    <small class="aside">{count.reading.note}</small>
+  </div>
 }
 
 view StandingBadge(count: ListedCount) {

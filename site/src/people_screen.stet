@@ -27,6 +27,7 @@ view PeopleScreen() at "/people" in Shell {
   <DataTable table={@table} label="People">
     view cell(person, field) {
       match field {
+        "email" => <span class="screen-only">{person.email}</span>
         "role" => <Standing person={person}/>
         "actions" => if person.may_change {
           <PersonMenu person={person} on.review={@reviewing = person.id}/>
