@@ -10,7 +10,7 @@ import ../share/traffic { Direction, Note, Reading, Tally }
 import ./access
 import ./account
 import ./roles { Role }
-import ./state { Count, State, most_counts_a_day, most_earlier_readings }
+import ./state { Count, CountTable, State, most_counts_a_day, most_earlier_readings, saved_lately }
 import ./street_clock
 
 // What someone brings back from the curb. They may have watched either direction, or both.
@@ -133,6 +133,7 @@ spec fn is_saved(db: State, sent: Count?) -> Bool {
 }
 
 spec fn is_repeated(db: State, sent: Count?) -> Bool {
+  opaque
   sent is some(count) and any id: Text {
     db.counts.row(id) is some(saved)
       and saved.street_id == count.street_id
@@ -142,18 +143,13 @@ spec fn is_repeated(db: State, sent: Count?) -> Bool {
   }
 }
 
+spec fn one_if_sent(sent: Count?) -> Int {
+  if sent is none { 0 } else { 1 }
+}
+
 spec fn is_timely(spell: Spell, zone: Str, now: Moment) -> Bool {
   street_clock.has_ended(spell, zone, now)
     and time.days_between(spell.date, street_clock.current_spell(zone, now).date) <= 366
-}
-
-// How much of its 500 an account has used.
-spec fn used_up(db: State, counter_id: Text, now: Moment) -> Int {
-  recent = db.counts.contents().filter((_, count) => {
-    count.counter_id == counter_id and count.saved_at is some(saved_at) and saved_at > now - 24h
-  })
-
-  recent.size()
 }
 
 // Saves a count for each direction on the sheet, or none if either is refused.
@@ -168,7 +164,9 @@ export mutation add(user: User, edit db: State, edit tx: Tx, street_id: Text, sh
       and (first is not none or second is not none)
       and not is_repeated(old db, first)
       and not is_repeated(old db, second)
-      and used_up(old db, user.id, (old tx).now) + [first, second].count(it => it is not none)
+      and saved_lately((old db).counts, user.id, (old tx).now).size
+          + one_if_sent(first)
+          + one_if_sent(second)
         <= 500)
 
   // What's on the sheet is saved just as it was sent, and no other count is added or changed.
@@ -181,31 +179,71 @@ export mutation add(user: User, edit db: State, edit tx: Tx, street_id: Text, sh
 
   plan = access.street(db, street_id)
   check_sheet(sheet, plan, tx.now)
+  (first_count, second_count) = (
+    new_count(sheet, street_id, user, :first, tx.now),
+    new_count(sheet, street_id, user, :second, tx.now),
+  )
+  check_unsaved(db, plan, first_count)
+  check_unsaved(db, plan, second_count)
   db.drop_turn(user, sheet.spell, street_id)
-  for direction in Direction.all {
-    tally = (if direction is :first { sheet.first } else { sheet.second }) else continue
-    count = Count {
-      street_id,
-      counter_id: user.id,
-      spell: sheet.spell,
-      direction,
-      tally,
-      note: sheet.note,
-      saved_at: tx.now,
-    }
+  if first_count is some(count) { insert(edit db.counts, tx.new_id(), count, tx.now) }
+  if second_count is some(count) { insert(edit db.counts, tx.new_id(), count, tx.now) }
+}
 
-    if access.is_repeat(db, count) {
-      fail calls.invalid(
-        "You've already saved a count of “{plan.direction_name(direction)}” for that quarter of an hour. You can correct it under Counts."
-      )
-    }
+fn new_count(
+  sheet: Sheet,
+  street_id: Str,
+  user: User,
+  direction: Direction,
+  now: Moment,
+) -> Count? {
+  tally = try if direction is :first { sheet.first } else { sheet.second }
+  Count {
+    street_id,
+    counter_id: user.id,
+    spell: sheet.spell,
+    direction,
+    tally,
+    note: sheet.note,
+    saved_at: now,
+  }
+}
 
-    db.counts.insert(tx.new_id(), count)
+fn insert(edit counts: CountTable, id: Text, count: Count, now: Moment) {
+  proved require count.saved_at == now
+
+  // It needs one of its counter's 500, and uses up just that one.
+  claim if saved_lately(old counts, count.counter_id, now) returns before {
+    succeeds == (before.size < 500)
+      and if succeeds and saved_lately(counts, count.counter_id, now) returns after {
+        after.size == before.size + 1
+      }
   }
 
-  if db.saved_lately(user.id, tx.now) > most_counts_a_day {
+  recent = saved_lately(counts, count.counter_id, now)
+  if recent.size >= most_counts_a_day {
     fail calls.invalid(
       "Nobody can save more than {most_counts_a_day} counts in 24 hours, and each direction is a count. What you entered stays on this device, so you can save it later."
+    )
+  }
+
+  counts.insert(id, count)
+  proof if saved_lately(counts, count.counter_id, now) returns after {
+    have_same_size(SpecMap.of(recent), SpecMap.of(after).without(id))
+  }
+}
+
+proof fn have_same_size(one: SpecMap<Text, Count>, other: SpecMap<Text, Count>) {
+  require every id: Text { one.get(id) == other.get(id) }
+  claim one.size() == other.size()
+}
+
+fn check_unsaved(db: State, plan: StreetPlan, sent: Count?) {
+  claim fails == is_repeated(db, sent)
+
+  if sent is some(count) and access.is_repeat(db, count) {
+    fail calls.invalid(
+      "You've already saved a count of “{plan.direction_name(count.direction)}” for that quarter of an hour. You can correct it under Counts."
     )
   }
 }

@@ -105,17 +105,23 @@ pub data Batch { reason: Reason, counts: Int }
 // `remaining` is how many aren't set aside alone, whether or not their dates are.
 pub data AccountCounts { remaining: Int, batches: List<Batch> }
 
+spec fn number_marked(db: State, counter_id: Str, set_aside_for: Reason?) -> Int {
+  access.counts_by(db, counter_id).count((_, count) => count.set_aside_for == set_aside_for)
+}
+
 export query of_account(_: Staff, db: State, counter_id: Text) -> AccountCounts {
-  var remaining = 0, sizes = Map<Reason, Int>()
-  for _, count in access.counts_by(db, counter_id) {
-    if count.set_aside_for is some(reason) {
-      sizes.get_or_insert(reason, 0) += 1
-    } else {
-      remaining += 1
-    }
+  claim succeeds and result.remaining == number_marked(db, counter_id, none)
+
+  theirs = access.counts_by(db, counter_id)
+  var sizes = Map<Reason, Int>()
+  for _, count in theirs {
+    if count.set_aside_for is some(reason) { sizes.get_or_insert(reason, 0) += 1 }
   }
 
-  AccountCounts { remaining, batches: sizes.map((reason, counts) => Batch { reason, counts }) }
+  AccountCounts {
+    remaining: theirs.count((_, count) => count.set_aside_for is none),
+    batches: sizes.map((reason, counts) => Batch { reason, counts }),
+  }
 }
 
 // Whether each of this account's counts that was marked `from` is marked `to`, with no other change
@@ -132,6 +138,27 @@ spec fn are_marked(db: State, before: State, counter_id: Str, from: Reason?, to:
   }
 }
 
+// Returns how many counts it changed.
+fn mark_all(edit db: State, counter_id: Str, from: Reason?, to: Reason?) -> Int {
+  claim are_marked(db, old db, counter_id, from, to)
+  claim result == number_marked(old db, counter_id, from)
+
+  theirs = access.counts_by(db, counter_id)
+  for id, count in theirs {
+    invariant every other: Text {
+      if theirs.get(other) is some(was) and was.set_aside_for == from and not _rest.has(other) {
+        db.counts.row(other) == Count { ..was, set_aside_for: to }
+      } else {
+        db.counts.row(other) == (old db).counts.row(other)
+      }
+    }
+
+    if count.set_aside_for == from { db.counts.put(id, Count { ..count, set_aside_for: to }) }
+  }
+
+  theirs.count((_, count) => count.set_aside_for == from)
+}
+
 const number_changed = "The number of counts has changed. Check it, and try again."
 
 // `seen` is how many counts the organizer was told that this would be.
@@ -143,29 +170,24 @@ export mutation add_account(
   seen: Seen<Int>,
   reason: Reason,
 ) {
-  claim if succeeds { (old tx).members.get(counter_id)?.disabled == true }
+  claim succeeds
+    == ((old tx).members.get(counter_id)?.disabled == true
+      and seen.value == number_marked(old db, counter_id, none))
   claim if succeeds { are_marked(db, old db, counter_id, none, reason) }
 
   if tx.members.get(counter_id)?.disabled != true {
     fail calls.invalid("Disable this account before you set all its counts aside.")
   }
 
-  chosen = marked_counts(db, counter_id, none)
-  seen.check_unchanged(chosen.size, message: number_changed)
-  for id, count in chosen { db.counts.put(id, Count { ..count, set_aside_for: reason }) }
+  counts = mark_all(edit db, counter_id, none, reason)
+  seen.check_unchanged(counts, message: number_changed)
 }
 
 export mutation restore_account(_: Staff, edit db: State, counter_id: Text, seen: Seen<Batch>) {
+  claim succeeds == (seen.value.counts == number_marked(old db, counter_id, seen.value.reason))
   claim if succeeds { are_marked(db, old db, counter_id, seen.value.reason, none) }
 
   reason = seen.value.reason
-  chosen = marked_counts(db, counter_id, reason)
-  seen.check_unchanged(Batch { reason, counts: chosen.size }, message: number_changed)
-  for id, count in chosen { db.counts.put(id, Count { ..count, set_aside_for: none }) }
-}
-
-fn marked_counts(db: State, counter_id: Str, set_aside_for: Reason?) -> Map<Text, Count> {
-  var counts = access.counts_by(db, counter_id)
-  counts.retain((_, count) => count.set_aside_for == set_aside_for)
-  counts
+  counts = mark_all(edit db, counter_id, reason, none)
+  seen.check_unchanged(Batch { reason, counts }, message: number_changed)
 }

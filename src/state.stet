@@ -56,7 +56,7 @@ pub data CountIndexes {
   counter: store.Index<Text>,
   date: store.Index<time.Date>,
   occasion: store.Index<Occasion>,
-  saved: store.Index<(Text, Moment)>,  // by whom, and when
+  saved: store.Index<(Text, Int)>,  // by whom, and when in milliseconds
 }
 
 pub CountIndexes is store.Indexes<Text, Count> {
@@ -65,9 +65,11 @@ pub CountIndexes is store.Indexes<Text, Count> {
     @counter.add(count.counter_id)
     @date.add(count.spell.date)
     @occasion.add_unique(count.occasion())
-    if count.saved_at is some(saved_at) { @saved.add((count.counter_id, saved_at)) }
+    if count.saved_at is some(saved_at) { @saved.add((count.counter_id, saved_at.ms())) }
   }
 }
+
+pub type CountTable = store.Table<Text, Count, store.InMemory, CountIndexes>
 
 // The volunteer, the date and the slot, so nobody is due on two streets at once.
 pub type TurnKey = (Text, time.Date, Int)
@@ -81,8 +83,8 @@ pub TurnIndexes is store.Indexes<TurnKey, Text> {
 pub type State {
   // By user id. Show these to others, and not email addresses.
   pub names: store.Table<Text, UserName> = store.Table(),
-  pub streets: store.Table<Text, Street> = store.Table(),                              // by id
-  pub counts: store.Table<Text, Count, store.InMemory, CountIndexes> = store.Table(),  // by id
+  pub streets: store.Table<Text, Street> = store.Table(),  // by id
+  pub counts: CountTable = store.Table(),                  // by id
   pub dates_set_aside: store.Table<time.Date, Reason> = store.Table(),
   turns: store.Table<TurnKey, Text, store.InMemory, TurnIndexes> = store.Table(),  // to street ids
 }
@@ -93,9 +95,31 @@ pub fn State.is_set_aside(self, count: Count) -> Bool {
   count.set_aside_for is not none or @dates_set_aside.has(count.spell.date)
 }
 
-// How many of this account's counts were saved in the last 24 hours.
-pub fn State.saved_lately(self, counter_id: Text, now: Moment) -> Int {
-  @counts.all_by(it => it.saved).under(counter_id).after((counter_id, now - 24h)).count()
+const ms_per_day = 86_400_000
+
+spec fn Count.uses_allowance(self, counter_id: Text, now: Moment) -> Bool {
+  @counter_id == counter_id
+    and @saved_at is some(saved_at)
+    and saved_at.ms() > now.ms() - 24 * 60 * 60 * 1_000
+}
+
+// This account's counts that were saved in the last 24 hours, by id.
+pub fn saved_lately(counts: CountTable, counter_id: Text, now: Moment) -> Map<Text, Count> {
+  claim every id: Text {
+    if counts.row(id) is some(count) and count.uses_allowance(counter_id, now) {
+      result.get(id) == count
+    }
+  }
+
+  claim every id, count in result {
+    counts.row(id) == count and count.uses_allowance(counter_id, now)
+  }
+
+  counts
+    .all_by(it => it.saved)
+    .under(counter_id)
+    .after((counter_id, now.ms() - ms_per_day))
+    .to_map()
 }
 
 fn faces_the_same_way(was: StreetPlan, now: StreetPlan) -> Bool {
@@ -195,11 +219,9 @@ pub State is saved_state.Stored {
     kept_times = tx.keeps_rule("a count keeps the time that it was first saved", truly_dated)
     proved require kept_times
 
-    within_limit = counts.all_changes(before.counts, (_, old_count, new_count) => {
-      (none, some(added)) = (old_count, new_count) else return true
-      after.saved_lately(added.counter_id, tx.now) <= most_counts_a_day
-    })
-
+    // Any new count is the caller's own, by an earlier rule.
+    none_added = counts.all_changes(before.counts, (_, old_count, _) => old_count is not none)
+    within_limit = none_added or saved_lately(counts, tx.user_id, tx.now).size <= most_counts_a_day
     kept_limit =
       tx.keeps_rule("no account has more than 500 counts from the last 24 hours", within_limit)
     proved require kept_limit

@@ -122,7 +122,8 @@ test "a count uses up none of the 500 once it's a day old, or if it has no time"
   add_counts(edit db, "anna", 2, now - 24h + 1ms)
   add_counts(edit db, "bo", 3, none)
   add_counts(edit db, "cy", 4, now + 1h)  // The server's clock has been set back since.
-  expect ["ann", "anna", "bo", "cy"].map(id => db.saved_lately(id, now)) == [0, 2, 0, 4]
+  expect ["ann", "anna", "bo", "cy"].map(id => saved_lately(db.counts, id, now).size)
+    == [0, 2, 0, 4]
 }
 
 test "every count's street exists" {

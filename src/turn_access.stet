@@ -17,6 +17,11 @@ pub fn State.turns_seen_by(self, accounts: Members, user: User) -> List<Turn> {
     every turn in result { turn.volunteer_id == user.id }
   }
 
+  // Not even an organizer is shown a disabled account's turn.
+  claim every turn in result {
+    accounts.get(turn.volunteer_id) is some(volunteer) and not volunteer.disabled
+  }
+
   everyones = @turns.all().map(row => {
     (volunteer_id, date, slot) = row.key()
     Turn { volunteer_id, spell: Spell { date, slot }, street_id: row.value() }
@@ -29,6 +34,16 @@ pub fn State.turns_seen_by(self, accounts: Members, user: User) -> List<Turn> {
 
 // Anyone may know when somebody is coming. The spells are sorted, so their order doesn't say who.
 pub fn State.spells_taken(self, accounts: Members, street_id: Str) -> List<Spell> {
+  // Nobody is said to be coming unless they've taken that turn and can sign in.
+  claim every spell in result {
+    any key: TurnKey {
+      @turns.row(key) == street_id
+        and (key.1, key.2) == (spell.date, spell.slot)
+        and accounts.get(key.0) is some(volunteer)
+        and not volunteer.disabled
+    }
+  }
+
   keys = @turns.all_with_key(it => it.street, street_id).keys()
   keys
     .filter(((volunteer_id, _, _)) => can_come(accounts, volunteer_id))

@@ -75,6 +75,10 @@ export query coming(request: Request, now: Now, street_id: Text) -> List<Spell> 
 }
 
 export query list(request: Request, user: User, now: Now) -> List<ListedTurn> {
+  claim if succeeds and user.role < Role.organizer.rank() {
+    every turn in result { turn.is_mine }
+  }
+
   accounts = database.members()
   database.read(request, db => listed_for(db, accounts, user, now))
 }
