@@ -2,6 +2,7 @@
 // synced to a log on disk before the reply is sent.
 part turn_access
 
+import system
 import time
 import unicode
 import server/backend { User }
@@ -139,6 +140,8 @@ pub const store_options: saved_state.Options = saved_state.Options {
     // This lets an organizer who leaves be demoted or disabled by another.
     top_role: Role.organizer.rank(),
   },
+  // A flood is set aside in one change, which can be larger than the store usually allows.
+  max_change_bytes: system.no_limit,
 }
 
 pub State is saved_state.Stored {
