@@ -8,24 +8,29 @@ Then open http://127.0.0.1:8081, sign in as that organizer, and add a street. An
 
     stet prove --thorough && stet test --thorough --scripts
 
-Some tests of the tap counter need Chromium.
+Some tests of the tap counter, and one of printing, need Chromium.
 
 ## What's proved
 For every change that the server can make (src/state.stet):
 - Only an organizer can add, change or remove a street, and only an organizer can set a date or a count aside or bring it back.
 - Only its counter can save, correct or delete a count, and it never moves to another street, date, slot or direction.
 - Once a street has counts, no single edit gives either direction the other's name.
-- A count that's set aside is never deleted, and nor is a street that has counts. The count can still be corrected.
+- A count that's set aside is never deleted, and nor is a street that has counts.
+- Any numbers and note that are replaced while a count is set aside, alone or by its date, stay with it for as long as it exists. Those that are replaced after it's brought back don't.
+- No account has more than 500 counts that were saved in the last 24 hours, and a count keeps the time that it was first saved. Counts from before that rule have no time, and are left out.
 - A date or a count that's set aside keeps its reason until it's brought back.
 - No count is saved unless the street's clock says that its slot has ended.
 - Only you can take or drop your turn, unless its street is removed.
 
 For the counts (src/counts.stet and src/set_aside.stet):
-- A count is accepted exactly when its street exists, it has a direction, its slot has ended, it's at most 366 days old, and its counter hasn't saved it before. It's saved just as it was sent.
-- Correcting a count, deleting it, setting it aside or bringing it back changes nothing else about it, and no other count.
+- A count is accepted exactly when its street exists, it has a direction, its slot has ended, it's at most 366 days old, its counter hasn't saved it before, and its whole sheet fits in their 500. It's saved just as it was sent.
+- A correction keeps what it replaces, after anything kept before, exactly when the count is set aside and something changes. If its counter saw what the count says now, it's refused only if it would keep a fourth.
+- Apart from that, correcting a count, deleting it, setting it aside or bringing it back changes nothing else about it, and no other count.
 - An organizer can set aside any date that isn't already. Neither that nor bringing it back changes a count or another date.
 - An organizer can set a count aside exactly when it isn't already, and its numbers and note are the ones that they saw. They can bring back a date or a count that's set aside exactly when it's as they saw it, reason and all.
-- A street's list has each of its counts once, and no others, with the saved numbers, note, date, slot, direction and counter. Those that are set aside are there too, marked with the reason.
+- An organizer can set an account's counts aside exactly when it's disabled and they give the right number, which is the one that the server tells them. Just those that aren't already set aside alone get the reason.
+- They can undo that exactly when they give the right number, and it brings back just that account's counts with that reason. Neither step changes anything else about a count or a date.
+- A street's list has each of its counts once, and no others, with the saved numbers, note, earlier versions, date, slot, direction and counter. Those that are set aside are there too, marked with the reason. It tells an organizer, and nobody else, which account made each count.
 
 For the typical day that the server sends (src/typical_day.stet, src/composite.stet and share/):
 - It's made from all of that street's saved counts and no others, with the street's own hours and every date that's set aside.
@@ -36,9 +41,10 @@ For the typical day that the server sends (src/typical_day.stet, src/composite.s
 - There's a busiest hour whenever some hour is fully counted. It has no holes, its figure is the sum of its four slots, no fully counted hour is busier, and no earlier one is as busy.
 - The workings behind a bar have that bar's figure, and each date's average. The list of streets has every street, with the same figures as its own screen.
 
-For the volunteers (share/needs.stet and src/turns.stet):
+For the volunteers (share/needs.stet, src/turns.stet and src/turn_access.stet):
 - Given a typical day, the ranking has each slot with under three dates in either direction, just once, and no others. They're in the order that NOTES.md gives, so every hole comes first.
 - A neighbor's list of turns names nobody else.
+- Neither way of reading other people's turns gives one of a disabled account. That everyone else's are all shown, and that an account's return when it's enabled, is only tested.
 
 ### Where the proofs stop
 - They end at what the server sends, and at the ranking's result. That the page draws those, and gives the ranking the right day and turns, is only tested.
@@ -52,12 +58,15 @@ For the volunteers (share/needs.stet and src/turns.stet):
 On every save, the store checks that nobody has two counts of the same street, slot, date and direction, and that only an organizer sets someone else's name.
 
 ## What's only tested
-Everything else. That includes how the page rounds, the tap counter, the order of a street's counts, which of them are marked as yours or as used, who saw how many in the workings, streets' names, which turns can be taken, and accounts. It also includes that a fair request to correct or delete a count is accepted.
+Everything else. That includes how the page rounds, the tap counter, the order of a street's counts, which of them are marked as yours or as used, who saw how many in the workings, streets' names, which turns can be taken, and accounts. It also includes that a fair request to delete a count is accepted, that a refused sheet stays on the device, how many counts the page offers to bring back, and that email addresses are shown to organizers and never printed.
 
 - **Who can see what** is only tested, apart from the list of turns. Two tests play a scene twice, with a different email address or a different volunteer for a turn, and compare all that outsiders are sent. Another asks as a visitor for each thing that neighbors share, so add any new shared query to it, in src/access.tests.
 - **Plain versions** check the code and its claims from another side. src/composite.tests works out drawn days in floating point, and src/routes.tests takes drawn steps on both the server and a plain list of counts.
 
-Nothing can tell whether a count is honest, or stop one person from joining twice. An organizer can set a doubtful count aside, and disable an account.
+## If someone spoils the counts
+Nothing can tell whether a count is honest. The limit of 500 counts in 24 hours is for each account, and doesn't stop someone who joins many times.
+
+An organizer sees each counter's email address under Counts, and can set a doubtful count aside there. To clear a flood, find that address under People, disable the account, and choose "Set aside or bring back counts" from its menu.
 
 ## Reading the code
 - src/ is the server. Start with state.stet, which has the data and its rules, access.stet, which says who may see and do what, and composite.stet.
