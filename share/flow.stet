@@ -1,22 +1,26 @@
-// Averages of traffic, which needn't be whole vehicles.
-import ./traffic { Tally, Vehicle }
+// Averages of traffic, which needn't be whole vehicles or people.
+import ./traffic { People, Tally, Vehicle }
 
-// Averages are kept in parts of a vehicle, and are only rounded to be shown. Every number up to 16
-// divides this one, so one date's average is usually exact. An average of those may be rounded
-// down.
+// Averages are kept in parts of a vehicle or a person, and are only rounded to be shown. Every
+// number up to 16 divides this one, so one date's average is usually exact. An average of those may
+// be rounded down.
 pub const parts_per_vehicle = 720_720
 
-pub data Flow { cars: Size, trucks: Size, bicycles: Size }
+pub data Flow { cars: Size, trucks: Size, bicycles: Size, adults: Size = 0, children: Size = 0 }
 
-pub fn Flow.new(tally: Tally) -> Flow {
-  claim result.cars == tally.cars * parts_per_vehicle
-    and result.trucks == tally.trucks * parts_per_vehicle
-    and result.bicycles == tally.bicycles * parts_per_vehicle
+pub fn Flow.new(tally: Tally?, people: People? = none) -> Flow {
+  claim result.cars == (tally?.cars else 0) * parts_per_vehicle
+    and result.trucks == (tally?.trucks else 0) * parts_per_vehicle
+    and result.bicycles == (tally?.bicycles else 0) * parts_per_vehicle
+    and result.adults == (people?.adults else 0) * parts_per_vehicle
+    and result.children == (people?.children else 0) * parts_per_vehicle
 
   Flow {
-    cars: tally.cars * parts_per_vehicle,
-    trucks: tally.trucks * parts_per_vehicle,
-    bicycles: tally.bicycles * parts_per_vehicle,
+    cars: (tally?.cars else 0) * parts_per_vehicle,
+    trucks: (tally?.trucks else 0) * parts_per_vehicle,
+    bicycles: (tally?.bicycles else 0) * parts_per_vehicle,
+    adults: (people?.adults else 0) * parts_per_vehicle,
+    children: (people?.children else 0) * parts_per_vehicle,
   }
 }
 

@@ -11,15 +11,23 @@ pub type DirectionName = Text
 
 pub type Spot = Text where it.char_count() <= 300, "Keep this to 300 characters."
 
+// What's decided about a street's crossing, once people are counted there.
+pub data Crossing {}
+
 pub data StreetPlan {
   name: StreetName,
   spot: Spot,  // where to stand
   first_direction: DirectionName,
   second_direction: DirectionName,
   hours: Hours,
-  zone: Text,  // a time zone, such as America/Chicago
+  zone: Text,                  // a time zone, such as America/Chicago
+  crossing: Crossing? = none,  // none while "Count people crossing" is off
 }
 
 pub fn StreetPlan.direction_name(self, direction: Direction) -> Text {
-  if direction is :first { @first_direction } else { @second_direction }
+  match direction {
+    :first => @first_direction
+    :second => @second_direction
+    :crossing => "People crossing"
+  }
 }

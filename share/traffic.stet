@@ -1,7 +1,10 @@
 // What a volunteer counts.
 
-// A street's organizer gives its two directions their names.
-pub type Direction = first | second
+// A street's organizer gives its two directions their names. People who cross have no direction,
+// but the crossing is counted, averaged and asked for as if it were a third.
+pub type Direction = first | second | crossing
+
+pub const road_directions: List<Direction> = [:first, :second]
 
 pub table Vehicle | label: Str {
   car             | "Cars"
@@ -17,18 +20,28 @@ pub data Tally { cars: Passed, trucks: Passed, bicycles: Passed }
 
 pub fn Tally.total(self) -> Int { @cars + @trucks + @bicycles }
 
+// Who one person saw cross, either way, in a quarter of an hour.
+pub data People { adults: Passed, children: Passed }
+
 pub type Note = Text where it.char_count() <= 200, "Keep the note to 200 characters."
 
 // The part of a count that its counter can correct.
-pub data Reading { tally: Tally, note: Note }
+pub data Reading { tally: Tally?, people: People? = none, note: Note }
+  where (tally is none) != (people is none), "A count is of either vehicles or people."
 
 pub fn Reading.label(self) -> Text {
-  Tally { cars, trucks, bicycles } = @tally
-  var parts: List<Text> = [
-    cars.with_noun("car", "cars"),
-    trucks.with_noun("truck", "trucks"),
-    bicycles.with_noun("bicycle", "bicycles"),
-  ]
+  var parts = List<Text>()
+  if @tally is some(Tally { cars, trucks, bicycles }) {
+    parts.push(cars.with_noun("car", "cars"))
+    parts.push(trucks.with_noun("truck", "trucks"))
+    parts.push(bicycles.with_noun("bicycle", "bicycles"))
+  }
+
+  if @people is some(People { adults, children }) {
+    parts.push(adults.with_noun("adult", "adults"))
+    parts.push(children.with_noun("child", "children"))
+  }
+
   if not @note.is_blank() { parts.push("“{@note}”") }
   parts.join(", ")
 }

@@ -78,6 +78,10 @@ pub fn has_counts(db: State, street_id: Str) -> Bool {
   db.counts.count_by(it => it.street, street_id) > 0
 }
 
+pub fn has_crossing_counts(db: State, street_id: Str) -> Bool {
+  db.counts.count_by(it => it.crossing, street_id) > 0
+}
+
 pub fn is_repeat(db: State, count: Count) -> Bool {
   db.counts.find(it => it.occasion, count.occasion()) is not none
 }

@@ -2,9 +2,11 @@ import calls { Edit, Seen }
 import server/access_test { Customer }
 import server/scenarios { anonymous }
 import server/two_worlds
-import ../share/street_plan { StreetPlan }
+import ../share/street_plan { Crossing, StreetPlan }
 import ./account { joined, signed_in }
-import ./counts { cars, february, latest_count, march, sheet_at, spell_at }
+import ./counts {
+  Sheet, cars, february, latest_count, march, people_at, send_made_up_reading, sheet_at, spell_at,
+}
 import ./main { play }
 import ./people { invited }
 import ./set_aside
@@ -45,9 +47,10 @@ test "only organizers can tell what a member's email address is" with scenarios 
       () => organizer.post_call(Server.people.invite("Ann", "amy@example.com")),
     )
 
-    // The test can't make up this call's arguments.
+    // The test can't make up these calls' arguments.
     for outsider in [bo, anonymous()] {
       _ = outsider.post_call(Server.set_aside.add_account(bo_id, Seen.of(0), "Made up"))
+      send_made_up_reading(outsider)
     }
   })
 }
@@ -76,10 +79,20 @@ fn set_up_users(name: Str) -> Customer {
   // The test has the organizer demote and disable an account, which mustn't be the leaver's.
   _ = invited("spare-{name}")
   (leaver, leaver_id) = invited("left-{name}", :organizer)
-  street_id = organizer.send(Server.streets.add(StreetPlan { ..elm_plan(), name: "{name} Street" }))
-  user.send(Server.counts.add(street_id, sheet_at(february(1), "08:00", cars(5))))
-  count = latest_count(user, street_id)
-  _ = user.send(Server.counts.correct(count.id, Edit.of(count.reading, count.reading)))
+  plan = StreetPlan { ..elm_plan(), name: "{name} Street", crossing: Crossing {} }
+  street_id = organizer.send(Server.streets.add(plan))
+  user.send(Server.counts.add(street_id, Sheet {
+    ..people_at(february(1), "08:00", 2),
+    first: cars(5),
+  }))
+
+  for count in user.send(Server.counts.on_street(street_id)) {
+    _ = user.send(Server.counts.correct(count.id, Edit.of(count.reading, count.reading)))
+  }
+
+  user.send(Server.counts.add(street_id, sheet_at(february(2), "08:00", cars(5))))
+  unwanted = latest_count(user, street_id)
+  user.send(Server.counts.delete(unwanted.id, Seen.of(unwanted.reading)))
   user.send(Server.turns.sign_up(street_id, spell_at(march(2), "08:00")))
   Customer {
     people: [user],

@@ -7,7 +7,8 @@ import ./counts { february }
 // The ranges are narrow, so that counts often share a slot and a date. February 6 is a Saturday.
 type Day = Int where 3 <= it <= 6
 type NearbySlot = Int where 31 <= it <= 36
-data Drawn { day: Day, slot: NearbySlot, direction: Direction, tally: Tally, is_doubted: Bool }
+type Way = Direction where it is not :crossing
+data Drawn { day: Day, slot: NearbySlot, direction: Way, tally: Tally, is_doubted: Bool }
 
 fn saved(drawn: Drawn) -> Count {
   Count {
@@ -42,7 +43,9 @@ fn plain_average(all: [Count], parade: Day, direction: Direction, slot: Int) -> 
     that_day =
       all.filter(it => it.spell == spell and it.direction == direction and it.set_aside_for is none)
     if day == parade or that_day.is_empty() { continue }
-    mixes = that_day.map(it => [F64(it.tally.cars), F64(it.tally.trucks), F64(it.tally.bicycles)])
+    mixes = that_day
+      .filter_map(it => it.tally)
+      .map(it => [F64(it.cars), F64(it.trucks), F64(it.bicycles)])
     by_date.push(added(mixes, divided_by: mixes.size))
   }
 

@@ -6,21 +6,27 @@ import server/backend { Tx, User }
 import ../share/slots { Slot, Spell }
 import ../share/standing { Standing }
 import ../share/street_plan { StreetPlan }
-import ../share/traffic { Direction, Note, Reading, Tally }
+import ../share/traffic { Direction, Note, People, Reading, Tally }
 import ./access
 import ./account
 import ./roles { Role }
 import ./state { Count, CountTable, State, most_counts_a_day, most_earlier_readings, saved_lately }
 import ./street_clock
 
-// What someone brings back from the curb. They may have watched either direction, or both.
-pub data Sheet { spell: Spell, first: Tally?, second: Tally?, note: Note = "" }
+// What someone brings back from the curb. A direction or a crossing that they didn't watch is none.
+pub data Sheet {
+  spell: Spell,
+  first: Tally?,
+  second: Tally?,
+  crossing: People? = none,
+  note: Note = "",
+}
 
 pub data ListedCount {
   key id: Text,
   date: time.Date,
   slot: Slot,
-  direction: Text,
+  direction: Text?,  // none for a crossing count
   reading: Reading,
   earlier: List<Reading>,
   counter: Text,
@@ -37,12 +43,14 @@ const oldest_days = 366
 // Whether it says who saw what, when and in which direction, just as that's saved.
 spec fn ListedCount.shows(self, saved: Count, db: State) -> Bool {
   street = db.streets.row(saved.street_id) else return false
-  direction = match saved.direction {
+  direction: Text? = match saved.direction {
     :first => street.plan.first_direction
     :second => street.plan.second_direction
+    :crossing => none
   }
 
   @reading.tally == saved.tally
+    and @reading.people == saved.people
     and @reading.note == saved.note
     and @earlier == saved.earlier
     and @date == saved.spell.date
@@ -99,7 +107,11 @@ export query on_street(user: User, db: State, street_id: Text) -> List<ListedCou
     id,
     date: count.spell.date,
     slot: count.spell.slot,
-    direction: plan.direction_name(count.direction),
+    direction: if count.direction is :crossing {
+      none
+    } else {
+      plan.direction_name(count.direction)
+    },
     reading: count.reading(),
     earlier: count.earlier,
     counter: account.name_of(db, count.counter_id),
@@ -112,7 +124,7 @@ export query on_street(user: User, db: State, street_id: Text) -> List<ListedCou
   listed.sorted_by(count => (-count.date.day_number(), -count.slot))
 }
 
-// The count that this sheet has for one direction, if that was watched.
+// The count that this sheet has for one direction or the crossing, if that was watched.
 spec fn Sheet.count(
   self,
   street_id: Text,
@@ -120,12 +132,24 @@ spec fn Sheet.count(
   direction: Direction,
   now: Moment,
 ) -> Count? {
-  tally = try match direction {
+  tally: Tally? = match direction {
     :first => @first
     :second => @second
+    :crossing => none
   }
 
-  Count { street_id, counter_id, spell: @spell, direction, tally, note: @note, saved_at: now }
+  people: People? = if direction is :crossing { @crossing } else { none }
+  if tally is none and people is none { return none }
+  Count {
+    street_id,
+    counter_id,
+    spell: @spell,
+    direction,
+    tally,
+    people,
+    note: @note,
+    saved_at: now,
+  }
 }
 
 spec fn is_saved(db: State, sent: Count?) -> Bool {
@@ -152,42 +176,54 @@ spec fn is_timely(spell: Spell, zone: Str, now: Moment) -> Bool {
     and time.days_between(spell.date, street_clock.current_spell(zone, now).date) <= 366
 }
 
-// Saves a count for each direction on the sheet, or none if either is refused.
+// Saves a count for each direction on the sheet and for its crossing, or none if any is refused.
 export mutation add(user: User, edit db: State, edit tx: Tx, street_id: Text, sheet: Sheet) {
   spec first = sheet.count(street_id, user.id, :first, (old tx).now)
   spec second = sheet.count(street_id, user.id, :second, (old tx).now)
+  spec crossing = sheet.count(street_id, user.id, :crossing, (old tx).now)
 
   // Every good sheet is accepted, and no other.
   claim succeeds
     == ((old db).streets.row(street_id) is some(street)
       and is_timely(sheet.spell, street.plan.zone, (old tx).now)
-      and (first is not none or second is not none)
+      and (first is not none or second is not none or crossing is not none)
+      and (crossing is none or street.plan.crossing is not none)
       and not is_repeated(old db, first)
       and not is_repeated(old db, second)
+      and not is_repeated(old db, crossing)
       and saved_lately((old db).counts, user.id, (old tx).now).size
           + one_if_sent(first)
           + one_if_sent(second)
+          + one_if_sent(crossing)
         <= 500)
 
   // What's on the sheet is saved just as it was sent, and no other count is added or changed.
-  claim if succeeds { is_saved(db, first) and is_saved(db, second) }
+  claim if succeeds {
+    is_saved(db, first) and is_saved(db, second) and is_saved(db, crossing)
+  }
+
   claim every id: Text {
     db.counts.row(id) == (old db).counts.row(id)
       or ((old db).counts.row(id) is none
-        and (db.counts.row(id) == first or db.counts.row(id) == second))
+        and (db.counts.row(id) == first
+          or db.counts.row(id) == second
+          or db.counts.row(id) == crossing))
   }
 
   plan = access.street(db, street_id)
   check_sheet(sheet, plan, tx.now)
-  (first_count, second_count) = (
+  (first_count, second_count, crossing_count) = (
     new_count(sheet, street_id, user, :first, tx.now),
     new_count(sheet, street_id, user, :second, tx.now),
+    new_count(sheet, street_id, user, :crossing, tx.now),
   )
   check_unsaved(db, plan, first_count)
   check_unsaved(db, plan, second_count)
+  check_unsaved(db, plan, crossing_count)
   db.drop_turn(user, sheet.spell, street_id)
   if first_count is some(count) { insert(edit db.counts, tx.new_id(), count, tx.now) }
   if second_count is some(count) { insert(edit db.counts, tx.new_id(), count, tx.now) }
+  if crossing_count is some(count) { insert(edit db.counts, tx.new_id(), count, tx.now) }
 }
 
 fn new_count(
@@ -197,13 +233,19 @@ fn new_count(
   direction: Direction,
   now: Moment,
 ) -> Count? {
-  tally = try if direction is :first { sheet.first } else { sheet.second }
+  (tally, people): (Tally?, People?) = match direction {
+    :first => (try sheet.first, none)
+    :second => (try sheet.second, none)
+    :crossing => (none, try sheet.crossing)
+  }
+
   Count {
     street_id,
     counter_id: user.id,
     spell: sheet.spell,
     direction,
     tally,
+    people,
     note: sheet.note,
     saved_at: now,
   }
@@ -222,8 +264,14 @@ fn insert(edit counts: CountTable, id: Text, count: Count, now: Moment) {
 
   recent = saved_lately(counts, count.counter_id, now)
   if recent.size >= most_counts_a_day {
+    one_count = if count.direction is :crossing {
+      "each direction or crossing"
+    } else {
+      "each direction"
+    }
+
     fail calls.invalid(
-      "Nobody can save more than {most_counts_a_day} counts in 24 hours, and each direction is a count. What you entered stays on this device, so you can save it later."
+      "Nobody can save more than {most_counts_a_day} counts in 24 hours, and {one_count} is a count. What you entered stays on this device, so you can save it later."
     )
   }
 
@@ -249,8 +297,13 @@ fn check_unsaved(db: State, plan: StreetPlan, sent: Count?) {
 }
 
 fn check_sheet(sheet: Sheet, plan: StreetPlan, now: Moment) {
-  if sheet.first is none and sheet.second is none {
-    fail calls.invalid("Choose at least one direction.")
+  if sheet.first is none and sheet.second is none and sheet.crossing is none {
+    or_crossing = if plan.crossing is none { "" } else { ", or the crossing" }
+    fail calls.invalid("Choose at least one direction{or_crossing}.")
+  }
+
+  if sheet.crossing is not none and plan.crossing is none {
+    fail calls.invalid("People crossing aren't being counted on this street.")
   }
 
   if not street_clock.has_ended(sheet.spell, plan.zone, now) {
@@ -265,16 +318,19 @@ fn check_sheet(sheet: Sheet, plan: StreetPlan, now: Moment) {
 
 // What a count has to keep once it has been corrected to say `reading`.
 spec fn kept_after(was: Count, reading: Reading, db: State) -> [Reading] {
-  replaced = Reading { tally: was.tally, note: was.note }
+  replaced = Reading { tally: was.tally, people: was.people, note: was.note }
   reason = was.set_aside_for else db.dates_set_aside.row(was.spell.date)
   if reason is none or reading == replaced { was.earlier } else { was.earlier + [replaced] }
 }
 
 export mutation correct(user: User, edit db: State, id: Text, edited: Edit<Reading>) -> Reading {
-  // Its counter's correction of what it now says is only refused if that would keep a fourth.
+  // Its counter's correction of what it now says is only refused if that would keep a fourth, or
+  // would swap vehicles and people.
   claim if (old db).counts.row(id) is some(was) and was.counter_id == user.id {
     if edited.over(was.reading()) returns wanted {
-      succeeds == (kept_after(was, wanted, old db).size <= 3)
+      succeeds
+        == (kept_after(was, wanted, old db).size <= 3
+          and (wanted.people is none) == (was.people is none))
     }
   }
 
@@ -282,16 +338,32 @@ export mutation correct(user: User, edit db: State, id: Text, edited: Edit<Readi
   // count or any other changes.
   claim if succeeds {
     (old db).counts.row(id) is some(was)
-      and result == edited.over(Reading { tally: was.tally, note: was.note })
+      and result == edited.over(Reading { tally: was.tally, people: was.people, note: was.note })
       and db.counts.row(id) is some(now)
       and now.earlier == kept_after(was, result, old db)
-      and now == Count { ..was, tally: result.tally, note: result.note, earlier: now.earlier }
+      and now == Count {
+        ..was,
+        tally: result.tally,
+        people: result.people,
+        note: result.note,
+        earlier: now.earlier,
+      }
       and db.counts.differs_only_at((old db).counts, id)
   }
 
   saved = access.own_count(db, user, id)
   reading = edited.over(saved.reading())
-  var corrected = Count { ..saved, tally: reading.tally, note: reading.note }
+  if (reading.people is none) != (saved.people is none) {
+    fail calls.invalid("A correction can't turn vehicles into people, or people into vehicles.")
+  }
+
+  var corrected = Count {
+    ..saved,
+    tally: reading.tally,
+    people: reading.people,
+    note: reading.note,
+  }
+
   if db.is_set_aside(saved) and reading != saved.reading() {
     if saved.earlier.size == most_earlier_readings {
       fail calls.invalid(

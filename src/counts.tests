@@ -4,7 +4,8 @@ import test_tabs { BrowserTab, css }
 import server/scenarios { TestClient, anonymous, kill, start, wait }
 import ./account { joined }
 import ./main { play }
-import ./streets { elm_plan, with_elm }
+import ./set_aside { DoubtfulCount }
+import ./streets { elm_plan, with_crossing, with_elm }
 
 // February 1, 2027 is a Monday.
 pub fn february(day: Int) -> time.Date { time.Date.of(2027, 2, day) else panic("no such date") }
@@ -22,6 +23,10 @@ pub fn sheet_at(date: time.Date, start: Str, first: Tally?, second: Tally? = non
   Sheet { spell: spell_at(date, start), first, second }
 }
 
+pub fn people_at(date: time.Date, start: Str, adults: Int, children: Int = 0) -> Sheet {
+  Sheet { ..sheet_at(date, start, none), crossing: People { adults, children } }
+}
+
 pub fn latest_count(reader: TestClient, street_id: Str) -> ListedCount {
   copy reader.send(Server.counts.on_street(street_id))[0]
 }
@@ -30,6 +35,16 @@ pub fn correct_latest(counter: TestClient, street_id: Str, passed: Int) {
   ListedCount { id, reading, .. } = latest_count(counter, street_id)
   edited = Edit.of(reading, Reading { tally: cars(passed), note: "" })
   _ = counter.send(Server.counts.correct(id, edited))
+}
+
+// `two_worlds` can't make up a reading, which has to have vehicles or people but not both.
+pub fn send_made_up_reading(outsider: TestClient) {
+  reading = Reading { tally: cars(5), note: "" }
+  _ = outsider.post_call(Server.counts.correct("any", Edit.of(reading, reading)))
+  _ = outsider.post_call(Server.counts.delete("any", Seen.of(reading)))
+  _ = outsider.post_call(Server.set_aside.add_count("any", Seen.of(reading), "A typo"))
+  doubtful = DoubtfulCount { reading, reason: "A typo" }
+  _ = outsider.post_call(Server.set_aside.restore_count("any", Seen.of(doubtful)))
 }
 
 test "a slot can't be counted until it has ended" with scenarios {
@@ -128,10 +143,29 @@ test "a screen that's behind can't undo or delete a correction" with scenarios {
   })
 }
 
+test "a correction can't turn vehicles into people, or people into vehicles" with scenarios {
+  play(() => {
+    (olga, elm) = with_crossing()
+    olga.send(Server.counts.add(elm, Sheet {
+      ..people_at(february(1), "08:00", 2),
+      first: cars(5),
+    }))
+
+    listed = olga.send(Server.counts.on_street(elm))
+    for at, count in listed {
+      swapping = Edit.of(count.reading, listed[1 - at].reading)
+      expect olga.send(Server.counts.correct(count.id, swapping)) fails e
+        and e.message.contains("can't turn vehicles into people")
+    }
+
+    expect listed.size == 2 and olga.send(Server.counts.on_street(elm)) == listed
+  })
+}
+
 // ## The limit of 500
 
 // Saves this many counts, two to a sheet, from the start of February 8 onward.
-fn flood(counter: TestClient, street_id: Str, how_many: Int) {
+pub fn flood(counter: TestClient, street_id: Str, how_many: Int) {
   for saved in 0..how_many by 2 {
     spell = Spell { date: february(8 + saved / 2 / 96), slot: saved / 2 % 96 }
     second: Tally? = if saved + 1 < how_many { cars(1) } else { none }
@@ -604,7 +638,7 @@ test "saving or discarding one count leaves the next, however late that happens"
     expect tab.texts(css(".key strong")) == ["1", "1", "0"]
 
     saved = olga.send(Server.counts.on_street(elm)).map(count => count.reading.tally)
-    expect saved == List.filled(if ending is :open_dialog { 0 } else { 1 }, cars(1))
+    expect saved == List.filled(if ending is :open_dialog { 0 } else { 1 }, some(cars(1)))
   })
 }
 

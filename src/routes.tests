@@ -3,8 +3,8 @@ import calls { Edit, Seen }
 import server/scenarios { TestClient, kill, start }
 import ../share/slots { Hours, Spell }
 import ../share/standing { Scope }
-import ../share/street_plan { StreetPlan }
-import ../share/traffic { Direction, Reading, Reason, Tally }
+import ../share/street_plan { Crossing, StreetPlan }
+import ../share/traffic { Direction, People, Reading, Reason, Tally }
 import ./account { joined, signed_in }
 import ./composite { stitch }
 import ./counts { Sheet, february }
@@ -33,6 +33,7 @@ type Step =
   | set_account_aside(counter: Either, reason: Either)
   | restore_account(counter: Either, reason: Either)
   | toggle_hours(Either)
+  | toggle_crossing(Either)
   | restart
 
 type Outings = [(Outing, Tally); 4]
@@ -53,7 +54,8 @@ const counter_names: [Str] = ["ann", "bo"]
 const reasons: List<Reason> = ["A typo", "Made up"]
 
 fn Model.new() -> Model {
-  ((organizer, elm), oak_plan) = (with_elm(), StreetPlan { ..elm_plan(), name: "Oak Avenue" })
+  (organizer, elm) = with_elm()
+  oak_plan = StreetPlan { ..elm_plan(), name: "Oak Avenue", crossing: Crossing {} }
   oak = organizer.send(Server.streets.add(oak_plan))
   Model {
     organizer,
@@ -62,7 +64,15 @@ fn Model.new() -> Model {
   }
 }
 
-fn reading_of(count: Count) -> Reading { Reading { tally: count.tally, note: count.note } }
+fn reading_of(count: Count) -> Reading {
+  Reading { tally: count.tally, people: count.people, note: count.note }
+}
+
+// At the crossing, two of the drawn numbers stand for people.
+fn reading_for(direction: Direction, tally: Tally, note: Str) -> Reading {
+  if direction is not :crossing { return Reading { tally, note } }
+  Reading { tally: none, people: People { adults: tally.cars, children: tally.trucks }, note }
+}
 
 fn Model.pick(self, choice: u8) -> Size? {
   if @counts.is_empty() { none } else { Int(choice) % @counts.size }
@@ -71,10 +81,12 @@ fn Model.pick(self, choice: u8) -> Size? {
 fn Model.save(edit self, outing: Outing, tally: Tally) {
   Outing { street, counter, day, slot, direction } = outing
   (street_id, spell) = (copy @streets[street].id, Spell { date: february(day), slot })
+  reading = reading_for(direction, tally, "Dry")
   sheet = Sheet {
     spell,
     first: if direction is :first { tally } else { none },
     second: if direction is :second { tally } else { none },
+    crossing: reading.people,
     note: "Dry",
   }
 
@@ -82,14 +94,24 @@ fn Model.save(edit self, outing: Outing, tally: Tally) {
     it => it.counter == counter
       and (it.count.street_id, it.count.spell, it.count.direction) == (street_id, spell, direction)
   )
+  is_refused = is_repeat or (direction is :crossing and @streets[street].plan.crossing is none)
   reply = @counters[counter].post_call(Server.counts.add(street_id, sheet))
-  expect reply.status() == if is_repeat { 400 } else { 200 }
-  if is_repeat { return }
+  expect reply.status() == if is_refused { 400 } else { 200 }
+  if is_refused { return }
 
   listed = @organizer.send(Server.counts.on_street(street_id))
   id = listed.first_where(row => not @counts.any(it => it.id == row.id))?.id
     else panic("the new count isn't listed")
-  count = Count { street_id, counter_id: "", spell, direction, tally, note: "Dry" }
+  count = Count {
+    street_id,
+    counter_id: "",
+    spell,
+    direction,
+    tally: reading.tally,
+    people: reading.people,
+    note: "Dry",
+  }
+
   @counts.push(ModelCount { id, counter, count })
 }
 
@@ -105,7 +127,13 @@ fn Model.correct(edit self, at: Size, reading: Reading) {
   expect @counters[counter].post_call(correcting).status()
     == if earlier.size > 3 { 400 } else { 200 }
   if earlier.size > 3 { return }
-  @counts[at].count = Count { ..count, tally: reading.tally, note: reading.note, earlier }
+  @counts[at].count = Count {
+    ..count,
+    tally: reading.tally,
+    people: reading.people,
+    note: reading.note,
+    earlier,
+  }
 }
 
 // Returns how many counts it changed.
@@ -125,7 +153,7 @@ fn Model.take_step(edit self, step: Step) {
     :save(outing, tally) => @save(outing, tally)
     :correct(choice, tally) => {
       at = @pick(choice) else return
-      @correct(at, Reading { tally, note: "Corrected" })
+      @correct(at, reading_for(@counts[at].count.direction, tally, "Corrected"))
     }
     :correct_nothing(choice) => {
       at = @pick(choice) else return
@@ -180,6 +208,18 @@ fn Model.take_step(edit self, step: Step) {
       @streets[street].plan.hours = Hours { start: 7, end: if plan.hours.end == 9 { 8 } else { 9 } }
       _ = @organizer.send(Server.streets.change(id, Edit.of(plan, @streets[street].plan)))
     }
+    :toggle_crossing(street) => {
+      ModelStreet { id, plan } = copy @streets[street]
+      toggled = StreetPlan {
+        ..plan,
+        crossing: if plan.crossing is none { Crossing {} } else { none },
+      }
+
+      has_any = @counts.any(it => it.count.street_id == id and it.count.people is not none)
+      reply = @organizer.post_call(Server.streets.change(id, Edit.of(plan, toggled)))
+      expect reply.status() == if has_any { 400 } else { 200 }
+      if not has_any { @streets[street].plan = toggled }
+    }
     :restart => {
       kill()
       start([])
@@ -198,7 +238,7 @@ fn Model.expect_street(self, street: ModelStreet) {
     is_parade = @parades.any(day => day == row.date.day)
     expect row.reading == reading_of(count) and row.earlier == count.earlier
     expect Spell { date: row.date, slot: row.slot } == count.spell
-    expect row.direction == ["Northbound", "Southbound"][Int(count.direction)]
+    expect row.direction == ["Northbound", "Southbound"].get(Int(count.direction))
     expect row.counter == counter_names[counter] and row.is_mine == (counter == 0)
     expect (row.set_aside_for is not none) == (is_parade or count.set_aside_for is not none)
     if count.set_aside_for is some(reason) { expect row.set_aside_for == reason }

@@ -11,7 +11,7 @@ import server/saved_state
 import server/store
 import ../share/slots { Spell }
 import ../share/street_plan { StreetPlan }
-import ../share/traffic { Direction, Note, Reading, Reason, Tally }
+import ../share/traffic { Direction, Note, People, Reading, Reason, Tally }
 import ./roles { Role }
 import ./street_clock
 
@@ -32,14 +32,17 @@ pub data Count {
   counter_id: Text,
   spell: Spell,
   direction: Direction,
-  tally: Tally,
+  tally: Tally?,
+  people: People? = none,
   note: Note,
   set_aside_for: Reason? = none,
   earlier: EarlierReadings = [],
   saved_at: Moment? = none,  // none for a count from before these times were kept
 }
+  // The crossing's counts have only people, and a direction's have only vehicles.
+  where (direction is :crossing) == (tally is none) and (tally is none) != (people is none)
 
-pub fn Count.reading(self) -> Reading { Reading { tally: @tally, note: @note } }
+pub fn Count.reading(self) -> Reading { Reading { tally: @tally, people: @people, note: @note } }
 
 fn Count.says_the_same(self, other: Count) -> Bool {
   other == Count { ..self, set_aside_for: other.set_aside_for }
@@ -54,6 +57,7 @@ pub fn Count.occasion(self) -> Occasion {
 
 pub data CountIndexes {
   street: store.Index<Text>,
+  crossing: store.Index<Text>,  // by street, for just its crossing counts
   counter: store.Index<Text>,
   date: store.Index<time.Date>,
   occasion: store.Index<Occasion>,
@@ -63,6 +67,7 @@ pub data CountIndexes {
 pub CountIndexes is store.Indexes<Text, Count> {
   fn add_keys(edit self, _id: Text, count: Count) {
     @street.add(count.street_id)
+    if count.direction is :crossing { @crossing.add(count.street_id) }
     @counter.add(count.counter_id)
     @date.add(count.spell.date)
     @occasion.add_unique(count.occasion())
@@ -301,5 +306,20 @@ pub State is saved_state.Stored {
     kept_counted_streets =
       checks.keeps_rule("every count's street exists", on_a_street and none_stranded)
     proved require kept_counted_streets
+
+    are_wanted = counts.all_new_values(
+      before.counts,
+      count => (count.street_id, count.direction),
+      ((id, direction)) => direction is not :crossing or streets.get(id)?.plan.crossing is not none,
+    )
+    none_hidden = streets.all_changes(before.streets, (id, _, street) => {
+      street?.plan.crossing is not none or counts.count_by(it => it.crossing, id) == 0
+    })
+
+    kept_crossings = checks.keeps_rule(
+      "a street only has crossing counts while they're turned on",
+      are_wanted and none_hidden,
+    )
+    proved require kept_crossings
   }
 }

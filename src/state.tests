@@ -1,5 +1,8 @@
 // These tests break each rule in `State.rules` on purpose. The mutations never do, so nothing else
 // would notice if a rule were weakened or removed.
+import bytes
+import codec
+import ../share/street_plan { Crossing }
 import ./counts { cars, february, march, spell_at }
 import ./streets { elm_plan }
 
@@ -33,12 +36,28 @@ fn sample_state() -> State {
 
 // Returns whether the rules let `user_id` make this edit to the sample. Olga is the organizer.
 fn is_allowed(user_id: Str, make_edit: fn(edit State)) -> Bool {
+  may_change(sample_state(), user_id, make_edit)
+}
+
+fn may_change(before: State, user_id: Str, make_edit: fn(edit State)) -> Bool {
   role = if user_id == "olga" { Role.organizer } else { Role.neighbor }
-  before = sample_state()
   var after = copy before, tx = saved_state.fake_tx(user_id, march(1).start_of_day(), role.rank())
   make_edit(edit after)
   saved_state.run_rules(before, after, edit tx)
   tx.broken_rule is none
+}
+
+test "a count that was saved before people were counted reads as it did" {
+  saved_then = codec.from_base64(
+    "iTEUBxhQSKZvmX2nneqgu7uPzh4AQNeymWgGwMCQQ2VsbYIrCOQ3GXJRGCCDZAxxfvH4AQIYWkRSYWluoQKZfaedg2QMcX7x+AQDGYQDQENhbm5EVHlwbw=="
+  ) else panic("not base64")
+  expect bytes.read_row<Count>(saved_then) == Count {
+    ..count_by("ann"),
+    tally: Tally { cars: 90, trucks: 2, bicycles: 1 },
+    note: "Rain",
+    set_aside_for: "Typo",
+    earlier: [Reading { tally: Tally { cars: 900, trucks: 3, bicycles: 4 }, note: "" }],
+  }
 }
 
 test "only an organizer can set someone else's name" {
@@ -132,6 +151,20 @@ test "every count's street exists" {
     ..count_by("bo"),
     street_id: "ash",
   }))
+}
+
+test "a street only has crossing counts while they're turned on" {
+  people = People { adults: 2, children: 1 }
+  crossed = Count { ..count_by("olga"), direction: :crossing, tally: none, people }
+  turned_on = Street { plan: StreetPlan { ..elm_plan(), crossing: Crossing {} } }
+  expect not is_allowed("olga", db => db.counts.put("new", crossed))
+
+  var before = sample_state()
+  before.streets.put("elm", turned_on)
+  expect may_change(before, "olga", db => db.counts.put("new", crossed))
+  expect may_change(before, "olga", db => db.streets.put("elm", Street { plan: elm_plan() }))
+  before.counts.put("new", Count { ..crossed, set_aside_for: each(none, some("A typo")) })
+  expect not may_change(before, "olga", db => db.streets.put("elm", Street { plan: elm_plan() }))
 }
 
 test "only an organizer can set a date aside or bring it back" {

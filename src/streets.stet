@@ -34,6 +34,13 @@ export mutation change(_: Staff, edit db: State, id: Text, edited: Edit<StreetPl
     )
   }
 
+  if plan.crossing is none and access.has_crossing_counts(db, id) {
+    fail calls.invalid(
+      "Neighbors have counted people crossing here, so that can't be turned off.",
+      field: "crossing",
+    )
+  }
+
   db.streets.put(id, state.Street { plan })
   plan
 }

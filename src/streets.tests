@@ -1,8 +1,10 @@
+import tasks
 import test_tabs { css }
-import server/scenarios { TestClient, anonymous }
+import server/scenarios { TestClient, anonymous, wait }
 import ../share/slots { Hours }
+import ../share/street_plan { Crossing }
 import ./account { joined, signed_in }
-import ./counts { cars, february, latest_count, sheet_at }
+import ./counts { ListedCount, Sheet, cars, february, latest_count, people_at, sheet_at }
 import ./main { play }
 
 pub fn elm_plan() -> StreetPlan {
@@ -21,6 +23,19 @@ pub fn with_elm() -> (TestClient, Text) {
   organizer = signed_in("olga")
   id = organizer.send(Server.streets.add(elm_plan()))
   (organizer, id)
+}
+
+// The same, on a street that counts people crossing, from 7 AM until this hour.
+pub fn with_crossing(until: Int = 9) -> (TestClient, Text) {
+  organizer = signed_in("olga")
+  plan = StreetPlan { ..elm_plan(), hours: Hours { start: 7, end: until }, crossing: Crossing {} }
+  id = organizer.send(Server.streets.add(plan))
+  (organizer, id)
+}
+
+pub fn set_crossing(client: TestClient, id: Str, crossing: Crossing?) {
+  plan = client.send(Server.streets.one(id)).plan
+  _ = client.send(Server.streets.change(id, Edit.of(plan, StreetPlan { ..plan, crossing })))
 }
 
 test "a neighbor sees the streets that the organizer has added" with scenarios, test_tabs {
@@ -143,5 +158,49 @@ test "directions can be swapped before the first count, and renamed after it" wi
     renamed = StreetPlan { ..swapped, first_direction: "Downhill" }
     _ = organizer.send(Server.streets.change(elm, Edit.of(swapped, renamed)))
     expect latest_count(organizer, elm).direction == "Downhill"
+  })
+}
+
+// ## Counting people crossing
+
+test "crossing counts wait for an organizer to turn them on, and then keep them on"
+    with scenarios, test_tabs {
+  set_time_limit(120s)
+  play(() => {
+    ((olga, elm), ann) = (with_elm(), joined("ann"))
+    sheet = Sheet { ..people_at(february(1), "07:00", 0), first: cars(10) }
+    expect ann.send(Server.counts.add(elm, sheet)) fails e
+      and e.message.contains("aren't being counted")
+    expect ann.send(Server.counts.on_street(elm)).is_empty()
+    expect set_crossing(ann, elm, Crossing {}) fails e and e.kind is :forbidden
+
+    tab = olga.open_tab("/streets/{elm}/edit")
+    for button in ["Count people crossing", "Save"] { tab.click(button) }
+    ann.send(Server.counts.add(elm, sheet))
+    for button in ["Edit street", "Count people crossing", "Save"] { tab.click(button) }
+    expect tab.has_text(css("form"), "can't be turned off")
+
+    ListedCount { id, reading, .. } = ann.send(Server.counts.on_street(elm))[1]
+    ann.send(Server.counts.delete(id, Seen.of(reading)))
+    wait(3s)
+    tab.click("Save")
+    expect ann.send(Server.streets.one(elm)).plan == elm_plan()
+  })
+}
+
+test "when the crossing is counted just as it's turned off, only one of those happens"
+    with scenarios {
+  play(() => {
+    ((olga, elm), ann) = (with_crossing(), joined("ann"))
+    turning_off = Edit.of(olga.send(Server.streets.one(elm)).plan, elm_plan())
+    simulate(only: [], () => {
+      statuses = tasks.map_index(2, i => if i == 0 {
+        olga.post_call(Server.streets.change(elm, turning_off)).status()
+      } else {
+        ann.post_call(Server.counts.add(elm, people_at(february(1), "07:00", 3))).status()
+      })
+
+      expect statuses.sorted() == [200, 400]
+    })
   })
 }

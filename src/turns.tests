@@ -5,7 +5,7 @@ import server/two_worlds
 import ../share/slots { Hours }
 import ../share/street_plan { StreetPlan }
 import ./account { joined, mailed_code }
-import ./counts { cars, march, sheet_at, spell_at }
+import ./counts { cars, march, send_made_up_reading, sheet_at, spell_at }
 import ./main { play }
 import ./people { invited }
 import ./reset
@@ -70,6 +70,7 @@ test "a neighbor can't tell who has taken a turn" with scenarios {
       (_, since) = (joined(bystander), checkpoint())
       outsider.send(Server.reset.send_link("{bystander}@example.com"))
       outsider.send(Server.reset.set_password(mailed_code(bystander, since), "another-password"))
+      send_made_up_reading(outsider)
     }
   })
 }

@@ -6,7 +6,7 @@ import ../share/profile { Profile }
 import ../share/slots { Slot }
 import ../share/standing { Scope }
 import ../share/street_plan { StreetPlan }
-import ../share/traffic { Direction }
+import ../share/traffic { Direction, road_directions }
 import ./access
 import ./account
 import ./composite { TypicalDay, is_typical_day, ordinary_sightings, sightings }
@@ -118,7 +118,7 @@ export query workings(db: State, id: Text, slot: Slot) -> List<Working> {
     composite.narrowed_are_ordinary(access.counts_on(db, id).values(), street_scope, :second, slot)
   }
 
-  Direction.all.map(direction => working(db, plan, used, direction, slot))
+  road_directions.map(direction => working(db, plan, used, direction, slot))
 }
 
 fn working(
@@ -146,7 +146,9 @@ fn working(
 }
 
 fn who_saw_what(db: State, counts: [Count]) -> Text {
-  counts.map(count => "{count.tally.total()} by {account.name_of(db, count.counter_id)}").join(", ")
+  counts
+    .map(count => "{count.tally?.total() else 0} by {account.name_of(db, count.counter_id)}")
+    .join(", ")
 }
 
 // Someone who opens a bar, or a hole, is never shown a different figure from the one that's drawn.

@@ -10,7 +10,7 @@ import ./street_time { day_label }
 import ../../src/set_aside
 
 pub fn describe(count: ListedCount) -> Text {
-  "{count.direction}, {day_label(count.date)}, {slot_label(count.slot)}"
+  "{count.direction else "People crossing"}, {day_label(count.date)}, {slot_label(count.slot)}"
 }
 
 pub view CorrectCount(count: ListedCount, on.close) {

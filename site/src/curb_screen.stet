@@ -8,7 +8,7 @@ import widgets/toasts
 import ../../share/slots { slot_label }
 import ../../share/standing { Scope }
 import ../../share/street_plan { StreetPlan }
-import ../../share/traffic { Direction, Note }
+import ../../share/traffic { Direction, Note, road_directions }
 import ../../src/counts { Sheet }
 import ../../src/streets { Street }
 import ../../src/typical_day
@@ -124,7 +124,7 @@ view GettingReady(plan: StreetPlan, scope: Scope, now: Moment, on.start: List<Di
       "Stand well back from the road, and tap once for everything that passes. Count buses as trucks, and vans and motorcycles as cars."
     </p>
     <button class="primary" on.click={on.start([:first, :second])}>"Count both directions"</button>
-    for direction in Direction.all {
+    for direction in road_directions {
       <button on.click={on.start([direction])}>
         "Count only {plan.direction_name(direction)}"
       </button>

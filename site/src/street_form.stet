@@ -106,6 +106,9 @@ view PlanFields(edit plan: Draft<StreetPlan>, zones: List<Text>) {
     <HourField label="Count until" hour={edit @plan.hours.end} earliest={1}/>
   </div>
   <ZoneField zone={edit @plan.zone} zones={zones}/>
+  <div class="direction-fields">
+    <label><input type="checkbox" checked={edit @plan.crossing}/>"Count people crossing"</label>
+  </div>
 }
 
 view HourField(label: Str, edit hour: Draft<Hour>, earliest: Int) {

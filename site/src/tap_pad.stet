@@ -9,12 +9,12 @@ import ./street_time { day_label, spell_at }
 
 // Each hand has a direction, with cars under its first finger.
 table key_for(direction: Direction, vehicle: Vehicle) -> shortcuts.Keys {
-  :first  | :car     => "f"
-  :first  | :truck   => "d"
-  :first  | :bicycle => "s"
-  :second | :car     => "j"
-  :second | :truck   => "k"
-  :second | :bicycle => "l"
+  :first | :car     => "f"
+  :first | :truck   => "d"
+  :first | :bicycle => "s"
+  _      | :car     => "j"
+  _      | :truck   => "k"
+  _      | :bicycle => "l"
 }
 
 pub fn key_commands(directions: [Direction]) -> List<Command<Tap>> {
