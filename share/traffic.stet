@@ -23,6 +23,8 @@ pub fn Tally.total(self) -> Int { @cars + @trucks + @bicycles }
 // Who one person saw cross, either way, in a quarter of an hour.
 pub data People { adults: Passed, children: Passed }
 
+pub const who_to_count = "Include everyone who walks or wheels across, either way."
+
 pub type Note = Text where it.char_count() <= 200, "Keep the note to 200 characters."
 
 // The part of a count that its counter can correct.

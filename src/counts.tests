@@ -5,7 +5,7 @@ import server/scenarios { TestClient, anonymous, kill, start, wait }
 import ./account { joined }
 import ./main { play }
 import ./set_aside { DoubtfulCount }
-import ./streets { elm_plan, with_crossing, with_elm }
+import ./streets { elm_plan, set_crossing, with_crossing, with_elm }
 
 // February 1, 2027 is a Monday.
 pub fn february(day: Int) -> time.Date { time.Date.of(2027, 2, day) else panic("no such date") }
@@ -434,6 +434,82 @@ test "a neighbor who reads the counts is sent no address" with scenarios, test_t
     expect table_rows(tab).size == 2
     for address in ["/streets/{elm}", "/streets/{elm}/slots/32", "/people"] { tab.visit(address) }
     expect not tab.received_text().contains("@example.com")
+  })
+}
+
+// ## People crossing
+
+test "a crossing count is typed in, listed and corrected, with no cells for vehicles"
+    with scenarios, test_tabs {
+  set_time_limit(120s)
+  play(() => {
+    (_, elm) = with_crossing()
+    tab = joined("ann").open_tab("/streets/{elm}/enter")
+    type_tally(tab, "Northbound", ["41", "0", "7"])
+    for box in ["I counted Southbound", "I counted people crossing"] { tab.click(box) }
+    expect tab.is_visible("Include everyone who walks or wheels across, either way.")
+    tab.type("Adults", "2001")
+    tab.click("Save count")
+    expect tab.is_visible("Enter a whole number from 0 to 2,000.")
+    tab.type("Adults", "12")
+    tab.click("Save count")
+    expect tab.address() == "/streets/{elm}/enter"  // A blank isn't zero children.
+    tab.type("Children", "0")
+    tab.click("Save count")
+
+    tab.click("Correct People crossing, Mon, Mar 1, 8:45–9:00 AM")
+    tab.type("Children", "5")
+    tab.click("Save")
+    expect tab.texts(css("thead th"))[2..8]
+      == ["Direction", "Cars", "Trucks", "Bicycles", "Adults", "Children"]
+    expect tab.texts(css("tbody tr:nth-child(1) > *"))[2..8]
+      == ["Northbound", "41", "0", "7", "", ""]
+    expect tab.texts(css("tbody tr:nth-child(2) > *"))[2..8] == ["", "", "", "", "12", "5"]
+
+    tab.click("Download all")
+    lines = tab.downloads()[0].text().lines()
+    expect lines[0].contains("Direction,Cars,Trucks,Bicycles,Adults,Children,Counted by")
+    expect lines[1..] == [
+      "2027-03-01,8:45–9:00 AM,Northbound,41,0,7,,,ann,,In the typical day,,",
+      "2027-03-01,8:45–9:00 AM,,,,,12,5,ann,,In the typical day,,",
+    ]
+  })
+}
+
+test "a crossing that wasn't watched isn't saved" with scenarios, test_tabs {
+  play(() => {
+    (olga, elm) = with_crossing()
+    tab = olga.open_tab("/streets/{elm}/enter")
+    for direction in ["Northbound", "Southbound"] { type_tally(tab, direction, ["1", "0", "0"]) }
+    if each(false, true) {
+      tab.click("I counted people crossing")
+      tab.type("Adults", "3")
+      tab.click("I counted people crossing")
+    }
+
+    tab.click("Save count")
+    expect olga.send(Server.counts.on_street(elm)).map(it => it.reading.people) == [none, none]
+  })
+}
+
+test "an entry's vehicles can still be saved if crossing counts are turned off meanwhile"
+    with scenarios, test_tabs {
+  set_time_limit(120s)
+  play(() => {
+    (olga, elm) = with_crossing()
+    tab = olga.open_tab("/streets/{elm}/enter")
+    type_tally(tab, "Northbound", ["41", "0", "7"])
+    for box in ["I counted Southbound", "I counted people crossing"] { tab.click(box) }
+    for field in ["Adults", "Children"] { tab.type(field, "3") }
+    set_crossing(olga, elm, none)
+    tab.reload()
+    expect resumed_entry(tab).last() == "41" and tab.value("Adults") == "3"
+    tab.click("Save count")
+    expect tab.has_text(css("form"), "aren't being counted")
+
+    for button in ["I counted people crossing", "Save count"] { tab.click(button) }
+    expect olga.send(Server.counts.on_street(elm)).map(it => it.reading.label())
+      == ["41 cars, 0 trucks, 7 bicycles"]
   })
 }
 

@@ -4,7 +4,7 @@ import editing { Draft }
 import widgets/dialog { Dialog }
 import ../../share/slots { slot_label }
 import ../../src/counts { ListedCount }
-import ./entry_screen { PassedField }
+import ./entry_screen { PassedField, PeopleFields }
 import ./layout { Field }
 import ./street_time { day_label }
 import ../../src/set_aside
@@ -26,11 +26,15 @@ pub view CorrectCount(count: ListedCount, on.close) {
       }
     >
       <hgroup><h2>"Correct your count"</h2><p>{describe(count)}</p></hgroup>
-      <div class="field-triple">
-        <PassedField label="Cars" value={edit @draft.tally.cars}/>
-        <PassedField label="Trucks" value={edit @draft.tally.trucks}/>
-        <PassedField label="Bicycles" value={edit @draft.tally.bicycles}/>
-      </div>
+      if count.reading.people is not none {
+        <PeopleFields people={edit @draft.people}/>
+      } else {
+        <div class="field-triple">
+          <PassedField label="Cars" value={edit @draft.tally.cars}/>
+          <PassedField label="Trucks" value={edit @draft.tally.trucks}/>
+          <PassedField label="Bicycles" value={edit @draft.tally.bicycles}/>
+        </div>
+      }
       <Field label="Note" value={edit @draft.note}/>
       if count.set_aside_for is none {
         <p class="muted">

@@ -9,6 +9,7 @@ import ../../src/account
 import ../../src/counts { ListedCount }
 import ../../src/people
 import ../../src/set_aside { DoubtfulCount }
+import ../../src/streets
 import ./count_dialogs { CorrectCount, SetCountAside, describe }
 import ./spreadsheet
 import ./street_layout { StreetLayout }
@@ -17,23 +18,30 @@ import ./street_time { date_label }
 view CountsScreen(id: Text) at "/streets/{id}/counts" in StreetLayout {
   live listed = await Server.counts.on_street(id)
   live is_organizer = await Server.account.is_organizer()
+  live street = await Server.streets.one(id)
+  live has_people = @street.plan.crossing is not none
 
   if @is_organizer {
-    <OrganizersTable listed={@listed}/>
+    <OrganizersTable listed={@listed} has_people={@has_people}/>
   } else {
-    <CountsTable listed={@listed} is_organizer={false} addresses={Map()}/>
+    <CountsTable listed={@listed} has_people={@has_people} is_organizer={false} addresses={Map()}/>
   }
 }
 
 // This is a view of its own because anyone else would be refused its query.
-view OrganizersTable(listed: List<ListedCount>) {
+view OrganizersTable(listed: List<ListedCount>, has_people: Bool) {
   live everyone = Server.people.list()
   live addresses = Map.of(@everyone else [], person => (person.id, person.email))
 
-  <CountsTable listed={listed} is_organizer={true} addresses={@addresses}/>
+  <CountsTable listed={listed} has_people={has_people} is_organizer={true} addresses={@addresses}/>
 }
 
-view CountsTable(listed: List<ListedCount>, is_organizer: Bool, addresses: Map<Text, Text>) {
+view CountsTable(
+  listed: List<ListedCount>,
+  has_people: Bool,
+  is_organizer: Bool,
+  addresses: Map<Text, Text>,
+) {
   live standings = Standing.all.map(it => FilterOption { value: it.name, label: it.label })
   live columns = [
     column("date", "Date"),
@@ -42,19 +50,25 @@ view CountsTable(listed: List<ListedCount>, is_organizer: Bool, addresses: Map<T
     column("reading.tally.cars", "Cars"),
     column("reading.tally.trucks", "Trucks"),
     column("reading.tally.bicycles", "Bicycles"),
+    column("reading.people.adults", "Adults"),
+    column("reading.people.children", "Children"),
     column("counter", "Counted by", filter: true, cell_class: "wrap", also_shows: ["reading.note"]),
     column("standing", "Status", options: @standings, cell_class: "wrap", also_shows: [
       "set_aside_for",
     ]),
     data_table.actions_column("Change", width: 96),
-  ]
+  ].filter(it => has_people or not it.field.starts_with("reading.people"))
   live table = data_table.table(listed, count => count.id, @columns, default_sort: "-date")
   var correcting: Text? = none
   var doubting: Text? = none
 
   <DataTable table={@table} label="Counts" empty="Nobody has counted here yet.">
     view buttons() {
-      <button on.click={Files.download(File([spreadsheet.as_csv(listed)], "traffic-counts.csv"))}>
+      <button
+        on.click={Files.download(
+          File([spreadsheet.as_csv(listed, has_people)], "traffic-counts.csv")
+        )}
+      >
         <Icon name={icons.download}/>"Download all"
       </button>
     }

@@ -5,7 +5,7 @@ import router
 import time
 import widgets/toasts
 import ../../share/slots { Slot, slot_label, slots_per_day }
-import ../../share/traffic { Tally }
+import ../../share/traffic { People, Tally, who_to_count }
 import ../../src/counts { Sheet }
 import ../../src/streets
 import ./layout { Field, Shell }
@@ -57,6 +57,11 @@ view EnterCount(
     </div>
     <DirectionFields name={@street.plan.first_direction} tally={edit @draft.first}/>
     <DirectionFields name={@street.plan.second_direction} tally={edit @draft.second}/>
+
+    // If crossing counts are turned off meanwhile, it must still be possible to leave this out.
+    if @street.plan.crossing is not none or @draft.crossing.is_on() {
+      <CrossingFields people={edit @draft.crossing}/>
+    }
     <Field
       label="Note"
       hint="Anything odd, such as rain or road works. Your neighbors can read this."
@@ -88,6 +93,23 @@ view DirectionFields(name: Str, edit tally: Draft<Tally?>) {
         <PassedField label="Bicycles" aria-label="Bicycles, {name}" value={edit @tally.bicycles}/>
       </div>
     }
+  </div>
+}
+
+view CrossingFields(edit people: Draft<People?>) {
+  <div class="direction-fields">
+    <label><input type="checkbox" checked={edit @people}/>"I counted people crossing"</label>
+    if @people.is_on() {
+      <PeopleFields people={edit @people}/>
+      <small class="muted">{who_to_count}</small>
+    }
+  </div>
+}
+
+pub view PeopleFields(edit people: Draft<People?>) {
+  <div class="field-pair">
+    <PassedField label="Adults" value={edit @people.adults}/>
+    <PassedField label="Children" value={edit @people.children}/>
   </div>
 }
 
