@@ -1,7 +1,7 @@
 // How the counts of one slot, in one direction, become one figure.
 import time
 import ./flow { Flow, is_at_most, is_mean, mean, mean_is_bounded }
-import ./traffic { Vehicle }
+import ./traffic { Kind }
 
 // The traffic on one date. It's what one person saw, or the average of what several did.
 pub data Observation { date: time.Date, flow: Flow }
@@ -15,9 +15,9 @@ pub spec fn dates_in(seen: [Observation]) -> [time.Date] {
   if earlier.has(last.date) { earlier } else { earlier + [last.date] }
 }
 
-pub spec fn average_on(seen: [Observation], date: time.Date, vehicle: Vehicle) -> Int {
+pub spec fn average_on(seen: [Observation], date: time.Date, kind: Kind) -> Int {
   that_day = seen.filter(it => it.date == date)
-  that_day.sum(it => it.flow.parts_of(vehicle)) / max(that_day.size, 1)
+  that_day.sum(it => it.flow.parts_of(kind)) / max(that_day.size, 1)
 }
 
 // A slot that nobody has counted is a hole. Otherwise its figure, for each kind of vehicle, is the

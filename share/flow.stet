@@ -1,5 +1,5 @@
 // Averages of traffic, which needn't be whole vehicles or people.
-import ./traffic { People, Tally, Vehicle }
+import ./traffic { Kind, People, Tally }
 
 // Averages are kept in parts of a vehicle or a person, and are only rounded to be shown. Every
 // number up to 16 divides this one, so one date's average is usually exact. An average of those may
@@ -24,11 +24,13 @@ pub fn Flow.new(tally: Tally?, people: People? = none) -> Flow {
   }
 }
 
-pub fn Flow.parts_of(self, vehicle: Vehicle) -> Size {
-  match vehicle {
+pub fn Flow.parts_of(self, kind: Kind) -> Size {
+  match kind {
     :car => @cars
     :truck => @trucks
     :bicycle => @bicycles
+    :adult => @adults
+    :child => @children
   }
 }
 

@@ -6,10 +6,16 @@ pub type Direction = first | second | crossing
 
 pub const road_directions: List<Direction> = [:first, :second]
 
-pub table Vehicle | label: Str {
-  car             | "Cars"
-  truck           | "Trucks"
-  bicycle         | "Bicycles"
+pub table Kind | label: Str {
+  car          | "Cars"
+  truck        | "Trucks"
+  bicycle      | "Bicycles"
+  adult        | "Adults"
+  child        | "Children"
+}
+
+pub fn Direction.kinds(self) -> List<Kind> {
+  if self is :crossing { [:adult, :child] } else { [:car, :truck, :bicycle] }
 }
 
 // The limit is more than two a second, which nobody can count by eye.

@@ -10,6 +10,8 @@
   --cars: light-dark(#3178a8, #5aa5d8);
   --trucks: light-dark(#b8432b, #ee7d62);
   --bicycles: light-dark(#4fb286, #8adcb4);
+  --adults: light-dark(#5b3f9e, #9b82e0);
+  --children: light-dark(#ec8fbd, #f7c1dc);
 }
 
 /* A hole in the day looks the same wherever it's drawn. */

@@ -2,7 +2,8 @@
 import tasks
 import test_tabs { BrowserTab, css }
 import server/scenarios { TestClient, anonymous, kill, start, wait }
-import ./account { joined }
+import ../share/street_plan { Crossing }
+import ./account { joined, signed_in }
 import ./main { play }
 import ./set_aside { DoubtfulCount }
 import ./streets { elm_plan, set_crossing, with_crossing, with_elm }
@@ -577,6 +578,115 @@ test "a latecomer waits for the street's next slot, and saves only the direction
   })
 }
 
+// Leaves the counter's screen while its time runs out, since that's drawn every second.
+fn wait_out_the_count(tab: BrowserTab) {
+  tab.click("Your turns")
+  wait(15m)
+  tab.back()
+}
+
+test "the crossing is tapped beside the vehicles or alone, and only what was watched is saved"
+    with scenarios, test_tabs {
+  set_time_limit(120s)
+  play(() => {
+    ((_, elm), ann) = (with_crossing(until: 10), joined("ann"))
+    tab = ann.open_tab("/streets/{elm}/count")
+    expect tab.is_visible("Include everyone who walks or wheels across, either way.")
+    for button in ["Watch the crossing too", "Count both directions and the crossing"] {
+      tab.click(button)
+    }
+
+    for key in ["f", "f", "f", "g", "h"] { tab.press(key) }
+    for button in ["Adults, People crossing", "Children, People crossing", "Undo last tap"] {
+      tab.click(button)
+    }
+
+    tab.reload()
+    expect tab.texts(css(".key strong")) == ["3", "0", "0", "0", "0", "0", "2", "1"]
+    wait_out_the_count(tab)
+    for button in ["Save count", "Count now", "Count only the crossing"] { tab.click(button) }
+    expect tab.texts(css(".key strong")) == ["0", "0"]
+    wait_out_the_count(tab)
+    for button in ["Save count", "Enter a count"] { tab.click(button) }
+
+    type_tally(tab, "Northbound", ["9", "0", "0"])
+    for box in ["I counted Southbound", "I counted people crossing"] { tab.click(box) }
+    for field in ["Adults", "Children"] { tab.type(field, "4") }
+    tab.click("Save count")
+    expect tab.has_text(css("form"), "already saved a count of “People crossing”")
+    expect table_rows(ann.open_tab("/streets/{elm}/counts")) == [
+      "Mon, Mar 1, 2027 | 9:15–9:30 AM | 0 | 0 | ann | In the typical day",
+      "Mon, Mar 1, 2027 | 9:00–9:15 AM | Northbound | 3 | 0 | 0 | ann | In the typical day",
+      "Mon, Mar 1, 2027 | 9:00–9:15 AM | Southbound | 0 | 0 | 0 | ann | In the typical day",
+      "Mon, Mar 1, 2027 | 9:00–9:15 AM | 2 | 1 | ann | In the typical day",
+    ]
+  })
+}
+
+test "tapped vehicles can still be saved if crossing counts are turned off meanwhile"
+    with scenarios, test_tabs {
+  set_time_limit(120s)
+  play(() => {
+    (olga, elm) = with_crossing()
+    tab = olga.open_tab("/streets/{elm}/count")
+    for button in ["Watch the crossing too", "Count Southbound and the crossing"] {
+      tab.click(button)
+    }
+
+    for key in ["j", "g"] { tab.press(key) }
+    set_crossing(olga, elm, none)
+    wait_out_the_count(tab)
+    tab.click("Save just the vehicles")
+    expect olga.send(Server.counts.on_street(elm)).map(it => it.reading.label())
+      == ["1 car, 0 trucks, 0 bicycles"]
+  })
+}
+
+// What a browser leaves of small and large phones, upright and on their sides.
+const phones: [(Int, Int)] = [(320, 480), (375, 553), (390, 844), (568, 320), (844, 340)]
+
+test "every key fits a phone's screen, however long the names are" with scenarios, test_tabs {
+  set_time_limit(120s)
+  play(() => {
+    olga = signed_in("olga")
+    (north, south) = ("North ".repeat(5), "South ".repeat(5))
+    street = olga.send(Server.streets.add(StreetPlan {
+      ..elm_plan(),
+      name: "Long Street ".repeat(6),
+      first_direction: north.trim(),
+      second_direction: south.trim(),
+      crossing: Crossing {},
+    }))
+
+    tab = olga.open_tab("/streets/{street}/count")
+    tab.resize(320, 480)
+    for (button, keys) in [
+      ("Count both directions and the crossing", 8),
+      ("Count {south}and the crossing", 5),
+      ("Count only the crossing", 2),
+    ] {
+      if not tab.is_checked("Watch the crossing too") { tab.click("Watch the crossing too") }
+      tab.click(button)
+      for (width, height) in phones {
+        tab.resize(width, height)
+        bars = tab.bounding_boxes(css(".shell > header, .shell nav"))
+        boxes = tab.bounding_boxes(css(".key")) + [tab.bounding_box("Undo last tap")]
+        expect boxes.size == keys + 1
+        for box in boxes {
+          expect box.x >= 0.0 and box.x + box.width <= F64(width)
+          expect box.y >= 0.0 and box.y + box.height <= F64(height)
+          expect boxes.count(other => other.overlaps(box)) == 1
+            and not bars.any(bar => bar.overlaps(box))
+        }
+
+        expect boxes[..keys].all(key => key.width >= 40.0 and key.height >= 40.0)
+      }
+
+      for step in ["Discard", "Discard it"] { tab.click(step) }
+    }
+  })
+}
+
 test "two thumbs that are down at once count a vehicle each" with scenarios, test_tabs {
   set_time_limit(120s)
   play(() => {
@@ -637,11 +747,7 @@ fn finished_counting(counter: TestClient, street_id: Str) -> BrowserTab {
   tab = counter.open_tab("/streets/{street_id}/count")
   tab.click("Count only Northbound")
   tab.press("f")
-
-  // The counter's screen is drawn every second, which would make the wait slow.
-  tab.click("Your turns")
-  wait(15m)
-  tab.back()
+  wait_out_the_count(tab)
   tab
 }
 

@@ -1,13 +1,16 @@
 // A count that's being made at the curb, one tap at a time.
 import json { Json }
-import ../../share/traffic { Direction, Passed, Tally, Vehicle }
+import ../../share/traffic { Direction, Kind, Passed, People, Tally }
 
 const spell_length = 15m
 
 // Someone who arrives this late can still take the slot. They count for the full length anyway.
 const allowed_lateness = 3m
 
-pub data Tap { direction: Direction, vehicle: Vehicle }
+pub data Tap { direction: Direction, kind: Kind }
+
+// Taps from before people were counted may still be on a device.
+pub Tap is Json { kind as "vehicle" }
 
 pub data Clicker {
   starts_at: Moment,
@@ -46,8 +49,17 @@ pub fn Clicker.undo(edit self) { _ = @taps.pop() }
 pub fn Clicker.tally(self, direction: Direction) -> Tally? {
   if not @directions.has(direction) { return none }
   Tally {
-    cars: @passed(Tap { direction, vehicle: :car }),
-    trucks: @passed(Tap { direction, vehicle: :truck }),
-    bicycles: @passed(Tap { direction, vehicle: :bicycle }),
+    cars: @passed(Tap { direction, kind: :car }),
+    trucks: @passed(Tap { direction, kind: :truck }),
+    bicycles: @passed(Tap { direction, kind: :bicycle }),
+  }
+}
+
+// Returns none if the crossing wasn't watched.
+pub fn Clicker.people(self) -> People? {
+  if not @directions.has(:crossing) { return none }
+  People {
+    adults: @passed(Tap { direction: :crossing, kind: :adult }),
+    children: @passed(Tap { direction: :crossing, kind: :child }),
   }
 }

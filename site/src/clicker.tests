@@ -2,7 +2,7 @@ import time
 
 fn at(clock: Str) -> Moment { time.parse("2027-03-01T{clock}Z") else panic("no such time") }
 
-const car = Tap { direction: :first, vehicle: :car }
+const car = Tap { direction: :first, kind: :car }
 
 test "counting starts at once in a slot's first three minutes, and otherwise with the next slot" {
   expect next_start(at("08:15:00")) == at("08:15:00")
@@ -28,4 +28,23 @@ test "a key stops at 2,000, so that the count can still be saved" {
 
   for _ in 0..2 { clicker.add(car, at("08:20:00")) }
   expect clicker.tally(:first)?.cars == 2_000
+}
+
+test "people are kept apart from vehicles, and a crossing that wasn't watched has none" {
+  child = Tap { direction: :crossing, kind: :child }
+  var clicker = Clicker { starts_at: at("08:15:00"), directions: [:first] }
+  expect clicker.people() is none
+  clicker.directions.push(:crossing)
+  expect clicker.people() == People { adults: 0, children: 0 }
+  for tap in [child, car, child] { clicker.add(tap, at("08:20:00")) }
+  expect clicker.people() == People { adults: 0, children: 2 }
+  expect clicker.tally(:first) == Tally { cars: 1, trucks: 0, bicycles: 0 }
+}
+
+test "taps that were kept before people were counted can still be read" {
+  kept = json.decode_saved<Clicker>(
+    `{"starts_at":"2027-03-01T08:15:00Z","directions":["first"],"taps":[{"direction":"first","vehicle":"car"}],"note":"Rain"}`
+  )
+  expect kept
+    == Clicker { starts_at: at("08:15:00"), directions: [:first], taps: [car], note: "Rain" }
 }

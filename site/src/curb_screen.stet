@@ -8,7 +8,7 @@ import widgets/toasts
 import ../../share/slots { slot_label }
 import ../../share/standing { Scope }
 import ../../share/street_plan { StreetPlan }
-import ../../share/traffic { Direction, Note, road_directions }
+import ../../share/traffic { Direction, Note, road_directions, who_to_count }
 import ../../src/counts { Sheet }
 import ../../src/streets { Street }
 import ../../src/typical_day
@@ -25,6 +25,8 @@ view CurbScreen(id: Text) at "/streets/{id}/count" in Shell {
   // The taps are kept on the device, so that a reload or a lost signal doesn't waste the effort.
   live kept = storage.slot<Clicker?>("clicker-{id}", none, area: :unsent)
   live commands = key_commands(@kept.value?.directions else [])
+  live is_fitted = @kept.value is some(current)
+    and (@street.plan.crossing is not none or current.directions.has(:crossing))
   var listener = shortcuts.Listener()
   var now = Clock.now()
 
@@ -62,6 +64,7 @@ view CurbScreen(id: Text) at "/streets/{id}/count" in Shell {
   <title>"Counting on {@street.plan.name}"</title>
   <div
     class="lone-form stack"
+    class.fitted={@is_fitted}
     on.keydown={if not event.repeat and @listener.press(event, @commands) is some(tap) { add(tap) }}
   >
     if @kept.value is some(current) {
@@ -109,6 +112,12 @@ view CurbScreen(id: Text) at "/streets/{id}/count" in Shell {
 view GettingReady(plan: StreetPlan, scope: Scope, now: Moment, on.start: List<Direction>) {
   live spell = spell_at(next_start(now), plan.zone)
   live standing = scope.standing(@spell, is_set_aside: false)
+  var also_crossing = false
+  live with_crossing = @also_crossing and plan.crossing is not none
+
+  fn start(road: List<Direction>) {
+    on.start(if @with_crossing { road + [Direction.crossing] } else { road })
+  }
 
   <div class="card stack">
     <hgroup>
@@ -123,16 +132,38 @@ view GettingReady(plan: StreetPlan, scope: Scope, now: Moment, on.start: List<Di
     <p>
       "Stand well back from the road, and tap once for everything that passes. Count buses as trucks, and vans and motorcycles as cars."
     </p>
-    <button class="primary" on.click={on.start([:first, :second])}>"Count both directions"</button>
+    if plan.crossing is not none {
+      <div class="direction-fields">
+        <label>
+          <input type="checkbox" checked={edit @also_crossing}/>"Watch the crossing too"
+        </label>
+        <small class="muted">{who_to_count}</small>
+      </div>
+    }
+    <button class="primary" on.click={start(road_directions)}>
+      if @with_crossing {
+        "Count both directions and the crossing"
+      } else {
+        "Count both directions"
+      }
+    </button>
     for direction in road_directions {
-      <button on.click={on.start([direction])}>
-        "Count only {plan.direction_name(direction)}"
+      name = plan.direction_name(direction)
+      <button on.click={start([direction])}>
+        if @with_crossing { "Count {name} and the crossing" } else { "Count only {name}" }
       </button>
+    }
+    if plan.crossing is not none {
+      <button on.click={on.start([:crossing])}>"Count only the crossing"</button>
     }
   </div>
 }
 
 view SaveForm(street: Street, finished: Clicker, on.note: Text, on.save: Clicker) {
+  // If crossing counts were turned off meanwhile, that needn't waste the vehicles too.
+  live drops_people =
+    street.plan.crossing is none and finished.people() is not none and finished.directions.size > 1
+
   action save(note: Note) {
     skip if running
 
@@ -143,6 +174,7 @@ view SaveForm(street: Street, finished: Clicker, on.note: Text, on.save: Clicker
       spell,
       first: sent.tally(:first),
       second: sent.tally(:second),
+      crossing: if @drops_people { none } else { sent.people() },
       note,
     })
 
@@ -151,8 +183,13 @@ view SaveForm(street: Street, finished: Clicker, on.note: Text, on.save: Clicker
   }
 
   <p class="muted">"Only save this if you watched for the whole quarter of an hour."</p>
+  if @drops_people {
+    <p class="alert warning">"People crossing are no longer counted on this street."</p>
+  }
   <form class="inline-form" on.submit={save(form)}>
     <Field label="Note" name="note" value={finished.note} placeholder="Anything odd, such as rain"/>
-    <button class="primary">"Save count"</button>
+    <button class="primary">
+      if @drops_people { "Save just the vehicles" } else { "Save count" }
+    </button>
   </form>
 }

@@ -3,7 +3,7 @@ import ../../share/averaging { SlotAverage }
 import ../../share/flow { in_tenths, parts_per_vehicle }
 import ../../share/profile { Profile }
 import ../../share/slots { Hours, hour_label, slot_label, slots_per_hour }
-import ../../share/traffic { Direction, Vehicle }
+import ../../share/traffic { Direction }
 import ../../src/composite { TypicalDay }
 import ../../src/streets { Street }
 
@@ -21,7 +21,7 @@ pub view DayChart(street: Street, day: TypicalDay) {
       hours={day.hours}
       scale={@scale}
     />
-    <Legend/>
+    <Legend direction={:first}/>
   </figure>
 }
 
@@ -58,7 +58,7 @@ view Lane(street: Street, direction: Direction, profile: Profile, hours: Hours, 
           aria-label={words}
           data-tip={words}
         >
-          <Bar average={average} scale={scale}/>
+          <Bar direction={direction} average={average} scale={scale}/>
         </a>
       }
     </div>
@@ -70,13 +70,13 @@ fn describe(slot: SlotAverage?) -> Text {
   "{in_tenths(average.flow.parts())} on average, from {average.dates.with_noun("date", "dates")}"
 }
 
-view Bar(average: SlotAverage?, scale: Int) {
+view Bar(direction: Direction, average: SlotAverage?, scale: Int) {
   if average is some(known) {
     <span class="bar" class.thin={known.dates == 1}>
-      for vehicle in Vehicle.all {
+      for kind in direction.kinds() {
         <span
-          class="{vehicle.name}"
-          style.height="{percent(known.flow.parts_of(vehicle), scale * parts_per_vehicle)}%"
+          class="{kind.name}"
+          style.height="{percent(known.flow.parts_of(kind), scale * parts_per_vehicle)}%"
         ></span>
       }
     </span>
@@ -96,10 +96,10 @@ view Road(hours: Hours) {
   </div>
 }
 
-view Legend() {
+view Legend(direction: Direction) {
   <figcaption>
     <span class="unit">"Vehicles per quarter hour"</span>
-    for vehicle in Vehicle.all { <span><i class="{vehicle.name}"></i>{vehicle.label}</span> }
+    for kind in direction.kinds() { <span><i class="{kind.name}"></i>{kind.label}</span> }
     <span><i class="car thin"></i>"One date only"</span>
     <span><i class="hatched"></i>"Not counted"</span>
     <span><i class="busiest-key"></i>"Busiest hour"</span>

@@ -3,37 +3,41 @@ import icons { Icon }
 import widgets/shortcuts { Command }
 import ../../share/slots { slot_label }
 import ../../share/street_plan { StreetPlan }
-import ../../share/traffic { Direction, Vehicle }
+import ../../share/traffic { Direction, Kind }
 import ./clicker { Clicker, Stage, Tap }
 import ./street_time { day_label, spell_at }
 
-// Each hand has a direction, with cars under its first finger.
-table key_for(direction: Direction, vehicle: Vehicle) -> shortcuts.Keys {
+// Each hand has a direction, with cars under its first finger. The crossing is between the hands.
+table key_for(direction: Direction, kind: Kind) -> shortcuts.Keys {
   :first | :car     => "f"
   :first | :truck   => "d"
   :first | :bicycle => "s"
   _      | :car     => "j"
   _      | :truck   => "k"
   _      | :bicycle => "l"
+  _      | :adult   => "g"
+  _      | :child   => "h"
 }
 
 pub fn key_commands(directions: [Direction]) -> List<Command<Tap>> {
   var commands = List<Command<Tap>>()
   for direction in directions {
-    for vehicle in Vehicle.all {
-      keys = key_for(direction, vehicle)
-      commands.push(Command { id: Tap { direction, vehicle }, label: vehicle.label, keys })
+    for kind in direction.kinds() {
+      keys = key_for(direction, kind)
+      commands.push(Command { id: Tap { direction, kind }, label: kind.label, keys })
     }
   }
 
   commands
 }
 
-fn icon_for(vehicle: Vehicle) -> icons.Drawing {
-  match vehicle {
+fn icon_for(kind: Kind) -> icons.Drawing {
+  match kind {
     :car => icons.car
     :truck => icons.truck
     :bicycle => icons.bike
+    :adult => icons.person_standing
+    :child => icons.baby
   }
 }
 
@@ -62,13 +66,13 @@ fn minutes_and_seconds(left: Duration) -> Text {
 pub view TapPad(plan: StreetPlan, current: Clicker, stage: Stage, on.tap: Tap) {
   <div class="pad">
     for direction in current.directions {
-      <div class="pad-column">
+      <div class="pad-column {direction.name}">
         <h2>{plan.direction_name(direction)}</h2>
-        for vehicle in Vehicle.all {
-          tap = Tap { direction, vehicle }
+        for kind in direction.kinds() {
+          tap = Tap { direction, kind }
           <button
-            class="plain key {vehicle.name}"
-            aria-label="{vehicle.label}, {plan.direction_name(direction)}"
+            class="plain key {kind.name}"
+            aria-label="{kind.label}, {plan.direction_name(direction)}"
             disabled={stage is not :counting}
             on.click={on.tap(tap)}
             on.pointerup={if event.touch { on.tap(tap) }}
@@ -76,9 +80,9 @@ pub view TapPad(plan: StreetPlan, current: Clicker, stage: Stage, on.tap: Tap) {
           >
             <strong>{current.passed(tap)}</strong>
             <span>
-              <Icon name={icon_for(vehicle)}/>
-              {vehicle.label}
-              <span class="wide-only"><shortcuts.KeyCaps keys={key_for(direction, vehicle)}/></span>
+              <Icon name={icon_for(kind)}/>
+              {kind.label}
+              <span class="wide-only"><shortcuts.KeyCaps keys={key_for(direction, kind)}/></span>
             </span>
           </button>
         }
