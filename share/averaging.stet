@@ -20,7 +20,7 @@ pub spec fn average_on(seen: [Observation], date: time.Date, kind: Kind) -> Int 
   that_day.sum(it => it.flow.parts_of(kind)) / max(that_day.size, 1)
 }
 
-// A slot that nobody has counted is a hole. Otherwise its figure, for each kind of vehicle, is the
+// A slot that nobody has counted is a hole. Otherwise its figure, for each kind, is the
 // average over its dates of each date's average. Both averages are rounded down to a whole part.
 pub spec fn is_average_of_dates(figure: SlotAverage?, seen: [Observation]) -> Bool {
   average = figure else return seen.is_empty()
@@ -30,6 +30,8 @@ pub spec fn is_average_of_dates(figure: SlotAverage?, seen: [Observation]) -> Bo
     and average.flow.cars == dates.sum(date => average_on(seen, date, :car)) / dates.size
     and average.flow.trucks == dates.sum(date => average_on(seen, date, :truck)) / dates.size
     and average.flow.bicycles == dates.sum(date => average_on(seen, date, :bicycle)) / dates.size
+    and average.flow.adults == dates.sum(date => average_on(seen, date, :adult)) / dates.size
+    and average.flow.children == dates.sum(date => average_on(seen, date, :child)) / dates.size
 }
 
 fn flows_on(seen: [Observation], date: time.Date) -> List<Flow> {
@@ -71,6 +73,8 @@ pub fn one_per_date(seen: [Observation]) -> List<Observation> {
     merged.flow.cars == average_on(seen, merged.date, :car)
       and merged.flow.trucks == average_on(seen, merged.date, :truck)
       and merged.flow.bicycles == average_on(seen, merged.date, :bicycle)
+      and merged.flow.adults == average_on(seen, merged.date, :adult)
+      and merged.flow.children == average_on(seen, merged.date, :child)
   }
 
   dates_of(seen).map(date => Observation { date, flow: mean(flows_on(seen, date)) })
@@ -95,6 +99,10 @@ pub fn slot_average(seen: [Observation]) -> SlotAverage? {
     == dates_in(seen).sum(date => average_on(seen, date, :truck))
   prove observations.sum(it => it.flow.bicycles)
     == dates_in(seen).sum(date => average_on(seen, date, :bicycle))
+  prove observations.sum(it => it.flow.adults)
+    == dates_in(seen).sum(date => average_on(seen, date, :adult))
+  prove observations.sum(it => it.flow.children)
+    == dates_in(seen).sum(date => average_on(seen, date, :child))
   SlotAverage { flow: mean(observations.map(it => it.flow)), dates: observations.size }
 }
 

@@ -6,6 +6,7 @@ import ./traffic { Kind, People, Tally }
 // be rounded down.
 pub const parts_per_vehicle = 720_720
 
+// A direction's flow has no people and the crossing's has no vehicles, as composite.stet proves.
 pub data Flow { cars: Size, trucks: Size, bicycles: Size, adults: Size = 0, children: Size = 0 }
 
 pub fn Flow.new(tally: Tally?, people: People? = none) -> Flow {
@@ -36,9 +37,14 @@ pub fn Flow.parts_of(self, kind: Kind) -> Size {
 
 pub fn Flow.parts(self) -> Int {
   // The busiest hour's claims rely on this, so only this one would notice a kind being left out.
-  claim result == @parts_of(:car) + @parts_of(:truck) + @parts_of(:bicycle)
+  claim result
+    == @parts_of(:car)
+      + @parts_of(:truck)
+      + @parts_of(:bicycle)
+      + @parts_of(:adult)
+      + @parts_of(:child)
 
-  @cars + @trucks + @bicycles
+  @cars + @trucks + @bicycles + @adults + @children
 }
 
 pub fn Flow.plus(self, other: Flow) -> Flow {
@@ -46,6 +52,8 @@ pub fn Flow.plus(self, other: Flow) -> Flow {
     cars: @cars + other.cars,
     trucks: @trucks + other.trucks,
     bicycles: @bicycles + other.bicycles,
+    adults: @adults + other.adults,
+    children: @children + other.children,
   }
 }
 
@@ -58,6 +66,8 @@ pub spec fn is_mean(average: Flow, flows: [Flow]) -> Bool {
   is_share(average.cars, flows.sum(flow => flow.cars), flows.size)
     and is_share(average.trucks, flows.sum(flow => flow.trucks), flows.size)
     and is_share(average.bicycles, flows.sum(flow => flow.bicycles), flows.size)
+    and is_share(average.adults, flows.sum(flow => flow.adults), flows.size)
+    and is_share(average.children, flows.sum(flow => flow.children), flows.size)
 }
 
 pub fn mean(flows: [Flow]) -> Flow {
@@ -68,11 +78,17 @@ pub fn mean(flows: [Flow]) -> Flow {
     cars: flows.sum(flow => flow.cars) / flows.size,
     trucks: flows.sum(flow => flow.trucks) / flows.size,
     bicycles: flows.sum(flow => flow.bicycles) / flows.size,
+    adults: flows.sum(flow => flow.adults) / flows.size,
+    children: flows.sum(flow => flow.children) / flows.size,
   }
 }
 
 pub spec fn is_at_most(flow: Flow, most: Flow) -> Bool {
-  flow.cars <= most.cars and flow.trucks <= most.trucks and flow.bicycles <= most.bicycles
+  flow.cars <= most.cars
+    and flow.trucks <= most.trucks
+    and flow.bicycles <= most.bicycles
+    and flow.adults <= most.adults
+    and flow.children <= most.children
 }
 
 proof fn sum_is_bounded(flows: [Flow], most: Flow) {
@@ -80,6 +96,8 @@ proof fn sum_is_bounded(flows: [Flow], most: Flow) {
   claim flows.sum(flow => flow.cars) <= most.cars * flows.size
   claim flows.sum(flow => flow.trucks) <= most.trucks * flows.size
   claim flows.sum(flow => flow.bicycles) <= most.bicycles * flows.size
+  claim flows.sum(flow => flow.adults) <= most.adults * flows.size
+  claim flows.sum(flow => flow.children) <= most.children * flows.size
 
   if not flows.is_empty() { sum_is_bounded(flows[1..], most) }
 }
@@ -92,10 +110,10 @@ pub proof fn mean_is_bounded(average: Flow, flows: [Flow], most: Flow) {
   sum_is_bounded(flows, most)
 }
 
-// Rounds to the nearest vehicle.
+// Rounds to the nearest vehicle or person, with halves going up.
 pub fn whole(parts: Int) -> Int { (parts + parts_per_vehicle / 2) / parts_per_vehicle }
 
-// Writes a number of vehicles to the nearest tenth, as in 12.5 or 12.
+// Writes a number to the nearest tenth, as in 12.5 or 12.
 pub fn in_tenths(parts: Int) -> Text {
   tenths = whole(parts * 10)
   vehicles = (tenths / 10).with_commas()

@@ -23,13 +23,15 @@ pub fn Profile.new(slots: [SlotAverage?]) -> Profile {
 
 pub fn Profile.holes(self) -> Int { @slots.count(slot => slot is none) }
 
-// There's a total exactly when there are no holes, and it adds up each kind of vehicle.
+// There's a total exactly when there are no holes, and it adds up each kind.
 spec fn is_total(total: Flow?, slots: [SlotAverage?]) -> Bool {
   flow = total else return (any slot in slots { slot is none })
   (every slot in slots { slot is not none })
     and flow.cars == slots.sum(slot => slot?.flow.cars else 0)
     and flow.trucks == slots.sum(slot => slot?.flow.trucks else 0)
     and flow.bicycles == slots.sum(slot => slot?.flow.bicycles else 0)
+    and flow.adults == slots.sum(slot => slot?.flow.adults else 0)
+    and flow.children == slots.sum(slot => slot?.flow.children else 0)
 }
 
 fn total_of(slots: [SlotAverage?]) -> Flow? {
@@ -99,6 +101,8 @@ pub spec fn is_both_ways(both: SlotAverage?, first: SlotAverage?, second: SlotAv
     and street.flow.cars == one.flow.cars + other.flow.cars
     and street.flow.trucks == one.flow.trucks + other.flow.trucks
     and street.flow.bicycles == one.flow.bicycles + other.flow.bicycles
+    and street.flow.adults == one.flow.adults + other.flow.adults
+    and street.flow.children == one.flow.children + other.flow.children
     and street.dates == min(one.dates, other.dates)
 }
 

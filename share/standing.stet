@@ -1,6 +1,7 @@
 // Whether a count goes into the typical day, and if not, why not.
 import time
 import ./slots { Hours, Spell }
+import ./street_plan { Crossing }
 
 pub table Standing | label: Str {
   used             | "In the typical day"
@@ -14,8 +15,8 @@ const friday = 5
 
 pub fn is_weekday(date: time.Date) -> Bool { date.weekday() <= friday }
 
-// The hours and the dates that a street's typical day is made from.
-pub data Scope { hours: Hours, dates_set_aside: List<time.Date> }
+// The hours and the dates that a street's typical day is made from, and whether it has people.
+pub data Scope { hours: Hours, dates_set_aside: List<time.Date>, crossing: Crossing? = none }
 
 pub fn Scope.standing(self, spell: Spell, is_set_aside: Bool) -> Standing {
   // A count is used if it's from Monday to Friday and within the hours, unless it or its date has

@@ -99,16 +99,19 @@ pub fn dates_set_aside(db: State) -> Map<time.Date, Reason> {
   reasons
 }
 
-// Whether it has this street's hours, and exactly the dates that are set aside.
+// Whether it has this street's hours and crossing, and exactly the dates that are set aside.
 pub spec fn is_scope_of(found: Scope, db: State, street_id: Str) -> Bool {
-  db.streets.row(street_id)?.plan.hours == found.hours and every date: time.Date {
-    found.dates_set_aside.has(date) == (db.dates_set_aside.row(date) is not none)
-  }
+  db.streets.row(street_id)?.plan.hours == found.hours
+    and db.streets.row(street_id)?.plan.crossing == found.crossing
+    and every date: time.Date {
+      found.dates_set_aside.has(date) == (db.dates_set_aside.row(date) is not none)
+    }
 }
 
 pub fn scope(db: State, street_id: Str) -> Scope {
   claim fails == (db.streets.row(street_id) is none)
   claim if succeeds { is_scope_of(result, db, street_id) }
 
-  Scope { hours: street(db, street_id).hours, dates_set_aside: db.dates_set_aside.all().keys() }
+  StreetPlan { hours, crossing, .. } = street(db, street_id)
+  Scope { hours, crossing, dates_set_aside: db.dates_set_aside.all().keys() }
 }

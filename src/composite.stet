@@ -7,7 +7,13 @@ import ../share/standing { Scope }
 import ../share/traffic { Direction }
 import ./state { Count }
 
-pub data TypicalDay { hours: Hours, first: Profile, second: Profile, both: Profile }
+pub data TypicalDay {
+  hours: Hours,
+  first: Profile,
+  second: Profile,
+  both: Profile,
+  crossing: Profile?,  // none unless the street counts people crossing
+}
 
 pub fn is_used(count: Count, scope: Scope) -> Bool {
   scope.standing(count.spell, is_set_aside: count.set_aside_for is not none) is :used
@@ -41,7 +47,7 @@ pub spec fn ordinary_sightings(
 ) -> [Observation] {
   counts
     .filter(it => it.direction == direction and it.spell.slot == slot and is_ordinary(it, scope))
-    .map(it => Observation { date: it.spell.date, flow: Flow(it.tally) })
+    .map(it => Observation { date: it.spell.date, flow: Flow(it.tally, it.people) })
 }
 
 // Whether there's a figure or a hole for each slot in the chosen hours, made from its own counts.
@@ -59,7 +65,7 @@ spec fn are_figures(
 
 // Whether every slot, total and busiest hour in `day` is the one that these counts give.
 pub spec fn is_typical_day(day: TypicalDay, counts: [Count], scope: Scope) -> Bool {
-  TypicalDay { hours, first, second, both } = day
+  TypicalDay { hours, first, second, both, crossing } = day
   hours == scope.hours
     and are_figures(first.slots, counts, scope, :first)
     and are_figures(second.slots, counts, scope, :second)
@@ -68,6 +74,10 @@ pub spec fn is_typical_day(day: TypicalDay, counts: [Count], scope: Scope) -> Bo
     and first.adds_up()
     and second.adds_up()
     and both.adds_up()
+    and (crossing is none) == (scope.crossing is none)
+    and if crossing is some(people) {
+      are_figures(people.slots, counts, scope, :crossing) and people.adds_up()
+    }
 }
 
 pub fn stitch(counts: [Count], scope: Scope) -> TypicalDay {
@@ -77,10 +87,14 @@ pub fn stitch(counts: [Count], scope: Scope) -> TypicalDay {
   claim (result.first.total is not none) == has_no_holes(counts, scope, :first)
   claim (result.second.total is not none) == has_no_holes(counts, scope, :second)
   claim (result.both.total is none) == (result.first.total is none or result.second.total is none)
+  claim if result.crossing is some(people) {
+    (people.total is not none) == has_no_holes(counts, scope, :crossing)
+  }
 
   used = counts.filter(count => is_used(count, scope))
   first = averages(used, scope.hours, :first)
   second = averages(used, scope.hours, :second)
+  crossing = scope.crossing.map(_ => averages(used, scope.hours, :crossing))
 
   // Within the hours, the counts that are used are just the ordinary ones.
   proof {
@@ -88,6 +102,10 @@ pub fn stitch(counts: [Count], scope: Scope) -> TypicalDay {
     holes_are_uncounted(counts, scope, :second, used, second)
     figures_are_ordinary(counts, scope, :first, used, first)
     figures_are_ordinary(counts, scope, :second, used, second)
+    if crossing is some(slots) {
+      holes_are_uncounted(counts, scope, :crossing, used, slots)
+      figures_are_ordinary(counts, scope, :crossing, used, slots)
+    }
   }
 
   both = List.filled_by(first.size, position => both_ways(first[position], second[position]))
@@ -96,6 +114,7 @@ pub fn stitch(counts: [Count], scope: Scope) -> TypicalDay {
     first: Profile(first),
     second: Profile(second),
     both: Profile(both),
+    crossing: crossing.map(slots => Profile(slots)),
   }
 }
 
@@ -117,7 +136,7 @@ pub fn seen_in(used: [Count], direction: Direction, slot: Int) -> List<Observati
 
   used
     .filter(count => count.spell.slot == slot and count.direction == direction)
-    .map(count => Observation { date: count.spell.date, flow: Flow(count.tally) })
+    .map(count => Observation { date: count.spell.date, flow: Flow(count.tally, count.people) })
 }
 
 // Whatever is counted on a parade day, or on a weekend, the typical day stays exactly as it was.
@@ -146,7 +165,7 @@ spec fn has_count(used: [Count], direction: Direction, slot: Int) -> Bool {
 pub spec fn sightings(used: [Count], direction: Direction, slot: Int) -> [Observation] {
   used
     .filter(it => it.direction == direction and it.spell.slot == slot)
-    .map(it => Observation { date: it.spell.date, flow: Flow(it.tally) })
+    .map(it => Observation { date: it.spell.date, flow: Flow(it.tally, it.people) })
 }
 
 spec fn has_holes_of(

@@ -1,36 +1,49 @@
 // Compares the typical day with a slow, plain version that works in floating point.
 import ../share/flow { parts_per_vehicle }
 import ../share/slots { Spell }
-import ../share/traffic { Tally }
+import ../share/street_plan { Crossing }
+import ../share/traffic { People, Tally }
 import ./counts { february }
 
 // The ranges are narrow, so that counts often share a slot and a date. February 6 is a Saturday.
 type Day = Int where 3 <= it <= 6
 type NearbySlot = Int where 31 <= it <= 36
-type Way = Direction where it is not :crossing
-data Drawn { day: Day, slot: NearbySlot, direction: Way, tally: Tally, is_doubted: Bool }
+data Drawn { day: Day, slot: NearbySlot, direction: Direction, tally: Tally, is_doubted: Bool }
 
+// At the crossing, two of the drawn numbers stand for people.
 fn saved(drawn: Drawn) -> Count {
+  people = People { adults: drawn.tally.cars, children: drawn.tally.trucks }
   Count {
     street_id: "elm",
     counter_id: "someone",
     spell: Spell { date: february(drawn.day), slot: drawn.slot },
     direction: drawn.direction,
-    tally: drawn.tally,
+    tally: if drawn.direction is :crossing { none } else { drawn.tally },
+    people: if drawn.direction is :crossing { people } else { none },
     note: "",
     set_aside_for: if drawn.is_doubted { "A typo" } else { none },
   }
 }
 
-// Cars, trucks and bicycles.
-type Mix = [F64; 3]
+// Cars, trucks, bicycles, adults and children.
+type Mix = [F64; 5]
+
+fn mix_of(count: Count) -> Mix {
+  var mix = [0.0; 5]
+  if count.tally is some(it) {
+    mix = [F64(it.cars), F64(it.trucks), F64(it.bicycles), 0.0, 0.0]
+  }
+
+  if count.people is some(it) { mix = [0.0, 0.0, 0.0, F64(it.adults), F64(it.children)] }
+  mix
+}
 
 data PlainSlot { mix: Mix, dates: Int }
 
 fn added(mixes: [Mix], divided_by: Int = 1) -> Mix {
-  var total = [0.0; 3]
+  var total = [0.0; 5]
   for mix in mixes {
-    for kind in 0..3 { total[kind] += mix[kind] / F64(divided_by) }
+    for kind in 0..5 { total[kind] += mix[kind] / F64(divided_by) }
   }
 
   total
@@ -43,9 +56,7 @@ fn plain_average(all: [Count], parade: Day, direction: Direction, slot: Int) -> 
     that_day =
       all.filter(it => it.spell == spell and it.direction == direction and it.set_aside_for is none)
     if day == parade or that_day.is_empty() { continue }
-    mixes = that_day
-      .filter_map(it => it.tally)
-      .map(it => [F64(it.cars), F64(it.trucks), F64(it.bicycles)])
+    mixes = that_day.map(mix_of)
     by_date.push(added(mixes, divided_by: mixes.size))
   }
 
@@ -74,7 +85,7 @@ fn plain_busiest_start(slots: [PlainSlot?]) -> Int? {
 
 fn agrees(flow: Flow?, expected: Mix?) -> Bool {
   (some(known), some(mix)) = (flow, expected) else return flow is none and expected is none
-  for kind, parts in [known.cars, known.trucks, known.bicycles] {
+  for kind, parts in [known.cars, known.trucks, known.bicycles, known.adults, known.children] {
     if (F64(parts) / F64(parts_per_vehicle) - mix[kind]).abs() >= tolerance { return false }
   }
 
@@ -99,7 +110,8 @@ fn expect_profile(profile: Profile, expected: [PlainSlot?]) {
 }
 
 fn expect_plain_day(all: [Count], parade: Day, hours: Hours) {
-  day = stitch(all, Scope { hours, dates_set_aside: [february(parade)] })
+  scope = Scope { hours, dates_set_aside: [february(parade)], crossing: Crossing {} }
+  day = stitch(all, scope)
   slots = List.filled_by((hours.end - hours.start) * 4, position => hours.start * 4 + position)
   first = slots.map(slot => plain_average(all, parade, :first, slot))
   second = slots.map(slot => plain_average(all, parade, :second, slot))
@@ -107,6 +119,11 @@ fn expect_plain_day(all: [Count], parade: Day, hours: Hours) {
   expect_profile(day.first, first)
   expect_profile(day.second, second)
   expect_profile(day.both, List.filled_by(slots.size, at => plain_both_ways(first[at], second[at])))
+  people = day.crossing else panic("the crossing is counted")
+  expect_profile(people, slots.map(slot => plain_average(all, parade, :crossing, slot)))
+
+  without_people = stitch(all.filter(it => it.people is none), Scope { ..scope, crossing: none })
+  expect without_people == TypicalDay { ..day, crossing: none }
 }
 
 test "every slot matches a plain average of averages" (all: List<Drawn>, parade: Day) {
@@ -117,19 +134,19 @@ type Few = Int where 0 <= it <= 2
 type Extras = List<Drawn> where it.size <= 8
 
 // Scattered counts seldom fill a day, so this one starts with a Wednesday on which every slot was
-// counted both ways, apart from those in `gaps`. Its traffic is so light that hours often tie.
+// counted all three ways, apart from those in `gaps`. Its traffic is so light that hours often tie.
 test "a day that's full, or nearly so, has the plain version's totals and busiest hours" (
-  wednesday: [(Few, Few, Few); 16],
+  wednesday: [(Few, Few, Few); 24],
   gaps: (u8?, u8?),
   extras: Extras,
   parade: Day,
 ) {
   var all = extras.map(saved)
   for index, (cars, trucks, bicycles) in wednesday {
-    if [gaps.0, gaps.1].any(gap => gap is some(at) and at % 16 == index) { continue }
-    (direction, tally) = (Direction.all[index % 2], Tally { cars, trucks, bicycles })
+    if [gaps.0, gaps.1].any(gap => gap is some(at) and at % 24 == index) { continue }
+    (direction, tally) = (Direction.all[index % 3], Tally { cars, trucks, bicycles })
     var count = saved(Drawn { day: 3, slot: 32, direction, tally, is_doubted: false })
-    count.spell.slot += index / 2
+    count.spell.slot += index / 3
     all.push(count)
   }
 

@@ -6,6 +6,7 @@ import ../share/street_plan { Crossing }
 import ./account { joined, signed_in }
 import ./main { play }
 import ./set_aside { DoubtfulCount }
+import ./typical_day
 import ./streets { elm_plan, set_crossing, with_crossing, with_elm }
 
 // February 1, 2027 is a Monday.
@@ -174,7 +175,7 @@ pub fn flood(counter: TestClient, street_id: Str, how_many: Int) {
   }
 }
 
-const over_limit = "more than 500 counts in 24 hours"
+pub const over_limit = "more than 500 counts in 24 hours"
 
 test "an account saves at most 500 counts in 24 hours, over all streets" with scenarios {
   set_time_limit(120s)
@@ -620,6 +621,8 @@ test "the crossing is tapped beside the vehicles or alone, and only what was wat
       "Mon, Mar 1, 2027 | 9:00–9:15 AM | Southbound | 0 | 0 | 0 | ann | In the typical day",
       "Mon, Mar 1, 2027 | 9:00–9:15 AM | 2 | 1 | ann | In the typical day",
     ]
+    day = ann.send(Server.typical_day.of_street(elm))
+    expect day.first.slots[9] is none and day.second.slots[9] is none
   })
 }
 

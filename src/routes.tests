@@ -247,11 +247,17 @@ fn Model.expect_street(self, street: ModelStreet) {
   }
 
   day = reader.send(Server.typical_day.of_street(street.id))
-  scope = Scope { hours: street.plan.hours, dates_set_aside: @parades.map(it => february(it)) }
+  scope = Scope {
+    hours: street.plan.hours,
+    crossing: street.plan.crossing,
+    dates_set_aside: @parades.map(it => february(it)),
+  }
+
   expect day == stitch(own.map(it => it.count), scope)
   for slot in 31..min(33, street.plan.hours.end * 4) {
-    expect reader.send(Server.typical_day.workings(street.id, slot)).map(it => it.average)
-      == [day.first.slots[slot - 28], day.second.slots[slot - 28]]
+    var bars = [day.first, day.second].map(it => it.slots[slot - 28])
+    if day.crossing is some(people) { bars.push(people.slots[slot - 28]) }
+    expect reader.send(Server.typical_day.workings(street.id, slot)).map(it => it.average) == bars
   }
 }
 

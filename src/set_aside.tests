@@ -4,14 +4,15 @@ import test_tabs { BrowserTab, css }
 import server/scenarios { TestClient, becomes_true, wait }
 import ../share/flow { in_tenths }
 import ../share/street_plan { StreetPlan }
-import ../share/traffic { Tally }
+import ../share/traffic { People, Tally }
 import ./account { joined }
 import ./counts {
-  ListedCount, Sheet, cars, correct_latest, february, latest_count, sheet_at, table_rows,
+  ListedCount, Sheet, cars, correct_latest, february, flood, latest_count, over_limit, people_at,
+  sheet_at, table_rows,
 }
 import ./main { play }
 import ./people { invited }
-import ./streets { elm_plan, with_elm }
+import ./streets { elm_plan, with_crossing, with_elm }
 import ./typical_day
 
 test "a date's counts stay visible while it's set aside, and it can be brought back"
@@ -405,5 +406,64 @@ test "the organizer is told how many counts an account has, sets them aside and 
     tab.click("Bring back those set aside for Made up")
     expect tab.texts(css("dialog li strong")) == ["Typo"]
     expect study.reasons("mal") == ["Typo", "Parade", "", ""]
+  })
+}
+
+// ## People crossing
+
+// The typical day's people and children at 7:00, and how many dates they're from.
+fn crossing_figure(reader: TestClient, street_id: Str) -> (Text, Text, Int)? {
+  people = reader.send(Server.typical_day.of_street(street_id)).crossing else panic("it's off")
+  average = try people.slots[0]
+  (in_tenths(average.flow.parts()), in_tenths(average.flow.children), average.dates)
+}
+
+test "people are averaged, set aside, corrected and brought back just as vehicles are"
+    with scenarios, test_tabs {
+  set_time_limit(120s)
+  play(() => {
+    ((olga, elm), ann, bo) = (with_crossing(), joined("ann"), joined("bo"))
+    bo.send(Server.counts.add(elm, people_at(february(1), "07:00", 8, 0)))
+    for (day, adults, children) in [(1, 4, 2), (2, 10, 5), (6, 50, 50)] {
+      ann.send(Server.counts.add(elm, people_at(february(day), "07:00", adults, children)))
+    }
+
+    expect crossing_figure(bo, elm) == ("11", "3", 2)
+    day = bo.send(Server.typical_day.of_street(elm))
+    expect day.first.slots[0] is none and day.second.slots[0] is none
+
+    olga.send(Server.set_aside.add_date(february(2), "Parade"))
+    expect crossing_figure(bo, elm) == ("7", "1", 1)
+    ListedCount { id, reading, .. } = ann.send(Server.counts.on_street(elm))[1]
+    expect ann.send(Server.counts.delete(id, Seen.of(reading))) fails e
+      and e.message.contains("has to stay visible")
+    mended = Reading { ..reading, people: People { adults: 1, children: 5 } }
+    _ = ann.send(Server.counts.correct(id, Edit.of(reading, mended)))
+    expect bo.open_tab("/streets/{elm}/counts").texts(css(".earlier"))
+      == ["Earlier: 10 adults, 5 children"]
+
+    parade = UnusualDate { date: february(2), reason: "Parade" }
+    olga.send(Server.set_aside.restore_date(Seen.of(parade)))
+    expect crossing_figure(bo, elm) == ("6.5", "3", 2)
+  })
+}
+
+test "a crossing count is one of the 500, and is set aside with the rest of its account's"
+    with scenarios {
+  set_time_limit(120s)
+  play(() => {
+    ((olga, elm), (mal, mal_id)) = (with_crossing(), invited("mal"))
+    flood(mal, elm, 498)
+    sheet = Sheet { ..people_at(february(1), "07:00", 3), first: cars(5) }
+    expect mal.send(Server.counts.add(elm, Sheet { ..sheet, second: cars(6) })) fails e
+      and e.message.contains(over_limit)
+    expect olga.send(Server.counts.on_street(elm)).size == 498
+    mal.send(Server.counts.add(elm, sheet))
+    expect crossing_figure(olga, elm) == ("3", "0", 1)
+
+    olga.send(Server.people.set_disabled(mal_id, true))
+    expect olga.send(Server.set_aside.of_account(mal_id)).remaining == 500
+    olga.send(Server.set_aside.add_account(mal_id, Seen.of(500), "Made up"))
+    expect crossing_figure(olga, elm) is none
   })
 }

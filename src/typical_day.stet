@@ -6,7 +6,7 @@ import ../share/profile { Profile }
 import ../share/slots { Slot }
 import ../share/standing { Scope }
 import ../share/street_plan { StreetPlan }
-import ../share/traffic { Direction, road_directions }
+import ../share/traffic { Direction, People, road_directions }
 import ./access
 import ./account
 import ./composite { TypicalDay, is_typical_day, ordinary_sightings, sightings }
@@ -47,6 +47,9 @@ export query of_street(db: State, id: Text) -> TypicalDay {
     (result.first.total is not none) == is_fully_counted(db, id, :first)
       and (result.second.total is not none) == is_fully_counted(db, id, :second)
       and (result.both.total is none) == (result.first.total is none or result.second.total is none)
+      and if result.crossing is some(people) {
+        (people.total is not none) == is_fully_counted(db, id, :crossing)
+      }
   }
 
   composite.stitch(access.counts_on(db, id).values(), access.scope(db, id))
@@ -73,13 +76,18 @@ export query overviews(db: State) -> List<Overview> {
   streets.list(db).map(street => Overview { street, both_ways: of_street(db, street.id).both })
 }
 
-// One date's observation, in parts of a vehicle. `counted` says who saw how many.
-pub data DateLine { date: time.Date, counted: Text, parts: Int }
+// One date's observation, in parts of a vehicle or a person. `counted` says who saw how many.
+pub data DateLine { date: time.Date, counted: Text, parts: Int, children: Int }
 
 pub DateLine is fields.Fields
 
-// How one direction's figure for a slot was reached.
-pub data Working { direction: Text, average: SlotAverage?, dates: List<DateLine> }
+// How one direction's figure, or the crossing's, for a slot was reached.
+pub data Working {
+  direction: Text,
+  is_crossing: Bool,
+  average: SlotAverage?,
+  dates: List<DateLine>,
+}
 
 // Whether it has the average of what was seen, and a line for each date with that date's average.
 spec fn Working.explains(self, seen: [Observation]) -> Bool {
@@ -87,9 +95,12 @@ spec fn Working.explains(self, seen: [Observation]) -> Bool {
     and @dates.map(line => line.date) == dates_in(seen)
     and every line in @dates {
       line.parts
-        == average_on(seen, line.date, :car)
-          + average_on(seen, line.date, :truck)
-          + average_on(seen, line.date, :bicycle)
+          == average_on(seen, line.date, :car)
+            + average_on(seen, line.date, :truck)
+            + average_on(seen, line.date, :bicycle)
+            + average_on(seen, line.date, :adult)
+            + average_on(seen, line.date, :child)
+        and line.children == average_on(seen, line.date, :child)
     }
 }
 
@@ -97,7 +108,8 @@ export query workings(db: State, id: Text, slot: Slot) -> List<Working> {
   spec counts = access.counts_on(db, id).values()
   claim fails == (db.streets.row(id) is none)
   claim if succeeds and db.streets.row(id) is some(street) {
-    result.size == 2
+    result.size == (if street.plan.crossing is none { 2 } else { 3 })
+      and (every at, shown in result { shown.is_crossing == (at == 2) })
       and result[0].direction == street.plan.first_direction
       and result[1].direction == street.plan.second_direction
   }
@@ -105,6 +117,9 @@ export query workings(db: State, id: Text, slot: Slot) -> List<Working> {
   claim if succeeds and access.scope(db, id) returns chosen and chosen.hours.has(slot) {
     result[0].explains(ordinary_sightings(counts, chosen, :first, slot))
       and result[1].explains(ordinary_sightings(counts, chosen, :second, slot))
+      and if result.size == 3 {
+        result[2].explains(ordinary_sightings(counts, chosen, :crossing, slot))
+      }
   }
 
   (plan, street_scope) = (access.street(db, id), access.scope(db, id))
@@ -116,9 +131,16 @@ export query workings(db: State, id: Text, slot: Slot) -> List<Working> {
   proof if street_scope.hours.has(slot) {
     composite.narrowed_are_ordinary(access.counts_on(db, id).values(), street_scope, :first, slot)
     composite.narrowed_are_ordinary(access.counts_on(db, id).values(), street_scope, :second, slot)
+    composite.narrowed_are_ordinary(
+      access.counts_on(db, id).values(),
+      street_scope,
+      :crossing,
+      slot,
+    )
   }
 
-  road_directions.map(direction => working(db, plan, used, direction, slot))
+  directions: List<Direction> = if plan.crossing is none { road_directions } else { Direction.all }
+  directions.map(direction => working(db, plan, used, direction, slot))
 }
 
 fn working(
@@ -130,25 +152,36 @@ fn working(
 ) -> Working {
   claim result.explains(sightings(used, direction, slot))
   claim result.direction == plan.direction_name(direction)
+  claim result.is_crossing == (direction is :crossing)
 
   seen = composite.seen_in(used, direction, slot)
   dates = averaging.one_per_date(seen).map(merged => {
     behind_it =
       used.filter(count => count.direction == direction and count.spell.date == merged.date)
-    DateLine { date: merged.date, counted: who_saw_what(db, behind_it), parts: merged.flow.parts() }
+    DateLine {
+      date: merged.date,
+      counted: who_saw_what(db, behind_it),
+      parts: merged.flow.parts(),
+      children: merged.flow.children,
+    }
   })
 
   Working {
     direction: plan.direction_name(direction),
+    is_crossing: direction is :crossing,
     average: averaging.slot_average(seen),
     dates,
   }
 }
 
 fn who_saw_what(db: State, counts: [Count]) -> Text {
-  counts
-    .map(count => "{count.tally?.total() else 0} by {account.name_of(db, count.counter_id)}")
-    .join(", ")
+  counts.map(count => "{how_many(count)} by {account.name_of(db, count.counter_id)}").join(", ")
+}
+
+fn how_many(count: Count) -> Text {
+  if count.tally is some(tally) { return "{tally.total()}" }
+  People { adults, children } = count.people else panic("a count has vehicles or people")
+  "{adults + children} ({children.with_noun("child", "children")})"
 }
 
 // Someone who opens a bar, or a hole, is never shown a different figure from the one that's drawn.
@@ -157,6 +190,7 @@ pub proof fn workings_match_the_bars(db: State, id: Text, position: Size, slot: 
     if position < day.first.slots.size and slot == day.hours.start * 4 + position {
       shown[0].average == day.first.slots[position]
         and shown[1].average == day.second.slots[position]
+        and if day.crossing is some(people) { shown[2].average == people.slots[position] }
     }
   }
 }

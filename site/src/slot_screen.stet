@@ -31,7 +31,7 @@ view SlotScreen(id: Text, slot: Slot) at "/streets/{id}/slots/{slot}" in StreetL
   </div>
   if @street.plan.hours.has(slot) {
     <div class="cards roomy">
-      for working in @workings key working.direction { <WorkingCard working={working}/> }
+      for i, working in @workings key i { <WorkingCard working={working}/> }
     </div>
   } else {
     <p class="alert">
