@@ -1,6 +1,6 @@
 // A day's traffic, slot by slot, and what can be said of it in spite of its holes.
 import ./averaging { SlotAverage }
-import ./flow { Flow }
+import ./flow { Flow, parts_per_vehicle, whole }
 import ./slots { slots_per_hour }
 
 // `position` is where its first slot is in the profile.
@@ -54,12 +54,30 @@ spec fn is_hour_total(flow: Flow, slots: [SlotAverage?], start: Size) -> Bool {
   start + 4 <= slots.size and is_total(flow, slots[start..start + 4])
 }
 
-fn hour_from(slots: [SlotAverage?], position: Size) -> Flow? {
+pub fn hour_from(slots: [SlotAverage?], position: Size) -> Flow? {
   claim result?.parts() == traffic_in_hour(slots, position)
   claim if result is some(flow) { is_hour_total(flow, slots, position) }
 
   if position + slots_per_hour > slots.size { return none }
   total_of(slots[position..position + slots_per_hour])
+}
+
+// The sum of some amount over the hour that starts at this position, as a whole number with halves
+// rounded up. It's none if that hour isn't fully counted.
+pub spec fn shown_for_hour(slots: [SlotAverage?], start: Int, amount: fn(Flow) -> Int) -> Int? {
+  if start < 0 or start + 4 > slots.size { return none }
+  (some(a), some(b), some(c), some(d)) =
+    (slots[start], slots[start + 1], slots[start + 2], slots[start + 3]) else return none
+  parts = amount(a.flow) + amount(b.flow) + amount(c.flow) + amount(d.flow)
+  (2 * parts + parts_per_vehicle) / (2 * parts_per_vehicle)
+}
+
+// `both` has the slots of both directions together, so a hole in either gives none.
+pub fn motor_vehicles_in_hour(both: [SlotAverage?], position: Size) -> Int? {
+  claim result == shown_for_hour(both, position, flow => flow.cars + flow.trucks)
+
+  flow = try hour_from(both, position)
+  whole(flow.cars + flow.trucks)
 }
 
 spec fn is_busiest(busiest: BusiestHour?, slots: [SlotAverage?]) -> Bool {

@@ -46,3 +46,9 @@ test "the whole street has both directions' traffic, and a hole wherever either 
   expect both_ways(north, south) == counted(60, 9, 4, dates: 2)
   expect both_ways(north, none) is none and both_ways(none, south) is none
 }
+
+test "motor vehicles leave bicycles out, and an hour with a hole has no figure for them" {
+  busy = some(counted(80, 20, 40, dates: 1))
+  expect [0, 1, 2].map(at => motor_vehicles_in_hour([busy, busy, busy, busy, none], at))
+    == [400, none, none]
+}

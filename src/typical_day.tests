@@ -1,14 +1,14 @@
-import calls { Edit }
+import calls { Edit, Seen }
 import test_tabs { BrowserTab, css }
 import server/scenarios { TestClient, wait }
-import ../share/slots { Hours }
-import ../share/street_plan { StreetPlan }
+import ../share/slots { Hours, Spell }
+import ../share/street_plan { Crossing, StreetPlan }
 import ../share/traffic { Tally }
-import ./account { joined }
-import ./counts { cars, february, sheet_at }
+import ./account { joined, signed_in }
+import ./counts { ListedCount, Sheet, cars, february, people_at, sheet_at }
 import ./main { play }
-import ./set_aside
-import ./streets { elm_plan, with_elm }
+import ./set_aside { DoubtfulCount }
+import ./streets { elm_plan, set_crossing, with_crossing, with_elm }
 
 // Returns the organizer, Ann and Elm Street, whose typical day is this:
 //
@@ -223,5 +223,131 @@ test "a slot's screen says that it's uncounted just where the chart has a hole"
       expect tab.count(css(".alert", text: "Not yet counted on an ordinary weekday."))
         == chart.count(css("[href='/streets/{elm}/slots/{slot}'] .hole"))
     }
+  })
+}
+
+// ## People crossing
+
+test "turning crossing counts on adds holes of their own, and changes no figure for vehicles"
+    with scenarios, test_tabs {
+  set_time_limit(120s)
+  play(() => {
+    (olga, ann) = (signed_in("olga"), joined("ann"))
+    elm = olga.send(Server.streets.add(StreetPlan {
+      ..elm_plan(),
+      hours: Hours { start: 7, end: 8 },
+    }))
+
+    for start in ["07:00", "07:15", "07:30", "07:45"] {
+      ann.send(Server.counts.add(elm, sheet_at(february(1), start, cars(10), cars(10))))
+    }
+
+    tab = ann.open_tab("/streets/{elm}")
+    for screen in ["/count", "/enter", "/counts", "/slots/28", ""] {
+      tab.visit("/streets/{elm}{screen}")
+      expect not ["rossing", "hildren", "otor vehicle"].any(word => tab.screen().contains(word))
+    }
+
+    total = "80 vehicles | Including 0 trucks and 0 bicycles"
+    expect finding(tab, "Both directions", "total") == total
+    set_crossing(olga, elm, Crossing {})
+    wait(3s)
+    expect tab.count(css(".hole")) == 4 and tab.count(css(".crossing .hole")) == 4
+
+    ann.send(Server.counts.add(elm, people_at(february(1), "07:00", 0)))
+    wait(3s)
+    expect tab.count(css(".hole")) == 3 and finding(tab, "Both directions", "total") == total
+    expect finding(tab, "People crossing", "peak")
+      == "None yet | It takes four counted slots in a row"
+    expect finding(tab, "People crossing", "total") == "No total yet | 3 of 4 slots still empty"
+  })
+}
+
+// Returns the organizer, Ann and a street with the hours 7 to 10. Every slot has 40 cars, 10 trucks
+// and 20 bicycles in each direction, and one of the people who cross in it is a child.
+pub fn crossed_elm() -> (TestClient, TestClient, Text) {
+  ((olga, elm), ann) = (with_crossing(until: 10), joined("ann"))
+  passed = Tally { cars: 40, trucks: 10, bicycles: 20 }
+  for position, crossed in [2, 2, 6, 6, 6, 6, 6, 2, 2, 8, 8, 2] {
+    ann.send(Server.counts.add(elm, Sheet {
+      spell: Spell { date: february(1), slot: 28 + position },
+      first: passed,
+      second: passed,
+      crossing: People { adults: crossed - 1, children: 1 },
+    }))
+  }
+
+  (olga, ann, elm)
+}
+
+// Sets a slot's southbound count aside, or brings it back.
+pub fn toggle_southbound(organizer: TestClient, street_id: Str, slot: Int) {
+  listed = organizer.send(Server.counts.on_street(street_id))
+  ListedCount { id, reading, set_aside_for, .. } = listed.first_where(
+    it => it.slot == slot and it.direction == "Southbound"
+  ) else panic("uncounted")
+  if set_aside_for is some(reason) {
+    organizer.send(Server.set_aside.restore_count(id, Seen.of(DoubtfulCount { reading, reason })))
+  } else {
+    organizer.send(Server.set_aside.add_count(id, Seen.of(reading), "A typo"))
+  }
+}
+
+test "people have their own total and busiest hour, with its motor vehicles unless those have a hole"
+    with scenarios, test_tabs {
+  set_time_limit(120s)
+  play(() => {
+    (olga, ann, elm) = crossed_elm()
+    tab = ann.open_tab("/streets/{elm}")
+    expect finding(tab, "Both directions", "total")
+      == "1,680 vehicles | Including 240 trucks and 480 bicycles"
+    for (slot, beside) in [
+      (36, "400 motor vehicles in that hour"),
+      (33, "No figure for motor vehicles, since a direction has a hole in that hour"),
+    ] {
+      toggle_southbound(olga, elm, slot)
+      wait(3s)
+      expect finding(tab, "People crossing", "total") == "56 people | Including 12 children"
+      expect finding(tab, "People crossing", "peak")
+        == "7:30–8:30 AM | 24 people, including 4 children | {beside}"
+    }
+  })
+}
+
+test "people's bars tell children apart, line up under the vehicles', and lead to their workings"
+    with scenarios, test_tabs {
+  set_time_limit(120s)
+  play(() => {
+    ((_, elm), ann, bo) = (with_crossing(), joined("ann"), joined("bo"))
+    ann.send(Server.counts.add(elm, Sheet {
+      ..people_at(february(1), "07:00", 4, 2),
+      first: cars(300),
+    }))
+
+    bo.send(Server.counts.add(elm, people_at(february(1), "07:00", 8)))
+    ann.send(Server.counts.add(elm, people_at(february(2), "07:00", 10, 5)))
+    tab = ann.open_tab("/streets/{elm}")
+    bar = "People crossing, 7:00–7:15 AM: 11 on average, 3 of them children, from 2 dates"
+    expect tab.texts(css(".crossing .gridline")) == ["10", "20"]
+    expect ["adult", "child"].map(kind => style_of(tab, "[aria-label='{bar}'] .{kind}"))
+      == ["height: 40%;", "height: 15%;"]
+
+    (above, below) =
+      (tab.bounding_boxes(css(".second .slot")), tab.bounding_boxes(css(".crossing .slot")))
+    expect below.map(it => (it.x, it.width)) == above.map(it => (it.x, it.width))
+      and below[0].y > above[0].y
+
+    tab.click(bar)
+    expect tab.is_visible("Average 11 · adults 8, children 3")
+    expect tab.texts(css(".working:last-child td")).filter(cell => not cell.is_blank()) == [
+      "Mon, Feb 1, 2027",
+      "6 (2 children) by ann, 8 (0 children) by bo",
+      "7",
+      "1",
+      "Tue, Feb 2, 2027",
+      "15 (5 children) by ann",
+      "15",
+      "5",
+    ]
   })
 }

@@ -16,9 +16,11 @@ h3 { margin: 0; font-size: 0.95rem }
 .car { background: var(--cars) }
 .truck { background: var(--trucks) }
 .bicycle { background: var(--bicycles) }
+.adult { background: var(--adults) }
+.child { background: var(--children) }
 
 /* A slot in which nothing passed still gets a sliver, to show that it was counted. */
-.bar > .car { min-height: 1px }
+.bar > :first-child { min-height: 1px }
 
 .gridline {
   position: absolute;
@@ -33,13 +35,13 @@ h3 { margin: 0; font-size: 0.95rem }
 
 .gridline::after { content: ""; border-top: 1px solid var(--border) }
 .half { top: 50% }
-.first .full { top: 0 }
+:is(.first, .crossing) .full { top: 0 }
 .second .full { top: 100% }
 
 .busiest, .busiest-key { background: color-mix(in srgb, var(--foreground) 9%, transparent) }
 .busiest { position: absolute }
-.first .busiest { inset-block: -0.6rem 0 }
-.first .busiest, .busiest-key { border-top: 3px solid var(--foreground) }
+:is(.first, .crossing) .busiest { inset-block: -0.6rem 0 }
+:is(.first, .crossing) .busiest, .busiest-key { border-top: 3px solid var(--foreground) }
 .second .busiest { inset-block: 0 -0.6rem; border-bottom: 3px solid var(--foreground) }
 
 .road { display: flex; margin: 2px 0 2px var(--axis); background: var(--asphalt); color: #fff; font-size: 0.75rem; font-weight: 600; overflow: hidden }

@@ -1,4 +1,4 @@
-// The typical day, drawn as a road with one direction's traffic on each side.
+// The typical day, drawn as a road with one direction's traffic on each side, and its people below.
 import ../../share/averaging { SlotAverage }
 import ../../share/flow { in_tenths, parts_per_vehicle }
 import ../../share/profile { Profile }
@@ -23,9 +23,22 @@ pub view DayChart(street: Street, day: TypicalDay) {
     />
     <Legend direction={:first}/>
   </figure>
+  if day.crossing is some(people) {
+    <figure class="card chart">
+      <Lane
+        street={street}
+        direction={:crossing}
+        profile={people}
+        hours={day.hours}
+        scale={scale_for(people.slots)}
+      />
+      <Road hours={day.hours}/>
+      <Legend direction={:crossing}/>
+    </figure>
+  }
 }
 
-// Returns a round number of vehicles that no bar is taller than.
+// Returns a round number that no bar is taller than.
 fn scale_for(slots: [SlotAverage?]) -> Int {
   tallest = (slots.map(slot => slot?.flow.parts() else 0).max() else 0).ceil_div(parts_per_vehicle)
   step = if tallest <= 100 { 10 } else if tallest <= 400 { 20 } else { 100 }
@@ -51,7 +64,7 @@ view Lane(street: Street, direction: Direction, profile: Profile, hours: Hours, 
       <span class="gridline full">{scale}</span>
       for position, average in profile.slots key position {
         slot = hours.first_slot() + position
-        words = "{@name}, {slot_label(slot)}: {describe(average)}"
+        words = "{@name}, {slot_label(slot)}: {describe(average, direction)}"
         <a
           class="slot"
           href="/streets/{street.id}/slots/{slot}"
@@ -65,9 +78,15 @@ view Lane(street: Street, direction: Direction, profile: Profile, hours: Hours, 
   </div>
 }
 
-fn describe(slot: SlotAverage?) -> Text {
+fn describe(slot: SlotAverage?, direction: Direction) -> Text {
   average = slot else return "not counted"
-  "{in_tenths(average.flow.parts())} on average, from {average.dates.with_noun("date", "dates")}"
+  children = if direction is :crossing {
+    " {in_tenths(average.flow.children)} of them children,"
+  } else {
+    ""
+  }
+
+  "{in_tenths(average.flow.parts())} on average,{children} from {average.dates.with_noun("date", "dates")}"
 }
 
 view Bar(direction: Direction, average: SlotAverage?, scale: Int) {
@@ -98,9 +117,11 @@ view Road(hours: Hours) {
 
 view Legend(direction: Direction) {
   <figcaption>
-    <span class="unit">"Vehicles per quarter hour"</span>
+    <span class="unit">
+      "{if direction is :crossing { "People" } else { "Vehicles" }} per quarter hour"
+    </span>
     for kind in direction.kinds() { <span><i class="{kind.name}"></i>{kind.label}</span> }
-    <span><i class="car thin"></i>"One date only"</span>
+    <span><i class="{direction.kinds()[0].name} thin"></i>"One date only"</span>
     <span><i class="hatched"></i>"Not counted"</span>
     <span><i class="busiest-key"></i>"Busiest hour"</span>
   </figcaption>

@@ -5,7 +5,7 @@ import ../../src/streets
 import ../../src/turns
 import ../../src/typical_day
 import ./day_chart { DayChart }
-import ./findings { Findings }
+import ./findings { CrossingFindings, Findings }
 import ./needs_list { NeedsList }
 import ./street_layout { StreetLayout }
 import ./street_time { date_label }
@@ -21,13 +21,21 @@ view DayScreen(id: Text) at "/streets/{id}" in StreetLayout {
     <Findings name="Both directions" profile={@day.both} hours={@day.hours}/>
     <Findings name={@street.plan.first_direction} profile={@day.first} hours={@day.hours}/>
     <Findings name={@street.plan.second_direction} profile={@day.second} hours={@day.hours}/>
+    if @day.crossing is some(people) {
+      <CrossingFindings
+        name={@street.plan.direction_name(:crossing)}
+        crossing={people}
+        both={@day.both}
+        hours={@day.hours}
+      />
+    }
   </div>
   <NeedsList street={@street} day={@day} coming={@coming}/>
-  <Method dates={@dates}/>
+  <Method dates={@dates} has_people={@day.crossing is not none}/>
 }
 
 // A printout may be read by someone who has never seen the app, so it has to explain itself.
-view Method(dates: List<ListedDate>) {
+view Method(dates: List<ListedDate>, has_people: Bool) {
   live left_out = dates.map(it => "{date_label(it.unusual.date)} ({it.unusual.reason})")
 
   <section>
@@ -40,6 +48,11 @@ view Method(dates: List<ListedDate>) {
     <p class="muted">
       "Neighbors count for a quarter of an hour at a time. People who count the same slot, date and direction are averaged as one observation, and each bar is the average of its observations from Monday to Friday, leaving out any that an organizer has set aside. Nothing is guessed, so an uncounted slot stays a hole, and there's no daily total until every hole is filled. Figures are rounded last, so they may not quite add up."
     </p>
+    if has_people {
+      <p class="muted">
+        "People crossing are everyone who walks or wheels across the street, either way. They're counted and averaged just as vehicles are, but apart from them, so neither fills the other's holes. Each figure for people includes its children. Motor vehicles are cars and trucks in both directions, without bicycles. Buses count as trucks, and vans and motorcycles as cars."
+      </p>
+    }
     if not dates.is_empty() {
       <p class="muted">"Dates left out: {@left_out.join("; ")}."</p>
     }

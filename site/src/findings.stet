@@ -1,9 +1,40 @@
 // What a typical day shows: its busiest hour, and its total if it has no holes.
 import ../../share/flow { Flow, whole }
-import ../../share/profile { BusiestHour, Profile }
+import ../../share/profile { BusiestHour, Profile, motor_vehicles_in_hour }
 import ../../share/slots { Hours, slots_per_hour, span_label }
 
 pub view Findings(name: Str, profile: Profile, hours: Hours) {
+  <Card name={name} profile={profile} hours={hours}>
+    view peak(hour) {
+      <dd>"{vehicles(hour.flow)}{pace(whole(hour.flow.parts()))}"</dd>
+    }
+    view total(flow) {
+      <dd class="figure">{vehicles(flow)}</dd>
+      <dd>{mix(flow)}</dd>
+    }
+  </Card>
+}
+
+pub view CrossingFindings(name: Str, crossing: Profile, both: Profile, hours: Hours) {
+  <Card name={name} profile={crossing} hours={hours}>
+    view peak(hour) {
+      <dd>"{people(whole(hour.flow.parts()))}, including {children(whole(hour.flow.children))}"</dd>
+      <dd>
+        if motor_vehicles_in_hour(both.slots, hour.position) is some(passed) {
+          "{motor_vehicles(passed)} in that hour"
+        } else {
+          "No figure for motor vehicles, since a direction has a hole in that hour"
+        }
+      </dd>
+    }
+    view total(flow) {
+      <dd class="figure">{people(whole(flow.parts()))}</dd>
+      <dd>"Including {children(whole(flow.children))}"</dd>
+    }
+  </Card>
+}
+
+view Card(name: Str, profile: Profile, hours: Hours, peak: view(BusiestHour), total: view(Flow)) {
   <div class="card findings" role="group" aria-label="Findings: {name}">
     <h2>{name}</h2>
     <dl>
@@ -11,7 +42,7 @@ pub view Findings(name: Str, profile: Profile, hours: Hours) {
         <dt>"Busiest fully counted hour"</dt>
         if profile.busiest is some(hour) {
           <dd class="figure">{hour_span(hour, hours)}</dd>
-          <dd>"{vehicles(hour.flow)}{pace(whole(hour.flow.parts()))}"</dd>
+          peak(hour)
         } else {
           <dd class="figure missing">"None yet"</dd>
           <dd>"It takes four counted slots in a row"</dd>
@@ -19,9 +50,8 @@ pub view Findings(name: Str, profile: Profile, hours: Hours) {
       </div>
       <div class="total">
         <dt>"Daily total, {hours.label()}"</dt>
-        if profile.total is some(total) {
-          <dd class="figure">{vehicles(total)}</dd>
-          <dd>{mix(total)}</dd>
+        if profile.total is some(flow) {
+          total(flow)
         } else {
           <dd class="figure missing">"No total yet"</dd>
           <dd>"{profile.holes()} of {profile.slots.size} slots still empty"</dd>
@@ -37,6 +67,12 @@ pub fn hour_span(hour: BusiestHour, hours: Hours) -> Text {
 }
 
 pub fn vehicles(flow: Flow) -> Text { whole(flow.parts()).with_noun("vehicle", "vehicles") }
+
+pub fn motor_vehicles(number: Int) -> Text { number.with_noun("motor vehicle", "motor vehicles") }
+
+pub fn people(number: Int) -> Text { number.with_noun("person", "people") }
+
+fn children(number: Int) -> Text { number.with_noun("child", "children") }
 
 // Cars are left out, since three rounded numbers needn't add up to the rounded total.
 fn mix(flow: Flow) -> Text {

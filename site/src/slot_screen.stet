@@ -47,8 +47,9 @@ view WorkingCard(working: Working) {
   live columns = [
     column("date", "Date"),
     column("counted", "Counted", sortable: false, cell_class: "wrap"),
-    column("parts", "Vehicles"),
-  ]
+    column("parts", if working.is_crossing { "People" } else { "Vehicles" }),
+    column("children", "Children"),
+  ].filter(it => working.is_crossing or it.field != "children")
   live table =
     data_table.table(working.dates, line => "{line.date}", @columns, default_sort: "date")
 
@@ -58,7 +59,11 @@ view WorkingCard(working: Working) {
       if working.average?.flow is some(average) {
         <p>
           <strong>"Average {in_tenths(average.parts())}"</strong>
-          " · cars {in_tenths(average.cars)}, trucks {in_tenths(average.trucks)}, bicycles {in_tenths(average.bicycles)}"
+          if working.is_crossing {
+            " · adults {in_tenths(average.adults)}, children {in_tenths(average.children)}"
+          } else {
+            " · cars {in_tenths(average.cars)}, trucks {in_tenths(average.trucks)}, bicycles {in_tenths(average.bicycles)}"
+          }
         </p>
       }
     </hgroup>
@@ -70,6 +75,7 @@ view WorkingCard(working: Working) {
           match field {
             "date" => "{date_label(line.date)}"
             "counted" => "{line.counted}"
+            "children" => "{in_tenths(line.children)}"
             else => "{in_tenths(line.parts)}"
           }
         }
