@@ -3,8 +3,9 @@ import ./flow { Flow }
 
 // Takes the dates that each slot has in each direction, from slot 28 on, and the slots that people
 // have taken turns for. Returns the slots that are asked for, in order.
-fn ranking(dates: [(Size, Size)], taken: [Slot]) -> List<Int> {
-  slots = coverage(28, dates.map(it => counted_on(it.0)), dates.map(it => counted_on(it.1)))
+fn ranking(dates: [(Size, Size)], taken: [Slot], crossing: List<Size>? = none) -> List<Int> {
+  people = crossing.map(all => all.map(counted_on))
+  slots = coverage(28, dates.map(it => counted_on(it.0)), dates.map(it => counted_on(it.1)), people)
   coming = taken.map(slot => Spell { date: time.Date { year: 2027, month: 3, day: 2 }, slot })
   most_needed(slots, coming).map(need => need.slot)
 }
@@ -27,4 +28,9 @@ test "a tie goes to the fewest turns, then to the fewest dates in all, and then 
   dates: [(Size, Size)] = [(1, 1), (1, 5), (2, 1), (1, 2), (1, 1)]
   expect ranking(dates, []) == [28, 32, 30, 31, 29]
   expect ranking(dates, [28, 32, 28, 90]) == [30, 31, 29, 32, 28]
+}
+
+test "the crossing is a third direction" {
+  expect ranking([(3, 3), (3, 3), (3, 3)], [], crossing: [3, 2, 0]) == [30, 29]
+  expect ranking([(1, 1), (1, 1), (2, 2)], [], crossing: [9, 4, 1]) == [30, 29, 28]
 }

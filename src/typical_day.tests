@@ -5,9 +5,10 @@ import ../share/slots { Hours, Spell }
 import ../share/street_plan { Crossing, StreetPlan }
 import ../share/traffic { Tally }
 import ./account { joined, signed_in }
-import ./counts { ListedCount, Sheet, cars, february, people_at, sheet_at }
+import ./counts { ListedCount, Sheet, cars, february, march, people_at, sheet_at, spell_at }
 import ./main { play }
 import ./set_aside { DoubtfulCount }
+import ./turns
 import ./streets { elm_plan, set_crossing, with_crossing, with_elm }
 
 // Returns the organizer, Ann and Elm Street, whose typical day is this:
@@ -349,5 +350,37 @@ test "people's bars tell children apart, line up under the vehicles', and lead t
       "15",
       "5",
     ]
+  })
+}
+
+test "the crossing needs volunteers as a third direction, and each entry says what's lacking"
+    with scenarios, test_tabs {
+  set_time_limit(120s)
+  play(() => {
+    ((_, elm), ann, bo) = (with_crossing(until: 8), joined("ann"), joined("bo"))
+    tab = ann.open_tab("/streets/{elm}")
+    expect tab.texts(css(".need small"))[0] == "Not counted: both directions and the crossing"
+    for position, (north, south, crossing) in [(3, 3, 3), (3, 3, 1), (3, 3, 0), (1, 0, 2)] {
+      for day in 1..=max(north, crossing) {
+        ann.send(Server.counts.add(elm, Sheet {
+          spell: Spell { date: february(day), slot: 28 + position },
+          first: if day <= north { cars(1) } else { none },
+          second: if day <= south { cars(1) } else { none },
+          crossing: if day <= crossing { People { adults: 1, children: 0 } } else { none },
+        }))
+      }
+    }
+
+    wait(3s)
+    expect tab.texts(css(".need :is(strong, small)")) == [
+      "7:45–8:00 AM", "Not counted: Southbound", "Only 1 date: Northbound",
+      "Only 2 dates: the crossing",
+      "7:30–7:45 AM", "Not counted: the crossing",
+      "7:15–7:30 AM", "Only 1 date: the crossing",
+    ]
+
+    bo.send(Server.turns.sign_up(elm, spell_at(march(2), "07:45")))
+    wait(3s)
+    expect tab.texts(css(".need strong")) == ["7:30–7:45 AM", "7:45–8:00 AM", "7:15–7:30 AM"]
   })
 }

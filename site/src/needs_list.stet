@@ -9,7 +9,8 @@ import ./street_time { day_label }
 const shown_at_first = 8
 
 pub view NeedsList(street: Street, day: TypicalDay, coming: List<Spell>) {
-  live coverage = needs.coverage(day.hours.first_slot(), day.first.slots, day.second.slots)
+  live coverage =
+    needs.coverage(day.hours.first_slot(), day.first.slots, day.second.slots, day.crossing?.slots)
   live needed = needs.most_needed(@coverage, coming)
   var shows_all = false
 
@@ -50,16 +51,31 @@ view NeedCard(street: Street, need: Coverage, next_turn: Spell?) {
   <a class="need" href="/streets/{street.id}/slots/{need.slot}">
     <i class="marker" class.hatched={need.fewest_dates() == 0}></i>
     <strong>{slot_label(need.slot)}</strong>
-    <small>{shortfall(need, street.plan)}</small>
+    for line in shortfalls(need, street.plan) { <small>{line}</small> }
     if next_turn is some(spell) {
       <span class="badge success">"Someone's coming {day_label(spell.date)}"</span>
     }
   </a>
 }
 
-fn shortfall(need: Coverage, plan: StreetPlan) -> Text {
-  dates = need.fewest_dates()
-  so_far = if dates == 0 { "Not counted" } else { "Only {dates.with_noun("date", "dates")}" }
-  if need.first_dates == need.second_dates { return "{so_far}: both directions" }
-  "{so_far}: {plan.direction_name(if need.first_dates == dates { :first } else { :second })}"
+// Names the thinner direction. Where there's a crossing too, it names all that's short of dates.
+fn shortfalls(need: Coverage, plan: StreetPlan) -> List<Text> {
+  var lines = List<Text>()
+  for dates in 0..enough_dates {
+    var lacking = List<Text>()
+    match (need.first_dates == dates, need.second_dates == dates) {
+      (true, true) => lacking.push("both directions")
+      (true, false) => lacking.push(plan.first_direction)
+      (false, true) => lacking.push(plan.second_direction)
+      (false, false) => {}
+    }
+
+    if need.crossing_dates == dates { lacking.push("the crossing") }
+    if lacking.is_empty() { continue }
+    so_far = if dates == 0 { "Not counted" } else { "Only {dates.with_noun("date", "dates")}" }
+    lines.push("{so_far}: {lacking.join(" and ")}")
+    if need.crossing_dates is none { break }
+  }
+
+  lines
 }
