@@ -1,5 +1,6 @@
 // What an organizer decides about a street.
 import ./slots { Hours }
+import ./towns_test { TownsTest }
 import ./traffic { Direction }
 
 // A form shows the message that follows each `where`.
@@ -12,7 +13,7 @@ pub type DirectionName = Text
 pub type Spot = Text where it.char_count() <= 300, "Keep this to 300 characters."
 
 // What's decided about a street's crossing, once people are counted there.
-pub data Crossing {}
+pub data Crossing { towns_test: TownsTest? = none }
 
 pub data StreetPlan {
   name: StreetName,

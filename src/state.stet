@@ -321,5 +321,18 @@ pub State is saved_state.Stored {
       are_wanted and none_hidden,
     )
     proved require kept_crossings
+
+    tests_fit = streets.all_new_values(
+      before.streets,
+      street => street.plan,
+      plan => {
+        asked = plan.crossing?.towns_test else return true
+        asked.hours <= plan.hours.end - plan.hours.start
+      },
+    )
+
+    kept_tests =
+      checks.keeps_rule("a town's test never asks for more hours than its street has", tests_fit)
+    proved require kept_tests
   }
 }

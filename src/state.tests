@@ -3,6 +3,7 @@
 import bytes
 import codec
 import ../share/street_plan { Crossing }
+import ../share/towns_test { TownsTest }
 import ./counts { cars, february, march, spell_at }
 import ./streets { elm_plan }
 
@@ -165,6 +166,13 @@ test "a street only has crossing counts while they're turned on" {
   expect may_change(before, "olga", db => db.streets.put("elm", Street { plan: elm_plan() }))
   before.counts.put("new", Count { ..crossed, set_aside_for: each(none, some("A typo")) })
   expect not may_change(before, "olga", db => db.streets.put("elm", Street { plan: elm_plan() }))
+}
+
+test "a town's test never asks for more hours than its street has" {
+  hours = each(2, 3)
+  crossing = Crossing { towns_test: TownsTest { people: 20, motor_vehicles: 400, hours } }
+  tested = Street { plan: StreetPlan { ..elm_plan(), crossing } }
+  expect is_allowed("olga", db => db.streets.put("elm", tested)) == (hours == 2)
 }
 
 test "only an organizer can set a date aside or bring it back" {

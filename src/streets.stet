@@ -56,7 +56,8 @@ export mutation remove(_: Staff, edit db: State, seen: Seen<Street>) {
   db.streets.remove(id)
 }
 
-// Refuses a plan that would leave a volunteer unsure of what, or when, they're counting.
+// Refuses a plan that would leave a volunteer unsure of what, or when, they're counting, or
+// whose test could never be met.
 fn check_plan(db: State, id: Str, plan: StreetPlan) {
   for other_id in access.street_ids(db) {
     if other_id != id and is_same_name(access.street(db, other_id).name, plan.name) {
@@ -66,6 +67,14 @@ fn check_plan(db: State, id: Str, plan: StreetPlan) {
 
   if is_same_name(plan.first_direction, plan.second_direction) {
     fail calls.invalid("Give the two directions different names.", field: "second_direction")
+  }
+
+  hours = plan.hours.end - plan.hours.start
+  if plan.crossing?.towns_test is some(asked) and asked.hours > hours {
+    fail calls.invalid(
+      "The town's test can't ask for more than the street's {hours.with_noun("hour", "hours")}.",
+      field: "crossing.towns_test.hours",
+    )
   }
 
   if tzdata.load(plan.zone) is none {

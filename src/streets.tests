@@ -3,6 +3,7 @@ import test_tabs { css }
 import server/scenarios { TestClient, anonymous, wait }
 import ../share/slots { Hours }
 import ../share/street_plan { Crossing }
+import ../share/towns_test { TownsTest }
 import ./account { joined, signed_in }
 import ./counts { ListedCount, Sheet, cars, february, latest_count, people_at, sheet_at }
 import ./main { play }
@@ -36,6 +37,10 @@ pub fn with_crossing(until: Int = 9) -> (TestClient, Text) {
 pub fn set_crossing(client: TestClient, id: Str, crossing: Crossing?) {
   plan = client.send(Server.streets.one(id)).plan
   _ = client.send(Server.streets.change(id, Edit.of(plan, StreetPlan { ..plan, crossing })))
+}
+
+pub fn set_test(client: TestClient, id: Str, people: Int, motor_vehicles: Int, hours: Int) {
+  set_crossing(client, id, Crossing { towns_test: TownsTest { people, motor_vehicles, hours } })
 }
 
 test "a neighbor sees the streets that the organizer has added" with scenarios, test_tabs {
@@ -202,5 +207,66 @@ test "when the crossing is counted just as it's turned off, only one of those ha
 
       expect statuses.sorted() == [200, 400]
     })
+  })
+}
+
+// ## The town's test
+
+fn saved_test(reader: TestClient, id: Str) -> TownsTest? {
+  reader.send(Server.streets.one(id)).plan.crossing?.towns_test
+}
+
+test "only an organizer sets the test, and no edit leaves it asking for too many hours"
+    with scenarios {
+  play(() => {
+    (olga, elm) = with_crossing(until: 10)
+    expect set_test(joined("bo"), elm, 20, 400, 1) fails e and e.kind is :forbidden
+    expect set_test(olga, elm, 20, 400, 4) fails e and e.message.contains("street's 3 hours")
+    for hours in [3, 2] { set_test(olga, elm, 20, 400, hours) }
+
+    plan = olga.send(Server.streets.one(elm)).plan
+    narrower = StreetPlan { ..plan, name: "Oak Avenue", hours: Hours { start: 7, end: 8 } }
+    expect olga.send(Server.streets.change(elm, Edit.of(plan, narrower))) fails e
+      and e.message.contains("street's 1 hour")
+    expect olga.send(Server.streets.add(narrower)) fails e and e.message.contains("street's 1 hour")
+  })
+}
+
+test "the organizer enters, changes and clears the test, which goes with crossing counts"
+    with scenarios, test_tabs {
+  set_time_limit(120s)
+  play(() => {
+    (olga, elm) = with_crossing()
+    tab = olga.open_tab("/streets/{elm}/edit")
+    tab.click("Apply the town's test")
+    for (people, motor_vehicles, hours, problem) in [
+      ("0", "0", "1", "Enter a whole number from 1 to 10,000."),
+      ("10000", "10001", "1", "Enter a whole number from 0 to 10,000."),
+      ("10000", "0", "0", "Enter a whole number, 1 or more."),
+      ("10000", "0", "3", "The town's test can't ask for more than the street's 2 hours."),
+    ] {
+      tab.type("People crossing", people)
+      tab.type("Motor vehicles", motor_vehicles)
+      tab.type("Separate hours", hours)
+      tab.click("Save")
+      expect tab.is_visible(problem)
+    }
+
+    tab.type("Separate hours", "2")
+    for button in ["Save", "Edit street"] { tab.click(button) }
+    tab.type("People crossing", "20")
+    for button in ["Save", "Edit street"] { tab.click(button) }
+    expect saved_test(olga, elm) == TownsTest { people: 20, motor_vehicles: 0, hours: 2 }
+
+    if each(false, true) {
+      for button in ["Count people crossing", "Save", "Edit street", "Count people crossing"] {
+        tab.click(button)
+      }
+    } else {
+      tab.click("Apply the town's test")
+    }
+
+    tab.click("Save")
+    expect olga.send(Server.streets.one(elm)).plan.crossing == Crossing { towns_test: none }
   })
 }

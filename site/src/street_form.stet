@@ -8,7 +8,9 @@ import widgets/combobox
 import widgets/dialog
 import ../../share/slots { Hour, hour_label }
 import ../../share/street_plan { StreetPlan }
+import ../../share/towns_test { TownsTest }
 import ../../src/streets { Street }
+import ./entry_screen { PassedField }
 import ./layout { Field, Shell }
 
 view NewStreet() at "/streets/new" in Shell {
@@ -108,7 +110,22 @@ view PlanFields(edit plan: Draft<StreetPlan>, zones: List<Text>) {
   <ZoneField zone={edit @plan.zone} zones={zones}/>
   <div class="direction-fields">
     <label><input type="checkbox" checked={edit @plan.crossing}/>"Count people crossing"</label>
+    if @plan.crossing.is_on() { <TestFields asked={edit @plan.crossing.towns_test}/> }
   </div>
+}
+
+view TestFields(edit asked: Draft<TownsTest?>) {
+  <label><input type="checkbox" checked={edit @asked}/>"Apply the town's test"</label>
+  if @asked.is_on() {
+    <small class="muted">
+      "At least so many people and so many motor vehicles in the same hour, in so many separate hours."
+    </small>
+    <div class="field-triple">
+      <PassedField label="People crossing" value={edit @asked.people}/>
+      <PassedField label="Motor vehicles" value={edit @asked.motor_vehicles}/>
+      <PassedField label="Separate hours" value={edit @asked.hours}/>
+    </div>
+  }
 }
 
 view HourField(label: Str, edit hour: Draft<Hour>, earliest: Int) {
