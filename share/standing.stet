@@ -15,7 +15,8 @@ const friday = 5
 
 pub fn is_weekday(date: time.Date) -> Bool { date.weekday() <= friday }
 
-// The hours and the dates that a street's typical day is made from, and whether it has people.
+// The hours and the dates that a street's typical day is made from, and what's asked of its
+// crossing.
 pub data Scope { hours: Hours, dates_set_aside: List<time.Date>, crossing: Crossing? = none }
 
 pub fn Scope.standing(self, spell: Spell, is_set_aside: Bool) -> Standing {

@@ -4,6 +4,7 @@ import ../share/flow { Flow }
 import ../share/profile { Profile, both_ways, is_both_ways }
 import ../share/slots { Hours }
 import ../share/standing { Scope }
+import ../share/towns_test { Outcome, judge }
 import ../share/traffic { Direction }
 import ./state { Count }
 
@@ -13,6 +14,7 @@ pub data TypicalDay {
   second: Profile,
   both: Profile,
   crossing: Profile?,  // none unless the street counts people crossing
+  outcome: Outcome?,   // none unless it has a town's test
 }
 
 pub fn is_used(count: Count, scope: Scope) -> Bool {
@@ -63,9 +65,9 @@ spec fn are_figures(
   }
 }
 
-// Whether every slot, total and busiest hour in `day` is the one that these counts give.
+// Whether every slot, total, busiest hour and verdict in `day` is the one that these counts give.
 pub spec fn is_typical_day(day: TypicalDay, counts: [Count], scope: Scope) -> Bool {
-  TypicalDay { hours, first, second, both, crossing } = day
+  TypicalDay { hours, first, second, both, crossing, outcome } = day
   hours == scope.hours
     and are_figures(first.slots, counts, scope, :first)
     and are_figures(second.slots, counts, scope, :second)
@@ -74,6 +76,10 @@ pub spec fn is_typical_day(day: TypicalDay, counts: [Count], scope: Scope) -> Bo
     and first.adds_up()
     and second.adds_up()
     and both.adds_up()
+    and outcome?.asked == scope.crossing?.towns_test
+    and (if outcome is some(judged) {
+      crossing is some(people) and judged.follows_from(people.slots, both.slots)
+    })
     and (crossing is none) == (scope.crossing is none)
     and if crossing is some(people) {
       are_figures(people.slots, counts, scope, :crossing) and people.adds_up()
@@ -109,12 +115,18 @@ pub fn stitch(counts: [Count], scope: Scope) -> TypicalDay {
   }
 
   both = List.filled_by(first.size, position => both_ways(first[position], second[position]))
+  outcome: Outcome? = match (scope.crossing?.towns_test, crossing) {
+    (some(asked), some(people)) => judge(asked, people, both)
+    else => none
+  }
+
   TypicalDay {
     hours: scope.hours,
     first: Profile(first),
     second: Profile(second),
     both: Profile(both),
     crossing: crossing.map(slots => Profile(slots)),
+    outcome,
   }
 }
 

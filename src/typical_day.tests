@@ -5,11 +5,13 @@ import ../share/slots { Hours, Spell }
 import ../share/street_plan { Crossing, StreetPlan }
 import ../share/traffic { Tally }
 import ./account { joined, signed_in }
-import ./counts { ListedCount, Sheet, cars, february, march, people_at, sheet_at, spell_at }
+import ./counts {
+  ListedCount, Sheet, cars, february, march, people_at, sheet_at, spell_at, table_rows,
+}
 import ./main { play }
 import ./set_aside { DoubtfulCount }
 import ./turns
-import ./streets { elm_plan, set_crossing, with_crossing, with_elm }
+import ./streets { elm_plan, set_crossing, set_test, with_crossing, with_elm }
 
 // Returns the organizer, Ann and Elm Street, whose typical day is this:
 //
@@ -282,7 +284,7 @@ pub fn crossed_elm() -> (TestClient, TestClient, Text) {
 }
 
 // Sets a slot's southbound count aside, or brings it back.
-pub fn toggle_southbound(organizer: TestClient, street_id: Str, slot: Int) {
+fn toggle_southbound(organizer: TestClient, street_id: Str, slot: Int) {
   listed = organizer.send(Server.counts.on_street(street_id))
   ListedCount { id, reading, set_aside_for, .. } = listed.first_where(
     it => it.slot == slot and it.direction == "Southbound"
@@ -382,5 +384,102 @@ test "the crossing needs volunteers as a third direction, and each entry says wh
     bo.send(Server.turns.sign_up(elm, spell_at(march(2), "07:45")))
     wait(3s)
     expect tab.texts(css(".need strong")) == ["7:30–7:45 AM", "7:45–8:00 AM", "7:15–7:30 AM"]
+  })
+}
+
+// ## The town's test
+
+// Returns the verdict and then the listed hours, once the page has caught up.
+fn outcome_on(tab: BrowserTab) -> List<Text> {
+  wait(3s)
+  tab.texts(css(".outcome .alert")) + table_rows(tab)
+}
+
+const first_hour: Text = "7:15–8:15 AM | 20 | 4 | 400"
+const second_hour: Text = "8:45–9:45 AM | 20 | 4 | 400"
+
+test "a neighbor sees the earliest separate hours that pass, and whether they're enough"
+    with scenarios, test_tabs {
+  set_time_limit(120s)
+  play(() => {
+    (olga, ann, elm) = crossed_elm()
+    tab = ann.open_tab("/streets/{elm}")
+    expect not tab.screen().contains("town's test")
+    set_test(olga, elm, 20, 400, 2)
+    expect outcome_on(tab) == ["Met. 2 separate hours pass.", first_hour, second_hour]
+    expect tab.is_visible(
+      "At least 20 people crossing and 400 motor vehicles in the same hour, in 2 separate hours."
+    )
+    set_test(olga, elm, 20, 400, 1)
+    expect outcome_on(tab) == ["Met. 2 separate hours pass.", first_hour, second_hour]
+    set_test(olga, elm, 20, 400, 3)
+    expect outcome_on(tab) == [
+      "Not met. 2 separate hours pass, and every slot has been counted.",
+      first_hour,
+      second_hour,
+    ]
+    set_test(olga, elm, 20, 401, 1)
+    expect outcome_on(tab) == ["Not met. No hour passes, and every slot has been counted."]
+  })
+}
+
+test "a hole makes it too early to say, unless enough hours pass without it"
+    with scenarios, test_tabs {
+  set_time_limit(120s)
+  play(() => {
+    (olga, ann, elm) = crossed_elm()
+    set_test(olga, elm, 20, 400, 2)
+    tab = ann.open_tab("/streets/{elm}")
+    toggle_southbound(olga, elm, 36)
+    expect outcome_on(tab)
+      == ["Too early to say. 1 hour passes so far, and 1 slot still has a hole.", first_hour]
+    for slot in [36, 33] { toggle_southbound(olga, elm, slot) }
+    expect outcome_on(tab) == ["Met. 2 separate hours pass.", first_hour, second_hour]
+  })
+}
+
+test "an hour of 19.5 people is shown and judged as 20" with scenarios, test_tabs {
+  set_time_limit(120s)
+  play(() => {
+    ((olga, elm), ann) = (with_crossing(until: 8), joined("ann"))
+    set_test(olga, elm, 20, 0, 1)
+    for (start, adults) in [("07:00", 5), ("07:15", 5), ("07:30", 5), ("07:45", 4)] {
+      ann.send(Server.counts.add(elm, Sheet {
+        ..people_at(february(1), start, adults),
+        first: cars(0),
+        second: cars(0),
+      }))
+    }
+
+    ann.send(Server.counts.add(elm, people_at(february(2), "07:45", 5)))
+    tab = ann.open_tab("/streets/{elm}")
+    expect outcome_on(tab) == ["Met. 1 hour passes.", "7:00–8:00 AM | 20 | 0 | 0"]
+    expect finding(tab, "People crossing", "peak").contains("20 people")
+    ann.send(Server.counts.add(elm, people_at(february(3), "07:45", 4)))
+    expect outcome_on(tab) == ["Not met. No hour passes, and every slot has been counted."]
+    expect finding(tab, "People crossing", "peak").contains("19 people")
+  })
+}
+
+test "the printout has the test and the people's figures, and explains them"
+    with scenarios, test_tabs {
+  set_time_limit(120s)
+  play(() => {
+    (olga, ann, elm) = crossed_elm()
+    set_test(olga, elm, 20, 400, 2)
+    tab = ann.open_tab("/streets/{elm}")
+    tab.set_printing(true)
+    expect outcome_on(tab) == ["Met. 2 separate hours pass.", first_hour, second_hour]
+    for words in [
+      "At least 20 people crossing",
+      "People per quarter hour",
+      "56 people",
+      "400 motor vehicles in that hour",
+      "everyone who walks or wheels",
+      "without bicycles",
+      "An hour is any four quarter-hour slots",
+    ] {
+      expect tab.has_text(css("main"), words)
+    }
   })
 }

@@ -1,5 +1,6 @@
 // A street's first screen, which has its typical weekday.
 import icons { Icon }
+import ../../src/composite { TypicalDay }
 import ../../src/set_aside { ListedDate }
 import ../../src/streets
 import ../../src/turns
@@ -7,6 +8,7 @@ import ../../src/typical_day
 import ./day_chart { DayChart }
 import ./findings { CrossingFindings, Findings }
 import ./needs_list { NeedsList }
+import ./outcome_card { OutcomeCard }
 import ./street_layout { StreetLayout }
 import ./street_time { date_label }
 
@@ -30,12 +32,13 @@ view DayScreen(id: Text) at "/streets/{id}" in StreetLayout {
       />
     }
   </div>
+  if @day.outcome is some(outcome) { <OutcomeCard outcome={outcome} hours={@day.hours}/> }
   <NeedsList street={@street} day={@day} coming={@coming}/>
-  <Method dates={@dates} has_people={@day.crossing is not none}/>
+  <Method dates={@dates} day={@day}/>
 }
 
 // A printout may be read by someone who has never seen the app, so it has to explain itself.
-view Method(dates: List<ListedDate>, has_people: Bool) {
+view Method(dates: List<ListedDate>, day: TypicalDay) {
   live left_out = dates.map(it => "{date_label(it.unusual.date)} ({it.unusual.reason})")
 
   <section>
@@ -48,9 +51,14 @@ view Method(dates: List<ListedDate>, has_people: Bool) {
     <p class="muted">
       "Neighbors count for a quarter of an hour at a time. People who count the same slot, date and direction are averaged as one observation, and each bar is the average of its observations from Monday to Friday, leaving out any that an organizer has set aside. Nothing is guessed, so an uncounted slot stays a hole, and there's no daily total until every hole is filled. Figures are rounded last, so they may not quite add up."
     </p>
-    if has_people {
+    if day.crossing is not none {
       <p class="muted">
         "People crossing are everyone who walks or wheels across the street, either way. They're counted and averaged just as vehicles are, but apart from them, so neither fills the other's holes. Each figure for people includes its children. Motor vehicles are cars and trucks in both directions, without bicycles. Buses count as trucks, and vans and motorcycles as cars."
+      </p>
+    }
+    if day.outcome is not none {
+      <p class="muted">
+        "The town's test was entered by an organizer. An hour is any four quarter-hour slots in a row. It passes if the crossing and both directions have been counted in all four, and its people and motor vehicles both reach the test's. Those are compared as the whole numbers that are shown, with halves rounded up. The earliest hour that passes is listed, then the earliest that passes without overlapping it, and so on. The test is “Met” if enough hours are listed. Otherwise it's “Too early to say” while any slot has a hole, in the crossing or either direction, and “Not met” once none has."
       </p>
     }
     if not dates.is_empty() {

@@ -41,7 +41,7 @@ view Card(name: Str, profile: Profile, hours: Hours, peak: view(BusiestHour), to
       <div class="peak">
         <dt>"Busiest fully counted hour"</dt>
         if profile.busiest is some(hour) {
-          <dd class="figure">{hour_span(hour, hours)}</dd>
+          <dd class="figure">{hour_span(hour.position, hours)}</dd>
           peak(hour)
         } else {
           <dd class="figure missing">"None yet"</dd>
@@ -61,8 +61,8 @@ view Card(name: Str, profile: Profile, hours: Hours, peak: view(BusiestHour), to
   </div>
 }
 
-pub fn hour_span(hour: BusiestHour, hours: Hours) -> Text {
-  start = hours.first_slot() + hour.position
+pub fn hour_span(position: Size, hours: Hours) -> Text {
+  start = hours.first_slot() + position
   span_label(start, start + slots_per_hour)
 }
 

@@ -53,7 +53,7 @@ view StreetCard(overview: Overview) {
     </p>
     <p class="peak muted">
       if profile.busiest is some(hour) {
-        "Busiest counted hour: {hour_span(hour, plan.hours)}, {vehicles(hour.flow)}"
+        "Busiest counted hour: {hour_span(hour.position, plan.hours)}, {vehicles(hour.flow)}"
       } else {
         "No hour has been fully counted yet"
       }
