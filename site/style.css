@@ -44,6 +44,13 @@ main { overflow-wrap: break-word }
 .cards.roomy { grid-template-columns: repeat(auto-fit, minmax(min(24rem, 100%), 1fr)) }
 .cards > .stack { align-content: start; justify-content: stretch }
 
+/* A table with so many columns that the last ones would otherwise be out of sight. */
+@media (min-width: 45rem), print {
+  .crowded table { font-size: 0.875rem }
+  .crowded table :is(th, td, th button) { padding-inline: 0.25rem }
+  .crowded table :is(th, td):is(:nth-child(3), :nth-child(9)) { padding-inline-start: 0.75rem }
+}
+
 /* A form that has a screen to itself. */
 .lone-form { width: 100%; max-width: 40rem; margin-inline: auto }
 .field-pair { display: grid; grid-template-columns: repeat(2, minmax(0, 1fr)); gap: 0.75rem }
@@ -66,4 +73,5 @@ fieldset[name=code] { display: contents }
 
 @media print {
   .screen-only { display: none }
+  .crowded table { zoom: 0.8 }
 }

@@ -467,6 +467,8 @@ test "a crossing count is typed in, listed and corrected, with no cells for vehi
     expect tab.texts(css("tbody tr:nth-child(1) > *"))[2..8]
       == ["Northbound", "41", "0", "7", "", ""]
     expect tab.texts(css("tbody tr:nth-child(2) > *"))[2..8] == ["", "", "", "", "12", "5"]
+    tab.resize(1_100, 600)
+    expect tab.bounding_boxes(css("tbody button")).all(it => it.x + it.width <= 1_100.0)
 
     tab.click("Download all")
     lines = tab.downloads()[0].text().lines()

@@ -62,7 +62,12 @@ view CountsTable(
   var correcting: Text? = none
   var doubting: Text? = none
 
-  <DataTable table={@table} label="Counts" empty="Nobody has counted here yet.">
+  <DataTable
+    table={@table}
+    class.crowded={has_people}
+    label="Counts"
+    empty="Nobody has counted here yet."
+  >
     view buttons() {
       <button
         on.click={Files.download(
