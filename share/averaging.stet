@@ -106,6 +106,16 @@ pub fn slot_average(seen: [Observation]) -> SlotAverage? {
   SlotAverage { flow: mean(observations.map(it => it.flow)), dates: observations.size }
 }
 
+// A kind that nobody saw has no part in the figure.
+pub proof fn unseen_averages_zero(figure: SlotAverage?, seen: [Observation], kind: Kind) {
+  require is_average_of_dates(figure, seen)
+  require every one in seen { one.flow.parts_of(kind) == 0 }
+  claim if figure is some(average) { average.flow.parts_of(kind) == 0 }
+
+  prove every date: time.Date { average_on(seen, date, kind) == 0 }
+  prove dates_in(seen).sum(date => average_on(seen, date, kind)) == 0
+}
+
 // Bringing friends along can't make a street look busier. However many people count, on whichever
 // dates, the figure is never more than the most that one of them saw.
 pub proof fn never_inflated(seen: [Observation], most: Flow) {

@@ -65,6 +65,7 @@ spec fn are_earliest_hours(
 }
 
 pub spec fn Outcome.follows_from(self, crossing: [SlotAverage?], both: [SlotAverage?]) -> Bool {
+  if crossing.size != both.size { return false }
   holes = range_list(0, crossing.size).count(at => crossing[at] is none or both[at] is none)
   is_right_verdict = match @verdict {
     :met => @hours.size >= @asked.hours
@@ -128,4 +129,25 @@ fn passing_hour(
   people = whole(crossed.adults + crossed.children)
   if people < asked.people or motor_vehicles < asked.motor_vehicles { return none }
   CountedHour { position, people, children: whole(crossed.children), motor_vehicles }
+}
+
+// Taking the earliest hours costs a street nothing: however someone else picks separate hours that
+// pass, they can't find more than are listed.
+pub proof fn no_choice_finds_more(
+  outcome: Outcome,
+  crossing: [SlotAverage?],
+  both: [SlotAverage?],
+  starts: [Int],
+) {
+  require outcome.follows_from(crossing, both)
+  require every start in starts { passes(outcome.asked, crossing, both, start) }
+  require every i in 1..starts.size { starts[i - 1] + 4 <= starts[i] }
+  claim starts.size <= outcome.hours.size
+
+  // The listed hours keep ahead of theirs.
+  claim if starts.last() is some(last) { outcome.hours[starts.size - 1].position <= last }
+
+  if not starts.is_empty() {
+    no_choice_finds_more(outcome, crossing, both, starts[..starts.size - 1])
+  }
 }

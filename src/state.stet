@@ -312,8 +312,9 @@ pub State is saved_state.Stored {
       count => (count.street_id, count.direction),
       ((id, direction)) => direction is not :crossing or streets.get(id)?.plan.crossing is not none,
     )
-    none_hidden = streets.all_changes(before.streets, (id, _, street) => {
-      street?.plan.crossing is not none or counts.count_by(it => it.crossing, id) == 0
+    none_hidden = streets.all_changes(before.streets, (id, was, now) => {
+      is_turned_off = was?.plan.crossing is not none and now?.plan.crossing is none
+      not is_turned_off or counts.count_by(it => it.crossing, id) == 0
     })
 
     kept_crossings = checks.keeps_rule(
