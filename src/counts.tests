@@ -669,8 +669,9 @@ test "every key fits a phone's screen, however long the names are" with scenario
       ("Count both directions and the crossing", 8),
       ("Count {south}and the crossing", 5),
       ("Count only the crossing", 2),
+      ("Count both directions", 6),
     ] {
-      if not tab.is_checked("Watch the crossing too") { tab.click("Watch the crossing too") }
+      if button.ends_with("and the crossing") { tab.click("Watch the crossing too") }
       tab.click(button)
       for (width, height) in phones {
         tab.resize(width, height)

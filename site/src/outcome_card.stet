@@ -58,7 +58,9 @@ view HoursTable(passing: List<CountedHour>, hours: Hours) {
     view cell(hour, field) {
       match field {
         "position" => "{hour_span(hour.position, hours)}"
-        else => "{@table.cell_text(hour, field)}"
+        "people" => "{hour.people.with_commas()}"
+        "children" => "{hour.children.with_commas()}"
+        else => "{hour.motor_vehicles.with_commas()}"
       }
     }
   </data_table.Table>
