@@ -1,7 +1,7 @@
 # Notes
 
 ## Open questions about the spec
-None.
+- **Does the town's test need exact averages?** People are averaged just as vehicles are, so each slot's figure is rounded down to 1/720,720. Where that isn't exact, as with 17 dates, an hour of exactly 19.5 can be shown and judged as 19. That can withhold a "Met", but never give one. Exact fractions would mend it, and would also change a few of the old figures for vehicles, so for now it stays.
 
 ## Rules that must always hold
 A *slot* is a quarter of an hour on the clock, such as 8:00 to 8:15. A *count* is what one person saw in one slot, on one date, in one direction of one street, or at its crossing. A *crossing count* has adults and children and no direction. Every rule on counts holds for it, with the crossing in place of a direction. *Motor vehicles* are cars and trucks in both directions.
@@ -56,7 +56,7 @@ A *slot* is a quarter of an hour on the clock, such as 8:00 to 8:15. A *count* i
 - A neighbor can watch the crossing alone, or with either or both directions. It's left out unless they choose it. If it's turned off while they're counting, they can save their vehicles without it.
 - People have their own chart, busiest hour and daily total, by the same rules as vehicles, and each says how many are children. Their busiest hour has its motor vehicles beside it, unless either direction has a hole in that hour.
 - A town's test asks for 1 to 10,000 people and 0 to 10,000 motor vehicles in the same hour, in one or more separate hours. An hour is any four slots in a row, and passes if it has no hole and both its figures reach the test's.
-- The test compares the whole numbers that are shown, with halves rounded up. Those are made from the slots' figures, which are rounded down to 1/720,720. So where that isn't exact, as with 17 dates, an hour of exactly 19.5 can be shown and judged as 19.
+- The test compares the whole numbers that are shown, with halves rounded up.
 - The earliest hour that passes is listed, then the earliest that passes without overlapping it, and so on, even past the number that the test asks for. The verdict is "Met" if enough are listed, or else "Too early to say" while any slot has a hole, or else "Not met".
 - The busiest hour is any four slots in a row, such as 7:45 to 8:45, as in a traffic engineer's peak hour.
 - Of two equally busy hours, the earlier is shown. Hours are compared by their slots' figures, which are rounded down to 1/720,720 of a vehicle, so the rounding can tip a tie to the later one.

@@ -1,6 +1,6 @@
 # One Day of Traffic
 
-Neighbors count cars, trucks and bicycles for a quarter of an hour at a time, and this app stitches their counts into a typical weekday for each direction of a street, with its holes showing. It gives the busiest fully counted hour, lists the slots that most need a volunteer, and shows a daily total only once there are no holes. An organizer names the streets and sets unusual dates aside. NOTES.md has the rules.
+Neighbors count cars, trucks and bicycles for a quarter of an hour at a time, and this app stitches their counts into a typical weekday for each direction of a street, with its holes showing. It gives the busiest fully counted hour, lists the slots that most need a volunteer, and shows a daily total only once there are no holes. An organizer names the streets and sets unusual dates aside. Under "Edit street" they can also have people counted at the crossing, and enter the town's test for one, which the app then judges. NOTES.md has the rules.
 
     ADMIN_EMAIL=you@example.com ADMIN_PASSWORD=… stet run --watch
 
@@ -8,14 +8,17 @@ Then open http://127.0.0.1:8081, sign in as that organizer, and add a street. An
 
     stet prove --thorough && stet test --thorough --scripts
 
-Some tests of the tap counter, and one of printing, need Chromium.
+Some tests of the tap counter, of layout and of printing need Chromium.
 
 ## What's proved
+What's said here of a direction's counts and figures holds for the crossing's too.
+
 For every change that the server can make (src/state.stet):
-- Only an organizer can add, change or remove a street, and only an organizer can set a date or a count aside or bring it back.
+- Only an organizer can add, change or remove a street, which includes its crossing and its town's test, and only an organizer can set a date or a count aside or bring it back.
 - Only its counter can save, correct or delete a count, and it never moves to another street, date, slot or direction.
 - Once a street has counts, no single edit gives either direction the other's name.
 - A count that's set aside is never deleted, and nor is a street that has counts.
+- A street only has crossing counts while they're turned on, and its town's test never asks for more hours than it has.
 - Any numbers and note that are replaced while a count is set aside, alone or by its date, stay with it for as long as it exists. Those that are replaced after it's brought back don't.
 - No account has more than 500 counts that were saved in the last 24 hours, and a count keeps the time that it was first saved. Counts from before that rule have no time, and are left out.
 - A date or a count that's set aside keeps its reason until it's brought back.
@@ -23,8 +26,8 @@ For every change that the server can make (src/state.stet):
 - Only you can take or drop your turn, unless its street is removed.
 
 For the counts (src/counts.stet and src/set_aside.stet):
-- A count is accepted exactly when its street exists, it has a direction, its slot has ended, it's at most 366 days old, its counter hasn't saved it before, and its whole sheet fits in their 500. It's saved just as it was sent.
-- A correction keeps what it replaces, after anything kept before, exactly when the count is set aside and something changes. If its counter saw what the count says now, it's refused only if it would keep a fourth.
+- A count is accepted exactly when its street exists, it has a direction or a crossing that's turned on, its slot has ended, it's at most 366 days old, its counter hasn't saved it before, and its whole sheet fits in their 500. It's saved just as it was sent, and nothing is saved for what wasn't watched.
+- A correction keeps what it replaces, after anything kept before, exactly when the count is set aside and something changes. If its counter saw what the count says now, it's refused only if it would keep a fourth, or turn vehicles into people or people into vehicles.
 - Apart from that, correcting a count, deleting it, setting it aside or bringing it back changes nothing else about it, and no other count.
 - An organizer can set aside any date that isn't already. Neither that nor bringing it back changes a count or another date.
 - An organizer can set a count aside exactly when it isn't already, and its numbers and note are the ones that they saw. They can bring back a date or a count that's set aside exactly when it's as they saw it, reason and all.
@@ -34,34 +37,43 @@ For the counts (src/counts.stet and src/set_aside.stet):
 
 For the typical day that the server sends (src/typical_day.stet, src/composite.stet and share/):
 - It's made from all of that street's saved counts and no others, with the street's own hours and every date that's set aside.
-- In each slot and direction, and for each kind of vehicle, the figure is the average over dates of each date's average. It's never more than the highest count.
+- In each slot and direction, and for each kind of vehicle or person, the figure is the average over dates of each date's average. It's never more than the highest count.
 - A count that's set aside, or is from a date that's set aside or a weekend, changes nothing. A slot is a hole exactly when it has no other count.
 - A slot for both directions together is the sum of the two, or a hole if either is.
 - A direction has a daily total exactly when it has no holes, and the street has one exactly when both directions do. Each total is the sum of its slots.
 - There's a busiest hour whenever some hour is fully counted. It has no holes, its figure is the sum of its four slots, no fully counted hour is busier, and no earlier one is as busy.
+- It has figures for people exactly when the street counts them. A crossing count changes no figure or hole for vehicles, and a count of vehicles changes none for people. No slot's figure for vehicles has any people in it, nor the other way round.
 - The workings behind a bar have that bar's figure, and each date's average. The list of streets has every street, with the same figures as its own screen.
 
+For the town's test (share/towns_test.stet and src/composite.stet):
+- The server sends a verdict exactly when the street has a test, and judges that test on the same slots that it sends for the charts.
+- An hour passes exactly when it has no hole and its people and motor vehicles, rounded with halves going up, reach the test's. The list has the earliest that passes, then the earliest that doesn't overlap it, and so on, each with those figures and its children. No other choice of separate hours would find more.
+- The verdict is "Met" exactly when enough are listed. Otherwise it's "Too early to say", with the right number of slots, exactly when some slot has a hole.
+- The hours behind "Met" share no slot, and each of their slots has an ordinary weekday's count in both directions and at the crossing. "Not met" only appears once every slot has those.
+
 For the volunteers (share/needs.stet, src/turns.stet and src/turn_access.stet):
-- Given a typical day, the ranking has each slot with under three dates in either direction, just once, and no others. They're in the order that NOTES.md gives, so every hole comes first.
+- Given a typical day, the ranking has each slot with under three dates in either direction or at a crossing that's counted, just once, and no others. They're in the order that NOTES.md gives, so every hole comes first.
 - A neighbor's list of turns names nobody else.
 - Neither way of reading other people's turns gives one of a disabled account. That everyone else's are all shown, and that an account's return when it's enabled, is only tested.
 
 ### Where the proofs stop
-- They end at what the server sends, and at the ranking's result. That the page draws those, and gives the ranking the right day and turns, is only tested.
-- Averages are rounded down to 1/720,720 of a vehicle, and totals and busiest hours are proved of those figures. NOTES.md says what that means for a tie.
+- They end at what the server sends, and at the ranking's result. That the page draws those, and gives the ranking the right day and turns, is only tested. The page works out the motor vehicles beside the people's busiest hour with a proved function, and that it asks for the right hour is only tested.
+- Averages are rounded down to 1/720,720 of a vehicle or a person, and totals, busiest hours and verdicts are proved of those figures. NOTES.md says what that means for a tie, and for a half.
 - They go by accounts, and two accounts can have the same name.
 - Reading a street's clock is only tested, and so is finding out who has signed in.
 - They take the word of Stet's libraries, such as the store, and say nothing of a request that panics.
-- The rules for changes don't cover rows that were saved before the rule was added. That every count's street exists is also checked when a new build starts on such rows.
+- The rules for changes don't cover rows that were saved before the rule was added. That every count's street exists, and the rule on crossings and tests, are also checked when a new build starts on such rows.
 
 ## What's checked at run time
-On every save, the store checks that nobody has two counts of the same street, slot, date and direction, and that only an organizer sets someone else's name.
+On every save, the store checks that nobody has two counts of the same street, slot, date and direction, and that only an organizer sets someone else's name. A count's type refuses one that has both vehicles and people, or the wrong one of them.
 
 ## What's only tested
-Everything else. That includes how the page rounds, the tap counter, the order of a street's counts, which of them are marked as yours or as used, who saw how many in the workings, streets' names, which turns can be taken, and accounts. It also includes that a fair request to delete a count is accepted, that a refused sheet stays on the device, how many counts the page offers to bring back, and that email addresses are shown to organizers and never printed.
+Everything else. That includes how the page rounds, the tap counter, the order of a street's counts, which of them are marked as yours or as used, who saw how many in the workings, streets' names, which turns can be taken, and accounts. It also includes that a fair request to delete a count is accepted, that a refused sheet stays on the device, how many counts the page offers to bring back, and that email addresses are shown to organizers and never printed. So are what an entry in the list of needs says is lacking, and that the keys fit phones from 320 by 480 up.
+
+Tests read a count and some taps that were saved before people were counted. That a half-typed count survives that upgrade was only tried by hand.
 
 - **Who can see what** is only tested, apart from the list of turns. Two tests play a scene twice, with a different email address or a different volunteer for a turn, and compare all that outsiders are sent. Another asks as a visitor for each thing that neighbors share, so add any new shared query to it, in src/access.tests.
-- **Plain versions** check the code and its claims from another side. src/composite.tests works out drawn days in floating point, and src/routes.tests takes drawn steps on both the server and a plain list of counts.
+- **Plain versions** check the code and its claims from another side. src/composite.tests works out drawn days in floating point, share/towns_test.tests judges drawn days in whole numbers, and src/routes.tests takes drawn steps on both the server and a plain list of counts.
 
 ## If someone spoils the counts
 Nothing can tell whether a count is honest. The limit of 500 counts in 24 hours is for each account, and doesn't stop someone who joins many times.
@@ -73,7 +85,7 @@ An organizer sees each counter's email address under Counts, and can set a doubt
 - share/ has the types and the arithmetic that the server and the page both use.
 - site/ is the page, which starts in site/src/app.stet.
 
-The chart is drawn by hand, since Stet has no part for charts. A street's sections are links and not widgets/tabs, since each is a screen with an address of its own.
+The charts are drawn by hand, since Stet has no part for charts. A street's sections are links and not widgets/tabs, since each is a screen with an address of its own.
 
 ## Putting it online
 Stet's pages are experimental, and `stet doc KNOWN.pages` lists their known bugs.
