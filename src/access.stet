@@ -34,9 +34,7 @@ pub fn counts_on(db: State, street_id: Str) -> Map<Text, Count> {
 
   claim every id, count in result { db.counts.row(id) == count and count.street_id == street_id }
 
-  var counts = Map<Text, Count>()
-  for row in db.counts.all_with_key(it => it.street, street_id) { counts[row.key()] = row.value() }
-  counts
+  db.counts.all_with_key(it => it.street, street_id).to_map()
 }
 
 // By id, on every street.
