@@ -62,7 +62,7 @@ For the volunteers (share/needs.stet, src/turns.stet and src/turn_access.stet):
 - They go by accounts, and two accounts can have the same name.
 - Reading a street's clock is only tested, and so is finding out who has signed in.
 - They take the word of Stet's libraries, such as the store, and say nothing of a request that panics.
-- The rules for changes don't cover rows that were saved before the rule was added. That every count's street exists, and the rule on crossings and tests, are also checked when a new build starts on such rows.
+- The rules for changes don't cover rows that were saved before the rule was added. When a new build starts on such rows, it does check that every count's street exists, that crossing counts are only where they're turned on, and that each test fits its street's hours.
 
 ## What's checked at run time
 On every save, the store checks that nobody has two counts of the same street, slot, date and direction, and that only an organizer sets someone else's name. A count's type refuses one that has both vehicles and people, or the wrong one of them.
