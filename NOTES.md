@@ -1,7 +1,7 @@
 # Notes
 
 ## Open questions about the spec
-- **Does the town's test need exact averages?** People are averaged just as vehicles are, so each slot's figure is rounded down to 1/720,720. Where that isn't exact, as with 17 dates, an hour of exactly 19.5 can be shown and judged as 19. That can withhold a "Met", but never give one. Exact fractions would mend it, and would also change a few of the old figures for vehicles, so for now it stays.
+- **May a zoom have a total while the rest of the day has holes?** A zoomed card gives the total of the slots that are shown, and the spec allows no daily total while any slot is empty. For now, zoomed hours that are all counted have their total. It's never called a daily total, and the card says that the day has none yet. The stricter reading would withhold it until the whole day is counted.
 
 ## Rules that must always hold
 A *slot* is a quarter of an hour on the clock, such as 8:00 to 8:15. A *count* is what one person saw in one slot, on one date, in one direction of one street, or at its crossing. A *crossing count* has adults and children and no direction. Every rule on counts holds for it, with the crossing in place of a direction. *Motor vehicles* are cars and trucks in both directions.
@@ -35,10 +35,15 @@ A *slot* is a quarter of an hour on the clock, such as 8:00 to 8:15. A *count* i
 - A slot's figure is the average of its observations, so each date weighs the same, however many people counted on it.
 - A count that's set aside, or that was made on a weekend, changes no figure and fills no hole.
 - A slot that nobody has counted is a hole, and never a zero. A count of zero isn't a hole.
-- No daily total appears while any slot in the chosen hours is empty.
+- No daily total appears while any slot in the street's hours is empty, however the day is zoomed.
 - The busiest hour has no holes, and no other fully counted hour is busier.
 - Every hole is listed as needing a volunteer, ahead of every slot that has been counted.
 - People never enter a vehicle figure, nor vehicles a figure for people, and neither fills the other's holes.
+
+### Zooming
+- Zooming changes nothing that's saved, and nothing that anyone else sees.
+- A slot has the same figure whether the day is zoomed or not.
+- Zoomed hours have no total while any of their slots is empty, and their total is never called a daily total.
 
 ### The town's test
 - "Met" rests only on fully counted hours that share no slot.
@@ -46,7 +51,10 @@ A *slot* is a quarter of an hour on the clock, such as 8:00 to 8:15. A *count* i
 - A test never asks for more hours than its street has.
 
 ## Other rules
-- An organizer chooses each street's hours. Readers can't narrow them, since that would be a way to get a daily total out of a day with holes.
+- An organizer chooses each street's hours. Any neighbor can zoom its typical weekday to whole hours within those, at least an hour apart. Choosing "From" or "To" at or past the other moves the other an hour away. A zoom to all the street's hours is the whole day.
+- The charts and the cards of findings follow the zoom, and the charts' scales fit the bars that are shown. The town's test and the slots that need a volunteer are always those of the whole day.
+- The zoom is in the page's address, as in `?from=8&to=10`, on a 24-hour clock. If either hour is missing, or they make no sense or don't fit the street's hours, the whole day is shown.
+- The printout is zoomed as the screen is, and says which hours it shows.
 - Each direction has a total once it has no holes, and the street's total waits for both.
 - There can be several organizers. The first can make others, so that the job can be handed on.
 - People's names needn't differ. In a street's list of counts, an organizer sees each counter's email address, which isn't in the spreadsheet.
@@ -55,8 +63,10 @@ A *slot* is a quarter of an hour on the clock, such as 8:00 to 8:15. A *count* i
 - "Count people crossing" starts off. While it's off, nothing on the street's screens or in its spreadsheet is about the crossing, apart from that checkbox. Turning it off clears the town's test.
 - A neighbor can watch the crossing alone, or with either or both directions. It's left out unless they choose it. If it's turned off while they're counting, they can save their vehicles without it.
 - People have their own chart, busiest hour and daily total, by the same rules as vehicles, and each says how many are children. Their busiest hour has its motor vehicles beside it, unless either direction has a hole in that hour.
+- Where the crossing is counted and has empty slots, the street's card in the list of streets says how many.
 - A town's test asks for 1 to 10,000 people and 0 to 10,000 motor vehicles in the same hour, in one or more separate hours. An hour is any four slots in a row, and passes if it has no hole and both its figures reach the test's.
 - The test compares the whole numbers that are shown, with halves rounded up.
+- A known limit, which the owner has chosen to keep: each slot's figure is rounded down to 1/720,720 of a vehicle or a person. Where that isn't exact, as with 17 dates, an exact half can be rounded down, so an hour of 19.5 can be shown and judged as 19. That can withhold a "Met", but never give one.
 - The earliest hour that passes is listed, then the earliest that passes without overlapping it, and so on, even past the number that the test asks for. The verdict is "Met" if enough are listed, or else "Too early to say" while any slot has a hole, or else "Not met".
 - The busiest hour is any four slots in a row, such as 7:45 to 8:45, as in a traffic engineer's peak hour.
 - Of two equally busy hours, the earlier is shown. Hours are compared by their slots' figures, which are rounded down to 1/720,720 of a vehicle, so the rounding can tip a tie to the later one.
