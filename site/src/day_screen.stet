@@ -1,5 +1,6 @@
 // A street's first screen, which has its typical weekday.
 import icons { Icon }
+import ../../share/slots { Hours }
 import ../../src/composite { TypicalDay }
 import ../../src/set_aside { ListedDate }
 import ../../src/streets
@@ -11,24 +12,53 @@ import ./needs_list { NeedsList }
 import ./outcome_card { OutcomeCard }
 import ./street_layout { StreetLayout }
 import ./street_time { date_label }
+import ./zoom { hours_to_show, zoomed }
+import ./zoom_controls { ZoomControls }
 
-view DayScreen(id: Text) at "/streets/{id}" in StreetLayout {
+view DayScreen(
+  id: Text,
+  edit from: Int? = none,
+  edit to: Int? = none,
+) at "/streets/{id}" in StreetLayout {
   live street = await Server.streets.one(id)
   live day = await Server.typical_day.of_street(id)
   live coming = await Server.turns.coming(id)
   live dates = await Server.set_aside.dates()
+  live shown = zoomed(@day, hours_to_show(@day.hours, @from, @to))
 
-  <DayChart street={@street} day={@day}/>
+  // The whole day has the street's plain address, which follows any change to its hours.
+  fn zoom_to(hours: Hours) {
+    (@from, @to) = if hours == @day.hours { (none, none) } else { (hours.start, hours.end) }
+  }
+
+  <ZoomControls shown={@shown.hours} whole={@day.hours} on.zoom={zoom_to(value)}/>
+  <DayChart street={@street} day={@shown}/>
   <div class="cards">
-    <Findings name="Both directions" profile={@day.both} hours={@day.hours}/>
-    <Findings name={@street.plan.first_direction} profile={@day.first} hours={@day.hours}/>
-    <Findings name={@street.plan.second_direction} profile={@day.second} hours={@day.hours}/>
-    if @day.crossing is some(people) {
+    <Findings
+      name="Both directions"
+      profile={@shown.both}
+      hours={@shown.hours}
+      whole_day={@day.both}
+    />
+    <Findings
+      name={@street.plan.first_direction}
+      profile={@shown.first}
+      hours={@shown.hours}
+      whole_day={@day.first}
+    />
+    <Findings
+      name={@street.plan.second_direction}
+      profile={@shown.second}
+      hours={@shown.hours}
+      whole_day={@day.second}
+    />
+    if @shown.crossing is some(people) and @day.crossing is some(all_day) {
       <CrossingFindings
         name={@street.plan.direction_name(:crossing)}
         crossing={people}
-        both={@day.both}
-        hours={@day.hours}
+        both={@shown.both}
+        hours={@shown.hours}
+        whole_day={all_day}
       />
     }
   </div>

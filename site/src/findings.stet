@@ -1,10 +1,12 @@
-// What a typical day shows: its busiest hour, and its total if it has no holes.
+// What a typical day, or a zoomed part of it, shows: its busiest hour, and its total if it has no
+// holes.
 import ../../share/flow { Flow, whole }
 import ../../share/profile { BusiestHour, Profile, motor_vehicles_in_hour }
 import ../../share/slots { Hours, slots_per_hour, span_label }
 
-pub view Findings(name: Str, profile: Profile, hours: Hours) {
-  <Card name={name} profile={profile} hours={hours}>
+// `profile` has the slots of the `hours` that are shown, and `whole_day` has all of them.
+pub view Findings(name: Str, profile: Profile, hours: Hours, whole_day: Profile) {
+  <Card name={name} profile={profile} hours={hours} whole_day={whole_day}>
     view peak(hour) {
       <dd>"{vehicles(hour.flow)}{pace(whole(hour.flow.parts()))}"</dd>
     }
@@ -15,8 +17,14 @@ pub view Findings(name: Str, profile: Profile, hours: Hours) {
   </Card>
 }
 
-pub view CrossingFindings(name: Str, crossing: Profile, both: Profile, hours: Hours) {
-  <Card name={name} profile={crossing} hours={hours}>
+pub view CrossingFindings(
+  name: Str,
+  crossing: Profile,
+  both: Profile,
+  hours: Hours,
+  whole_day: Profile,
+) {
+  <Card name={name} profile={crossing} hours={hours} whole_day={whole_day}>
     view peak(hour) {
       <dd>"{people(whole(hour.flow.parts()))}, including {children(whole(hour.flow.children))}"</dd>
       <dd>
@@ -34,7 +42,16 @@ pub view CrossingFindings(name: Str, crossing: Profile, both: Profile, hours: Ho
   </Card>
 }
 
-view Card(name: Str, profile: Profile, hours: Hours, peak: view(BusiestHour), total: view(Flow)) {
+view Card(
+  name: Str,
+  profile: Profile,
+  hours: Hours,
+  whole_day: Profile,
+  peak: view(BusiestHour),
+  total: view(Flow),
+) {
+  live is_zoomed = profile.slots.size < whole_day.slots.size
+
   <div class="card findings" role="group" aria-label="Findings: {name}">
     <h2>{name}</h2>
     <dl>
@@ -49,9 +66,18 @@ view Card(name: Str, profile: Profile, hours: Hours, peak: view(BusiestHour), to
         }
       </div>
       <div class="total">
-        <dt>"Daily total, {hours.label()}"</dt>
+        <dt>
+          if @is_zoomed { "Total, {hours.label()} only" } else { "Daily total, {hours.label()}" }
+        </dt>
         if profile.total is some(flow) {
           total(flow)
+
+          // Zooming past a hole mustn't make the day look finished.
+          if whole_day.total is none {
+            <dd>
+              "No daily total yet, with {whole_day.holes()} of the day's {whole_day.slots.size} slots still empty"
+            </dd>
+          }
         } else {
           <dd class="figure missing">"No total yet"</dd>
           <dd>"{profile.holes()} of {profile.slots.size} slots still empty"</dd>

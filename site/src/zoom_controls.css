@@ -1,0 +1,1 @@
+.zoom { align-items: end }
