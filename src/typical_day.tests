@@ -704,3 +704,47 @@ test "no zoom gets a daily total out of a day with a hole" with scenarios, test_
     expect finding(tab, "Both directions", "total") == "No total yet | 1 of 8 slots still empty"
   })
 }
+
+test "a printout is zoomed as the screen is, and says which hours it shows"
+    with scenarios, test_tabs {
+  set_time_limit(120s)
+  play(() => {
+    (olga, ann, elm) = school_run()
+    tab = ann.open_tab("/streets/{elm}")
+    tab.set_printing(true)
+    expect tab.is_visible("Showing the whole day, 7 AM to 10 AM.")
+    tab.set_printing(false)
+    zoom(tab, "7 AM", "8 AM")
+    tab.reload()
+    tab.set_printing(true)
+    hours_shown = "Showing only 7 AM to 8 AM. The whole day is 7 AM to 10 AM."
+    expect tab.is_visible(hours_shown) and not tab.is_visible("Whole day")
+    expect card_on(tab) == seven_to_eight
+    expect ["first", "second"].all(side => tab.bounding_boxes(css(".{side} .bar")).size == 4)
+
+    set_test(olga, elm, 20, 100, 2)
+    wait(3s)
+    expect tab.is_visible("{hours_shown} The town's test is judged on all of it.")
+  })
+}
+
+test "on a phone, a zoom's bars fill the width, line up and are wide enough to tap"
+    with scenarios, test_tabs {
+  set_time_limit(120s)
+  play(() => {
+    (_, elm) = with_crossing(until: 19)
+    tab = joined("ann").open_tab("/streets/{elm}")
+    tab.resize(320, 480)
+    road = tab.bounding_boxes(css(".road"))[0]
+    zoom(tab, "8 AM", "10 AM")
+    expect not tab.overflows_horizontally(css("html"))
+    for side in ["first", "second", "crossing"] {
+      bars = tab.bounding_boxes(css(".{side} .slot"))
+      expect bars.size == 8
+      for position, bar in bars {
+        expect (bar.x - road.x - F64(position) * road.width / 8.0).abs() < 0.5
+        expect (bar.width - road.width / 8.0).abs() < 0.5 and bar.width >= 24.0
+      }
+    }
+  })
+}

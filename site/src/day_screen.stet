@@ -32,6 +32,7 @@ view DayScreen(
   }
 
   <ZoomControls shown={@shown.hours} whole={@day.hours} on.zoom={zoom_to(value)}/>
+  <HoursShown shown={@shown.hours} day={@day}/>
   <DayChart street={@street} day={@shown}/>
   <div class="cards">
     <Findings
@@ -65,6 +66,19 @@ view DayScreen(
   if @day.outcome is some(outcome) { <OutcomeCard outcome={outcome} hours={@day.hours}/> }
   <NeedsList street={@street} day={@day} coming={@coming}/>
   <Method dates={@dates} day={@day}/>
+}
+
+// A printout has no fields, so this is how its reader learns of a zoom.
+view HoursShown(shown: Hours, day: TypicalDay) {
+  <p class="muted" role="status">
+    if shown == day.hours {
+      "Showing the whole day, {day.hours.label()}."
+    } else {
+      <strong>"Showing only {shown.label()}."</strong>
+      " The whole day is {day.hours.label()}."
+      if day.outcome is not none { " The town's test is judged on all of it." }
+    }
+  </p>
 }
 
 // A printout may be read by someone who has never seen the app, so it has to explain itself.
