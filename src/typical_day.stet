@@ -58,7 +58,8 @@ export query of_street(db: State, id: Text) -> TypicalDay {
 // The page warns someone who is about to make a count that wouldn't be used.
 export query scope(db: State, id: Text) -> Scope { access.scope(db, id) }
 
-pub data Overview { street: Street, both_ways: Profile }
+// `crossing` is none unless the street counts people crossing.
+pub data Overview { street: Street, both_ways: Profile, crossing: Profile? }
 
 export query overviews(db: State) -> List<Overview> {
   // Every street is there, with the figures that its own screen has.
@@ -71,9 +72,13 @@ export query overviews(db: State) -> List<Overview> {
   claim succeeds and every overview in result {
     db.streets.row(overview.street.id)?.plan == overview.street.plan
       and overview.both_ways == of_street(db, overview.street.id).both
+      and overview.crossing == of_street(db, overview.street.id).crossing
   }
 
-  streets.list(db).map(street => Overview { street, both_ways: of_street(db, street.id).both })
+  streets.list(db).map(street => {
+    day = of_street(db, street.id)
+    Overview { street, both_ways: day.both, crossing: day.crossing }
+  })
 }
 
 // One date's observation, in parts of a vehicle or a person. `counted` says who saw how many.

@@ -748,3 +748,34 @@ test "on a phone, a zoom's bars fill the width, line up and are wide enough to t
     }
   })
 }
+
+// ## The crossing on the list of streets
+
+test "a street's card says how many of its crossing's slots are empty, until none is"
+    with scenarios, test_tabs {
+  set_time_limit(120s)
+  play(() => {
+    (olga, ann, elm) = school_run()
+    tab = ann.open_tab("/")
+    (vehicles, plain_card) = ("300 vehicles a weekday, 7 AM to 10 AM", tab.texts(css(".street")))
+    expect tab.texts(css(".progress")) == [vehicles]
+
+    set_crossing(olga, elm, Crossing {})
+    wait(3s)
+    expect tab.texts(css(".progress")) == [vehicles, "12 of the crossing's 12 slots are empty"]
+
+    // A Saturday's count fills no hole.
+    count_people(ann, elm, 0)
+    ann.send(Server.counts.add(elm, people_at(february(6), "07:15", 5)))
+    wait(3s)
+    expect tab.texts(css(".progress")) == [vehicles, "11 of the crossing's 12 slots are empty"]
+
+    for position in 1..11 { count_people(ann, elm, position) }
+    wait(3s)
+    expect tab.texts(css(".progress")) == [vehicles, "1 of the crossing's 12 slots is empty"]
+
+    count_people(ann, elm, 11)
+    wait(3s)
+    expect tab.texts(css(".street")) == plain_card
+  })
+}

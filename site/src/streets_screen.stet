@@ -51,6 +51,13 @@ view StreetCard(overview: Overview) {
         </span>
       }
     </p>
+    if overview.crossing is some(people) and people.holes() > 0 {
+      <p class="progress">
+        <span class="badge warning">
+          "{people.holes()} of the crossing's {people.slots.size} slots {if people.holes() == 1 { "is" } else { "are" }} empty"
+        </span>
+      </p>
+    }
     <p class="peak muted">
       if profile.busiest is some(hour) {
         "Busiest counted hour: {hour_span(hour.position, plan.hours)}, {vehicles(hour.flow)}"
