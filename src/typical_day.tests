@@ -423,6 +423,24 @@ test "a neighbor sees the earliest separate hours that pass, and whether they're
   })
 }
 
+test "the hours that pass line up on the left of their column, under its heading"
+    with scenarios, test_tabs {
+  set_time_limit(120s)
+  play(() => {
+    (olga, ann, elm) = crossed_elm()
+    set_test(olga, elm, 20, 400, 2)
+    tab = ann.open_tab("/streets/{elm}")
+    heading = tab.bounding_box(css(".outcome th:first-child button"))
+    expect (heading.x - tab.bounding_box(css(".outcome table")).x).abs() < 12.0
+    for is_printing in [false, true] {
+      tab.set_printing(is_printing)
+      edge = tab.bounding_box(css(".outcome table")).x
+      [one, other] = tab.bounding_boxes(css(".outcome .hour")) else panic("two hours pass")
+      expect one.x == other.x and (one.x - edge).abs() < 12.0
+    }
+  })
+}
+
 test "a hole makes it too early to say, unless enough hours pass without it"
     with scenarios, test_tabs {
   set_time_limit(120s)

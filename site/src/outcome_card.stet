@@ -57,7 +57,7 @@ view HoursTable(passing: List<CountedHour>, hours: Hours) {
   <data_table.Table table={@table} label="Hours that pass">
     view cell(hour, field) {
       match field {
-        "position" => "{hour_span(hour.position, hours)}"
+        "position" => <span class="hour">{hour_span(hour.position, hours)}</span>
         "people" => "{hour.people.with_commas()}"
         "children" => "{hour.children.with_commas()}"
         else => "{hour.motor_vehicles.with_commas()}"
