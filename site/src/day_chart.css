@@ -7,6 +7,8 @@ h3 { margin: 0; font-size: 0.95rem }
 
 .lane { position: relative; display: flex; height: 8.5rem; margin-left: var(--axis) }
 .slot { position: relative; display: flex; flex: 1; min-width: 0; padding-inline: 0.12% }
+/* Where there's room, a whole pixel parts the bars, or on a phone two of them could look like one. */
+.chart:not(:has(.long)) .slot { padding-inline: max(0.12%, 0.5px) }
 .slot:hover { background: var(--accent); filter: brightness(0.92) }
 
 .hole { flex: 1; border-radius: 2px }
