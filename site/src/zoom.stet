@@ -50,3 +50,23 @@ pub fn zoomed(day: TypicalDay, hours: Hours) -> TypicalDay {
     outcome: none,
   }
 }
+
+// A meeting is never given a total for hours that have a hole in them, and never refused one for
+// hours that have none. So it takes a day with no holes to get a total out of all its hours.
+pub proof fn no_total_hides_a_hole(day: TypicalDay, hours: Hours) {
+  require day.hours.start <= hours.start and hours.end <= day.hours.end
+  claim if zoomed(day, hours) returns shown {
+    (shown.first.total is none) == has_hole_in(hours, day.first, day.hours)
+      and (shown.second.total is none) == has_hole_in(hours, day.second, day.hours)
+      and (shown.both.total is none) == has_hole_in(hours, day.both, day.hours)
+      and if shown.crossing is some(part) and day.crossing is some(whole) {
+        (part.total is none) == has_hole_in(hours, whole, day.hours)
+      }
+  }
+}
+
+spec fn has_hole_in(hours: Hours, whole: Profile, whole_hours: Hours) -> Bool {
+  any position, slot in whole.slots {
+    slot is none and hours.start * 4 <= whole_hours.start * 4 + position < hours.end * 4
+  }
+}
