@@ -541,7 +541,8 @@ fn zoom(tab: BrowserTab, from: Str, to: Str) {
 // A card's busiest hour, that hour's vehicles and its total.
 fn card_on(tab: BrowserTab, name: Str = "Both directions") -> Text {
   lines = tab.texts(css("[aria-label='Findings: {name}'] dd"))
-  "{lines[0]} | {lines[1].cut(',').0} | {lines[2]}"
+  (in_that_hour, _pace) = lines[1].cut_text(", ")
+  "{lines[0]} | {in_that_hour} | {lines[2]}"
 }
 
 fn bars_on(tab: BrowserTab, side: Str) -> List<Text> {
