@@ -1,6 +1,6 @@
 # One Day of Traffic
 
-Neighbors count cars, trucks and bicycles for a quarter of an hour at a time, and this app stitches their counts into a typical weekday for each direction of a street, with its holes showing. It gives the busiest fully counted hour, lists the slots that most need a volunteer, and shows a daily total only once there are no holes. An organizer names the streets and sets unusual dates aside. Under "Edit street" they can also have people counted at the crossing, and enter the town's test for one, which the app then judges. NOTES.md has the rules.
+Neighbors count cars, trucks and bicycles for a quarter of an hour at a time, and this app stitches their counts into a typical weekday for each direction of a street, with its holes showing. It gives the busiest fully counted hour, lists the slots that most need a volunteer, and shows a daily total only once there are no holes. Any neighbor can zoom in on some of the hours, and print or send just those. An organizer names the streets and sets unusual dates aside. Under "Edit street" they can also have people counted at the crossing, and enter the town's test for one, which the app then judges. NOTES.md has the rules.
 
     ADMIN_EMAIL=you@example.com ADMIN_PASSWORD=… stet run --watch
 
@@ -43,7 +43,12 @@ For the typical day that the server sends (src/typical_day.stet, src/composite.s
 - A direction has a daily total exactly when it has no holes, and the street has one exactly when both directions do. Each total is the sum of its slots.
 - There's a busiest hour whenever some hour is fully counted. It has no holes, its figure is the sum of its four slots, no fully counted hour is busier, and no earlier one is as busy.
 - It has figures for people exactly when the street counts them. A crossing count changes no figure or hole for vehicles, and a count of vehicles changes none for people. No slot's figure for vehicles has any people in it, nor the other way round.
-- The workings behind a bar have that bar's figure, and each date's average. The list of streets has every street, with the same figures as its own screen.
+- The workings behind a bar have that bar's figure, and each date's average. The list of streets has every street, with the same figures and holes as its own screen, for both directions together and for the crossing.
+
+For a zoom, which the page cuts from that day (site/src/zoom.stet):
+- It has the hours that were asked for if they're in order and within the street's, and otherwise all the street's hours.
+- It has just those hours' slots, each with the figure or the hole that it has in the whole day.
+- Its total and busiest hour are those of its own slots, by the rules above. So it has a total exactly when its hours have no hole.
 
 For the town's test (share/towns_test.stet and src/composite.stet):
 - The server sends a verdict exactly when the street has a test, and judges that test on the same slots that it sends for the charts.
@@ -57,7 +62,7 @@ For the volunteers (share/needs.stet, src/turns.stet and src/turn_access.stet):
 - Neither way of reading other people's turns gives one of a disabled account. That everyone else's are all shown, and that an account's return when it's enabled, is only tested.
 
 ### Where the proofs stop
-- They end at what the server sends, and at the ranking's result. That the page draws those, and gives the ranking the right day and turns, is only tested. The page works out the motor vehicles beside the people's busiest hour with a proved function, and that it asks for the right hour is only tested.
+- They end at what the server sends, and at the results of the ranking and the zoom. That the page draws those, reads the zoom from its address, and gives the ranking the right day and turns, is only tested. The page works out the motor vehicles beside the people's busiest hour with a proved function, and that it asks for the right hour is only tested.
 - Averages are rounded down to 1/720,720 of a vehicle or a person, and totals, busiest hours and verdicts are proved of those figures. NOTES.md says what that means for a tie, and for a half.
 - They go by accounts, and two accounts can have the same name.
 - Reading a street's clock is only tested, and so is finding out who has signed in.
@@ -70,10 +75,12 @@ On every save, the store checks that nobody has two counts of the same street, s
 ## What's only tested
 Everything else. That includes how the page rounds, the tap counter, the order of a street's counts, which of them are marked as yours or as used, who saw how many in the workings, streets' names, which turns can be taken, and accounts. It also includes that a fair request to delete a count is accepted, that a refused sheet stays on the device, how many counts the page offers to bring back, and that email addresses are shown to organizers and never printed. So are what an entry in the list of needs says is lacking, and that the keys fit phones from 320 by 480 up.
 
+It's only tested that zooming changes nothing that's saved or that others see, that it leaves the town's test and the list of needs alone, and that a zoom's total is never called a daily one. So are the printout, and the number of empty slots on a street's card.
+
 Tests read a count and some taps that were saved before people were counted. That a half-typed count survives that upgrade was only tried by hand.
 
 - **Who can see what** is only tested, apart from the list of turns. Two tests play a scene twice, with a different email address or a different volunteer for a turn, and compare all that outsiders are sent. Another asks as a visitor for each thing that neighbors share, so add any new shared query to it, in src/access.tests.
-- **Plain versions** check the code and its claims from another side. src/composite.tests works out drawn days in floating point, share/towns_test.tests judges drawn days in whole numbers, and src/routes.tests takes drawn steps on both the server and a plain list of counts.
+- **Plain versions** check the code and its claims from another side. src/composite.tests works out drawn days in floating point, share/towns_test.tests judges drawn days in whole numbers, site/src/zoom.tests adds up drawn zooms, and src/routes.tests takes drawn steps on both the server and a plain list of counts.
 
 ## If someone spoils the counts
 Nothing can tell whether a count is honest. The limit of 500 counts in 24 hours is for each account, and doesn't stop someone who joins many times.
@@ -85,7 +92,7 @@ An organizer sees each counter's email address under Counts, and can set a doubt
 - share/ has the types and the arithmetic that the server and the page both use.
 - site/ is the page, which starts in site/src/app.stet.
 
-The charts are drawn by hand, since Stet has no part for charts. A street's sections are links and not widgets/tabs, since each is a screen with an address of its own.
+The charts are drawn by hand, since Stet has no part for charts. The zoom doesn't use extra/zoomable, which enlarges a picture and doesn't choose hours. "From" and "To" are selects and not widgets/range_slider, whose thumbs can meet and don't name their hours. A street's sections are links and not widgets/tabs, since each is a screen with an address of its own.
 
 ## Putting it online
 Stet's pages are experimental, and `stet doc KNOWN.pages` lists their known bugs.
