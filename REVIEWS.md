@@ -40,3 +40,57 @@ I saw each of these. The rules allow them, and most are named in NOTES.md or REA
 - **The busiest hour never runs past midnight.** On a 24-hour street with 400 vehicles from 11:30 PM to 12:30 AM, it's 12 to 1 AM, with 202.
 
 The rounding does what NOTES.md says. With 17 dates, an hour of exactly 19.5 people was "Not met" against 20, which the owner has already chosen to keep, and a tie went to the later hour. The wait when the clocks go back is as described too.
+
+## 2027-01-08, at 3753bdc
+This looked where the review above didn't. The code is the same, so its three bugs still stand. I drove the built server in Chromium, and moved the browser's clock to run the tap counter.
+
+These were right:
+- Upgrading data that the build at 2347964 had saved, and starting with a neighbor's or a new ADMIN_EMAIL. A journal that's cut short is refused.
+- Withdrawn and disabled invitations, and two organizers demoting each other at once. Open screens lose their addresses and turns when an organizer is demoted.
+- Taps and half-typed counts on two streets, with jumps between them through the history, and a half-typed count that meets another turn's form.
+- Double clicks and double taps on Bring back, Drop and taking a turn.
+- Sorting the counts, 84 dates behind one bar, a test that 24 hours pass, a printout from dark mode, and readers at both ends of the time zones.
+- An organizer's list of 2,600 turns, which came back in 110 ms.
+
+I didn't try a real phone, another browser, a screen reader, or the steps for deploying and backing up.
+
+### Bugs, worst first
+**1. Taps are saved an hour off if the browser's time zones are older than the server's.**
+- Input: on a street in America/Havana, in Chromium 156, start the tap counter at 13:00 UTC on January 8, 2027. Tap a car, let the time run out, and save.
+- Right answer: a count for 9:00 to 9:15, which is the street's time by the server's zones (2026f). NOTES.md says that times are the street's own, wherever the reader is.
+- What it did: it saved it for 8:00 to 8:15, with no warning, so it fills the wrong hole.
+- Of the 598 zones on offer, only this one and its alias Cuba differed here today. I'd expect the same wherever the clocks' rules have changed since a phone was last updated.
+
+**2. After the account menu has been opened and closed, the keyboard counts nothing.**
+- Input: choose "Count both directions", and press F three times. Open the account menu, close it with Escape, and press F five more times.
+- Right answer: 8 northbound cars, since the timer is running and the key still shows "F".
+- What it did: it stayed at 3, with no message, which someone who is watching the road wouldn't see. Closing the menu by a click outside it does the same.
+
+**3. On a small phone, tapping Bicycles can leave the counter.**
+- Input: on a street with no crossing, in a touch window of 375 by 553, choose "Count both directions". Without scrolling, tap Northbound's Bicycles just below its middle, at (90, 520).
+- Right answer: one bicycle. README.md says that the keys fit phones from 320 by 480 up, though NOTES.md only promises that where the crossing is counted.
+- What it did: it went to the list of streets, while the 15 minutes ran on. The bottom bar covers 55 of each Bicycles key's 88 pixels, and Undo is out of sight. Back returns to the earlier taps.
+
+**4. In high contrast, the typical day has no bars and no holes.**
+- Input: open any street's typical weekday with forced colors on, as Windows' contrast themes have. I used Chromium's emulation of that.
+- Right answer: the day is drawn with its holes showing, as SPEC.md asks.
+- What it did: it drew bare axes, and a legend with no swatches for vehicles or holes. A fully counted day looks like an empty one. The cards can still be read.
+
+**5. An Undo is lost if a save is waiting for a signal.** This is minor.
+- Input: tap three cars, and let the time run out. Go offline, choose "Save count" and then "Undo last tap", and go online a few seconds later.
+- Right answer: it saves the 2 that the screen shows, or it refuses the Undo, as "Enter a count" refuses typing while it saves.
+- What it did: it showed 2, saved 3, and cleared the taps.
+
+**6. A name in a right-to-left script scrambles who saw how many.** This is minor.
+- Input: a neighbor named דנה כהן counts 12 cars, and then Eve counts 40 for the same slot, date and direction. Open that slot's workings.
+- Right answer: "12 by" and her name, and then "40 by Eve".
+- What it did: from left to right, the screen has "12 by 40", her name, and "by Eve". The average is right.
+
+### For the owner to decide
+I saw each of these, and the rules allow them.
+- **The tap counter trusts the phone's clock.** With that over six hours slow, taps from after 2 PM were saved for 8:00 AM, with no warning.
+- **Nothing reminds anyone of taps that they haven't saved.** The list of streets, the street, "Your turns" and "Enter a count" say nothing of them. They only show under that street's "Count now".
+- **With no signal, a volunteer can only count one slot on a street.** The next can't begin until the last is saved or discarded.
+- **Discard doesn't stop a save that's waiting for a signal.** After "Save count", "Discard" and "Discard it", the count went into the typical day when the signal came back. The page said that it was saved, and a test expects that.
+- **A tap that slides 20 pixels up or down isn't counted.** One that slides 14 is, and so is one that slides 20 sideways.
+- **Searching the counts misses some of what they show.** "8:00", "Tue" and a counter's email address each find nothing, and two counters can have the same name.
