@@ -1,7 +1,7 @@
 # Notes
 
 ## Open questions about the spec
-- **May a zoom have a total while the rest of the day has holes?** A zoomed card gives the total of the slots that are shown, and the spec allows no daily total while any slot is empty. For now, zoomed hours that are all counted have their total. It's never called a daily total, and the card says that the day has none yet. The stricter reading would withhold it until the whole day is counted.
+None.
 
 ## Rules that must always hold
 A *slot* is a quarter of an hour on the clock, such as 8:00 to 8:15. A *count* is what one person saw in one slot, on one date, in one direction of one street, or at its crossing. A *crossing count* has adults and children and no direction. Every rule on counts holds for it, with the crossing in place of a direction. *Motor vehicles* are cars and trucks in both directions.
@@ -53,6 +53,7 @@ A *slot* is a quarter of an hour on the clock, such as 8:00 to 8:15. A *count* i
 ## Other rules
 - An organizer chooses each street's hours. Any neighbor can zoom its typical weekday to whole hours within those, at least an hour apart. Choosing "From" or "To" at or past the other moves the other an hour away. A zoom to all the street's hours is the whole day.
 - The charts and the cards of findings follow the zoom, and the charts' scales fit the bars that are shown. The town's test and the slots that need a volunteer are always those of the whole day.
+- Zoomed hours that are all counted have their total, even while the rest of the day has holes. The card then says that the day has none yet.
 - The zoom is in the page's address, as in `?from=8&to=10`, on a 24-hour clock. If either hour is missing, or they make no sense or don't fit the street's hours, the whole day is shown.
 - The printout is zoomed as the screen is, and says which hours it shows.
 - Each direction has a total once it has no holes, and the street's total waits for both.
