@@ -1,6 +1,6 @@
 // A scene starts on Monday, March 1, 2027, just after 9:00 UTC.
 import tasks
-import test_tabs { BrowserTab, css }
+import test_tabs { BoundingBox, BrowserTab, css, open_blank_tab }
 import server/scenarios { TestClient, anonymous, kill, start, wait }
 import ../share/street_plan { Crossing }
 import ./account { joined, signed_in }
@@ -688,6 +688,54 @@ test "every key fits a phone's screen, however long the names are" with scenario
         expect boxes[..keys].all(key => key.width >= 40.0 and key.height >= 40.0)
       }
 
+      for step in ["Discard", "Discard it"] { tab.click(step) }
+    }
+  })
+}
+
+// Opens a street's counter on a touch screen.
+fn on_phone(counter: TestClient, street_id: Str, width: Int, height: Int) -> BrowserTab {
+  open_blank_tab(browser: "phone").add_touch_screen()
+  tab = counter.open_tab("/streets/{street_id}/count", browser: "phone")
+  tab.resize(width, height)
+  tab
+}
+
+// Taps a point of the window, whatever is there by now.
+fn tap_at(tab: BrowserTab, x: F64, y: F64) {
+  page = tab.bounding_box(css("html"))
+  tab.finger_down(css("html"), x - page.x, y - page.y)
+  tab.finger_up()
+}
+
+fn tap_top_to_bottom(tab: BrowserTab, key: BoundingBox) {
+  for y in [key.y + 2.0, key.y + key.height / 2.0, key.y + key.height - 2.0] {
+    tap_at(tab, key.x + key.width / 2.0, y)
+  }
+}
+
+fn is_in_full_view(tab: BrowserTab, box: BoundingBox, width: Int, height: Int) -> Bool {
+  0.0 <= box.x <= F64(width) - box.width
+    and 0.0 <= box.y <= F64(height) - box.height
+    and not tab.bounding_boxes(css(".shell > header, .shell nav")).any(bar => bar.overlaps(box))
+}
+
+test "on a street with no crossing, all of each key can be tapped on a small phone"
+    with scenarios, test_tabs {
+  set_time_limit(120s)
+  play(() => {
+    ((_, elm), (width, height)) = (with_elm(), each((320, 480), (375, 553), (480, 320), (667, 320)))
+    tab = on_phone(joined("ann"), elm, width, height)
+    for (button, keys) in [("Count both directions", 6), ("Count only Southbound", 3)] {
+      tab.click(button)
+      for key in tab.bounding_boxes(css(".key")) {
+        expect is_in_full_view(tab, key, width, height)
+        tap_top_to_bottom(tab, key)
+      }
+
+      expect tab.address() == "/streets/{elm}/count"
+      expect tab.texts(css(".key strong")) == List.filled(keys, Text("3"))
+      expect is_in_full_view(tab, tab.bounding_box("Undo last tap"), width, height)
       for step in ["Discard", "Discard it"] { tab.click(step) }
     }
   })
