@@ -648,49 +648,41 @@ test "tapped vehicles can still be saved if crossing counts are turned off meanw
 }
 
 // What a browser leaves of small and large phones, upright and on their sides.
-const phones: [(Int, Int)] = [(320, 480), (375, 553), (390, 844), (568, 320), (844, 340)]
+const phones: [(Int, Int)] = [
+  (320, 480), (360, 640), (375, 553), (390, 844), (480, 320), (568, 320), (667, 320), (740, 320),
+  (844, 340), (932, 430),
+]
 
-test "every key fits a phone's screen, however long the names are" with scenarios, test_tabs {
-  set_time_limit(120s)
-  play(() => {
-    olga = signed_in("olga")
-    (north, south) = ("North ".repeat(5), "South ".repeat(5))
-    street = olga.send(Server.streets.add(StreetPlan {
-      ..elm_plan(),
-      name: "Long Street ".repeat(6),
-      first_direction: north.trim(),
-      second_direction: south.trim(),
-      crossing: Crossing {},
-    }))
+// Every set of keys that a street can have, by the button that starts it.
+const crossing_pads: [(Str, Int)] = [
+  ("Count both directions and the crossing", 8),
+  ("Count South South South South South and the crossing", 5),
+  ("Count only the crossing", 2),
+]
 
-    tab = olga.open_tab("/streets/{street}/count")
-    tab.resize(320, 480)
-    for (button, keys) in [
-      ("Count both directions and the crossing", 8),
-      ("Count {south}and the crossing", 5),
-      ("Count only the crossing", 2),
-      ("Count both directions", 6),
-    ] {
-      if button.ends_with("and the crossing") { tab.click("Watch the crossing too") }
-      tab.click(button)
-      for (width, height) in phones {
-        tab.resize(width, height)
-        bars = tab.bounding_boxes(css(".shell > header, .shell nav"))
-        boxes = tab.bounding_boxes(css(".key")) + [tab.bounding_box("Undo last tap")]
-        expect boxes.size == keys + 1
-        for box in boxes {
-          expect box.x >= 0.0 and box.x + box.width <= F64(width)
-          expect box.y >= 0.0 and box.y + box.height <= F64(height)
-          expect boxes.count(other => other.overlaps(box)) == 1
-            and not bars.any(bar => bar.overlaps(box))
-        }
+const road_pads: [(Str, Int)] = [
+  ("Count both directions", 6),
+  ("Count only South South South South South", 3),
+]
 
-        expect boxes[..keys].all(key => key.width >= 40.0 and key.height >= 40.0)
-      }
+// Returns the organizer, and a street whose names are about as long as they can be.
+fn with_long_names(crossing: Crossing?) -> (TestClient, Text) {
+  olga = signed_in("olga")
+  _ = olga.send(Server.account.rename(Edit.of("Organizer", "Olga the Organizer of Long Street")))
+  street = olga.send(Server.streets.add(StreetPlan {
+    ..elm_plan(),
+    name: "Long Street ".repeat(6),
+    first_direction: "North ".repeat(5).trim(),
+    second_direction: "South ".repeat(5).trim(),
+    crossing,
+  }))
 
-      for step in ["Discard", "Discard it"] { tab.click(step) }
-    }
-  })
+  (olga, street)
+}
+
+fn start_pad(tab: BrowserTab, button: Str) {
+  if button.ends_with("and the crossing") { tab.click("Watch the crossing too") }
+  tab.click(button)
 }
 
 // Opens a street's counter on a touch screen.
@@ -718,6 +710,62 @@ fn is_in_full_view(tab: BrowserTab, box: BoundingBox, width: Int, height: Int) -
   0.0 <= box.x <= F64(width) - box.width
     and 0.0 <= box.y <= F64(height) - box.height
     and not tab.bounding_boxes(css(".shell > header, .shell nav")).any(bar => bar.overlaps(box))
+}
+
+fn expect_pad_to_fit(tab: BrowserTab, keys: Int, under: [Str] = []) {
+  for (width, height) in phones {
+    tab.resize(width, height)
+    boxes = tab.bounding_boxes(css(".key")) + [tab.bounding_box("Undo last tap")]
+    messages = under.flat_map(message => tab.bounding_boxes(message))
+    expect boxes.size == keys + 1
+    for box in boxes {
+      expect is_in_full_view(tab, box, width, height)
+      expect (boxes + messages).count(other => other.overlaps(box)) == 1
+    }
+
+    expect boxes[..keys].all(key => key.width >= 40.0 and key.height >= 40.0)
+
+    // If the page could scroll, a tap that slides would move the keys.
+    expect tab.bounding_box(css("html")).height <= F64(height)
+  }
+}
+
+test "every key fits a phone's screen, on any street and however long the names are"
+    with scenarios, test_tabs {
+  set_time_limit(120s)
+  play(() => {
+    (has_crossing, has_touch) = (each(false, true), each(true, false))
+    (olga, street) = with_long_names(if has_crossing { Crossing {} } else { none })
+    tab = if has_touch {
+      on_phone(olga, street, 320, 480)
+    } else {
+      olga.open_tab("/streets/{street}/count")
+    }
+
+    for (button, keys) in if has_crossing { crossing_pads + road_pads } else { road_pads.list() } {
+      tab.resize(320, 480)
+      start_pad(tab, button)
+      expect_pad_to_fit(tab, keys)
+      for step in ["Discard", "Discard it"] { tab.click(step) }
+    }
+  })
+}
+
+test "no message covers a key, after a save or without a signal" with scenarios, test_tabs {
+  set_time_limit(120s)
+  play(() => {
+    (olga, elm) = with_crossing()
+    tab = on_phone(olga, elm, 320, 480)
+    tab.click("Count both directions")
+    wait_out_the_count(tab)
+    for button in ["Save count", "Count now"] { tab.click(button) }
+    start_pad(tab, "Count both directions and the crossing")
+    expect_pad_to_fit(tab, 8, under: [css("[aria-label=Notifications] > *")])
+    tab.set_network(:offline)
+    wait(40s)
+    expect tab.has_text(css("#notices"), "couldn't be brought up to date")
+    expect_pad_to_fit(tab, 8, under: [css("#notices")])
+  })
 }
 
 test "on a street with no crossing, all of each key can be tapped on a small phone"
