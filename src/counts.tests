@@ -706,20 +706,27 @@ fn tap_top_to_bottom(tab: BrowserTab, key: BoundingBox) {
   }
 }
 
-fn is_in_full_view(tab: BrowserTab, box: BoundingBox, width: Int, height: Int) -> Bool {
-  0.0 <= box.x <= F64(width) - box.width
-    and 0.0 <= box.y <= F64(height) - box.height
-    and not tab.bounding_boxes(css(".shell > header, .shell nav")).any(bar => bar.overlaps(box))
+// Every key, and then Undo.
+fn pad_buttons(tab: BrowserTab) -> List<BoundingBox> {
+  tab.bounding_boxes(css(".key")) + [tab.bounding_box("Undo last tap")]
+}
+
+fn expect_full_view(tab: BrowserTab, boxes: [BoundingBox], width: Int, height: Int) {
+  bars = tab.bounding_boxes(css(".shell > header, .shell nav"))
+  for box in boxes {
+    expect 0.0 <= box.x <= F64(width) - box.width and 0.0 <= box.y <= F64(height) - box.height
+    expect not bars.any(bar => bar.overlaps(box))
+  }
 }
 
 fn expect_pad_to_fit(tab: BrowserTab, keys: Int, under: [Str] = []) {
   for (width, height) in phones {
     tab.resize(width, height)
-    boxes = tab.bounding_boxes(css(".key")) + [tab.bounding_box("Undo last tap")]
+    boxes = pad_buttons(tab)
     messages = under.flat_map(message => tab.bounding_boxes(message))
     expect boxes.size == keys + 1
+    expect_full_view(tab, boxes, width, height)
     for box in boxes {
-      expect is_in_full_view(tab, box, width, height)
       expect (boxes + messages).count(other => other.overlaps(box)) == 1
     }
 
@@ -776,14 +783,12 @@ test "on a street with no crossing, all of each key can be tapped on a small pho
     tab = on_phone(joined("ann"), elm, width, height)
     for (button, keys) in [("Count both directions", 6), ("Count only Southbound", 3)] {
       tab.click(button)
-      for key in tab.bounding_boxes(css(".key")) {
-        expect is_in_full_view(tab, key, width, height)
-        tap_top_to_bottom(tab, key)
-      }
-
+      boxes = pad_buttons(tab)
+      expect_full_view(tab, boxes, width, height)
+      for key in boxes[..keys] { tap_top_to_bottom(tab, key) }
       expect tab.address() == "/streets/{elm}/count"
       expect tab.texts(css(".key strong")) == List.filled(keys, Text("3"))
-      expect is_in_full_view(tab, tab.bounding_box("Undo last tap"), width, height)
+      expect pad_buttons(tab) == boxes
       for step in ["Discard", "Discard it"] { tab.click(step) }
     }
   })

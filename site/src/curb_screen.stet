@@ -25,8 +25,6 @@ view CurbScreen(id: Text) at "/streets/{id}/count" in Shell {
   // The taps are kept on the device, so that a reload or a lost signal doesn't waste the effort.
   live kept = storage.slot<Clicker?>("clicker-{id}", none, area: :unsent)
   live commands = key_commands(@kept.value?.directions else [])
-  live is_fitted = @kept.value is some(current)
-    and (@street.plan.crossing is not none or current.directions.has(:crossing))
   var listener = shortcuts.Listener()
   var now = Clock.now()
 
@@ -64,7 +62,7 @@ view CurbScreen(id: Text) at "/streets/{id}/count" in Shell {
   <title>"Counting on {@street.plan.name}"</title>
   <div
     class="lone-form stack"
-    class.fitted={@is_fitted}
+    class.counter={@kept.value is not none}
     on.keydown={if not event.repeat and @listener.press(event, @commands) is some(tap) { add(tap) }}
   >
     if @kept.value is some(current) {
