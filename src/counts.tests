@@ -794,6 +794,74 @@ test "on a street with no crossing, all of each key can be tapped on a small pho
   })
 }
 
+// Brings a count that has just begun to its last 20 seconds.
+fn skip_to_the_end(tab: BrowserTab) {
+  tab.click("Your turns")
+  wait(15m - 20s)
+  tab.back()
+}
+
+fn watch_the_time_run_out(tab: BrowserTab) {
+  wait(21s)
+  expect tab.is_visible("Time's up")
+}
+
+fn saved_counts(reader: TestClient, street_id: Str) -> List<Text> {
+  reader.send(Server.counts.on_street(street_id)).map(it => it.reading.label())
+}
+
+test "taps that go on after the time has run out remove no cars" with scenarios, test_tabs {
+  set_time_limit(120s)
+  play(() => {
+    ((_, elm), ann) = (with_crossing(), joined("ann"))
+    tab = on_phone(ann, elm, 390, 750)
+    tab.click("Count both directions")
+    skip_to_the_end(tab)
+    for _ in 0..5 { tap_at(tab, 90.0, 335.0) }
+    watch_the_time_run_out(tab)
+    for _ in 0..3 { tap_at(tab, 90.0, 335.0) }
+    wait(1m)
+    tap_at(tab, 90.0, 335.0)
+    expect tab.texts(css(".key strong")) == ["5", "0", "0", "0", "0", "0"]
+    expect saved_counts(ann, elm).is_empty()
+    tab.tap("Save count")
+    expect saved_counts(ann, elm)
+      == ["5 cars, 0 trucks, 0 bicycles", "0 cars, 0 trucks, 0 bicycles"]
+  })
+}
+
+test "a late tap on any of eight keys does nothing, and the count can still be undone and saved"
+    with scenarios, test_tabs {
+  set_time_limit(120s)
+  play(() => {
+    ((_, elm), ann) = (with_crossing(), joined("ann"))
+    (width, height) = each((320, 480), (375, 553), (412, 780))
+    tab = on_phone(ann, elm, width, height)
+    start_pad(tab, "Count both directions and the crossing")
+    skip_to_the_end(tab)
+    keys = tab.bounding_boxes(css(".key"))
+    for key in keys {
+      for _ in 0..2 {
+        tap_at(tab, key.x + key.width / 2.0, key.y + key.height / 2.0)
+      }
+    }
+
+    watch_the_time_run_out(tab)
+    for key in keys { tap_top_to_bottom(tab, key) }
+    expect tab.texts(css(".key strong")) == List.filled(8, Text("2"))
+    expect not tab.is_visible(css("dialog")) and saved_counts(ann, elm).is_empty()
+
+    tab.tap("Undo last tap")
+    tab.type("Note", "Rain")
+    tab.tap("Save count")
+    expect saved_counts(ann, elm) == [
+      "2 cars, 2 trucks, 2 bicycles, “Rain”",
+      "2 cars, 2 trucks, 2 bicycles, “Rain”",
+      "2 adults, 1 child, “Rain”",
+    ]
+  })
+}
+
 test "two thumbs that are down at once count a vehicle each" with scenarios, test_tabs {
   set_time_limit(120s)
   play(() => {
