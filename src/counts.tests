@@ -862,6 +862,65 @@ test "a late tap on any of eight keys does nothing, and the count can still be u
   })
 }
 
+// `keys` has where the keys were on each of the phones, while the timer ran.
+fn expect_no_control_on(tab: BrowserTab, keys: [List<BoundingBox>]) {
+  for phone, (width, height) in phones {
+    tab.resize(width, height)
+    for control in tab.bounding_boxes(css("a, input, button:not(.key)")) {
+      expect not keys[phone].any(key => key.overlaps(control))
+    }
+
+    expect tab.bounding_box(css("html")).height <= F64(height)
+    wanted = tab.bounding_boxes(css("main input, main button:not(.key)"))
+    expect wanted.size == 4  // Note, Save, Undo and Discard
+    expect_full_view(tab, wanted, width, height)
+  }
+}
+
+fn keys_on_each_phone(tab: BrowserTab) -> List<List<BoundingBox>> {
+  var keys = List<List<BoundingBox>>()
+  for (width, height) in phones {
+    tab.resize(width, height)
+    keys.push(tab.bounding_boxes(css(".key")))
+  }
+
+  keys
+}
+
+test "once the time has run out, no other control is where a key was" with scenarios, test_tabs {
+  set_time_limit(120s)
+  play(() => {
+    (button, _) = (crossing_pads + road_pads)[each(0..5)]
+    (olga, street) = with_long_names(if button.contains("crossing") { Crossing {} } else { none })
+    tab = on_phone(olga, street, 320, 480)
+    start_pad(tab, button)
+    skip_to_the_end(tab)
+    keys = keys_on_each_phone(tab)
+    watch_the_time_run_out(tab)
+    expect_no_control_on(tab, keys)
+  })
+}
+
+test "no warning or refusal pushes a control to where a key was" with scenarios, test_tabs {
+  set_time_limit(120s)
+  play(() => {
+    (olga, elm) = with_crossing(until: 10)
+    tab = on_phone(olga, elm, 320, 480)
+    start_pad(tab, "Count both directions and the crossing")
+    keys = keys_on_each_phone(tab)
+    wait_out_the_count(tab)
+    set_crossing(olga, elm, none)
+    olga.send(Server.counts.add(elm, sheet_at(march(1), "09:00", cars(5))))
+    wait(3s)
+    for (note, refusal) in [("Rain ".repeat(50), "Keep the note to"), ("Rain", "already saved")] {
+      tab.type("Note", note)
+      tab.click("Save just the vehicles")
+      expect tab.has_text(css("form"), refusal)
+      expect_no_control_on(tab, keys)
+    }
+  })
+}
+
 test "two thumbs that are down at once count a vehicle each" with scenarios, test_tabs {
   set_time_limit(120s)
   play(() => {
