@@ -30,6 +30,9 @@ A *slot* is a quarter of an hour on the clock, such as 8:00 to 8:15. A *count* i
 - A direction or a crossing that wasn't watched is never saved as zero.
 - Whatever was saved or half-entered before crossing counts were added is kept, and gives the same figures.
 
+### The tap counter
+- A tap where a key is, or was as the time ran out, counts one for that key or does nothing. It never undoes, saves, discards or leaves the counter.
+
 ### The typical day
 - People who count the same slot, date and direction are averaged as one observation.
 - A slot's figure is the average of its observations, so each date weighs the same, however many people counted on it.
@@ -91,5 +94,6 @@ A *slot* is a quarter of an hour on the clock, such as 8:00 to 8:15. A *count* i
 - A slot is listed as needing a volunteer until it has three dates in each direction, and the crossing is a third direction where it's counted. The fewest dates in its thinnest direction come first, then the fewest turns taken, then the fewest dates in all, and then the earliest. An entry names its thinnest direction, or where the crossing is counted, each of the three that's short of dates.
 - The tap counter always runs for 15 minutes. It starts at once in a slot's first three minutes, and otherwise waits for the next slot. Its taps stay on the device until they're saved or discarded.
 - On every street, the counter's keys and "Undo last tap" are in full view without scrolling, on phones from 320 by 480 up, upright or sideways. A message, such as that the signal is lost, goes over the top bar while the counter is shown.
+- When the time runs out, the note and "Save count" appear under the timer, and "Undo last tap" and "Discard" stay where they were.
 - A half-entered count stays on the device too, with the date and time that it was typed under, until it's saved or canceled.
 - A turn can be taken in the next 14 days, for a time that the typical day would use. Several people can take the same one, but nobody has two at once. It goes when its count is saved or its street is removed, and nobody needs one to count.

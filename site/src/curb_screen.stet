@@ -13,7 +13,7 @@ import ../../src/counts { Sheet }
 import ../../src/streets { Street }
 import ../../src/typical_day
 import ./clicker { Clicker, Tap, next_start }
-import ./layout { Field, Shell }
+import ./layout { Shell }
 import ./screen_lock
 import ./street_time { day_label, spell_at }
 import ./tap_pad { Countdown, TapPad, key_commands }
@@ -63,10 +63,24 @@ view CurbScreen(id: Text) at "/streets/{id}/count" in Shell {
   <div
     class="lone-form stack"
     class.counter={@kept.value is not none}
+    class.finished={@kept.value?.stage(@now) is some(:finished)}
     on.keydown={if not event.repeat and @listener.press(event, @commands) is some(tap) { add(tap) }}
   >
     if @kept.value is some(current) {
-      <Countdown plan={@street.plan} current={current} now={@now}/>
+      <div class="heading">
+        <Countdown plan={@street.plan} current={current} now={@now}/>
+        if current.stage(@now) is :finished {
+          <SaveForm
+            street={@street}
+            finished={current}
+            on.note={@kept.change(it => if edit it is some(latest) { latest.note = value })}
+            on.save={
+              forget(value)
+              if @kept.value is none { router.push("/streets/{id}") }
+            }
+          />
+        }
+      </div>
       <TapPad
         plan={@street.plan}
         current={current}
@@ -82,17 +96,6 @@ view CurbScreen(id: Text) at "/streets/{id}/count" in Shell {
         </button>
         <button class="ghost end" on.click={discard(current)}>"Discard"</button>
       </div>
-      if current.stage(@now) is :finished {
-        <SaveForm
-          street={@street}
-          finished={current}
-          on.note={@kept.change(it => if edit it is some(latest) { latest.note = value })}
-          on.save={
-            forget(value)
-            if @kept.value is none { router.push("/streets/{id}") }
-          }
-        />
-      }
     } else {
       <GettingReady
         plan={@street.plan}
@@ -180,14 +183,21 @@ view SaveForm(street: Street, finished: Clicker, on.note: Text, on.save: Clicker
     await on.save(sent)
   }
 
-  <p class="muted">"Only save this if you watched for the whole quarter of an hour."</p>
-  if @drops_people {
-    <p class="alert warning">"People crossing are no longer counted on this street."</p>
-  }
-  <form class="inline-form" on.submit={save(form)}>
-    <Field label="Note" name="note" value={finished.note} placeholder="Anything odd, such as rain"/>
+  <form on.submit={save(form)}>
+    <div>
+      <input
+        name="note"
+        aria-label="Note"
+        value={finished.note}
+        placeholder="Note anything odd, such as rain"
+      />
+    </div>
     <button class="primary">
       if @drops_people { "Save just the vehicles" } else { "Save count" }
     </button>
   </form>
+  if @drops_people {
+    <p class="alert warning">"People crossing are no longer counted on this street."</p>
+  }
+  <p class="muted">"Only save this if you watched for the whole quarter of an hour."</p>
 }

@@ -3,9 +3,10 @@
 .countdown p, h2 { max-width: 100%; font-size: 0.85rem; line-height: 1.25; overflow: hidden; text-overflow: ellipsis; white-space: nowrap }
 
 /* The keys share whatever room the screen has left, however wide their numbers get. */
-.pad { display: grid; flex: 1; min-height: 0; grid-auto-flow: column; grid-auto-columns: minmax(0, 1fr); grid-template-rows: auto minmax(0, 1.5fr) repeat(2, minmax(0, 1fr)); gap: 0.35rem }
+.pad { --least: 2.5rem; display: grid; flex: 1; min-height: 0; grid-auto-flow: column; grid-auto-columns: minmax(0, 1fr); grid-template-rows: max-content minmax(var(--least), 1.5fr) repeat(2, minmax(var(--least), 1fr)); gap: 0.35rem }
 .pad-column { display: grid; grid-row: span 4; grid-template: subgrid / minmax(0, 1fr) }
-h2 { text-align: center }
+h2 { margin: 0; text-align: center }
+:global(.finished) .pad { --least: 1.9rem; overflow-y: auto }
 
 /* Quick taps, or two thumbs at once, mustn't zoom the page or select its text. */
 .key {
@@ -34,9 +35,14 @@ h2 { text-align: center }
 .adult { --color: var(--adults) }
 .child { --color: var(--children) }
 
+/* The timer makes room for the form that saves the count. */
+:global(.finished) .countdown { display: flex; flex-flow: row wrap; gap: 0 0.75rem; justify-content: center; align-items: center }
+:global(.finished) .countdown h1 { font-size: 1.25rem; line-height: 1.2 }
+:global(.finished) .countdown p { flex: 1 1 11rem; max-width: max-content; font-size: 0.8rem; line-height: 1.2 }
+
 /* An upright phone has the crossing's keys in a row of their own, under the vehicles'. */
 @media (orientation: portrait), (min-height: 30.01rem) {
-  .pad:has(.crossing):has(.first, .second) { grid-template-rows: auto minmax(0, 1.2fr) repeat(2, minmax(2.5rem, 1fr)) auto minmax(0, 1.2fr) }
+  .pad:has(.crossing):has(.first, .second) { grid-template-rows: max-content minmax(var(--least), 1.2fr) repeat(2, minmax(var(--least), 1fr)) max-content minmax(var(--least), 1.2fr) }
   .pad:has(.first):has(.second) .crossing { grid-column: 1 / span 2 }
   .pad-column + .crossing { grid-area: 5 / 1 / span 2; grid-template-columns: 1fr 1fr; column-gap: 0.35rem }
   .pad-column + .crossing h2 { grid-column: span 2 }
