@@ -1,7 +1,7 @@
 import calls { Edit, Seen }
-import test_tabs { BrowserTab, css }
+import test_tabs { BoundingBox, BrowserTab, css }
 import server/scenarios { TestClient, wait }
-import ../share/slots { Hours, Spell }
+import ../share/slots { Hours, Spell, hour_label }
 import ../share/street_plan { Crossing, StreetPlan }
 import ../share/traffic { Tally }
 import ./account { joined, signed_in }
@@ -763,6 +763,53 @@ test "on a phone, a zoom's bars fill the width, line up and are wide enough to t
       for position, bar in bars {
         expect (bar.x - road.x - F64(position) * road.width / 8.0).abs() < 0.5
         expect (bar.width - road.width / 8.0).abs() < 0.5 and bar.width >= 24.0
+      }
+    }
+  })
+}
+
+// ## The hours' names
+
+// Returns Ann, and a street with a crossing, on which only 5 to 6 PM has been counted.
+fn evening_rush(hours: Hours) -> (TestClient, Text) {
+  (olga, ann) = (signed_in("olga"), joined("ann"))
+  elm = olga.send(Server.streets.add(StreetPlan { ..elm_plan(), hours, crossing: Crossing {} }))
+  for start in ["17:00", "17:15", "17:30", "17:45"] {
+    ann.send(Server.counts.add(elm, Sheet {
+      ..people_at(february(1), start, 3),
+      first: cars(50),
+      second: cars(40),
+    }))
+  }
+
+  (ann, elm)
+}
+
+// Returns each hour that a chart names, and where its name is.
+fn named_hours(tab: BrowserTab, side: Str) -> List<(Int, BoundingBox)> {
+  names = css(".chart:has(.{side}) .road span")
+  (texts, boxes) = (tab.texts(names), tab.bounding_boxes(names))
+  expect texts.size == boxes.size
+  hours = List.filled_by(24, hour => hour_label(hour))
+  List.filled_by(texts.size, i => (hours.find(texts[i]) else panic("no such hour"), boxes[i]))
+}
+
+test "on a phone, a long day's evening rush stands between the right hours"
+    with scenarios, test_tabs {
+  set_time_limit(120s)
+  play(() => {
+    (start, end, zoomed_to) = each((0, 24, ""), (5, 23, ""), (6, 22, ""), (0, 24, "?from=3&to=21"))
+    (ann, elm) = evening_rush(Hours { start, end })
+    tab = ann.open_tab("/streets/{elm}{zoomed_to}")
+    for width in [320, 360, 390, 430] {
+      tab.resize(width, 700)
+      for side in ["first", "second", "crossing"] {
+        bars = tab.bounding_boxes(css(".{side} .bar"))
+        expect bars.size == 4
+        for (hour, name) in named_hours(tab, side) {
+          if hour <= 16 { expect name.x < bars[0].x }
+          if hour >= 18 { expect name.x > bars[3].x }
+        }
       }
     }
   })
