@@ -815,6 +815,39 @@ test "on a phone, a long day's evening rush stands between the right hours"
   })
 }
 
+fn expect_names_at_their_slots(tab: BrowserTab, shown: Hours) {
+  for side in ["first", "crossing"] {
+    (slots, names) = (tab.bounding_boxes(css(".{side} .slot")), named_hours(tab, side))
+    expect slots.size == shown.slot_count()
+    expect names[0].0 == shown.start and names.size >= min(shown.end - shown.start, 2)
+    last = slots[slots.size - 1]
+    for (hour, name) in names {
+      expect (name.x - slots[(hour - shown.start) * 4].x).abs() <= 2.0
+      expect name.width >= 24.0 and name.x + name.width <= last.x + last.width
+      expect names.count(other => other.1.overlaps(name)) == 1
+    }
+  }
+}
+
+test "each hour's name begins at its first slot and is whole, for any length of day and any width"
+    with scenarios, test_tabs {
+  set_time_limit(120s)
+  play(() => {
+    (ann, elm) = evening_rush(Hours { start: 0, end: 24 })
+    tab = ann.open_tab("/streets/{elm}")
+    width = each(320, 360, 390, 430, 700, 900, 1_280)
+    tab.resize(width, 700)
+    tab.set_printing(true)
+    expect_names_at_their_slots(tab, Hours { start: 0, end: 24 })
+    tab.set_printing(false)
+    for length in 1..=24 {
+      shown = Hours { start: 12 - length / 2 - length % 2, end: 12 + length / 2 }
+      zoom(tab, hour_label(shown.start), hour_label(shown.end))
+      expect_names_at_their_slots(tab, shown)
+    }
+  })
+}
+
 // ## The crossing on the list of streets
 
 test "a street's card says how many of its crossing's slots are empty, until none is"
