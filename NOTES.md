@@ -58,6 +58,7 @@ A *slot* is a quarter of an hour on the clock, such as 8:00 to 8:15. A *count* i
 - The charts and the cards of findings follow the zoom, and the charts' scales fit the bars that are shown. The town's test and the slots that need a volunteer are always those of the whole day.
 - Zoomed hours that are all counted have their total, even while the rest of the day has holes. The card then says that the day has none yet.
 - The zoom is in the page's address, as in `?from=8&to=10`, on a 24-hour clock. If either hour is missing, or they make no sense or don't fit the street's hours, the whole day is shown.
+- On a chart, each hour that's named begins at its first slot. Where there isn't room to name them all, every second, fourth or eighth one is named, from the first that's shown.
 - The printout is zoomed as the screen is, and says which hours it shows.
 - Each direction has a total once it has no holes, and the street's total waits for both.
 - There can be several organizers. The first can make others, so that the job can be handed on.

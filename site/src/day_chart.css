@@ -8,7 +8,7 @@ h3 { margin: 0; font-size: 0.95rem }
 .lane { position: relative; display: flex; height: 8.5rem; margin-left: var(--axis) }
 .slot { position: relative; display: flex; flex: 1; min-width: 0; padding-inline: 0.12% }
 /* Where there's room, a whole pixel parts the bars, or on a phone two of them could look like one. */
-.chart:not(:has(.long)) .slot { padding-inline: max(0.12%, 0.5px) }
+.lane:not(.long) .slot { padding-inline: max(0.12%, 0.5px) }
 .slot:hover { background: var(--accent); filter: brightness(0.92) }
 
 .hole { flex: 1; border-radius: 2px }
@@ -46,9 +46,21 @@ h3 { margin: 0; font-size: 0.95rem }
 :is(.first, .crossing) .busiest, .busiest-key { border-top: 3px solid var(--foreground) }
 .second .busiest { inset-block: 0 -0.6rem; border-bottom: 3px solid var(--foreground) }
 
-.road { display: flex; margin: 2px 0 2px var(--axis); background: var(--asphalt); color: #fff; font-size: 0.75rem; font-weight: 600; overflow: hidden }
-.road > span { display: flex; flex: 1; gap: 0.5rem; align-items: center; min-width: 0; height: 2rem; padding-inline: 0.35rem 0.5rem; border-left: 1px solid #fff6; white-space: nowrap }
-.road > span::after { content: ""; flex: 1; height: 2px; background: repeating-linear-gradient(90deg, var(--paint) 0 9px, transparent 9px 16px) }
+.road { position: relative; height: 2rem; margin: 2px 0 2px var(--axis); background: var(--asphalt); color: #fff; font-size: 0.75rem; font-weight: 600 }
+.road::before { content: ""; position: absolute; inset: calc(50% - 1px) 0; background: repeating-linear-gradient(90deg, var(--paint) 0 9px, transparent 9px 16px) }
+.room { position: absolute; container-type: inline-size }
+
+/* A name has a notch above and below its start, and hides the road's paint around it. */
+.room > span {
+  display: block;
+  width: max-content;
+  background: linear-gradient(#fff9 20%, transparent 0 80%, #fff9 0) 0 0 / 1px 100% no-repeat var(--asphalt);
+  box-shadow: -0.25rem 0 var(--asphalt), 0.25rem 0 var(--asphalt);
+  line-height: 2rem;
+}
+
+/* The widest name is about 3em wide. */
+@container (width < 3.4em) { .room > span { display: none } }
 
 figcaption { display: flex; flex-wrap: wrap; gap: 0.35rem 1rem; margin-top: 1rem; color: var(--muted-foreground); font-size: 0.85rem }
 figcaption > span { display: inline-flex; gap: 0.35rem; align-items: center }
@@ -56,6 +68,5 @@ figcaption i { width: 0.85rem; height: 0.85rem; border-radius: 2px }
 .unit { margin-right: auto }
 
 @media (max-width: 56rem) {
-  .road > span::after { content: none }
-  .long > span:nth-child(even), .very-long > span:not(:nth-child(4n + 1)) { visibility: hidden }
+  .road::before { content: none }
 }

@@ -52,7 +52,7 @@ view Lane(street: Street, direction: Direction, profile: Profile, hours: Hours, 
 
   <div class="side {direction.name}" role="group" aria-label={@name}>
     <h3>{@name}</h3>
-    <div class="lane">
+    <div class="lane" class.long={hours.end - hours.start > 6}>
       if profile.busiest is some(hour) {
         <div
           class="busiest"
@@ -104,15 +104,28 @@ view Bar(direction: Direction, average: SlotAverage?, scale: Int) {
   }
 }
 
+// Each hour's name is put at its first slot, and the style sheet shows it if its room is wide enough.
 view Road(hours: Hours) {
-  <div
-    class="road"
-    class.long={hours.end - hours.start > 6}
-    class.very-long={hours.end - hours.start > 14}
-    aria-hidden="true"
-  >
-    for hour in hours.start..hours.end { <span>{hour_label(hour)}</span> }
+  live length = hours.end - hours.start
+
+  <div class="road" aria-hidden="true">
+    for position in 0..@length {
+      <div
+        class="room"
+        style.left="{percent(position, @length)}%"
+        style.width="{percent(room_for_name(position, @length), @length)}%"
+      >
+        <span>{hour_label(hours.start + position)}</span>
+      </div>
+    }
   </div>
+}
+
+// Returns how many hours a name may stretch over. Every second one has two, every fourth has four,
+// and so on, so as the road narrows, the names in between go before they can be run into.
+fn room_for_name(position: Int, length: Int) -> Int {
+  step = [32, 16, 8, 4, 2].first_where(it => position % it == 0) else 1
+  min(step, length - position)
 }
 
 view Legend(direction: Direction) {
