@@ -1,7 +1,8 @@
 // A scene starts on Monday, March 1, 2027, just after 9:00 UTC.
 import tasks
 import test_tabs { BoundingBox, BrowserTab, css, open_blank_tab }
-import server/scenarios { TestClient, anonymous, kill, start, wait }
+import server/scenarios { TestClient, anonymous, checkpoint, kill, move_clock, start, wait }
+import ../share/slots { Hours }
 import ../share/street_plan { Crossing }
 import ./account { joined, signed_in }
 import ./main { play }
@@ -1069,5 +1070,58 @@ test "someone who leaves during a save isn't moved, or asked to save it again"
     expect tab.address() == "/turns"
     tab.back()
     expect tab.is_visible("Count both directions")
+  })
+}
+
+// ## The street's own time
+
+fn january(day: Int) -> time.Date { time.Date.of(2027, 1, day) else panic("no such date") }
+
+// Sets every clock to this moment, and returns Ann and a street in this zone that counts all day.
+fn street_in(zone: Str, now: Str) -> (TestClient, Text) {
+  move_clock((time.parse(now) else panic("no such time")) - Moment.from_ms(checkpoint().at))
+  plan = StreetPlan { ..elm_plan(), hours: Hours { start: 0, end: 24 }, zone }
+  street = signed_in("olga").send(Server.streets.add(plan))
+  (joined("ann"), street)
+}
+
+// The server has Havana four hours behind UTC in January 2027, and Chromium 156 has it five.
+test "taps are shown and saved at the server's time for the street, even without a signal"
+    with scenarios, test_tabs {
+  set_time_limit(120s)
+  play(() => {
+    (ann, street) = street_in("America/Havana", "2027-01-08T13:00:00Z")
+    tab = on_phone(ann, street, 390, 750)
+    expect tab.is_visible("Count 9:00–9:15 AM")
+    tab.click("Count both directions")
+    skip_to_the_end(tab)
+    tab.set_network(:offline)
+    tab.click("Cars, Northbound")
+    watch_the_time_run_out(tab)
+    expect tab.has_text(css(".countdown"), "Fri, Jan 8, 9:00–9:15 AM")
+    tab.set_network(:ok)
+    tab.click("Save count")
+    saved = latest_count(ann, street)
+    expect Spell { date: saved.date, slot: saved.slot } == spell_at(january(8), "09:00")
+    day = ann.send(Server.typical_day.of_street(street))
+    expect day.first.slots[8 * 4] is none and day.first.slots[9 * 4] is not none
+
+    wait(5m)
+    tab.click("Enter a count")
+    expect resumed_entry(tab) == ["2027-01-08", "{9 * 4}", ""]
+  })
+}
+
+test "taps from the street's first slot on Monday aren't saved for Sunday"
+    with scenarios, test_tabs {
+  set_time_limit(120s)
+  play(() => {
+    (ann, street) = street_in("America/Havana", "2027-01-11T04:00:00Z")
+    tab = on_phone(ann, street, 390, 750)
+    for button in ["Count only Northbound", "Cars, Northbound"] { tab.click(button) }
+    wait_out_the_count(tab)
+    for button in ["Save count", "Counts"] { tab.click(button) }
+    expect table_rows(tab)
+      == ["Mon, Jan 11, 2027 | 12:00–12:15 AM | Northbound | 1 | 0 | 0 | ann | In the typical day"]
   })
 }
