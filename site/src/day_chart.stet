@@ -104,7 +104,7 @@ view Bar(direction: Direction, average: SlotAverage?, scale: Int) {
   }
 }
 
-// Each hour's name is put at its first slot, and the style sheet shows it if its room is wide enough.
+// Each hour's name is put at its first slot, and is only shown if its room is wide enough.
 view Road(hours: Hours) {
   live length = hours.end - hours.start
 
