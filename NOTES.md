@@ -19,6 +19,7 @@ A *slot* is a quarter of an hour on the clock, such as 8:00 to 8:15. A *count* i
 ### Counts
 - Nobody has two counts of the same street, slot, date and direction.
 - Nobody saves a count of a slot that hasn't ended.
+- Every time that's shown on a chart or saved with a count is the street's own, on any device whose clock is right.
 - No account has more than 500 counts that were saved in the last 24 hours.
 - A saved count never moves to another street, date, slot or direction. So once a street has counts, no edit gives either direction the other's name.
 - Counts that are set aside stay visible, and nobody can delete them.
@@ -75,7 +76,7 @@ A *slot* is a quarter of an hour on the clock, such as 8:00 to 8:15. A *count* i
 - The earliest hour that passes is listed, then the earliest that passes without overlapping it, and so on, even past the number that the test asks for. The verdict is "Met" if enough are listed, or else "Too early to say" while any slot has a hole, or else "Not met".
 - The busiest hour is any four slots in a row, such as 7:45 to 8:45, as in a traffic engineer's peak hour.
 - Of two equally busy hours, the earlier is shown. Hours are compared by their slots' figures, which are rounded down to 1/720,720 of a vehicle, so the rounding can tip a tie to the later one.
-- Times are those on the street's own clocks, wherever the reader is.
+- Times are those on the street's own clocks, wherever the reader is. Where a device and the server differ about a time zone, the server is right. The tap counter trusts the device's clock, and once it's open it works without a signal.
 - No two streets have the same name, and nor do a street's two directions. Renaming a direction keeps its counts.
 - Organizers are trusted to rename a counted street and its directions. Only a direct swap is refused, so two renames can still make one.
 - A count has 0 to 2,000 of each kind of vehicle, or of adults and of children, and is at most 366 days old when it's saved.

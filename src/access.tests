@@ -24,6 +24,7 @@ test "each route keeps users apart" with scenarios {
     :shared("/_calls/counts/add"),
     :shared("/_calls/counts/on_street"),
     :shared("/_calls/set_aside/dates"),
+    :shared("/_calls/streets/clocks"),
     :shared("/_calls/streets/list"),
     :shared("/_calls/streets/one"),
     :shared("/_calls/turns/coming"),
@@ -110,6 +111,7 @@ test "a visitor who isn't signed in sees nothing of the project" with scenarios 
     for reply in [
       visitor.post_call(Server.counts.on_street(elm)),
       visitor.post_call(Server.set_aside.dates()),
+      visitor.post_call(Server.streets.clocks(elm)),
       visitor.post_call(Server.streets.list()),
       visitor.post_call(Server.streets.one(elm)),
       visitor.post_call(Server.turns.coming(elm)),

@@ -4,14 +4,20 @@ import tzdata
 import unicode
 import server/backend { Staff, Tx }
 import ../share/street_plan { StreetPlan }
+import ../share/zone_rules { ZoneRules }
 import ./access
 import ./state { State }
+import ./street_clock
 
 pub data Street { key id: Text, plan: StreetPlan }
 
 export query list(db: State) -> List<Street> { access.street_ids(db).map(id => one(db, id)) }
 
 export query one(db: State, id: Text) -> Street { Street { id, plan: access.street(db, id) } }
+
+export query clocks(db: State, id: Text) -> ZoneRules {
+  street_clock.rules_of(access.street(db, id).zone)
+}
 
 export query time_zones(_: Staff) -> List<Text> { tzdata.names() }
 

@@ -9,17 +9,18 @@ import ../../share/slots { slot_label }
 import ../../share/standing { Scope }
 import ../../share/street_plan { StreetPlan }
 import ../../share/traffic { Direction, Note, road_directions, who_to_count }
+import ../../share/zone_rules { ZoneRules }
 import ../../src/counts { Sheet }
 import ../../src/streets { Street }
 import ../../src/typical_day
 import ./clicker { Clicker, Tap, next_start }
 import ./layout { Shell }
 import ./screen_lock
-import ./street_time { day_label, spell_at }
 import ./tap_pad { Countdown, TapPad, key_commands }
 
 view CurbScreen(id: Text) at "/streets/{id}/count" in Shell {
   live street = await Server.streets.one(id)
+  live clocks = await Server.streets.clocks(id)
   live scope = await Server.typical_day.scope(id)
 
   // The taps are kept on the device, so that a reload or a lost signal doesn't waste the effort.
@@ -68,10 +69,11 @@ view CurbScreen(id: Text) at "/streets/{id}/count" in Shell {
   >
     if @kept.value is some(current) {
       <div class="heading">
-        <Countdown plan={@street.plan} current={current} now={@now}/>
+        <Countdown plan={@street.plan} clocks={@clocks} current={current} now={@now}/>
         if current.stage(@now) is :finished {
           <SaveForm
             street={@street}
+            clocks={@clocks}
             finished={current}
             on.note={@kept.change(it => if edit it is some(latest) { latest.note = value })}
             on.save={
@@ -99,6 +101,7 @@ view CurbScreen(id: Text) at "/streets/{id}/count" in Shell {
     } else {
       <GettingReady
         plan={@street.plan}
+        clocks={@clocks}
         scope={@scope}
         now={@now}
         on.start={
@@ -110,8 +113,14 @@ view CurbScreen(id: Text) at "/streets/{id}/count" in Shell {
   </div>
 }
 
-view GettingReady(plan: StreetPlan, scope: Scope, now: Moment, on.start: List<Direction>) {
-  live spell = spell_at(next_start(now), plan.zone)
+view GettingReady(
+  plan: StreetPlan,
+  clocks: ZoneRules,
+  scope: Scope,
+  now: Moment,
+  on.start: List<Direction>,
+) {
+  live spell = clocks.spell_at(next_start(now))
   live standing = scope.standing(@spell, is_set_aside: false)
   var also_crossing = false
   live with_crossing = @also_crossing and plan.crossing is not none
@@ -160,7 +169,13 @@ view GettingReady(plan: StreetPlan, scope: Scope, now: Moment, on.start: List<Di
   </div>
 }
 
-view SaveForm(street: Street, finished: Clicker, on.note: Text, on.save: Clicker) {
+view SaveForm(
+  street: Street,
+  clocks: ZoneRules,
+  finished: Clicker,
+  on.note: Text,
+  on.save: Clicker,
+) {
   // If crossing counts were turned off meanwhile, that needn't waste the vehicles too.
   live drops_people =
     street.plan.crossing is none and finished.people() is not none and finished.directions.size > 1
@@ -170,7 +185,7 @@ view SaveForm(street: Street, finished: Clicker, on.note: Text, on.save: Clicker
 
     on.note(note)  // If the count is refused, its note has to wait with its taps.
     sent = copy finished
-    spell = spell_at(sent.starts_at, street.plan.zone)
+    spell = clocks.spell_at(sent.starts_at)
     await Server.counts.add(street.id, Sheet {
       spell,
       first: sent.tally(:first),

@@ -9,7 +9,6 @@ import ../../share/traffic { People, Tally, who_to_count }
 import ../../src/counts { Sheet }
 import ../../src/streets
 import ./layout { Field, Shell }
-import ./street_time
 
 view EnterCount(
   id: Text,
@@ -17,8 +16,9 @@ view EnterCount(
   slot: Slot? = none,
 ) at "/streets/{id}/enter" in Shell {
   live street = await Server.streets.one(id)
+  live clocks = await Server.streets.clocks(id)
   var opened_at = Clock.now()
-  live just_ended = street_time.spell_at(@opened_at - 15m, @street.plan.zone)
+  live just_ended = @clocks.spell_at(@opened_at - 15m)
   var draft = Draft<Sheet>.blank().preset((edit sheet) => {
     sheet.spell.date.set(date else @just_ended.date)
     sheet.spell.slot.set(slot else @just_ended.slot)

@@ -4,8 +4,9 @@ import widgets/shortcuts { Command }
 import ../../share/slots { slot_label }
 import ../../share/street_plan { StreetPlan }
 import ../../share/traffic { Direction, Kind }
+import ../../share/zone_rules { ZoneRules }
 import ./clicker { Clicker, Stage, Tap }
-import ./street_time { day_label, spell_at }
+import ./street_time { day_label }
 
 // Each hand has a direction, with cars under its first finger. The crossing is between the hands.
 table key_for(direction: Direction, kind: Kind) -> shortcuts.Keys {
@@ -41,8 +42,8 @@ fn icon_for(kind: Kind) -> icons.Drawing {
   }
 }
 
-pub view Countdown(plan: StreetPlan, current: Clicker, now: Moment) {
-  live spell = spell_at(current.starts_at, plan.zone)
+pub view Countdown(plan: StreetPlan, clocks: ZoneRules, current: Clicker, now: Moment) {
+  live spell = clocks.spell_at(current.starts_at)
 
   <hgroup class="countdown">
     <h1>
