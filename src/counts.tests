@@ -1125,3 +1125,33 @@ test "taps from the street's first slot on Monday aren't saved for Sunday"
       == ["Mon, Jan 11, 2027 | 12:00–12:15 AM | Northbound | 1 | 0 | 0 | ann | In the typical day"]
   })
 }
+
+// ## The keyboard
+
+fn press_each(tab: BrowserTab, keys: Str) {
+  for key in keys.chars { tab.press("{key}") }
+}
+
+test "the keys go on counting after the account menu is closed, but not in the note"
+    with scenarios, test_tabs {
+  set_time_limit(120s)
+  play(() => {
+    (_, elm) = with_elm()
+    tab = joined("ann").open_tab("/streets/{elm}/count")
+    tab.click("Count both directions")
+    skip_to_the_end(tab)
+    press_each(tab, "fff")
+    tab.click("Account")
+    tab.press("escape")
+    press_each(tab, "fffff")
+    expect tab.texts(css(".key strong")) == ["8", "0", "0", "0", "0", "0"]
+
+    for target in ["Account", css("h1")] { tab.click(target) }
+    press_each(tab, "jj")
+    watch_the_time_run_out(tab)
+    tab.click("Note")
+    press_each(tab, "fog")
+    expect tab.value("Note") == "fog"
+    expect tab.texts(css(".key strong")) == ["8", "0", "0", "2", "0", "0"]
+  })
+}
