@@ -1155,3 +1155,42 @@ test "the keys go on counting after the account menu is closed, but not in the n
     expect tab.texts(css(".key strong")) == ["8", "0", "0", "2", "0", "0"]
   })
 }
+
+test "a key counts once wherever the focus is, unless a menu or a dialog is open"
+    with scenarios, test_tabs {
+  set_time_limit(120s)
+  play(() => {
+    (olga, elm) = with_elm()
+    tab = olga.open_tab("/streets/{elm}/count")
+    tab.click("Count only Northbound")
+
+    // Undo is disabled while it has the focus, and then Tab goes all the way round the page.
+    tab.press("f")
+    tab.click("Undo last tap")
+    var counted = 0
+    for _ in 0..tab.count(css("a, button")) + 2 {
+      press_each(tab, "fj")
+      for other in ["ctrl+f", "alt+f", "meta+f"] { tab.press(other) }
+      counted += 1
+      expect tab.texts(css(".key strong")) == ["{counted}", "0", "0"]
+      tab.press("tab")
+    }
+
+    for (opener, closer) in [("Account", "escape"), ("Account", "tab"), ("Discard", "escape")] {
+      tab.click(opener)
+      press_each(tab, "fds")
+      tab.press(closer)
+      tab.key_down("f")
+      tab.key_repeat("f")
+      tab.key_up("f")
+      counted += 1
+      expect tab.texts(css(".key strong")) == ["{counted}", "0", "0"]
+    }
+
+    tab.click("Your turns")
+    tab.press("f")
+    tab.back()
+    tab.press("f")
+    expect tab.texts(css(".key strong")) == ["{counted + 1}", "0", "0"]
+  })
+}
