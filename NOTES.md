@@ -97,5 +97,6 @@ A *slot* is a quarter of an hour on the clock, such as 8:00 to 8:15. A *count* i
 - The tap counter always runs for 15 minutes. It starts at once in a slot's first three minutes, and otherwise waits for the next slot. Its taps stay on the device until they're saved or discarded.
 - On every street, the counter's keys and "Undo last tap" are in full view without scrolling, on phones from 320 by 480 up, upright or sideways. A message, such as that the signal is lost, goes over the top bar while the counter is shown.
 - When the time runs out, the note and "Save count" appear under the timer, and "Undo last tap" and "Discard" stay where they were.
+- The keyboard's keys count whenever the timer is running and no menu or dialog is open, wherever the focus is.
 - A half-entered count stays on the device too, with the date and time that it was typed under, until it's saved or canceled.
 - A turn can be taken in the next 14 days, for a time that the typical day would use. Several people can take the same one, but nobody has two at once. It goes when its count is saved or its street is removed, and nobody needs one to count.

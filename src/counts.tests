@@ -1146,7 +1146,7 @@ test "the keys go on counting after the account menu is closed, but not in the n
     press_each(tab, "fffff")
     expect tab.texts(css(".key strong")) == ["8", "0", "0", "0", "0", "0"]
 
-    for target in ["Account", css("h1")] { tab.click(target) }
+    for target in ["Account", css(".floating-backdrop")] { tab.click(target) }
     press_each(tab, "jj")
     watch_the_time_run_out(tab)
     tab.click("Note")

@@ -3,7 +3,6 @@ import icons { Icon }
 import router
 import storage
 import widgets/dialog
-import widgets/shortcuts
 import widgets/toasts
 import ../../share/slots { slot_label }
 import ../../share/standing { Scope }
@@ -14,6 +13,7 @@ import ../../src/counts { Sheet }
 import ../../src/streets { Street }
 import ../../src/typical_day
 import ./clicker { Clicker, Tap, next_start }
+import ./keyboard { Keyboard }
 import ./layout { Shell }
 import ./screen_lock
 import ./tap_pad { Countdown, TapPad, key_commands }
@@ -25,8 +25,6 @@ view CurbScreen(id: Text) at "/streets/{id}/count" in Shell {
 
   // The taps are kept on the device, so that a reload or a lost signal doesn't waste the effort.
   live kept = storage.slot<Clicker?>("clicker-{id}", none, area: :unsent)
-  live commands = key_commands(@kept.value?.directions else [])
-  var listener = shortcuts.Listener()
   var now = Clock.now()
 
   task tick {
@@ -65,9 +63,10 @@ view CurbScreen(id: Text) at "/streets/{id}/count" in Shell {
     class="lone-form stack"
     class.counter={@kept.value is not none}
     class.finished={@kept.value?.stage(@now) is some(:finished)}
-    on.keydown={if not event.repeat and @listener.press(event, @commands) is some(tap) { add(tap) }}
+    tabindex="-1"
   >
     if @kept.value is some(current) {
+      <Keyboard commands={key_commands(current.directions)} on.tap={add(value)}/>
       <div class="heading">
         <Countdown plan={@street.plan} clocks={@clocks} current={current} now={@now}/>
         if current.stage(@now) is :finished {
