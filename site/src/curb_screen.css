@@ -2,7 +2,7 @@
 .card > button { width: 100%; min-height: 3rem }
 
 /* The timer, the keys and Undo take just the room between the page's bars, so nothing scrolls. */
-:global(.shell):has(.counter) { display: flex; flex-direction: column; height: 100dvh; min-height: 28rem }
+:global(.shell):has(.counter) { display: flex; flex-direction: column; height: 100dvh; min-height: 30rem }
 :global(main):has(.counter) { flex: 1; width: 100%; min-height: 0; padding: 0.25rem 0.5rem }
 .counter { display: flex; flex-direction: column; gap: 0.4rem; height: 100%; max-height: 46rem }
 

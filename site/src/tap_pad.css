@@ -54,5 +54,10 @@ h2 { margin: 0; text-align: center }
 @media (orientation: landscape) and (max-height: 30rem) {
   .crossing { grid-template-rows: auto 1fr 1fr; row-gap: 0.35rem }
   .pad { grid-area: 1 / 2 / span 2; grid-template-rows: auto repeat(3, minmax(0, 1fr)); margin-bottom: 0.5rem }
+}
+
+/* A narrow key needs room for four digits. */
+@media (max-width: 23rem), (max-height: 30rem) {
+  .key { column-gap: 0.35rem }
   .key > span { gap: 0.25rem; font-size: 0.85rem }
 }
