@@ -95,7 +95,7 @@ A *slot* is a quarter of an hour on the clock, such as 8:00 to 8:15. A *count* i
 - Either step is refused if the number of counts has changed since the organizer was told it.
 - A slot is listed as needing a volunteer until it has three dates in each direction, and the crossing is a third direction where it's counted. The fewest dates in its thinnest direction come first, then the fewest turns taken, then the fewest dates in all, and then the earliest. An entry names its thinnest direction, or where the crossing is counted, each of the three that's short of dates.
 - The tap counter always runs for 15 minutes. It starts at once in a slot's first three minutes, and otherwise waits for the next slot. Its taps stay on the device until they're saved or discarded.
-- On every street, the counter's keys and "Undo last tap" are in full view without scrolling, on phones from 320 by 480 up, upright or sideways. A message, such as that the signal is lost, goes over the top bar while the counter is shown.
+- On every street, the counter's keys and "Undo last tap" are in full view without scrolling, on phones from 320 by 480 up, upright or sideways. Under "Count now", a message, such as that the signal is lost, goes over the top bar.
 - When the time runs out, the note and "Save count" appear under the timer, and "Undo last tap" and "Discard" stay where they were.
 - The keyboard's keys count whenever the timer is running and no menu or dialog is open, wherever the focus is.
 - A half-entered count stays on the device too, with the date and time that it was typed under, until it's saved or canceled.

@@ -17,8 +17,8 @@
 
 /* A message would cover keys at the foot of the window, so it goes over the top bar. */
 :global(body):has(.counter) { padding-bottom: 0 }
-:global(body):has(.counter) :global(.toasts) { --toasts-inset: 0 0.5rem auto auto }
-:global(body):has(.counter) :global(#notices) { inset: 0 0.5rem auto; max-height: 3.25rem; overflow-y: auto; font-size: 0.8rem; line-height: 1.2 }
+:global(.at-curb ~ * .toasts) { --toasts-inset: 0 0.5rem auto auto }
+:global(.at-curb ~ #notices) { inset: 0 0.5rem auto; max-height: 3.25rem; overflow-y: auto; font-size: 0.8rem; line-height: 1.2 }
 
 @media (orientation: landscape) and (max-height: 30rem) {
   :global(.shell):has(.counter) { min-height: 19rem }

@@ -12,11 +12,14 @@ import ./sign_in { SignInAgain }
 
 // Goes around every screen.
 pub view Layout(children: view()) {
+  // The tap counter's style sheet moves the messages that are drawn beside its screen.
+  live is_at_curb = router.segments().get(2) == "count"
+
   <title>"One Day of Traffic"</title>
   if Server.session_ended { <SignInAgain/> }
 
   // An invisible screen keeps its typing and its scroll position.
-  <div class.signed-out={Server.session_ended}>children()</div>
+  <div class.signed-out={Server.session_ended} class.at-curb={@is_at_curb}>children()</div>
   <drafts.UnsavedDrafts/>
   <dialog.ConfirmDialog/>
   <toasts.ToastList/>
