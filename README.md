@@ -76,11 +76,15 @@ For the volunteers (share/needs.stet, src/turns.stet and src/turn_access.stet):
 On every save, the store checks that nobody has two counts of the same street, slot, date and direction, and that only an organizer sets someone else's name. A count's type refuses one that has both vehicles and people, or the wrong one of them.
 
 ## What's only tested
-Everything else. That includes how the page rounds, the tap counter, the order of a street's counts, which of them are marked as yours or as used, who saw how many in the workings, streets' names, which turns can be taken, and accounts. It also includes that a fair request to delete a count is accepted, that a refused sheet stays on the device, how many counts the page offers to bring back, and that email addresses are shown to organizers and never printed. So are what an entry in the list of needs says is lacking, and that the keys fit phones from 320 by 480 up.
+Everything else. That includes how the page rounds, the tap counter, the order of a street's counts, which of them are marked as yours or as used, who saw how many in the workings, streets' names, which turns can be taken, and accounts. It also includes that a fair request to delete a count is accepted, that a refused sheet stays on the device, how many counts the page offers to bring back, and that email addresses are shown to organizers and never printed. So is what an entry in the list of needs says is lacking.
+
+The layout is only tested, in Chromium. On ten sizes of phone from 320 by 480 up, tests check that the counter's keys are in full view, and that no other control comes to where a key was once the time runs out. At seven widths and for every length of day, they check that each hour's name begins at its first slot. That the keyboard counts wherever the focus is, is only tested too.
+
+The page tells a street's time by rules that the server sends, and a test compares the two in every zone. package.stet forbids the page to call the functions of `locale` that would use the device's zones.
 
 It's only tested that zooming changes nothing that's saved or that others see, that it leaves the town's test and the list of needs alone, and that a zoom's total is never called a daily one. So are the printout, and the number of empty slots on a street's card.
 
-Tests read a count and some taps that were saved before people were counted. That a half-typed count survives that upgrade was only tried by hand.
+Tests read a count and some taps that were saved before people were counted. That a half-typed count survives an upgrade was only tried by hand.
 
 - **Who can see what** is only tested, apart from the list of turns. Two tests play a scene twice, with a different email address or a different volunteer for a turn, and compare all that outsiders are sent. Another asks as a visitor for each thing that neighbors share, so add any new shared query to it, in src/access.tests.
 - **Plain versions** check the code and its claims from another side. src/composite.tests works out drawn days in floating point, share/towns_test.tests judges drawn days in whole numbers, site/src/zoom.tests adds up drawn zooms, and src/routes.tests takes drawn steps on both the server and a plain list of counts.

@@ -1,4 +1,5 @@
 # Reviews
+Five of the bugs below have been fixed: 1 and 2 of the first review, and 1 to 3 of the second. The owner has chosen to leave everything else here as it is, including a zoom's total.
 
 ## 2027-01-08, at a76150f
 I drove the built server in Chromium, with touches at phone sizes, and played scenes.
