@@ -2,17 +2,19 @@ import calls { Edit, Seen }
 import server/access_test { Customer }
 import server/scenarios { anonymous }
 import server/two_worlds
-import ../share/street_plan { Crossing, StreetPlan }
+import ../share/street_plan { Crossing }
 import ./account { joined, signed_in }
-import ./counts {
-  Sheet, cars, february, latest_count, march, people_at, send_made_up_reading, sheet_at, spell_at,
-}
+import ./counts { Sheet }
 import ./main { play }
 import ./people { invited }
+import ./scenes/fixtures {
+  add_street, cars, counted_elm, elm_plan, february, latest_count, march, people_at,
+  send_made_up_reading, sheet_at, spell_at,
+}
 import ./set_aside
-import ./streets { elm_plan }
+import ./streets
 import ./turns
-import ./typical_day { counted_elm }
+import ./typical_day
 
 // This fails if a user can see or change what's another's, or use what's for organizers. It finds
 // each export by itself, so whatever the app is meant to share is listed here.
@@ -81,7 +83,7 @@ fn set_up_users(name: Str) -> Customer {
   _ = invited("spare-{name}")
   (leaver, leaver_id) = invited("left-{name}", :organizer)
   plan = StreetPlan { ..elm_plan(), name: "{name} Street", crossing: Crossing {} }
-  street_id = organizer.send(Server.streets.add(plan))
+  street_id = add_street(organizer, plan)
   user.send(Server.counts.add(street_id, Sheet {
     ..people_at(february(1), "08:00", 2),
     first: cars(5),

@@ -3,7 +3,7 @@ import ../share/flow { parts_per_vehicle }
 import ../share/slots { Spell }
 import ../share/street_plan { Crossing }
 import ../share/traffic { People, Tally }
-import ./counts { february }
+import ./scenes/fixtures { february }
 
 // The ranges are narrow, so that counts often share a slot and a date. February 6 is a Saturday.
 type Day = Int where 3 <= it <= 6

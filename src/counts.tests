@@ -1,54 +1,16 @@
-// A scene starts on Monday, March 1, 2027, just after 9:00 UTC.
 import tasks
 import test_tabs { BoundingBox, BrowserTab, css, open_blank_tab }
 import server/scenarios { TestClient, anonymous, checkpoint, kill, move_clock, start, wait }
 import ../share/slots { Hours }
 import ../share/street_plan { Crossing }
-import ./account { joined, signed_in }
+import ./account { joined }
 import ./main { play }
-import ./set_aside { DoubtfulCount }
+import ./scenes/fixtures {
+  add_street, at_the_limit, cars, correct_latest, elm_plan, february, flood, in_2027, lake_plan,
+  latest_count, march, oak_plan, over_limit, people_at, saved_counts, set_crossing, sheet_at,
+  spell_at, with_crossing, with_elm, with_street,
+}
 import ./typical_day
-import ./streets { elm_plan, set_crossing, with_crossing, with_elm }
-
-// February 1, 2027 is a Monday.
-pub fn february(day: Int) -> time.Date { time.Date.of(2027, 2, day) else panic("no such date") }
-
-pub fn march(day: Int) -> time.Date { time.Date.of(2027, 3, day) else panic("no such date") }
-
-// `start` is written like "08:15".
-pub fn spell_at(date: time.Date, start: Str) -> Spell {
-  Spell.containing(date, time.TimeOfDay.parse(start) else panic("no such time"))
-}
-
-pub fn cars(passed: Int) -> Tally { Tally { cars: passed, trucks: 0, bicycles: 0 } }
-
-pub fn sheet_at(date: time.Date, start: Str, first: Tally?, second: Tally? = none) -> Sheet {
-  Sheet { spell: spell_at(date, start), first, second }
-}
-
-pub fn people_at(date: time.Date, start: Str, adults: Int, children: Int = 0) -> Sheet {
-  Sheet { ..sheet_at(date, start, none), crossing: People { adults, children } }
-}
-
-pub fn latest_count(reader: TestClient, street_id: Str) -> ListedCount {
-  copy reader.send(Server.counts.on_street(street_id))[0]
-}
-
-pub fn correct_latest(counter: TestClient, street_id: Str, passed: Int) {
-  ListedCount { id, reading, .. } = latest_count(counter, street_id)
-  edited = Edit.of(reading, Reading { tally: cars(passed), note: "" })
-  _ = counter.send(Server.counts.correct(id, edited))
-}
-
-// `two_worlds` can't make up a reading, which has to have vehicles or people but not both.
-pub fn send_made_up_reading(outsider: TestClient) {
-  reading = Reading { tally: cars(5), note: "" }
-  _ = outsider.post_call(Server.counts.correct("any", Edit.of(reading, reading)))
-  _ = outsider.post_call(Server.counts.delete("any", Seen.of(reading)))
-  _ = outsider.post_call(Server.set_aside.add_count("any", Seen.of(reading), "A typo"))
-  doubtful = DoubtfulCount { reading, reason: "A typo" }
-  _ = outsider.post_call(Server.set_aside.restore_count("any", Seen.of(doubtful)))
-}
 
 test "a slot can't be counted until it has ended" with scenarios {
   play(() => {
@@ -67,8 +29,7 @@ test "a slot can't be counted until it has ended" with scenarios {
 test "the street's own clocks say whether a slot has ended" with scenarios {
   play(() => {
     (olga, _) = with_elm()
-    plan = StreetPlan { ..elm_plan(), name: "Lake Street", zone: "America/Chicago" }
-    lake = olga.send(Server.streets.add(plan))
+    lake = add_street(olga, lake_plan())
     olga.send(Server.counts.add(lake, sheet_at(march(1), "02:45", cars(5))))
     expect olga.send(Server.counts.add(lake, sheet_at(march(1), "03:00", cars(5)))) fails e
       and e.message.contains("hasn't ended yet")
@@ -167,22 +128,11 @@ test "a correction can't turn vehicles into people, or people into vehicles" wit
 
 // ## The limit of 500
 
-// Saves this many counts, two to a sheet, from the start of February 8 onward.
-pub fn flood(counter: TestClient, street_id: Str, how_many: Int) {
-  for saved in 0..how_many by 2 {
-    spell = Spell { date: february(8 + saved / 2 / 96), slot: saved / 2 % 96 }
-    second: Tally? = if saved + 1 < how_many { cars(1) } else { none }
-    counter.send(Server.counts.add(street_id, Sheet { spell, first: cars(1), second }))
-  }
-}
-
-pub const over_limit = "more than 500 counts in 24 hours"
-
 test "an account saves at most 500 counts in 24 hours, over all streets" with scenarios {
   set_time_limit(120s)
   play(() => {
     ((olga, elm), mal, bo) = (with_elm(), joined("mal"), joined("bo"))
-    oak = olga.send(Server.streets.add(StreetPlan { ..elm_plan(), name: "Oak Avenue" }))
+    oak = add_street(olga, oak_plan())
     wait(3h)
     flood(mal, elm, 250)
     flood(mal, oak, 249)
@@ -326,13 +276,6 @@ test "an interrupted entry is saved for the slot that it was typed under, and th
     tab.click("Enter a count")
     expect resumed_entry(tab).last() == ""
   })
-}
-
-// Returns someone who has just saved 500 counts, and a street that has none of them.
-fn at_the_limit() -> (TestClient, Text) {
-  (olga, elm) = with_elm()
-  flood(olga, olga.send(Server.streets.add(StreetPlan { ..elm_plan(), name: "Oak Avenue" })), 500)
-  (olga, elm)
 }
 
 test "an entry that's over the limit stays on the device until it can be saved"
@@ -513,8 +456,7 @@ test "an entry's vehicles can still be saved if crossing counts are turned off m
     expect tab.has_text(css("form"), "aren't being counted")
 
     for button in ["I counted people crossing", "Save count"] { tab.click(button) }
-    expect olga.send(Server.counts.on_street(elm)).map(it => it.reading.label())
-      == ["41 cars, 0 trucks, 7 bicycles"]
+    expect saved_counts(olga, elm) == ["41 cars, 0 trucks, 7 bicycles"]
   })
 }
 
@@ -561,12 +503,7 @@ test "a latecomer waits for the street's next slot, and saves only the direction
   set_time_limit(120s)
   play(() => {
     (olga, _) = with_elm()
-    lake = olga.send(Server.streets.add(StreetPlan {
-      ..elm_plan(),
-      name: "Lake Street",
-      zone: "America/Chicago",
-    }))
-
+    lake = add_street(olga, lake_plan())
     wait(14m)
     tab = olga.open_tab("/streets/{lake}/count")
     tab.click("Count only Southbound")
@@ -643,8 +580,7 @@ test "tapped vehicles can still be saved if crossing counts are turned off meanw
     set_crossing(olga, elm, none)
     wait_out_the_count(tab)
     tab.click("Save just the vehicles")
-    expect olga.send(Server.counts.on_street(elm)).map(it => it.reading.label())
-      == ["1 car, 0 trucks, 0 bicycles"]
+    expect saved_counts(olga, elm) == ["1 car, 0 trucks, 0 bicycles"]
   })
 }
 
@@ -668,16 +604,15 @@ const road_pads: [(Str, Int)] = [
 
 // Returns the organizer, and a street whose names are about as long as they can be.
 fn with_long_names(crossing: Crossing?) -> (TestClient, Text) {
-  olga = signed_in("olga")
-  _ = olga.send(Server.account.rename(Edit.of("Organizer", "Olga the Organizer of Long Street")))
-  street = olga.send(Server.streets.add(StreetPlan {
+  (olga, street) = with_street(StreetPlan {
     ..elm_plan(),
     name: "Long Street ".repeat(6),
     first_direction: "North ".repeat(5).trim(),
     second_direction: "South ".repeat(5).trim(),
     crossing,
-  }))
+  })
 
+  _ = olga.send(Server.account.rename(Edit.of("Organizer", "Olga the Organizer of Long Street")))
   (olga, street)
 }
 
@@ -805,10 +740,6 @@ fn skip_to_the_end(tab: BrowserTab) {
 fn watch_the_time_run_out(tab: BrowserTab) {
   wait(21s)
   expect tab.is_visible("Time's up")
-}
-
-fn saved_counts(reader: TestClient, street_id: Str) -> List<Text> {
-  reader.send(Server.counts.on_street(street_id)).map(it => it.reading.label())
 }
 
 test "taps that go on after the time has run out remove no cars" with scenarios, test_tabs {
@@ -1075,13 +1006,10 @@ test "someone who leaves during a save isn't moved, or asked to save it again"
 
 // ## The street's own time
 
-fn january(day: Int) -> time.Date { time.Date.of(2027, 1, day) else panic("no such date") }
-
 // Sets every clock to this moment, and returns Ann and a street in this zone that counts all day.
 fn street_in(zone: Str, now: Str) -> (TestClient, Text) {
   move_clock((time.parse(now) else panic("no such time")) - Moment.from_ms(checkpoint().at))
-  plan = StreetPlan { ..elm_plan(), hours: Hours { start: 0, end: 24 }, zone }
-  street = signed_in("olga").send(Server.streets.add(plan))
+  (_, street) = with_street(StreetPlan { ..elm_plan(), hours: Hours { start: 0, end: 24 }, zone })
   (joined("ann"), street)
 }
 
@@ -1102,7 +1030,7 @@ test "taps are shown and saved at the server's time for the street, even without
     tab.set_network(:ok)
     tab.click("Save count")
     saved = latest_count(ann, street)
-    expect Spell { date: saved.date, slot: saved.slot } == spell_at(january(8), "09:00")
+    expect Spell { date: saved.date, slot: saved.slot } == spell_at(in_2027(1, 8), "09:00")
     day = ann.send(Server.typical_day.of_street(street))
     expect day.first.slots[8 * 4] is none and day.first.slots[9 * 4] is not none
 

@@ -7,12 +7,13 @@ import ../share/street_plan { Crossing, StreetPlan }
 import ../share/traffic { Direction, People, Reading, Reason, Tally }
 import ./account { joined, signed_in }
 import ./composite { stitch }
-import ./counts { Sheet, february }
+import ./counts { Sheet }
 import ./main { play }
 import ./people { id_of }
+import ./scenes/fixtures { add_street, elm_plan, february, oak_plan, with_elm }
 import ./set_aside { Batch, DoubtfulCount, UnusualDate }
 import ./state { Count }
-import ./streets { elm_plan, with_elm }
+import ./streets
 
 // The ranges are narrow, so that steps often meet. February 6 is a Saturday, and the slots are on
 // either side of 8:00, which is where a street's hours may end.
@@ -55,12 +56,12 @@ const reasons: List<Reason> = ["A typo", "Made up"]
 
 fn Model.new() -> Model {
   (organizer, elm) = with_elm()
-  oak_plan = StreetPlan { ..elm_plan(), name: "Oak Avenue", crossing: Crossing {} }
-  oak = organizer.send(Server.streets.add(oak_plan))
+  plan = StreetPlan { ..oak_plan(), crossing: Crossing {} }
+  oak = add_street(organizer, plan)
   Model {
     organizer,
     counters: counter_names.map(name => joined(name)),
-    streets: [ModelStreet { id: elm, plan: elm_plan() }, ModelStreet { id: oak, plan: oak_plan }],
+    streets: [ModelStreet { id: elm, plan: elm_plan() }, ModelStreet { id: oak, plan }],
   }
 }
 

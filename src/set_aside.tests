@@ -3,16 +3,15 @@ import tasks
 import test_tabs { BrowserTab, css }
 import server/scenarios { TestClient, becomes_true, wait }
 import ../share/flow { in_tenths }
-import ../share/street_plan { StreetPlan }
 import ../share/traffic { People, Tally }
 import ./account { joined }
-import ./counts {
-  ListedCount, Sheet, cars, correct_latest, february, flood, latest_count, over_limit, people_at,
-  sheet_at, table_rows,
-}
+import ./counts { ListedCount, Sheet, table_rows }
 import ./main { play }
 import ./people { invited }
-import ./streets { elm_plan, with_crossing, with_elm }
+import ./scenes/fixtures {
+  add_street, cars, correct_latest, february, flood, latest_count, oak_plan, over_limit, people_at,
+  sheet_at, with_crossing, with_elm,
+}
 import ./typical_day
 
 test "a date's counts stay visible while it's set aside, and it can be brought back"
@@ -174,7 +173,7 @@ test "a street lists all of its own counts as they were saved, whatever is set a
     with scenarios {
   play(() => {
     ((olga, elm), ann) = (with_elm(), joined("ann"))
-    oak = olga.send(Server.streets.add(StreetPlan { ..elm_plan(), name: "Oak Avenue" }))
+    oak = add_street(olga, oak_plan())
     mixed = Tally { cars: 9, trucks: 2, bicycles: 1 }
     ann.send(Server.counts.add(elm, sheet_at(february(2), "08:00", mixed, cars(4))))
     ann.send(Server.counts.add(oak, sheet_at(february(2), "08:00", cars(70))))
@@ -304,7 +303,7 @@ data Study { olga: TestClient, ann: TestClient, mal_id: Text, elm: Text, oak: Te
 // February 1 halves what Ann saw. The fourth is on Oak Avenue.
 fn spoiled_study() -> Study {
   ((olga, elm), ann, (mal, mal_id)) = (with_elm(), joined("ann"), invited("mal"))
-  oak = olga.send(Server.streets.add(StreetPlan { ..elm_plan(), name: "Oak Avenue" }))
+  oak = add_street(olga, oak_plan())
   for (street_id, day, start) in [
     (elm, 1, "08:00"),
     (elm, 2, "07:00"),

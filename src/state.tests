@@ -4,8 +4,7 @@ import bytes
 import codec
 import ../share/street_plan { Crossing }
 import ../share/towns_test { TownsTest }
-import ./counts { cars, february, march, spell_at }
-import ./streets { elm_plan }
+import ./scenes/fixtures { cars, elm_plan, february, march, spell_at }
 
 const five_cars = Reading { tally: cars(5), note: "" }
 

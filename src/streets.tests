@@ -5,42 +5,11 @@ import ../share/slots { Hours }
 import ../share/street_plan { Crossing }
 import ../share/towns_test { TownsTest }
 import ./account { joined, signed_in }
-import ./counts { ListedCount, Sheet, cars, february, latest_count, people_at, sheet_at }
+import ./counts { ListedCount, Sheet }
 import ./main { play }
-
-pub fn elm_plan() -> StreetPlan {
-  StreetPlan {
-    name: "Elm Street",
-    spot: "By the school gate",
-    first_direction: "Northbound",
-    second_direction: "Southbound",
-    hours: Hours { start: 7, end: 9 },
-    zone: "UTC",
-  }
-}
-
-// Returns the organizer, and the id of a street that they've added.
-pub fn with_elm() -> (TestClient, Text) {
-  organizer = signed_in("olga")
-  id = organizer.send(Server.streets.add(elm_plan()))
-  (organizer, id)
-}
-
-// The same, on a street that counts people crossing, from 7 AM until this hour.
-pub fn with_crossing(until: Int = 9) -> (TestClient, Text) {
-  organizer = signed_in("olga")
-  plan = StreetPlan { ..elm_plan(), hours: Hours { start: 7, end: until }, crossing: Crossing {} }
-  id = organizer.send(Server.streets.add(plan))
-  (organizer, id)
-}
-
-pub fn set_crossing(client: TestClient, id: Str, crossing: Crossing?) {
-  plan = client.send(Server.streets.one(id)).plan
-  _ = client.send(Server.streets.change(id, Edit.of(plan, StreetPlan { ..plan, crossing })))
-}
-
-pub fn set_test(client: TestClient, id: Str, people: Int, motor_vehicles: Int, hours: Int) {
-  set_crossing(client, id, Crossing { towns_test: TownsTest { people, motor_vehicles, hours } })
+import ./scenes/fixtures {
+  cars, elm_plan, february, latest_count, oak_plan, people_at, set_crossing, set_test, sheet_at,
+  with_crossing, with_elm,
 }
 
 test "a neighbor sees the streets that the organizer has added" with scenarios, test_tabs {
@@ -85,7 +54,7 @@ test "the organizer adds a street, changes its hours and removes it" with scenar
 test "only an organizer can add, change or remove a street" with scenarios, test_tabs {
   play(() => {
     ((_, id), ann) = (with_elm(), joined("ann"))
-    oak = StreetPlan { ..elm_plan(), name: "Oak Avenue" }
+    oak = oak_plan()
     seen = Seen.of(ann.send(Server.streets.one(id)))
     expect ann.send(Server.streets.add(oak)) fails e and e.kind is :forbidden
     expect ann.send(Server.streets.change(id, Edit.of(elm_plan(), oak))) fails e
@@ -110,7 +79,7 @@ test "an organizer whose screen is behind doesn't undo another's change" with sc
 test "a street needs a name of its own, two directions and a real time zone" with scenarios {
   play(() => {
     (organizer, _) = with_elm()
-    oak = StreetPlan { ..elm_plan(), name: "Oak Avenue" }
+    oak = oak_plan()
     mistakes = [
       (StreetPlan { ..oak, name: " elm STREET" }, "name"),
       (StreetPlan { ..oak, second_direction: "northbound" }, "second_direction"),

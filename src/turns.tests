@@ -2,15 +2,16 @@ import calls { Seen }
 import test_tabs { css }
 import server/scenarios { anonymous, checkpoint, wait }
 import server/two_worlds
-import ../share/slots { Hours }
-import ../share/street_plan { StreetPlan }
 import ./account { joined, mailed_code }
-import ./counts { cars, march, send_made_up_reading, sheet_at, spell_at }
+import ./counts
 import ./main { play }
 import ./people { invited }
 import ./reset
+import ./scenes/fixtures {
+  add_street, cars, march, oak_plan, send_made_up_reading, sheet_at, spell_at, with_elm,
+}
 import ./set_aside
-import ./streets { elm_plan, with_elm }
+import ./streets
 
 test "a turn can only be taken for a coming time that the typical day will use" with scenarios {
   play(() => {
@@ -29,7 +30,7 @@ test "nobody is due on two streets at once, and a removed street's turns go with
     with scenarios {
   play(() => {
     ((olga, elm), ann, spell) = (with_elm(), joined("ann"), spell_at(march(2), "08:00"))
-    oak = olga.send(Server.streets.add(StreetPlan { ..elm_plan(), name: "Oak Avenue" }))
+    oak = add_street(olga, oak_plan())
     ann.send(Server.turns.sign_up(elm, spell))
     expect ann.send(Server.turns.sign_up(oak, spell)) fails e
       and e.message.contains("turn on Elm Street")
@@ -123,8 +124,7 @@ test "nobody is said to be coming while their account is disabled" with scenario
   set_time_limit(120s)
   play(() => {
     ((olga, _), (mal, mal_id), bo) = (with_elm(), invited("mal"), joined("bo"))
-    plan = StreetPlan { ..elm_plan(), name: "Oak Avenue", hours: Hours { start: 7, end: 8 } }
-    oak = olga.send(Server.streets.add(plan))
+    oak = add_street(olga, oak_plan(until: 8))
     mal.send(Server.turns.sign_up(oak, spell_at(march(2), "07:00")))
     (day_tab, slot_tab) = (bo.open_tab("/streets/{oak}"), bo.open_tab("/streets/{oak}/slots/28"))
     office = olga.open_tab("/turns")

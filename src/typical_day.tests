@@ -1,48 +1,18 @@
-import calls { Edit, Seen }
+import calls { Edit }
 import test_tabs { BoundingBox, BrowserTab, css }
 import server/scenarios { TestClient, wait }
 import ../share/slots { Hours, Spell, hour_label }
-import ../share/street_plan { Crossing, StreetPlan }
-import ../share/traffic { Tally }
-import ./account { joined, signed_in }
-import ./counts {
-  ListedCount, Sheet, cars, february, march, people_at, sheet_at, spell_at, table_rows,
-}
+import ../share/street_plan { Crossing }
+import ./account { joined }
+import ./counts { Sheet, table_rows }
 import ./main { play }
-import ./set_aside { DoubtfulCount }
-import ./turns
-import ./streets { elm_plan, set_crossing, set_test, with_crossing, with_elm }
-
-// Returns the organizer, Ann and Elm Street, whose typical day is this:
-//
-//   slot         7:00  7:15  7:30  7:45  8:00  8:15  8:30  8:45
-//   northbound     10    20    30    40    50    45    25     5
-//   southbound      4     0     8    12     6  hole    70    80
-//
-// Northbound at 8:00, Ann and Bo saw 30 and 50 on Monday, and Ann saw 60 on Tuesday. The hole has
-// only been counted on a Saturday and during a parade.
-pub fn counted_elm() -> (TestClient, TestClient, Text) {
-  ((olga, elm), ann, bo) = (with_elm(), joined("ann"), joined("bo"))
-  for sheet in [
-    sheet_at(february(1), "07:00", cars(10), cars(4)),
-    sheet_at(february(1), "07:15", cars(20), cars(0)),
-    sheet_at(february(1), "07:30", cars(30), cars(8)),
-    sheet_at(february(1), "07:45", Tally { cars: 28, trucks: 4, bicycles: 8 }, cars(12)),
-    sheet_at(february(1), "08:00", cars(30), cars(5)),
-    sheet_at(february(2), "08:00", cars(60), cars(7)),
-    sheet_at(february(2), "08:15", cars(45)),
-    sheet_at(february(2), "08:30", cars(25), cars(70)),
-    sheet_at(february(2), "08:45", cars(5), cars(80)),
-    sheet_at(february(3), "08:15", cars(900), cars(900)),
-    sheet_at(february(6), "08:15", cars(1), cars(1)),
-  ] {
-    ann.send(Server.counts.add(elm, sheet))
-  }
-
-  bo.send(Server.counts.add(elm, sheet_at(february(1), "08:00", cars(50))))
-  olga.send(Server.set_aside.add_date(february(3), "Parade"))
-  (olga, ann, elm)
+import ./scenes/fixtures {
+  add_street, cars, count_people, counted_elm, crossed_elm, elm_plan, february, march,
+  northbound_cars, oak_plan, people_at, school_run, set_crossing, set_test, sheet_at, spell_at,
+  toggle_southbound, with_crossing, with_elm, with_street,
 }
+import ./set_aside
+import ./turns
 
 fn finding(tab: BrowserTab, name: Str, kind: Str) -> Text {
   tab.texts(css("[aria-label='Findings: {name}'] .{kind} dd")).join(" | ")
@@ -121,7 +91,7 @@ test "the chart draws each bar to scale, and a hole where there's no count"
 test "a new street is all holes, whatever has been counted on another" with scenarios, test_tabs {
   play(() => {
     (olga, ann, _) = counted_elm()
-    oak = olga.send(Server.streets.add(StreetPlan { ..elm_plan(), name: "Oak Avenue" }))
+    oak = add_street(olga, oak_plan())
     tab = ann.open_tab("/streets/{oak}")
     expect tab.count(css(".hole")) == 16
     expect finding(tab, "Northbound", "peak") == "None yet | It takes four counted slots in a row"
@@ -188,7 +158,7 @@ test "every slot's workings have its bar's figure, and none outside the hours ha
     with scenarios {
   play(() => {
     (olga, ann, elm) = counted_elm()
-    oak = olga.send(Server.streets.add(StreetPlan { ..elm_plan(), name: "Oak Avenue" }))
+    oak = add_street(olga, oak_plan())
     ann.send(Server.counts.add(oak, sheet_at(february(4), "08:15", cars(7), cars(7))))
     ann.send(Server.counts.add(elm, sheet_at(february(4), "09:00", cars(7), cars(7))))
     day = ann.send(Server.typical_day.of_street(elm))
@@ -206,7 +176,7 @@ test "a counted slot isn't called uncounted when the hours are narrowed" with sc
   play(() => {
     (olga, ann, elm) = counted_elm()
     tab = ann.open_tab("/streets/{elm}/slots/32")
-    narrower = StreetPlan { ..elm_plan(), hours: Hours { start: 7, end: 8 } }
+    narrower = elm_plan(until: 8)
     _ = olga.send(Server.streets.change(elm, Edit.of(elm_plan(), narrower)))
     wait(3s)
     expect tab.texts(css(".alert")) == [
@@ -235,12 +205,7 @@ test "turning crossing counts on adds holes of their own, and changes no figure 
     with scenarios, test_tabs {
   set_time_limit(120s)
   play(() => {
-    (olga, ann) = (signed_in("olga"), joined("ann"))
-    elm = olga.send(Server.streets.add(StreetPlan {
-      ..elm_plan(),
-      hours: Hours { start: 7, end: 8 },
-    }))
-
+    ((olga, elm), ann) = (with_elm(until: 8), joined("ann"))
     for start in ["07:00", "07:15", "07:30", "07:45"] {
       ann.send(Server.counts.add(elm, sheet_at(february(1), start, cars(10), cars(10))))
     }
@@ -264,36 +229,6 @@ test "turning crossing counts on adds holes of their own, and changes no figure 
       == "None yet | It takes four counted slots in a row"
     expect finding(tab, "People crossing", "total") == "No total yet | 3 of 4 slots still empty"
   })
-}
-
-// Returns the organizer, Ann and a street with the hours 7 to 10. Every slot has 40 cars, 10 trucks
-// and 20 bicycles in each direction, and one of the people who cross in it is a child.
-pub fn crossed_elm() -> (TestClient, TestClient, Text) {
-  ((olga, elm), ann) = (with_crossing(until: 10), joined("ann"))
-  passed = Tally { cars: 40, trucks: 10, bicycles: 20 }
-  for position, crossed in [2, 2, 6, 6, 6, 6, 6, 2, 2, 8, 8, 2] {
-    ann.send(Server.counts.add(elm, Sheet {
-      spell: Spell { date: february(1), slot: 28 + position },
-      first: passed,
-      second: passed,
-      crossing: People { adults: crossed - 1, children: 1 },
-    }))
-  }
-
-  (olga, ann, elm)
-}
-
-// Sets a slot's southbound count aside, or brings it back.
-fn toggle_southbound(organizer: TestClient, street_id: Str, slot: Int) {
-  listed = organizer.send(Server.counts.on_street(street_id))
-  ListedCount { id, reading, set_aside_for, .. } = listed.first_where(
-    it => it.slot == slot and it.direction == "Southbound"
-  ) else panic("uncounted")
-  if set_aside_for is some(reason) {
-    organizer.send(Server.set_aside.restore_count(id, Seen.of(DoubtfulCount { reading, reason })))
-  } else {
-    organizer.send(Server.set_aside.add_count(id, Seen.of(reading), "A typo"))
-  }
 }
 
 test "people have their own total and busiest hour, with its motor vehicles unless those have a hole"
@@ -503,35 +438,6 @@ test "the printout has the test and the people's figures, and explains them"
 }
 
 // ## Zooming
-
-const northbound_cars: [Int] = [10, 10, 20, 20, 30, 30, 10, 10, 5, 5, 5, 5]
-
-// Returns the organizer, Ann and a street with the hours 7 to 10, which was counted on one Monday.
-// Southbound, 5 cars passed in each slot until 9:00, and then 25.
-fn school_run() -> (TestClient, TestClient, Text) {
-  (olga, ann) = (signed_in("olga"), joined("ann"))
-  plan = StreetPlan { ..elm_plan(), hours: Hours { start: 7, end: 10 } }
-  elm = olga.send(Server.streets.add(plan))
-  for position, north in northbound_cars {
-    ann.send(Server.counts.add(elm, Sheet {
-      spell: Spell { date: february(1), slot: 28 + position },
-      first: cars(north),
-      second: cars(if position < 8 { 5 } else { 25 }),
-    }))
-  }
-
-  (olga, ann, elm)
-}
-
-fn count_people(counter: TestClient, street_id: Str, position: Int) {
-  crossed = [2, 2, 6, 6, 6, 6, 6, 2, 2, 8, 8, 2][position]
-  counter.send(Server.counts.add(street_id, Sheet {
-    spell: Spell { date: february(1), slot: 28 + position },
-    first: none,
-    second: none,
-    crossing: People { adults: crossed - 1, children: 1 },
-  }))
-}
 
 fn zoom(tab: BrowserTab, from: Str, to: Str) {
   tab.type("From", from)
@@ -772,8 +678,8 @@ test "on a phone, a zoom's bars fill the width, line up and are wide enough to t
 
 // Returns Ann, and a street with a crossing, on which only 5 to 6 PM has been counted.
 fn evening_rush(hours: Hours) -> (TestClient, Text) {
-  (olga, ann) = (signed_in("olga"), joined("ann"))
-  elm = olga.send(Server.streets.add(StreetPlan { ..elm_plan(), hours, crossing: Crossing {} }))
+  (_, elm) = with_street(StreetPlan { ..elm_plan(), hours, crossing: Crossing {} })
+  ann = joined("ann")
   for start in ["17:00", "17:15", "17:30", "17:45"] {
     ann.send(Server.counts.add(elm, Sheet {
       ..people_at(february(1), start, 3),
