@@ -5,13 +5,14 @@ import server/scenarios { TestClient, becomes_true, wait }
 import ../share/flow { in_tenths }
 import ../share/traffic { People, Tally }
 import ./account { joined }
-import ./counts { ListedCount, Sheet, table_rows }
+import ./counts { ListedCount, Sheet }
 import ./main { play }
 import ./people { invited }
 import ./scenes/fixtures {
   add_street, cars, correct_latest, february, flood, latest_count, oak_plan, over_limit, people_at,
   sheet_at, with_crossing, with_elm,
 }
+import ./scenes/tabs { table_rows }
 import ./typical_day
 
 test "a date's counts stay visible while it's set aside, and it can be brought back"

@@ -4,13 +4,14 @@ import server/scenarios { TestClient, wait }
 import ../share/slots { Hours, Spell, hour_label }
 import ../share/street_plan { Crossing }
 import ./account { joined }
-import ./counts { Sheet, table_rows }
+import ./counts { Sheet }
 import ./main { play }
 import ./scenes/fixtures {
   add_street, cars, count_people, counted_elm, crossed_elm, elm_plan, february, march,
   northbound_cars, oak_plan, people_at, school_run, set_crossing, set_test, sheet_at, spell_at,
   toggle_southbound, with_crossing, with_elm, with_street,
 }
+import ./scenes/tabs { table_rows }
 import ./set_aside
 import ./turns
 

@@ -42,6 +42,10 @@ pub fn elm_plan(until: Int = 9) -> StreetPlan {
   }
 }
 
+pub fn all_day_plan() -> StreetPlan {
+  StreetPlan { ..elm_plan(), hours: Hours { start: 0, end: 24 } }
+}
+
 pub fn oak_plan(until: Int = 9) -> StreetPlan {
   StreetPlan { ..elm_plan(until: until), name: "Oak Avenue" }
 }
