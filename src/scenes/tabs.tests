@@ -22,6 +22,27 @@ pub fn resumed_entry(tab: BrowserTab) -> List<Text> {
   ["Date", "Time", "Cars, Northbound"].map(label => tab.value(label))
 }
 
+// ## The typical day
+
+pub fn finding(tab: BrowserTab, name: Str, kind: Str) -> Text {
+  tab.texts(css("[aria-label='Findings: {name}'] .{kind} dd")).join(" | ")
+}
+
+pub fn style_of(tab: BrowserTab, selector: Str) -> Text {
+  tab.attribute(css(selector), "style") else ""
+}
+
+// Returns the verdict and then the listed hours, once the page has caught up.
+pub fn outcome_on(tab: BrowserTab) -> List<Text> {
+  wait(3s)
+  tab.texts(css(".outcome .alert")) + table_rows(tab)
+}
+
+pub fn zoom(tab: BrowserTab, from: Str, to: Str) {
+  tab.type("From", from)
+  tab.type("To", to)
+}
+
 // ## The tap counter
 
 // Opens a street's counter on a touch screen.
