@@ -1,6 +1,6 @@
 import test_tabs { open_tab }
 import server/scenarios { TestClient, anonymous, checkpoint }
-import ./account { mailed_code, signed_in }
+import ./account { join_by_form, mailed_code, signed_in }
 import ./main { play }
 import ./people
 import ./reset
@@ -43,6 +43,24 @@ test "an organizer invites someone, promotes them, demotes them and disables the
     tab.click("Change ann@example.com")
     tab.click("Disable")
     expect ann.send(Server.people.list()) fails e and e.kind is :signed_out
+  })
+}
+
+test "withdrawing an invitation ends its link, and frees its address" with scenarios, test_tabs {
+  set_time_limit(120s)
+  play(() => {
+    (olga, since) = (signed_in("olga"), checkpoint())
+    olga.send(Server.people.invite("Cy", "cy@example.com"))
+    (office, code) = (olga.open_tab("/people"), mailed_code("cy", since))
+    expect office.is_visible("Cy")
+    for button in ["Change cy@example.com", "Withdraw the invitation"] { office.click(button) }
+    expect not office.is_visible("Cy") and not office.is_visible("cy@example.com")
+    expect anonymous().send(Server.reset.set_password(code, "a-password")) fails e
+      and e.kind is :invalid
+
+    tab = open_tab("/", browser: "cy's")
+    join_by_form(tab, "cy")
+    expect tab.is_visible("Our streets") and signed_in("cy").send(Server.account.my_name()) == "cy"
   })
 }
 

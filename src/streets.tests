@@ -51,6 +51,20 @@ test "the organizer adds a street, changes its hours and removes it" with scenar
   })
 }
 
+test "a removed street's old addresses say so, and lead back to the streets"
+    with scenarios, test_tabs {
+  play(() => {
+    ((olga, elm), ann) = (with_elm(until: 8), joined("ann"))
+    olga.send(Server.streets.remove(Seen.of(olga.send(Server.streets.one(elm)))))
+    for screen in ["", "/counts", "/count", "/enter"] {
+      tab = ann.open_tab("/streets/{elm}{screen}")
+      expect tab.is_visible("There's no such street. It may have been removed.")
+      tab.click("Go to the streets")
+      expect tab.address() == "/" and tab.is_visible("Our streets")
+    }
+  })
+}
+
 test "only an organizer can add, change or remove a street" with scenarios, test_tabs {
   play(() => {
     ((_, id), ann) = (with_elm(), joined("ann"))

@@ -1,5 +1,5 @@
 import calls { Seen }
-import test_tabs { css }
+import test_tabs { css, in_row }
 import server/scenarios { anonymous, checkpoint, wait }
 import server/two_worlds
 import ./account { joined, mailed_code }
@@ -8,7 +8,8 @@ import ./main { play }
 import ./people { invited }
 import ./reset
 import ./scenes/fixtures {
-  add_street, cars, march, oak_plan, send_made_up_reading, sheet_at, spell_at, with_elm,
+  add_street, all_day_plan, cars, march, oak_plan, send_made_up_reading, sheet_at, spell_at,
+  with_elm, with_street,
 }
 import ./set_aside
 import ./streets
@@ -94,6 +95,28 @@ test "a neighbor takes a turn at a hole, and others are steered to the next one"
     ann.click("Drop Wed, Mar 3, 7:00–7:15 AM")
     wait(3s)
     expect bo.texts(css(".need strong")).first() == "7:00–7:15 AM"
+  })
+}
+
+test "a shared turn says how many are coming, and only today's leads to the counter"
+    with scenarios, test_tabs {
+  set_time_limit(120s)
+  play(() => {
+    ((olga, elm), ann) = (with_street(all_day_plan()), joined("ann"))
+    for volunteer in [ann, joined("bo")] {
+      volunteer.send(Server.turns.sign_up(elm, spell_at(march(2), "08:00")))
+    }
+
+    expect olga.open_tab("/streets/{elm}/slots/32").is_visible("Tue, Mar 2 2 coming")
+    tab = ann.open_tab("/streets/{elm}/slots/32")
+    expect tab.is_visible("Tue, Mar 2 You and 1 more")
+    tab.click("Your turns")
+    expect tab.count(css(".turn")) == 1 and not tab.is_visible("Open the counter")
+
+    ann.send(Server.turns.sign_up(elm, spell_at(march(1), "23:45")))
+    wait(3s)
+    tab.click(in_row("Mon, Mar 1, 11:45 PM–12:00 AM", "Open the counter"))
+    expect tab.address() == "/streets/{elm}/count" and tab.is_visible("Count both directions")
   })
 }
 

@@ -7,8 +7,8 @@ import ../account { joined }
 import ../counts { Sheet }
 import ../main { play }
 import ./fixtures {
-  add_street, cars, counted_elm, elm_plan, february, oak_plan, people_at, with_crossing,
-  with_street,
+  add_street, cars, counted_elm, elm_plan, february, oak_plan, people_at, sheet_at, with_crossing,
+  with_elm, with_street,
 }
 import ./tabs { finding, style_of, zoom }
 
@@ -29,6 +29,21 @@ test "the chart draws each bar to scale, and a hole where there's no count"
 
     expect tab.count(css(".hole")) == 1
     expect tab.count(css(".second [aria-label='Southbound, 8:15–8:30 AM: not counted'] .hole")) == 1
+  })
+}
+
+test "both sides' gridlines are at round numbers that the tallest bar fits under"
+    with scenarios, test_tabs {
+  set_time_limit(120s)
+  play(() => {
+    (passed, half, full) =
+      each((0, 5, 10), (100, 50, 100), (101, 60, 120), (400, 200, 400), (401, 250, 500))
+    ((_, elm), ann) = (with_elm(until: 8), joined("ann"))
+    ann.send(Server.counts.add(elm, sheet_at(february(1), "07:00", cars(passed))))
+    tab = ann.open_tab("/streets/{elm}")
+    for side in ["first", "second"] {
+      expect tab.texts(css(".{side} .gridline")) == ["{half}", "{full}"]
+    }
   })
 }
 

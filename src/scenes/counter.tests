@@ -1,11 +1,12 @@
 // Counting at the curb with the tap counter, from getting ready to saving.
 import test_tabs { BrowserTab, css }
-import server/scenarios { TestClient, wait }
+import server/scenarios { TestClient, becomes_true, wait }
 import ../../share/slots { Spell }
 import ../../share/traffic { Reading }
-import ../account { joined }
+import ../account { joined, sign_in_by_form }
 import ../counts
 import ../main { play }
+import ../people { id_of }
 import ../typical_day
 import ./fixtures {
   add_street, at_the_limit, cars, lake_plan, latest_count, march, over_limit, saved_counts,
@@ -46,6 +47,30 @@ test "taps last through a reload and a lost signal, and are saved for the slot t
     ]
     tab.click("Count now")
     expect tab.is_visible("Count both directions")
+  })
+}
+
+test "the taps and the timer last through a session that ends, and a sign-in"
+    with scenarios, test_tabs {
+  set_time_limit(120s)
+  play(() => {
+    ((olga, elm), ann) = (with_elm(until: 8), joined("ann"))
+    tab = ann.open_tab("/streets/{elm}/count")
+    tab.click("Count both directions")
+    for _ in 0..3 { tab.click("Cars, Northbound") }
+    for is_disabled in [true, false] {
+      olga.send(Server.people.set_disabled(id_of(olga, "ann"), is_disabled))
+    }
+
+    expect becomes_true(30s, () => tab.is_visible("Your session has ended."))
+    sign_in_by_form(tab, "ann", "a-password")
+    expect tab.has_text(css("h1"), "left") and tab.is_enabled("Cars, Northbound")
+    expect tab.texts(css(".key strong")) == ["3", "0", "0", "0", "0", "0"]
+
+    wait_out_the_count(tab)
+    tab.click("Save count")
+    expect olga.send(Server.counts.on_street(elm)).map(it => (it.direction, it.reading.tally))
+      == [("Northbound", cars(3)), ("Southbound", cars(0))]
   })
 }
 

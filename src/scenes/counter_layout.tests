@@ -130,6 +130,24 @@ test "no message covers a key, after a save or without a signal" with scenarios,
   })
 }
 
+test "the thanks for a count are low in the window, and move over the top bar for the next"
+    with scenarios, test_tabs {
+  set_time_limit(120s)
+  play(() => {
+    (_, elm) = with_elm(until: 8)
+    tab = on_phone(joined("ann"), elm, 375, 553)
+    tab.click("Count both directions")
+    wait_out_the_count(tab)
+    tab.click("Save count")
+    thanks = css(".toast", showing: "Your count is saved. Thank you!")
+    expect tab.address() == "/streets/{elm}" and tab.bounding_box(thanks).y > 553.0 / 2.0
+
+    tab.click("Count now")
+    expect tab.is_visible("Count both directions")
+    expect tab.bounding_box(thanks).overlaps(tab.bounding_box(css(".shell > header")))
+  })
+}
+
 test "on a street with no crossing, all of each key can be tapped on a small phone"
     with scenarios, test_tabs {
   set_time_limit(120s)

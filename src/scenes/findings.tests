@@ -24,6 +24,26 @@ test "each direction has its own busiest hour, which never spans a hole" with sc
   })
 }
 
+test "a busiest hour says how often a vehicle comes, if it has from 30 to 1,800"
+    with scenarios, test_tabs {
+  set_time_limit(120s)
+  play(() => {
+    (passed, words) = each(
+      (29, "29 vehicles"),
+      (30, "30 vehicles, about one every 120 seconds"),
+      (1_800, "1,800 vehicles, about one every 2 seconds"),
+      (1_801, "1,801 vehicles"),
+    )
+    ((_, elm), ann) = (with_elm(until: 8), joined("ann"))
+    ann.send(Server.counts.add(elm, sheet_at(february(1), "07:00", cars(passed))))
+    for start in ["07:15", "07:30", "07:45"] {
+      ann.send(Server.counts.add(elm, sheet_at(february(1), start, cars(0))))
+    }
+
+    expect finding(ann.open_tab("/streets/{elm}"), "Northbound", "peak") == "7:00–8:00 AM | {words}"
+  })
+}
+
 test "a total appears when the last hole is filled, and goes when that date is set aside"
     with scenarios, test_tabs {
   play(() => {

@@ -6,8 +6,11 @@ import ../../share/traffic { People }
 import ../account { joined }
 import ../counts { Sheet }
 import ../main { play }
+import ../set_aside
 import ../turns
-import ./fixtures { cars, counted_elm, february, march, sheet_at, spell_at, with_crossing }
+import ./fixtures {
+  cars, counted_elm, february, march, sheet_at, spell_at, with_crossing, with_elm,
+}
 
 test "holes are asked for first, and then the slots with the fewest dates"
     with scenarios, test_tabs {
@@ -29,6 +32,37 @@ test "holes are asked for first, and then the slots with the fewest dates"
       "7:15–7:30 AM Only 1 date: Northbound",
       "8:00–8:15 AM Only 2 dates: both directions",
     ]
+  })
+}
+
+test "everyone is thanked once each slot has three dates, until one of those is set aside"
+    with scenarios, test_tabs {
+  set_time_limit(120s)
+  play(() => {
+    ((olga, elm), ann) = (with_elm(until: 8), joined("ann"))
+    for day in 1..=3 {
+      for start in ["07:00", "07:15", "07:30", "07:45"] {
+        ann.send(Server.counts.add(elm, sheet_at(february(day), start, cars(5), cars(5))))
+      }
+    }
+
+    (tab, thanks) =
+      (ann.open_tab("/streets/{elm}"), "Every slot has enough dates. Thank you, everyone!")
+    expect tab.is_visible(thanks) and tab.count(css(".need")) == 0
+
+    olga.send(Server.set_aside.add_date(february(2), "Parade"))
+    wait(3s)
+    expect not tab.is_visible(thanks)
+    expect tab.texts(css(".need strong"))
+      == ["7:00–7:15 AM", "7:15–7:30 AM", "7:30–7:45 AM", "7:45–8:00 AM"]
+    expect tab.texts(css(".need small")) == List<Text>.filled(4, "Only 2 dates: both directions")
+
+    for (slot, has_earlier, has_later) in [(28, false, true), (29, true, true), (31, true, false)] {
+      tab.click(css(".need[href='/streets/{elm}/slots/{slot}']"))
+      expect tab.is_visible("Earlier slot") == has_earlier
+        and tab.is_visible("Later slot") == has_later
+      tab.back()
+    }
   })
 }
 
