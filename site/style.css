@@ -63,6 +63,25 @@ main { overflow-wrap: break-word }
 .inline-form > div { flex: 1 1 12rem }
 .inline-form > button { align-self: end }
 
+/* A screen with the class `fills-window` gets just the room between the page's bars, so nothing
+   scrolls. The tap counter's eight keys need a window of 30rem, which is the smallest upright phone's
+   480 pixels. In a lower one the page does scroll, or they'd run into Undo. */
+body:has(.fills-window) { padding-bottom: 0 }
+.shell:has(.fills-window) { display: flex; flex-direction: column; height: 100dvh; min-height: 30rem }
+main:has(.fills-window) { flex: 1; width: 100%; min-height: 0; padding: 0.25rem 0.5rem }
+
+/* A phone on its side has room for the timer beside the keys, so 19rem is enough. That's a little
+   under the smallest phone's 320 pixels. */
+@media (orientation: landscape) and (max-height: 30rem) {
+  .shell:has(.fills-window) { min-height: 19rem }
+}
+
+/* While a screen has the class `messages-on-top`, toasts and notices go over the top bar, which is
+   3.25rem high, and leave the foot of the window clear. These rules don't begin with `body:has`,
+   which would have Chromium restyle much of the page at most changes. */
+.current-screen:has(.messages-on-top) ~ * .toasts { --toasts-inset: 0 0.5rem auto auto }
+.current-screen:has(.messages-on-top) ~ #notices { inset: 0 0.5rem auto; max-height: 3.25rem; overflow-y: auto; font-size: 0.8rem; line-height: 1.2 }
+
 .sign-in { width: 100%; max-width: 24rem; margin-inline: auto }
 .signed-out { visibility: hidden }
 .sign-in-again { width: 26rem; border: 0; background: none; box-shadow: none }

@@ -2,8 +2,6 @@
 .card > button { width: 100%; min-height: 3rem }
 
 /* The timer, the keys and Undo take just the room between the page's bars, so nothing scrolls. */
-:global(.shell):has(.counter) { display: flex; flex-direction: column; height: 100dvh; min-height: 30rem }
-:global(main):has(.counter) { flex: 1; width: 100%; min-height: 0; padding: 0.25rem 0.5rem }
 .counter { display: flex; flex-direction: column; gap: 0.4rem; height: 100%; max-height: 46rem }
 
 /* Taps go on landing after the time has run out, so no control may come to where a key was. The
@@ -15,13 +13,7 @@
 .heading :global(.form-error) { grid-column: 1 / -1 }
 .heading :is(.muted, .alert, :global(.form-error), :global(.field-error)) { margin: 0; font-size: 0.8rem; line-height: 1.2 }
 
-/* A message would cover keys at the foot of the window, so it goes over the top bar. */
-:global(body):has(.counter) { padding-bottom: 0 }
-:global(.at-curb ~ * .toasts) { --toasts-inset: 0 0.5rem auto auto }
-:global(.at-curb ~ #notices) { inset: 0 0.5rem auto; max-height: 3.25rem; overflow-y: auto; font-size: 0.8rem; line-height: 1.2 }
-
 @media (orientation: landscape) and (max-height: 30rem) {
-  :global(.shell):has(.counter) { min-height: 19rem }
   .counter { display: grid; grid-template-columns: max(11.5rem, 30%) minmax(0, 1fr); grid-template-rows: minmax(0, 1fr) auto; max-width: none }
   .heading { align-content: start; margin: -3px; padding: 3px; overflow-y: auto }
   .row { flex-wrap: nowrap; gap: 0 }

@@ -59,8 +59,12 @@ view CurbScreen(id: Text) at "/streets/{id}/count" in Shell {
   }
 
   <title>"Counting on {@street.plan.name}"</title>
+
+  // The `tabindex` lets this take the focus when the button that had it goes, as one does whenever
+  // a count begins or ends. A screen reader would otherwise lose its place.
   <div
-    class="lone-form stack"
+    class="lone-form stack messages-on-top"
+    class.fills-window={@kept.value is not none}
     class.counter={@kept.value is not none}
     class.finished={@kept.value?.stage(@now) is some(:finished)}
     tabindex="-1"

@@ -1,4 +1,5 @@
-// What the screens share.
+// The frame that the screens share. A screen can ask it for more room, by the classes
+// `fills-window` and `messages-on-top` in style.css.
 import avatar { Avatar }
 import drafts
 import icons { Icon }
@@ -12,14 +13,11 @@ import ./sign_in { SignInAgain }
 
 // Goes around every screen.
 pub view Layout(children: view()) {
-  // The tap counter's style sheet moves the messages that are drawn beside its screen.
-  live is_at_curb = router.segments().get(2) == "count"
-
   <title>"One Day of Traffic"</title>
   if Server.session_ended { <SignInAgain/> }
 
   // An invisible screen keeps its typing and its scroll position.
-  <div class.signed-out={Server.session_ended} class.at-curb={@is_at_curb}>children()</div>
+  <div class="current-screen" class.signed-out={Server.session_ended}>children()</div>
   <drafts.UnsavedDrafts/>
   <dialog.ConfirmDialog/>
   <toasts.ToastList/>
