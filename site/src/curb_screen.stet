@@ -5,18 +5,19 @@ import storage
 import widgets/dialog
 import widgets/toasts
 import ../../share/slots { slot_label }
-import ../../share/standing { Scope }
 import ../../share/street_plan { StreetPlan }
-import ../../share/traffic { Direction, Note, road_directions, who_to_count }
+import ../../share/traffic { Note }
 import ../../share/zone_rules { ZoneRules }
 import ../../src/counts { Sheet }
 import ../../src/streets { Street }
 import ../../src/typical_day
 import ./clicker { Clicker, Tap, next_start }
+import ./getting_ready { GettingReady }
 import ./keyboard { Keyboard }
 import ./layout { Shell }
 import ./screen_lock
-import ./tap_pad { Countdown, TapPad, key_commands }
+import ./street_time { day_label }
+import ./tap_pad { TapPad, key_commands }
 
 view CurbScreen(id: Text) at "/streets/{id}/count" in Shell {
   live street = await Server.streets.one(id)
@@ -60,6 +61,7 @@ view CurbScreen(id: Text) at "/streets/{id}/count" in Shell {
 
   <title>"Counting on {@street.plan.name}"</title>
 
+  // A message at the foot of the window would cover keys, or the buttons that start a count.
   // The `tabindex` lets this take the focus when the button that had it goes, as one does whenever
   // a count begins or ends. A screen reader would otherwise lose its place.
   <div
@@ -71,7 +73,7 @@ view CurbScreen(id: Text) at "/streets/{id}/count" in Shell {
   >
     if @kept.value is some(current) {
       <Keyboard commands={key_commands(current.directions)} on.tap={add(value)}/>
-      <div class="heading">
+      <div class="timer-room">
         <Countdown plan={@street.plan} clocks={@clocks} current={current} now={@now}/>
         if current.stage(@now) is :finished {
           <SaveForm
@@ -87,6 +89,7 @@ view CurbScreen(id: Text) at "/streets/{id}/count" in Shell {
         }
       </div>
       <TapPad
+        class="keys"
         plan={@street.plan}
         current={current}
         stage={current.stage(@now)}
@@ -116,60 +119,24 @@ view CurbScreen(id: Text) at "/streets/{id}/count" in Shell {
   </div>
 }
 
-view GettingReady(
-  plan: StreetPlan,
-  clocks: ZoneRules,
-  scope: Scope,
-  now: Moment,
-  on.start: List<Direction>,
-) {
-  live spell = clocks.spell_at(next_start(now))
-  live standing = scope.standing(@spell, is_set_aside: false)
-  var also_crossing = false
-  live with_crossing = @also_crossing and plan.crossing is not none
+view Countdown(plan: StreetPlan, clocks: ZoneRules, current: Clicker, now: Moment) {
+  live spell = clocks.spell_at(current.starts_at)
 
-  fn start(road: List<Direction>) {
-    on.start(if @with_crossing { road + [Direction.crossing] } else { road })
-  }
-
-  <div class="card stack">
-    <hgroup>
-      <h1>"Count {slot_label(@spell.slot)}"</h1>
-      <p>"{plan.name}. {plan.spot}"</p>
-    </hgroup>
-    if @standing is not :used {
-      <p class="alert warning">
-        "{@standing.label}: this count will be listed, but won't go into the typical day."
-      </p>
-    }
-    <p>
-      "Stand well back from the road, and tap once for everything that passes. Count buses as trucks, and vans and motorcycles as cars."
-    </p>
-    if plan.crossing is not none {
-      <div class="direction-fields">
-        <label>
-          <input type="checkbox" checked={edit @also_crossing}/>"Watch the crossing too"
-        </label>
-        <small class="muted">{who_to_count}</small>
-      </div>
-    }
-    <button class="primary" on.click={start(road_directions)}>
-      if @with_crossing {
-        "Count both directions and the crossing"
-      } else {
-        "Count both directions"
+  <hgroup class="countdown">
+    <h1>
+      match current.stage(now) {
+        :waiting => "Starts in {minutes_and_seconds(current.starts_at - now)}"
+        :counting => "{minutes_and_seconds(current.ends_at() - now)} left"
+        :finished => "Time's up"
       }
-    </button>
-    for direction in road_directions {
-      name = plan.direction_name(direction)
-      <button on.click={start([direction])}>
-        if @with_crossing { "Count {name} and the crossing" } else { "Count only {name}" }
-      </button>
-    }
-    if plan.crossing is not none {
-      <button on.click={on.start([:crossing])}>"Count only the crossing"</button>
-    }
-  </div>
+    </h1>
+    <p>{plan.name}<br/>"{day_label(@spell.date)}, {slot_label(@spell.slot)}"</p>
+  </hgroup>
+}
+
+fn minutes_and_seconds(left: Duration) -> Text {
+  seconds = left.ms().ceil_div(1_000)
+  "{seconds / 60}:{(seconds % 60).zero_pad(2)}"
 }
 
 view SaveForm(

@@ -1,12 +1,12 @@
-.countdown { grid-template-columns: minmax(0, 1fr); gap: 0; justify-items: center; text-align: center }
-.countdown h1 { font-size: 1.6rem; font-variant-numeric: tabular-nums }
-.countdown p, h2 { max-width: 100%; font-size: 0.85rem; line-height: 1.25; overflow: hidden; text-overflow: ellipsis; white-space: nowrap }
-
-/* The keys share whatever room the screen has left, however wide their numbers get. */
-.pad { --least: 2.5rem; display: grid; flex: 1; min-height: 0; grid-auto-flow: column; grid-auto-columns: minmax(0, 1fr); grid-template-rows: max-content minmax(var(--least), 1.5fr) repeat(2, minmax(var(--least), 1fr)); gap: 0.35rem }
+/* The keys share whatever room the pad is given, however wide their numbers get. None is lower
+   than --least, which is the 40 pixels that a thumb needs. */
+.pad { --least: 2.5rem; display: grid; grid-auto-flow: column; grid-auto-columns: minmax(0, 1fr); grid-template-rows: max-content minmax(var(--least), 1.5fr) repeat(2, minmax(var(--least), 1fr)); gap: 0.35rem }
 .pad-column { display: grid; grid-row: span 4; grid-template: subgrid / minmax(0, 1fr) }
-h2 { margin: 0; text-align: center }
-:global(.finished) .pad { --least: 1.9rem; overflow-y: auto }
+h2 { max-width: 100%; margin: 0; font-size: 0.85rem; line-height: 1.25; overflow: hidden; text-align: center; text-overflow: ellipsis; white-space: nowrap }
+
+/* Once the time is up the keys only show their numbers, so they can shrink, and then scroll, to make
+   room for the words above them. */
+.pad.finished { --least: 1.9rem; overflow-y: auto }
 
 /* Quick taps, or two thumbs at once, mustn't zoom the page or select its text. */
 .key {
@@ -35,13 +35,9 @@ h2 { margin: 0; text-align: center }
 .adult { --color: var(--adults) }
 .child { --color: var(--children) }
 
-/* The timer makes room for the form that saves the count. */
-:global(.finished) .countdown { display: flex; flex-flow: row wrap; gap: 0 0.75rem; justify-content: center; align-items: center }
-:global(.finished) .countdown h1 { font-size: 1.25rem; line-height: 1.2 }
-:global(.finished) .countdown p { flex: 1 1 11rem; max-width: max-content; font-size: 0.8rem; line-height: 1.2 }
-
-/* An upright phone has the crossing's keys in a row of their own, under the vehicles'. */
-@media (orientation: portrait), (min-height: 30.01rem) {
+/* Anything but a phone on its side has the crossing's keys in a row of their own, under the
+   vehicles'. curb_screen.css says why that's told by 30rem. */
+@media not all and (orientation: landscape) and (max-height: 30rem) {
   .pad:has(.crossing):has(.first, .second) { grid-template-rows: max-content minmax(var(--least), 1.2fr) repeat(2, minmax(var(--least), 1fr)) max-content minmax(var(--least), 1.2fr) }
   .pad:has(.first):has(.second) .crossing { grid-column: 1 / span 2 }
   .pad-column + .crossing { grid-area: 5 / 1 / span 2; grid-template-columns: 1fr 1fr; column-gap: 0.35rem }
@@ -51,12 +47,14 @@ h2 { margin: 0; text-align: center }
 /* In a column of its own, the crossing has two keys where a direction has three. */
 .crossing:only-child { grid-template-rows: auto 1fr 1fr; row-gap: 0.35rem }
 
+/* A phone on its side has the crossing beside the directions. */
 @media (orientation: landscape) and (max-height: 30rem) {
   .crossing { grid-template-rows: auto 1fr 1fr; row-gap: 0.35rem }
-  .pad { grid-area: 1 / 2 / span 2; grid-template-rows: auto repeat(3, minmax(0, 1fr)); margin-bottom: 0.5rem }
+  .pad { grid-template-rows: auto repeat(3, minmax(0, 1fr)) }
 }
 
-/* A narrow key needs room for four digits. */
+/* A key is narrow on the smallest phones, and on any that's on its side, but needs room for four
+   digits. */
 @media (max-width: 23rem), (max-height: 30rem) {
   .key { column-gap: 0.35rem }
   .key > span { gap: 0.25rem; font-size: 0.85rem }
