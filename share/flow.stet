@@ -4,24 +4,24 @@ import ./traffic { Kind, People, Tally }
 // Averages are kept in parts of a vehicle or a person, and are only rounded to be shown. Every
 // number up to 16 divides this one, so one date's average is usually exact. An average of those may
 // be rounded down.
-pub const parts_per_vehicle = 720_720
+pub const parts_per_whole = 720_720
 
 // A direction's flow has no people and the crossing's has no vehicles, as composite.stet proves.
 pub data Flow { cars: Size, trucks: Size, bicycles: Size, adults: Size = 0, children: Size = 0 }
 
 pub fn Flow.new(tally: Tally?, people: People? = none) -> Flow {
-  claim result.cars == (tally?.cars else 0) * parts_per_vehicle
-    and result.trucks == (tally?.trucks else 0) * parts_per_vehicle
-    and result.bicycles == (tally?.bicycles else 0) * parts_per_vehicle
-    and result.adults == (people?.adults else 0) * parts_per_vehicle
-    and result.children == (people?.children else 0) * parts_per_vehicle
+  claim result.cars == (tally?.cars else 0) * parts_per_whole
+    and result.trucks == (tally?.trucks else 0) * parts_per_whole
+    and result.bicycles == (tally?.bicycles else 0) * parts_per_whole
+    and result.adults == (people?.adults else 0) * parts_per_whole
+    and result.children == (people?.children else 0) * parts_per_whole
 
   Flow {
-    cars: (tally?.cars else 0) * parts_per_vehicle,
-    trucks: (tally?.trucks else 0) * parts_per_vehicle,
-    bicycles: (tally?.bicycles else 0) * parts_per_vehicle,
-    adults: (people?.adults else 0) * parts_per_vehicle,
-    children: (people?.children else 0) * parts_per_vehicle,
+    cars: (tally?.cars else 0) * parts_per_whole,
+    trucks: (tally?.trucks else 0) * parts_per_whole,
+    bicycles: (tally?.bicycles else 0) * parts_per_whole,
+    adults: (people?.adults else 0) * parts_per_whole,
+    children: (people?.children else 0) * parts_per_whole,
   }
 }
 
@@ -111,15 +111,15 @@ pub proof fn mean_is_bounded(average: Flow, flows: [Flow], most: Flow) {
 }
 
 // Rounds to the nearest vehicle or person, with halves going up.
-pub fn whole(parts: Int) -> Int { (parts + parts_per_vehicle / 2) / parts_per_vehicle }
+pub fn whole(parts: Int) -> Int { (parts + parts_per_whole / 2) / parts_per_whole }
 
 // Writes a number to the nearest tenth, as in 12.5 or 12.
 pub fn in_tenths(parts: Int) -> Text {
   tenths = whole(parts * 10)
-  vehicles = (tenths / 10).with_commas()
-  if tenths % 10 == 0 { vehicles } else { "{vehicles}.{tenths % 10}" }
+  ones = (tenths / 10).with_commas()
+  if tenths % 10 == 0 { ones } else { "{ones}.{tenths % 10}" }
 }
 
-expect whole(parts_per_vehicle * 5 / 2) == 3 and whole(parts_per_vehicle * 7 / 3) == 2
-expect in_tenths(parts_per_vehicle * 38 / 3) == "12.7"
-expect in_tenths(parts_per_vehicle * 1_200 - 1) == "1,200"
+expect whole(parts_per_whole * 5 / 2) == 3 and whole(parts_per_whole * 7 / 3) == 2
+expect in_tenths(parts_per_whole * 38 / 3) == "12.7"
+expect in_tenths(parts_per_whole * 1_200 - 1) == "1,200"

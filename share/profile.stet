@@ -1,6 +1,6 @@
 // A day's traffic, slot by slot, and what can be said of it in spite of its holes.
 import ./averaging { SlotAverage }
-import ./flow { Flow, parts_per_vehicle, whole }
+import ./flow { Flow, parts_per_whole, whole }
 import ./slots { slots_per_hour }
 
 // `position` is where its first slot is in the profile.
@@ -69,7 +69,7 @@ pub spec fn shown_for_hour(slots: [SlotAverage?], start: Int, amount: fn(Flow) -
   (some(a), some(b), some(c), some(d)) =
     (slots[start], slots[start + 1], slots[start + 2], slots[start + 3]) else return none
   parts = amount(a.flow) + amount(b.flow) + amount(c.flow) + amount(d.flow)
-  (2 * parts + parts_per_vehicle) / (2 * parts_per_vehicle)
+  (2 * parts + parts_per_whole) / (2 * parts_per_whole)
 }
 
 // `both` has the slots of both directions together, so a hole in either gives none.

@@ -1,8 +1,8 @@
-import ./flow { Flow, parts_per_vehicle }
+import ./flow { Flow, parts_per_whole }
 
 // The days here have halves of people and of cars, so that hours often have to be rounded.
 fn slot_with(half_adults: Int = 0, half_children: Int = 0, half_cars: Int = 0) -> SlotAverage {
-  half = parts_per_vehicle / 2
+  half = parts_per_whole / 2
   flow = Flow {
     cars: half_cars * half,
     trucks: 0,

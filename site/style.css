@@ -55,8 +55,10 @@ main { overflow-wrap: break-word }
 .lone-form { width: 100%; max-width: 40rem; margin-inline: auto }
 .field-pair { display: grid; grid-template-columns: repeat(2, minmax(0, 1fr)); gap: 0.75rem }
 .field-triple { display: grid; grid-template-columns: repeat(3, minmax(0, 1fr)); gap: 0.75rem }
-.direction-fields { display: grid; gap: 0.75rem; padding: 0.9rem; border-radius: var(--radius); background: var(--muted) }
-.direction-fields > label { font-weight: 600 }
+
+/* A checkbox, with the fields or words that go with it. */
+.option-box { display: grid; gap: 0.75rem; padding: 0.9rem; border-radius: var(--radius); background: var(--muted) }
+.option-box > label { font-weight: 600 }
 
 /* A few fields and their button, on one line where there's room. */
 .inline-form { display: flex; flex-flow: row wrap; gap: 0.75rem; align-items: end; max-width: none }

@@ -1,5 +1,5 @@
 // Compares the typical day with a slow, plain version that works in floating point.
-import ../share/flow { parts_per_vehicle }
+import ../share/flow { parts_per_whole }
 import ../share/slots { Spell }
 import ../share/street_plan { Crossing }
 import ../share/traffic { People, Tally }
@@ -86,7 +86,7 @@ fn plain_busiest_start(slots: [PlainSlot?]) -> Int? {
 fn agrees(flow: Flow?, expected: Mix?) -> Bool {
   (some(known), some(mix)) = (flow, expected) else return flow is none and expected is none
   for kind, parts in [known.cars, known.trucks, known.bicycles, known.adults, known.children] {
-    if (F64(parts) / F64(parts_per_vehicle) - mix[kind]).abs() >= tolerance { return false }
+    if (F64(parts) / F64(parts_per_whole) - mix[kind]).abs() >= tolerance { return false }
   }
 
   true
@@ -97,8 +97,7 @@ fn expect_profile(profile: Profile, expected: [PlainSlot?]) {
   for position, slot in profile.slots {
     expect agrees(slot?.flow, expected[position]?.mix) and slot?.dates == expected[position]?.dates
     if slot is some(average) and expected[position] is some(plain) {
-      expect (F64(average.flow.parts()) / F64(parts_per_vehicle) - plain.mix.sum()).abs()
-        < tolerance
+      expect (F64(average.flow.parts()) / F64(parts_per_whole) - plain.mix.sum()).abs() < tolerance
     }
   }
 

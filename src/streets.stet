@@ -6,14 +6,17 @@ import server/backend { Staff, Tx }
 import ../share/street_plan { StreetPlan }
 import ../share/zone_rules { ZoneRules }
 import ./access
-import ./state { State }
+import ./state { State, Street }
 import ./street_clock
 
-pub data Street { key id: Text, plan: StreetPlan }
+// A street as the page gets it, with its id.
+pub data ListedStreet { key id: Text, plan: StreetPlan }
 
-export query list(db: State) -> List<Street> { access.street_ids(db).map(id => one(db, id)) }
+export query list(db: State) -> List<ListedStreet> { access.street_ids(db).map(id => one(db, id)) }
 
-export query one(db: State, id: Text) -> Street { Street { id, plan: access.street(db, id) } }
+export query one(db: State, id: Text) -> ListedStreet {
+  ListedStreet { id, plan: access.street(db, id) }
+}
 
 export query clocks(db: State, id: Text) -> ZoneRules {
   street_clock.rules_of(access.street(db, id).zone)
@@ -24,7 +27,7 @@ export query time_zones(_: Staff) -> List<Text> { tzdata.names() }
 export mutation add(_: Staff, edit db: State, edit tx: Tx, plan: StreetPlan) -> Text {
   id = tx.new_id()
   check_plan(db, id, plan)
-  db.streets.insert(id, state.Street { plan })
+  db.streets.insert(id, Street { plan })
   id
 }
 
@@ -47,11 +50,11 @@ export mutation change(_: Staff, edit db: State, id: Text, edited: Edit<StreetPl
     )
   }
 
-  db.streets.put(id, state.Street { plan })
+  db.streets.put(id, Street { plan })
   plan
 }
 
-export mutation remove(_: Staff, edit db: State, seen: Seen<Street>) {
+export mutation remove(_: Staff, edit db: State, seen: Seen<ListedStreet>) {
   id = seen.value.id
   seen.check_unchanged(one(db, id))
   if access.has_counts(db, id) {

@@ -11,7 +11,7 @@ import ./access
 import ./account
 import ./composite { TypicalDay, is_typical_day, ordinary_sightings, sightings }
 import ./state { Count, State }
-import ./streets { Street }
+import ./streets { ListedStreet }
 
 // Whether the store has a count of this slot from an ordinary weekday.
 spec fn is_counted(db: State, street_id: Str, direction: Direction, slot: Int) -> Bool {
@@ -59,7 +59,7 @@ export query of_street(db: State, id: Text) -> TypicalDay {
 export query scope(db: State, id: Text) -> Scope { access.scope(db, id) }
 
 // `crossing` is none unless the street counts people crossing.
-pub data Overview { street: Street, both_ways: Profile, crossing: Profile? }
+pub data Overview { street: ListedStreet, both_ways: Profile, crossing: Profile? }
 
 export query overviews(db: State) -> List<Overview> {
   // Every street is there, with the figures that its own screen has.

@@ -4,9 +4,9 @@ import editing { Draft }
 import widgets/dialog { Dialog }
 import ../../share/slots { slot_label }
 import ../../src/counts { ListedCount }
-import ./entry_screen { PassedField, PeopleFields }
+import ./entry_screen { WholeNumberField, PeopleFields }
 import ./layout { Field }
-import ./street_time { day_label }
+import ./date_labels { day_label }
 import ../../src/set_aside
 
 pub fn describe(count: ListedCount) -> Text {
@@ -30,9 +30,9 @@ pub view CorrectCount(count: ListedCount, on.close) {
         <PeopleFields people={edit @draft.people}/>
       } else {
         <div class="field-triple">
-          <PassedField label="Cars" value={edit @draft.tally.cars}/>
-          <PassedField label="Trucks" value={edit @draft.tally.trucks}/>
-          <PassedField label="Bicycles" value={edit @draft.tally.bicycles}/>
+          <WholeNumberField label="Cars" value={edit @draft.tally.cars}/>
+          <WholeNumberField label="Trucks" value={edit @draft.tally.trucks}/>
+          <WholeNumberField label="Bicycles" value={edit @draft.tally.bicycles}/>
         </div>
       }
       <Field label="Note" value={edit @draft.note}/>

@@ -13,7 +13,7 @@ import ../../src/streets
 import ./count_dialogs { CorrectCount, SetCountAside, describe }
 import ./spreadsheet
 import ./street_layout { StreetLayout }
-import ./street_time { date_label }
+import ./date_labels { date_label }
 
 view CountsScreen(id: Text) at "/streets/{id}/counts" in StreetLayout {
   live listed = await Server.counts.on_street(id)

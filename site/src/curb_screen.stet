@@ -9,14 +9,14 @@ import ../../share/street_plan { StreetPlan }
 import ../../share/traffic { Note }
 import ../../share/zone_rules { ZoneRules }
 import ../../src/counts { Sheet }
-import ../../src/streets { Street }
+import ../../src/streets { ListedStreet }
 import ../../src/typical_day
 import ./clicker { Clicker, Tap, next_start }
 import ./getting_ready { GettingReady }
 import ./keyboard { Keyboard }
 import ./layout { Shell }
 import ./screen_lock
-import ./street_time { day_label }
+import ./date_labels { day_label }
 import ./tap_pad { TapPad, key_commands }
 
 view CurbScreen(id: Text) at "/streets/{id}/count" in Shell {
@@ -140,7 +140,7 @@ fn minutes_and_seconds(left: Duration) -> Text {
 }
 
 view SaveForm(
-  street: Street,
+  street: ListedStreet,
   clocks: ZoneRules,
   finished: Clicker,
   on.note: Text,

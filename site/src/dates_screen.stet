@@ -3,7 +3,7 @@ import calls
 import ../../src/account
 import ../../src/set_aside { ListedDate }
 import ./layout { Field, Shell }
-import ./street_time { date_label }
+import ./date_labels { date_label }
 
 view DatesScreen() at "/dates" in Shell {
   live dates = await Server.set_aside.dates()

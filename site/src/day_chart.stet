@@ -1,13 +1,13 @@
 // The typical day, drawn as a road with one direction's traffic on each side, and its people below.
 import ../../share/averaging { SlotAverage }
-import ../../share/flow { in_tenths, parts_per_vehicle }
+import ../../share/flow { in_tenths, parts_per_whole }
 import ../../share/profile { Profile }
 import ../../share/slots { Hours, hour_label, slot_label, slots_per_hour }
 import ../../share/traffic { Direction }
 import ../../src/composite { TypicalDay }
-import ../../src/streets { Street }
+import ../../src/streets { ListedStreet }
 
-pub view DayChart(street: Street, day: TypicalDay) {
+pub view DayChart(street: ListedStreet, day: TypicalDay) {
   // Both sides have the same scale, so that they can be compared.
   live scale = scale_for(day.first.slots + day.second.slots)
 
@@ -40,14 +40,14 @@ pub view DayChart(street: Street, day: TypicalDay) {
 
 // Returns a round number that no bar is taller than.
 fn scale_for(slots: [SlotAverage?]) -> Int {
-  tallest = (slots.map(slot => slot?.flow.parts() else 0).max() else 0).ceil_div(parts_per_vehicle)
+  tallest = (slots.map(slot => slot?.flow.parts() else 0).max() else 0).ceil_div(parts_per_whole)
   step = if tallest <= 100 { 10 } else if tallest <= 400 { 20 } else { 100 }
   max(tallest.ceil_div(step), 1) * step
 }
 
 pub fn percent(part: Int, whole: Int) -> F64 { (F64(part) * 10_000.0 / F64(whole)).round() / 100.0 }
 
-view Lane(street: Street, direction: Direction, profile: Profile, hours: Hours, scale: Int) {
+view Lane(street: ListedStreet, direction: Direction, profile: Profile, hours: Hours, scale: Int) {
   live name = street.plan.direction_name(direction)
 
   <div class="side {direction.name}" role="group" aria-label={@name}>
@@ -95,7 +95,7 @@ view Bar(direction: Direction, average: SlotAverage?, scale: Int) {
       for kind in direction.kinds() {
         <span
           class="{kind.name}"
-          style.height="{percent(known.flow.parts_of(kind), scale * parts_per_vehicle)}%"
+          style.height="{percent(known.flow.parts_of(kind), scale * parts_per_whole)}%"
         ></span>
       }
     </span>

@@ -11,7 +11,7 @@ import ./findings { CrossingFindings, Findings }
 import ./needs_list { NeedsList }
 import ./outcome_card { OutcomeCard }
 import ./street_layout { StreetLayout }
-import ./street_time { date_label }
+import ./date_labels { date_label }
 import ./zoom { hours_to_show, zoomed }
 import ./zoom_controls { ZoomControls }
 

@@ -84,20 +84,24 @@ view EnterCount(
 
 // Leaving a direction out isn't the same as seeing nothing pass, so it takes a checkbox.
 view DirectionFields(name: Str, edit tally: Draft<Tally?>) {
-  <div class="direction-fields">
+  <div class="option-box">
     <label><input type="checkbox" checked={edit @tally}/>"I counted {name}"</label>
     if @tally.is_on() {
       <div class="field-triple">
-        <PassedField label="Cars" aria-label="Cars, {name}" value={edit @tally.cars}/>
-        <PassedField label="Trucks" aria-label="Trucks, {name}" value={edit @tally.trucks}/>
-        <PassedField label="Bicycles" aria-label="Bicycles, {name}" value={edit @tally.bicycles}/>
+        <WholeNumberField label="Cars" aria-label="Cars, {name}" value={edit @tally.cars}/>
+        <WholeNumberField label="Trucks" aria-label="Trucks, {name}" value={edit @tally.trucks}/>
+        <WholeNumberField
+          label="Bicycles"
+          aria-label="Bicycles, {name}"
+          value={edit @tally.bicycles}
+        />
       </div>
     }
   </div>
 }
 
 view CrossingFields(edit people: Draft<People?>) {
-  <div class="direction-fields">
+  <div class="option-box">
     <label><input type="checkbox" checked={edit @people}/>"I counted people crossing"</label>
     if @people.is_on() {
       <PeopleFields people={edit @people}/>
@@ -108,11 +112,11 @@ view CrossingFields(edit people: Draft<People?>) {
 
 pub view PeopleFields(edit people: Draft<People?>) {
   <div class="field-pair">
-    <PassedField label="Adults" value={edit @people.adults}/>
-    <PassedField label="Children" value={edit @people.children}/>
+    <WholeNumberField label="Adults" value={edit @people.adults}/>
+    <WholeNumberField label="Children" value={edit @people.children}/>
   </div>
 }
 
-pub view PassedField(label: Str, ...input) {
+pub view WholeNumberField(label: Str, ...input) {
   <div><label>{label} <input inputmode="numeric" autocomplete="off" required .../></label></div>
 }

@@ -36,7 +36,7 @@ pub view GettingReady(
       "Stand well back from the road, and tap once for everything that passes. Count buses as trucks, and vans and motorcycles as cars."
     </p>
     if plan.crossing is not none {
-      <div class="direction-fields">
+      <div class="option-box">
         <label>
           <input type="checkbox" checked={edit @also_crossing}/>"Watch the crossing too"
         </label>

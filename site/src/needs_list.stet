@@ -3,12 +3,12 @@ import ../../share/needs { Coverage, enough_dates }
 import ../../share/slots { Spell, slot_label }
 import ../../share/street_plan { StreetPlan }
 import ../../src/composite { TypicalDay }
-import ../../src/streets { Street }
-import ./street_time { day_label }
+import ../../src/streets { ListedStreet }
+import ./date_labels { day_label }
 
 const shown_at_first = 8
 
-pub view NeedsList(street: Street, day: TypicalDay, coming: List<Spell>) {
+pub view NeedsList(street: ListedStreet, day: TypicalDay, coming: List<Spell>) {
   live coverage =
     needs.coverage(day.hours.first_slot(), day.first.slots, day.second.slots, day.crossing?.slots)
   live needed = needs.most_needed(@coverage, coming)
@@ -47,7 +47,7 @@ pub view NeedsList(street: Street, day: TypicalDay, coming: List<Spell>) {
   </section>
 }
 
-view NeedCard(street: Street, need: Coverage, next_turn: Spell?) {
+view NeedCard(street: ListedStreet, need: Coverage, next_turn: Spell?) {
   <a class="need" href="/streets/{street.id}/slots/{need.slot}">
     <i class="marker" class.hatched={need.fewest_dates() == 0}></i>
     <strong>{slot_label(need.slot)}</strong>

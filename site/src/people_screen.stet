@@ -28,7 +28,7 @@ view PeopleScreen() at "/people" in Shell {
     view cell(person, field) {
       match field {
         "email" => <span class="screen-only">{person.email}</span>
-        "role" => <Standing person={person}/>
+        "role" => <AccountBadges person={person}/>
         "actions" => if person.may_change {
           <PersonMenu person={person} on.review={@reviewing = person.id}/>
         }
@@ -42,7 +42,7 @@ view PeopleScreen() at "/people" in Shell {
   }
 }
 
-view Standing(person: Person) {
+view AccountBadges(person: Person) {
   <span class="row">
     <span class="badge" class.primary={person.role is :organizer}>{person.role.name}</span>
     if person.is_invited { <span class="badge">"invited"</span> }

@@ -7,7 +7,7 @@ import ../../src/streets
 import ../../src/turns
 import ../../src/typical_day { Working }
 import ./street_layout { StreetLayout }
-import ./street_time { date_label }
+import ./date_labels { date_label }
 import ./turn_views { TurnPicker }
 
 view SlotScreen(id: Text, slot: Slot) at "/streets/{id}/slots/{slot}" in StreetLayout {

@@ -9,8 +9,8 @@ import widgets/dialog
 import ../../share/slots { Hour, hour_label }
 import ../../share/street_plan { StreetPlan }
 import ../../share/towns_test { TownsTest }
-import ../../src/streets { Street }
-import ./entry_screen { PassedField }
+import ../../src/streets { ListedStreet }
+import ./entry_screen { WholeNumberField }
 import ./layout { Field, Shell }
 
 view NewStreet() at "/streets/new" in Shell {
@@ -71,7 +71,7 @@ view EditStreet(id: Text) at "/streets/{id}/edit" in Shell {
   </form>
 }
 
-view RemoveButton(street: Street) {
+view RemoveButton(street: ListedStreet) {
   live decision = calls.deciding_on(street)
 
   <button
@@ -108,7 +108,7 @@ view PlanFields(edit plan: Draft<StreetPlan>, zones: List<Text>) {
     <HourField label="Count until" hour={edit @plan.hours.end} earliest={1}/>
   </div>
   <ZoneField zone={edit @plan.zone} zones={zones}/>
-  <div class="direction-fields">
+  <div class="option-box">
     <label><input type="checkbox" checked={edit @plan.crossing}/>"Count people crossing"</label>
     if @plan.crossing.is_on() { <TestFields asked={edit @plan.crossing.towns_test}/> }
   </div>
@@ -121,9 +121,9 @@ view TestFields(edit asked: Draft<TownsTest?>) {
       "At least so many people and so many motor vehicles in the same hour, in so many separate hours."
     </small>
     <div class="field-triple">
-      <PassedField label="People crossing" value={edit @asked.people}/>
-      <PassedField label="Motor vehicles" value={edit @asked.motor_vehicles}/>
-      <PassedField label="Separate hours" value={edit @asked.hours}/>
+      <WholeNumberField label="People crossing" value={edit @asked.people}/>
+      <WholeNumberField label="Motor vehicles" value={edit @asked.motor_vehicles}/>
+      <WholeNumberField label="Separate hours" value={edit @asked.hours}/>
     </div>
   }
 }

@@ -3,7 +3,7 @@ import icons { Icon }
 import ../../share/slots { Slot, slot_label }
 import ../../src/turns { ListedTurn, Offer }
 import ./layout { Shell }
-import ./street_time { day_label }
+import ./date_labels { day_label }
 
 pub view TurnPicker(street_id: Text, slot: Slot, offers: List<Offer>) {
   <div class="card stack screen-only">

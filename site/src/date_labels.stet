@@ -1,4 +1,4 @@
-// How a street's dates are written.
+// How dates are written.
 import locale
 import time
 
