@@ -25,10 +25,12 @@ pub data StreetPlan {
   crossing: Crossing? = none,  // none while "Count people crossing" is off
 }
 
+pub const crossing_name = "People crossing"
+
 pub fn StreetPlan.direction_name(self, direction: Direction) -> Text {
   match direction {
     :first => @first_direction
     :second => @second_direction
-    :crossing => "People crossing"
+    :crossing => crossing_name
   }
 }

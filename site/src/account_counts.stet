@@ -3,7 +3,7 @@ import calls
 import widgets/dialog { Dialog }
 import ../../src/people { Person }
 import ../../src/set_aside { Batch }
-import ./layout { Field }
+import ./form_fields { Field }
 
 pub view AccountCountsDialog(person: Person, on.close) {
   live loaded = Server.set_aside.of_account(person.id)

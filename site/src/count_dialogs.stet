@@ -3,14 +3,14 @@ import calls
 import editing { Draft }
 import widgets/dialog { Dialog }
 import ../../share/slots { slot_label }
+import ../../share/street_plan { crossing_name }
 import ../../src/counts { ListedCount }
-import ./entry_screen { WholeNumberField, PeopleFields }
-import ./layout { Field }
-import ./date_labels { day_label }
 import ../../src/set_aside
+import ./date_labels { day_label }
+import ./form_fields { Field, PeopleFields, VehicleFields }
 
 pub fn describe(count: ListedCount) -> Text {
-  "{count.direction else "People crossing"}, {day_label(count.date)}, {slot_label(count.slot)}"
+  "{count.direction else crossing_name}, {day_label(count.date)}, {slot_label(count.slot)}"
 }
 
 pub view CorrectCount(count: ListedCount, on.close) {
@@ -29,11 +29,7 @@ pub view CorrectCount(count: ListedCount, on.close) {
       if count.reading.people is not none {
         <PeopleFields people={edit @draft.people}/>
       } else {
-        <div class="field-triple">
-          <WholeNumberField label="Cars" value={edit @draft.tally.cars}/>
-          <WholeNumberField label="Trucks" value={edit @draft.tally.trucks}/>
-          <WholeNumberField label="Bicycles" value={edit @draft.tally.bicycles}/>
-        </div>
+        <VehicleFields tally={edit @draft.tally}/>
       }
       <Field label="Note" value={edit @draft.note}/>
       if count.set_aside_for is none {

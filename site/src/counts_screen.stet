@@ -11,9 +11,9 @@ import ../../src/people
 import ../../src/set_aside { DoubtfulCount }
 import ../../src/streets
 import ./count_dialogs { CorrectCount, SetCountAside, describe }
+import ./date_labels { date_label }
 import ./spreadsheet
 import ./street_layout { StreetLayout }
-import ./date_labels { date_label }
 
 view CountsScreen(id: Text) at "/streets/{id}/counts" in StreetLayout {
   live listed = await Server.counts.on_street(id)

@@ -12,11 +12,11 @@ import ../../src/counts { Sheet }
 import ../../src/streets { ListedStreet }
 import ../../src/typical_day
 import ./clicker { Clicker, Tap, next_start }
+import ./date_labels { day_label }
 import ./getting_ready { GettingReady }
 import ./keyboard { Keyboard }
 import ./layout { Shell }
 import ./screen_lock
-import ./date_labels { day_label }
 import ./tap_pad { TapPad, key_commands }
 
 view CurbScreen(id: Text) at "/streets/{id}/count" in Shell {

@@ -2,8 +2,9 @@
 import calls
 import ../../src/account
 import ../../src/set_aside { ListedDate }
-import ./layout { Field, Shell }
 import ./date_labels { date_label }
+import ./form_fields { Field }
+import ./layout { Shell }
 
 view DatesScreen() at "/dates" in Shell {
   live dates = await Server.set_aside.dates()

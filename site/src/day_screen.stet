@@ -6,12 +6,12 @@ import ../../src/set_aside { ListedDate }
 import ../../src/streets
 import ../../src/turns
 import ../../src/typical_day
+import ./date_labels { date_label }
 import ./day_chart { DayChart }
 import ./findings { CrossingFindings, Findings }
 import ./needs_list { NeedsList }
 import ./outcome_card { OutcomeCard }
 import ./street_layout { StreetLayout }
-import ./date_labels { date_label }
 import ./zoom { hours_to_show, zoomed }
 import ./zoom_controls { ZoomControls }
 

@@ -8,7 +8,8 @@ import ../../share/slots { Slot, slot_label, slots_per_day }
 import ../../share/traffic { People, Tally, who_to_count }
 import ../../src/counts { Sheet }
 import ../../src/streets
-import ./layout { Field, Shell }
+import ./form_fields { Field, PeopleFields, VehicleFields }
+import ./layout { Shell }
 
 view EnterCount(
   id: Text,
@@ -87,15 +88,7 @@ view DirectionFields(name: Str, edit tally: Draft<Tally?>) {
   <div class="option-box">
     <label><input type="checkbox" checked={edit @tally}/>"I counted {name}"</label>
     if @tally.is_on() {
-      <div class="field-triple">
-        <WholeNumberField label="Cars" aria-label="Cars, {name}" value={edit @tally.cars}/>
-        <WholeNumberField label="Trucks" aria-label="Trucks, {name}" value={edit @tally.trucks}/>
-        <WholeNumberField
-          label="Bicycles"
-          aria-label="Bicycles, {name}"
-          value={edit @tally.bicycles}
-        />
-      </div>
+      <VehicleFields tally={edit @tally} direction={name}/>
     }
   </div>
 }
@@ -108,15 +101,4 @@ view CrossingFields(edit people: Draft<People?>) {
       <small class="muted">{who_to_count}</small>
     }
   </div>
-}
-
-pub view PeopleFields(edit people: Draft<People?>) {
-  <div class="field-pair">
-    <WholeNumberField label="Adults" value={edit @people.adults}/>
-    <WholeNumberField label="Children" value={edit @people.children}/>
-  </div>
-}
-
-pub view WholeNumberField(label: Str, ...input) {
-  <div><label>{label} <input inputmode="numeric" autocomplete="off" required .../></label></div>
 }

@@ -86,15 +86,3 @@ pub view NavLink(is_current: Bool, children: view(), ...a) {
 pub view CrossingSign() {
   <span class="crossing-sign"><Icon name={icons.footprints}/></span>
 }
-
-// An input and its label. If what's typed is refused, Stet puts the reason after the label, inside
-// the div.
-pub view Field(label: Str, hint: Str = "", ...input) {
-  <div>
-    <label>
-      {label}
-      <input aria-label={label} .../>
-      if not hint.is_empty() { <small>{hint}</small> }
-    </label>
-  </div>
-}

@@ -6,7 +6,8 @@ import widgets/menus
 import widgets/toasts
 import ../../src/people { Person }
 import ./account_counts { AccountCountsDialog }
-import ./layout { Field, Shell }
+import ./form_fields { Field }
+import ./layout { Shell }
 
 view PeopleScreen() at "/people" in Shell {
   live everyone = await Server.people.list()

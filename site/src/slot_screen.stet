@@ -6,8 +6,8 @@ import ../../share/slots { Slot, slot_label }
 import ../../src/streets
 import ../../src/turns
 import ../../src/typical_day { Working }
-import ./street_layout { StreetLayout }
 import ./date_labels { date_label }
+import ./street_layout { StreetLayout }
 import ./turn_views { TurnPicker }
 
 view SlotScreen(id: Text, slot: Slot) at "/streets/{id}/slots/{slot}" in StreetLayout {

@@ -10,8 +10,8 @@ import ../../share/slots { Hour, hour_label }
 import ../../share/street_plan { StreetPlan }
 import ../../share/towns_test { TownsTest }
 import ../../src/streets { ListedStreet }
-import ./entry_screen { WholeNumberField }
-import ./layout { Field, Shell }
+import ./form_fields { Field, WholeNumberField }
+import ./layout { Shell }
 
 view NewStreet() at "/streets/new" in Shell {
   live zones = await Server.streets.time_zones()

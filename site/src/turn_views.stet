@@ -2,8 +2,8 @@
 import icons { Icon }
 import ../../share/slots { Slot, slot_label }
 import ../../src/turns { ListedTurn, Offer }
-import ./layout { Shell }
 import ./date_labels { day_label }
+import ./layout { Shell }
 
 pub view TurnPicker(street_id: Text, slot: Slot, offers: List<Offer>) {
   <div class="card stack screen-only">
