@@ -6,6 +6,7 @@ import ../../share/slots { Hours, hour_label, slot_label, slots_per_hour }
 import ../../share/traffic { Direction }
 import ../../src/composite { TypicalDay }
 import ../../src/streets { ListedStreet }
+import ./proportions { percent }
 
 pub view DayChart(street: ListedStreet, day: TypicalDay) {
   // Both sides have the same scale, so that they can be compared.
@@ -44,8 +45,6 @@ fn scale_for(slots: [SlotAverage?]) -> Int {
   step = if tallest <= 100 { 10 } else if tallest <= 400 { 20 } else { 100 }
   max(tallest.ceil_div(step), 1) * step
 }
-
-pub fn percent(part: Int, whole: Int) -> F64 { (F64(part) * 10_000.0 / F64(whole)).round() / 100.0 }
 
 view Lane(street: ListedStreet, direction: Direction, profile: Profile, hours: Hours, scale: Int) {
   live name = street.plan.direction_name(direction)

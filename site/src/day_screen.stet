@@ -8,7 +8,7 @@ import ../../src/turns
 import ../../src/typical_day
 import ./date_labels { date_label }
 import ./day_chart { DayChart }
-import ./findings { CrossingFindings, Findings }
+import ./findings { Findings }
 import ./needs_list { NeedsList }
 import ./outcome_card { OutcomeCard }
 import ./street_layout { StreetLayout }
@@ -34,35 +34,7 @@ view DayScreen(
   <ZoomControls shown={@shown.hours} whole={@day.hours} on.zoom={zoom_to(value)}/>
   <HoursShown shown={@shown.hours} day={@day}/>
   <DayChart street={@street} day={@shown}/>
-  <div class="cards">
-    <Findings
-      name="Both directions"
-      profile={@shown.both}
-      hours={@shown.hours}
-      whole_day={@day.both}
-    />
-    <Findings
-      name={@street.plan.first_direction}
-      profile={@shown.first}
-      hours={@shown.hours}
-      whole_day={@day.first}
-    />
-    <Findings
-      name={@street.plan.second_direction}
-      profile={@shown.second}
-      hours={@shown.hours}
-      whole_day={@day.second}
-    />
-    if @shown.crossing is some(people) and @day.crossing is some(all_day) {
-      <CrossingFindings
-        name={@street.plan.direction_name(:crossing)}
-        crossing={people}
-        both={@shown.both}
-        hours={@shown.hours}
-        whole_day={all_day}
-      />
-    }
-  </div>
+  <Findings plan={@street.plan} shown={@shown} day={@day}/>
   if @day.outcome is some(outcome) { <OutcomeCard outcome={outcome} hours={@day.hours}/> }
   <NeedsList street={@street} day={@day} coming={@coming}/>
   <Method dates={@dates} day={@day}/>

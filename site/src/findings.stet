@@ -2,11 +2,33 @@
 // holes.
 import ../../share/flow { Flow, whole }
 import ../../share/profile { BusiestHour, Profile, motor_vehicles_in_hour }
-import ../../share/slots { Hours, slots_per_hour, span_label }
+import ../../share/slots { Hours }
+import ../../share/street_plan { StreetPlan, crossing_name }
+import ../../src/composite { TypicalDay }
+import ./wording { children, hour_span, motor_vehicles, people, vehicles }
 
-// `profile` has the slots of the `hours` that are shown, and `whole_day` has all of them.
-pub view Findings(name: Str, profile: Profile, hours: Hours, whole_day: Profile) {
-  <Card name={name} profile={profile} hours={hours} whole_day={whole_day}>
+// What one card is about. `profile` has the slots of the `hours` that are shown, and `whole_day`
+// has all of them.
+data Subject { name: Text, profile: Profile, hours: Hours, is_zoomed: Bool, whole_day: Profile }
+
+// `shown` is the part of `day` that's zoomed in on, which may be all of it.
+pub view Findings(plan: StreetPlan, shown: TypicalDay, day: TypicalDay) {
+  fn about(name: Str, profile: Profile, whole_day: Profile) -> Subject {
+    Subject { name, profile, hours: shown.hours, is_zoomed: shown.hours != day.hours, whole_day }
+  }
+
+  <div class="cards">
+    <VehiclesCard subject={about("Both directions", shown.both, day.both)}/>
+    <VehiclesCard subject={about(plan.first_direction, shown.first, day.first)}/>
+    <VehiclesCard subject={about(plan.second_direction, shown.second, day.second)}/>
+    if shown.crossing is some(crossing) and day.crossing is some(all_day) {
+      <CrossingCard subject={about(crossing_name, crossing, all_day)} both={shown.both}/>
+    }
+  </div>
+}
+
+view VehiclesCard(subject: Subject) {
+  <Card subject={subject}>
     view peak(hour) {
       <dd>"{vehicles(hour.flow)}{pace(whole(hour.flow.parts()))}"</dd>
     }
@@ -17,14 +39,8 @@ pub view Findings(name: Str, profile: Profile, hours: Hours, whole_day: Profile)
   </Card>
 }
 
-pub view CrossingFindings(
-  name: Str,
-  crossing: Profile,
-  both: Profile,
-  hours: Hours,
-  whole_day: Profile,
-) {
-  <Card name={name} profile={crossing} hours={hours} whole_day={whole_day}>
+view CrossingCard(subject: Subject, both: Profile) {
+  <Card subject={subject}>
     view peak(hour) {
       <dd>"{people(whole(hour.flow.parts()))}, including {children(whole(hour.flow.children))}"</dd>
       <dd>
@@ -42,15 +58,8 @@ pub view CrossingFindings(
   </Card>
 }
 
-view Card(
-  name: Str,
-  profile: Profile,
-  hours: Hours,
-  whole_day: Profile,
-  peak: view(BusiestHour),
-  total: view(Flow),
-) {
-  live is_zoomed = profile.slots.size < whole_day.slots.size
+view Card(subject: Subject, peak: view(BusiestHour), total: view(Flow)) {
+  Subject { name, profile, hours, is_zoomed, whole_day } = subject
 
   <div class="card findings" role="group" aria-label="Findings: {name}">
     <h2>{name}</h2>
@@ -67,7 +76,7 @@ view Card(
       </div>
       <div class="total">
         <dt>
-          if @is_zoomed { "Total, {hours.label()} only" } else { "Daily total, {hours.label()}" }
+          if is_zoomed { "Total, {hours.label()} only" } else { "Daily total, {hours.label()}" }
         </dt>
         if profile.total is some(flow) {
           total(flow)
@@ -86,19 +95,6 @@ view Card(
     </dl>
   </div>
 }
-
-pub fn hour_span(position: Size, hours: Hours) -> Text {
-  start = hours.first_slot() + position
-  span_label(start, start + slots_per_hour)
-}
-
-pub fn vehicles(flow: Flow) -> Text { whole(flow.parts()).with_noun("vehicle", "vehicles") }
-
-pub fn motor_vehicles(number: Int) -> Text { number.with_noun("motor vehicle", "motor vehicles") }
-
-pub fn people(number: Int) -> Text { number.with_noun("person", "people") }
-
-fn children(number: Int) -> Text { number.with_noun("child", "children") }
 
 // Cars are left out, since three rounded numbers needn't add up to the rounded total.
 fn mix(flow: Flow) -> Text {

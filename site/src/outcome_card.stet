@@ -2,7 +2,7 @@
 import extra/data_table { column }
 import ../../share/slots { Hours }
 import ../../share/towns_test { CountedHour, Outcome, Verdict }
-import ./findings { hour_span, motor_vehicles, people }
+import ./wording { hour_span, motor_vehicles, people }
 
 pub view OutcomeCard(outcome: Outcome, hours: Hours) {
   (asked, verdict) = (outcome.asked, outcome.verdict)

@@ -3,9 +3,9 @@ import icons { Icon }
 import ../../share/profile { Profile }
 import ../../src/account
 import ../../src/typical_day { Overview }
-import ./day_chart { percent }
-import ./findings { hour_span, vehicles }
 import ./layout { Shell }
+import ./proportions { percent }
+import ./wording { hour_span, vehicles }
 
 view StreetsScreen() at "/" in Shell {
   live overviews = await Server.typical_day.overviews()
