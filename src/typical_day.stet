@@ -134,14 +134,17 @@ export query workings(db: State, id: Text, slot: Slot) -> List<Working> {
 
   // These are the counts that the slot's bars are made from.
   proof if street_scope.hours.has(slot) {
-    composite.narrowed_are_ordinary(access.counts_on(db, id).values(), street_scope, :first, slot)
-    composite.narrowed_are_ordinary(access.counts_on(db, id).values(), street_scope, :second, slot)
-    composite.narrowed_are_ordinary(
-      access.counts_on(db, id).values(),
-      street_scope,
-      :crossing,
-      slot,
-    )
+    prove every direction: Direction {
+      sightings(used, direction, slot) == ordinary_sightings(counts, street_scope, direction, slot)
+    } by {
+      composite.used_are_ordinary(
+        counts,
+        street_scope,
+        direction,
+        slot,
+        count => count.spell.slot == slot and composite.is_used(count, street_scope),
+      )
+    }
   }
 
   directions: List<Direction> = if plan.crossing is none { road_directions } else { Direction.all }

@@ -34,7 +34,13 @@ proof fn figures_are_ordinary(
     sightings(used, direction, first_slot + position)
       == ordinary_sightings(counts, scope, direction, first_slot + position)
   } by {
-    used_are_ordinary(counts, scope, direction, first_slot + position)
+    used_are_ordinary(
+      counts,
+      scope,
+      direction,
+      first_slot + position,
+      count => is_used(count, scope),
+    )
   }
 }
 
@@ -80,37 +86,26 @@ proof fn keeps_to_its_kinds(
   }
 }
 
-proof fn used_are_ordinary(counts: [Count], scope: Scope, direction: Direction, slot: Int) {
+// `stitch` picks out the counts that are used in any slot, and `typical_day.workings` those of just
+// one. Either way, what they have for that slot is what was seen on ordinary weekdays.
+pub proof fn used_are_ordinary(
+  counts: [Count],
+  scope: Scope,
+  direction: Direction,
+  slot: Int,
+  is_picked: fn(Count) -> Bool,
+) {
   require scope.hours.start * 4 <= slot < scope.hours.end * 4
-  claim sightings(counts.filter(count => is_used(count, scope)), direction, slot)
-    == ordinary_sightings(counts, scope, direction, slot)
-
-  prove every count in counts {
-    if count.spell.slot == slot { is_used(count, scope) == is_ordinary(count, scope) }
+  require every count in counts {
+    if count.spell.slot == slot { is_picked(count) == is_used(count, scope) }
   }
 
-  prove identical(
-    counts
-      .filter(count => is_used(count, scope))
-      .filter(it => it.direction == direction and it.spell.slot == slot),
-    counts.filter(
-      it => it.direction == direction and it.spell.slot == slot and is_ordinary(it, scope)
-    ),
-  )
-}
-
-// `typical_day.workings` narrows the counts to one slot first, and ends up with those that `stitch`
-// uses.
-pub proof fn narrowed_are_ordinary(counts: [Count], scope: Scope, direction: Direction, slot: Int) {
-  spec used = counts.filter(count => count.spell.slot == slot and is_used(count, scope))
-
-  require scope.hours.start * 4 <= slot < scope.hours.end * 4
-
-  claim sightings(used, direction, slot) == ordinary_sightings(counts, scope, direction, slot)
+  claim sightings(counts.filter(is_picked), direction, slot)
+    == ordinary_sightings(counts, scope, direction, slot)
 
   two_filters_are_one(
     counts,
-    count => count.spell.slot == slot and is_used(count, scope),
+    is_picked,
     it => it.direction == direction and it.spell.slot == slot,
     it => it.direction == direction and it.spell.slot == slot and is_ordinary(it, scope),
   )
