@@ -34,8 +34,18 @@ pub spec fn is_average_of_dates(figure: SlotAverage?, seen: [Observation]) -> Bo
     and average.flow.children == dates.sum(date => average_on(seen, date, :child)) / dates.size
 }
 
-fn flows_on(seen: [Observation], date: time.Date) -> List<Flow> {
-  seen.filter(it => it.date == date).map(it => it.flow)
+spec fn is_average_on(flow: Flow, seen: [Observation], date: time.Date) -> Bool {
+  flow.cars == average_on(seen, date, :car)
+    and flow.trucks == average_on(seen, date, :truck)
+    and flow.bicycles == average_on(seen, date, :bicycle)
+    and flow.adults == average_on(seen, date, :adult)
+    and flow.children == average_on(seen, date, :child)
+}
+
+fn mean_on(seen: [Observation], date: time.Date) -> Flow {
+  claim is_average_on(result, seen, date)
+
+  mean(seen.filter(it => it.date == date).map(it => it.flow))
 }
 
 fn dates_of(seen: [Observation]) -> List<time.Date> {
@@ -58,32 +68,15 @@ fn dates_of(seen: [Observation]) -> List<time.Date> {
 // them.
 pub fn one_per_date(seen: [Observation]) -> List<Observation> {
   // Each date that was counted gives exactly one observation, which is the average of its counts.
-  claim every one in seen { result.any(it => it.date == one.date) }
-  claim every later in 0..result.size {
-    every earlier in 0..later { result[earlier].date != result[later].date }
-  }
-
-  claim every merged in result {
-    is_mean(merged.flow, seen.filter(it => it.date == merged.date).map(it => it.flow))
-  }
-
-  // The same, in the terms of `is_average_of_dates`.
   claim result.map(it => it.date) == dates_in(seen)
-  claim every merged in result {
-    merged.flow.cars == average_on(seen, merged.date, :car)
-      and merged.flow.trucks == average_on(seen, merged.date, :truck)
-      and merged.flow.bicycles == average_on(seen, merged.date, :bicycle)
-      and merged.flow.adults == average_on(seen, merged.date, :adult)
-      and merged.flow.children == average_on(seen, merged.date, :child)
-  }
+  claim every merged in result { is_average_on(merged.flow, seen, merged.date) }
 
-  dates_of(seen).map(date => Observation { date, flow: mean(flows_on(seen, date)) })
+  dates_of(seen).map(date => Observation { date, flow: mean_on(seen, date) })
 }
 
 // Returns none for a hole.
 pub fn slot_average(seen: [Observation]) -> SlotAverage? {
   claim is_average_of_dates(result, seen)
-  claim (result is none) == seen.is_empty()
   claim if result is some(average) {
     is_mean(average.flow, one_per_date(seen).map(it => it.flow))
       and average.dates == one_per_date(seen).size

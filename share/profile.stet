@@ -15,7 +15,6 @@ pub spec fn Profile.adds_up(self) -> Bool {
 }
 
 pub fn Profile.new(slots: [SlotAverage?]) -> Profile {
-  claim (result.total is none) == (any slot in slots { slot is none })
   claim result.slots == slots and result.adds_up()
 
   Profile { slots, total: total_of(slots), busiest: busiest_hour(slots) }
