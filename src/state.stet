@@ -1,13 +1,13 @@
 // What the server saves, and the rules that it follows. Rows are held in memory, and each change is
 // synced to a log on disk before the reply is sent.
-part turn_access
+part state_rules, turn_access
 
 import system
 import time
 import unicode
 import server/backend { User }
 import server/members { Members }
-import server/saved_state
+import server/saved_state { Tx }
 import server/store
 import ../share/slots { Spell }
 import ../share/street_plan { StreetPlan }
@@ -43,10 +43,6 @@ pub data Count {
   where (direction is :crossing) == (tally is none) and (tally is none) != (people is none)
 
 pub fn Count.reading(self) -> Reading { Reading { tally: @tally, people: @people, note: @note } }
-
-fn Count.says_the_same(self, other: Count) -> Bool {
-  other == Count { ..self, set_aside_for: other.set_aside_for }
-}
 
 // The street, the counter, the date, the slot and the direction, which no two counts share.
 pub type Occasion = (Text, Text, time.Date, Int, Int)
@@ -128,13 +124,6 @@ pub fn saved_lately(counts: CountTable, counter_id: Text, now: Moment) -> Map<Te
     .to_map()
 }
 
-fn faces_the_same_way(was: StreetPlan, now: StreetPlan) -> Bool {
-  unicode.name_key(now.first_direction) != unicode.name_key(was.second_direction)
-    and unicode.name_key(now.second_direction) != unicode.name_key(was.first_direction)
-}
-
-fn keeps_reason(was: Reason?, now: Reason?) -> Bool { was is none or now is none or now == was }
-
 pub const database = saved_state.Database<State>.new()
 
 // Users sign in with an email address that they've shown is theirs. Their session is in a cookie.
@@ -156,141 +145,47 @@ pub State is saved_state.Stored {
 
   // This runs after every change, whichever mutation, job or sign-up made it. If a rule is broken,
   // nothing is saved, and `stet prove` shows that no mutation breaks a `keeps_rule`.
-  fn rules(before: State, after: State, edit tx: saved_state.Tx) {
+  fn rules(before: State, after: State, edit tx: Tx) {
     // A new table won't compile until it's listed here.
-    State { names, streets, counts, dates_set_aside, turns } = after
-    is_organizer = tx.role >= Role.organizer.rank()
+    State { names, streets: _, counts: _, dates_set_aside: _, turns } = after
 
+    // Streets
+    only_organizers_change_streets(before, after, edit tx)
+    counted_directions_are_never_swapped(before, after, edit tx)
+
+    // Counts
+    only_counters_change_counts(before, after, edit tx)
+    counts_never_move(before, after, edit tx)
+    counted_slots_have_ended(before, after, edit tx)
+    counts_keep_their_saved_times(before, after, edit tx)
+    accounts_stay_within_their_limit(before, after, edit tx)
+
+    // Setting aside
+    only_organizers_set_dates_aside(before, after, edit tx)
+    only_organizers_set_counts_aside(before, after, edit tx)
+    reasons_last_until_brought_back(before, after, edit tx)
+    counts_set_aside_are_never_deleted(before, after, edit tx)
+    counts_set_aside_keep_earlier_readings(before, after, edit tx)
+
+    // Names
     only_own_name = names.all_changes(before.names, (member_id, _, _) => member_id == tx.user_id)
-    tx.guard_rule("only an organizer can set someone else's name", only_own_name or is_organizer)
-
-    kept_streets = tx.keeps_rule(
-      "only an organizer can add, change or remove a street",
-      streets.all_changes(before.streets, (_, _, _) => is_organizer),
+    tx.guard_rule(
+      "only an organizer can set someone else's name",
+      only_own_name or is_by_organizer(tx),
     )
-    proved require kept_streets
 
-    only_own_counts = counts.all_changes(before.counts, (_, old_count, new_count) => {
-      match (old_count, new_count) {
-        (some(was), some(now)) => if was.counter_id == tx.user_id {
-          now.counter_id == tx.user_id
-        } else {
-          was.says_the_same(now)
-        }
-        (some(count), none) | (none, some(count)) => count.counter_id == tx.user_id
-        (none, none) => true
-      }
-    })
-
-    kept_own_counts =
-      tx.keeps_rule("only its counter can save, correct or delete a count", only_own_counts)
-    proved require kept_own_counts
-
-    // Otherwise a count could be moved off a date that's set aside, or out of its street's list.
-    stay_put = counts.all_changes(before.counts, (_, old_count, new_count) => {
-      (some(was), some(now)) = (old_count, new_count) else return true
-      now.street_id == was.street_id and now.spell == was.spell and now.direction == was.direction
-    })
-
-    kept_in_place = tx.keeps_rule(
-      "a saved count never moves to another street, date, slot or direction",
-      stay_put,
-    )
-    proved require kept_in_place
-
-    // To a reader, a count's direction is its name.
-    none_turned = streets.all_changes(before.streets, (id, old_street, new_street) => {
-      (some(was), some(now)) = (old_street, new_street) else return true
-      counts.count_by(it => it.street, id) == 0 or faces_the_same_way(was.plan, now.plan)
-    })
-
-    kept_facing = tx.keeps_rule(
-      "once a street has counts, neither direction takes the other's name",
-      none_turned,
-    )
-    proved require kept_facing
-
-    have_ended = counts.all_new_values(
-      before.counts,
-      count => (count.street_id, count.spell),
-      ((street_id, spell)) => streets.get(street_id) is some(street)
-        and street_clock.has_ended(spell, street.plan.zone, tx.now),
-    )
-    kept_ended = tx.keeps_rule("nobody saves a count of a slot that hasn't ended", have_ended)
-    proved require kept_ended
-
-    truly_dated = counts.all_changes(before.counts, (_, old_count, new_count) => {
-      now = new_count else return true
-      if old_count is some(was) { now.saved_at == was.saved_at } else { now.saved_at == tx.now }
-    })
-
-    kept_times = tx.keeps_rule("a count keeps the time that it was first saved", truly_dated)
-    proved require kept_times
-
-    // Any new count is the caller's own, by an earlier rule.
-    none_added = counts.all_changes(before.counts, (_, old_count, _) => old_count is not none)
-    within_limit = none_added or saved_lately(counts, tx.user_id, tx.now).size <= most_counts_a_day
-    kept_limit =
-      tx.keeps_rule("no account has more than 500 counts from the last 24 hours", within_limit)
-    proved require kept_limit
-
-    kept_dates = tx.keeps_rule(
-      "only an organizer can set a date aside or bring it back",
-      dates_set_aside.all_changes(before.dates_set_aside, (_, _, _) => is_organizer),
-    )
-    proved require kept_dates
-
-    none_set_aside = counts.all_changes(before.counts, (_, old_count, new_count) => {
-      old_count?.set_aside_for == new_count?.set_aside_for
-    })
-
-    kept_doubts = tx.keeps_rule(
-      "only an organizer can set a count aside or bring it back",
-      is_organizer or none_set_aside,
-    )
-    proved require kept_doubts
-
-    same_for_dates =
-      dates_set_aside.all_changes(before.dates_set_aside, (_, was, now) => keeps_reason(was, now))
-    same_for_counts = counts.all_changes(
-      before.counts,
-      (_, was, now) => keeps_reason(was?.set_aside_for, now?.set_aside_for),
-    )
-    kept_reasons = tx.keeps_rule(
-      "a date or a count keeps its reason until it's brought back",
-      same_for_dates and same_for_counts,
-    )
-    proved require kept_reasons
-
-    stay_visible = counts.all_changes(before.counts, (_, old_count, new_count) => {
-      previous = old_count else return true
-      new_count is not none
-        or (previous.set_aside_for is none and not dates_set_aside.has(previous.spell.date))
-    })
-
-    kept_visible = tx.keeps_rule("counts that are set aside are never deleted", stay_visible)
-    proved require kept_visible
-
-    none_wiped = counts.all_changes(before.counts, (_, old_count, new_count) => {
-      (some(was), some(now)) = (old_count, new_count) else return true
-      is_still_there = now.reading() == was.reading() or now.earlier.has(was.reading())
-      (is_still_there or not before.is_set_aside(was))
-        and was.earlier.all(reading => now.earlier.has(reading))
-    })
-
-    kept_readings =
-      tx.keeps_rule("a count keeps whatever is replaced while it's set aside", none_wiped)
-    proved require kept_readings
-
+    // Turns. This rule stays here, since the prover only passes those above on to the mutations if
+    // this function has a `proved require` of its own.
     only_own_turns = turns.all_changes(before.turns, (key, old_street, new_street) => {
-      key.0 == tx.user_id or (new_street is none and old_street is some(id) and not streets.has(id))
+      key.0 == tx.user_id
+        or (new_street is none and old_street is some(id) and not after.streets.has(id))
     })
 
-    kept_turns = tx.keeps_rule(
+    kept = tx.keeps_rule(
       "only you can take or drop your turn, unless its street is removed",
       only_own_turns,
     )
-    proved require kept_turns
+    proved require kept
   }
 
   // These are proved too, and a release tests them on the rows that it starts with.
