@@ -21,7 +21,7 @@ You need Stet, and Node 22.15 or later. Start the server from this folder:
 4. Choose "Typical weekday". Northbound's busiest fully counted hour is **8:00–9:00 AM**, with **180 vehicles, about one every 20 seconds**. It has no total yet, since 44 of its 48 slots are still empty.
 
 ## Using it
-Neighbors join with a code that's mailed to them, which `stet run` prints instead. A street's screen lists the slots that most need a volunteer, and anyone can take a turn at one. At the curb, "Count now" opens a tap counter with a timer, and "Enter a count" is for one that was made on paper. Anyone can open a bar to see the counts behind it, zoom in on some of the hours, or print the day as a report.
+Neighbors join with a code that's mailed to them, which `stet run` prints instead. A street's screen lists the slots that most need a volunteer, and lets them take a turn at one. At the curb, "Count now" opens a tap counter with a timer, and "Enter a count" is for one that was made on paper. Any neighbor can open a bar to see the counts behind it, zoom in on some of the hours, or print the day as a report.
 
 An organizer names the streets and chooses their hours. Under "Unusual dates" they can set aside a date such as a parade day, whose counts stay visible but enter no figure. Under "Edit street" they can have people counted at the crossing, and enter the town's test for one, which the app then judges.
 
@@ -35,11 +35,11 @@ This runs every proof and test. Some of the tests need Chromium.
 ### Proved
 - **Who changes what.** Only an organizer can change a street, or set a date or a count aside or bring it back. Only its counter can save, correct or delete a count. Only you can take or drop your turn, unless its street is removed.
 - **Saving.** New counts are accepted exactly when they keep the rules for saving, such as that their slot is found to have ended and that they fit in their counter's 500 for 24 hours. They're saved as they were sent, with nothing for a direction that wasn't watched, and never move to another street, date, slot or direction.
-- **Setting aside.** A count that's set aside is still in its street's list, can't be deleted, and keeps whatever a correction replaces meanwhile. Setting counts aside or bringing them back changes no numbers.
+- **Setting aside.** A count that's set aside is still in its street's list, can't be deleted, and keeps whatever a correction replaces meanwhile. Setting a count aside or bringing it back changes nothing else about it.
 - **Figures.** A slot's figure is the average over dates of each date's average, from that street's counts alone. Weekends and whatever is set aside change nothing, and a slot with no other counts is a hole. People and vehicles never enter each other's figures. A bar's workings and the list of streets have the same figures as the street's own day.
 - **Totals and the busiest hour.** There's a total exactly when there's no hole, and it's the sum of the slots. The busiest hour is the earliest of the fully counted hours that have the most traffic. Both hold for a zoom too, whose slots have the figures that they have in the whole day.
 - **The town's test.** The verdict is "Met" exactly when enough separate, fully counted hours pass. "Not met" never appears while any slot has a hole.
-- **Volunteers.** The ranking of slots has just those with under three dates in some direction, and every hole comes first. A neighbor's list of turns names nobody else.
+- **Volunteers.** The ranking of slots has just those with under three dates in a direction, or at a crossing that's counted, and every hole comes first. A neighbor's list of turns names nobody else.
 
 The proofs begin at what the server is sent, and end at what it sends back, or at the results of the page's zoom and ranking. They're about figures that are rounded down to 1/720,720 of a vehicle or a person, and about accounts, two of which can have the same name. They take the word of Stet's libraries, and say nothing of a request that panics, or of whether rows that were saved before a rule was added keep it.
 

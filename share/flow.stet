@@ -6,7 +6,8 @@ import ./traffic { Kind, People, Tally }
 // be rounded down.
 pub const parts_per_whole = 720_720
 
-// A direction's flow has no people and the crossing's has no vehicles, as composite.stet proves.
+// A direction's flow has no people and the crossing's has no vehicles, as `figures_are_unmixed` in
+// src/composite/promises.stet proves.
 pub data Flow { cars: Size, trucks: Size, bicycles: Size, adults: Size = 0, children: Size = 0 }
 
 pub fn Flow.new(tally: Tally?, people: People? = none) -> Flow {
