@@ -78,11 +78,10 @@ main:has(.fills-window) { flex: 1; width: 100%; min-height: 0; padding: 0.25rem 
   .shell:has(.fills-window) { min-height: 19rem }
 }
 
-/* While a screen has the class `messages-on-top`, toasts and notices go over the top bar, which is
-   3.25rem high, and leave the foot of the window clear. These rules don't begin with `body:has`,
-   which would have Chromium restyle much of the page at most changes. */
-.current-screen:has(.messages-on-top) ~ * .toasts { --toasts-inset: 0 0.5rem auto auto }
-.current-screen:has(.messages-on-top) ~ #notices { inset: 0 0.5rem auto; max-height: 3.25rem; overflow-y: auto; font-size: 0.8rem; line-height: 1.2 }
+/* Layout sets this class while a screen draws `MessagesOnTop`. The top bar is 3.25rem high. Finding
+   that screen by `:has` instead would double the time that Chromium takes to restyle the charts. */
+.messages-on-top ~ * .toasts { --toasts-inset: 0 0.5rem auto auto }
+.messages-on-top ~ #notices { inset: 0 0.5rem auto; max-height: 3.25rem; overflow-y: auto; font-size: 0.8rem; line-height: 1.2 }
 
 .sign-in { width: 100%; max-width: 24rem; margin-inline: auto }
 .signed-out { visibility: hidden }

@@ -15,7 +15,7 @@ import ./clicker { Clicker, Tap, next_start }
 import ./date_labels { day_label }
 import ./getting_ready { GettingReady }
 import ./keyboard { Keyboard }
-import ./layout { Shell }
+import ./layout { MessagesOnTop, Shell }
 import ./screen_lock
 import ./tap_pad { TapPad, key_commands }
 
@@ -62,10 +62,12 @@ view CurbScreen(id: Text) at "/streets/{id}/count" in Shell {
   <title>"Counting on {@street.plan.name}"</title>
 
   // A message at the foot of the window would cover keys, or the buttons that start a count.
+  <MessagesOnTop/>
+
   // The `tabindex` lets this take the focus when the button that had it goes, as one does whenever
   // a count begins or ends. A screen reader would otherwise lose its place.
   <div
-    class="lone-form stack messages-on-top"
+    class="lone-form stack"
     class.fills-window={@kept.value is not none}
     class.counter={@kept.value is not none}
     class.finished={@kept.value?.stage(@now) is some(:finished)}

@@ -1,5 +1,5 @@
-// The frame that the screens share. A screen can ask it for more room, by the classes
-// `fills-window` and `messages-on-top` in style.css.
+// The frame that the screens share. A screen can ask it for more room, by drawing `MessagesOnTop`,
+// or by the class `fills-window` in style.css.
 import avatar { Avatar }
 import drafts
 import icons { Icon }
@@ -11,13 +11,30 @@ import widgets/tooltips
 import ../../src/account
 import ./sign_in { SignInAgain }
 
+// It's a number because the next screen may appear before the last has gone.
+var asking_for_messages_on_top = 0
+
+// Draws nothing. While it's there, toasts and notices go over the top bar.
+pub view MessagesOnTop() {
+  task ask {
+    @asking_for_messages_on_top += 1
+    on_exit(() => { @asking_for_messages_on_top -= 1 })
+    await sleep(forever)
+  }
+}
+
 // Goes around every screen.
 pub view Layout(children: view()) {
   <title>"One Day of Traffic"</title>
   if Server.session_ended { <SignInAgain/> }
 
   // An invisible screen keeps its typing and its scroll position.
-  <div class="current-screen" class.signed-out={Server.session_ended}>children()</div>
+  <div
+    class.signed-out={Server.session_ended}
+    class.messages-on-top={@asking_for_messages_on_top > 0}
+  >
+    children()
+  </div>
   <drafts.UnsavedDrafts/>
   <dialog.ConfirmDialog/>
   <toasts.ToastList/>

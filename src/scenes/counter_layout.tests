@@ -145,6 +145,8 @@ test "the thanks for a count are low in the window, and move over the top bar fo
     tab.click("Count now")
     expect tab.is_visible("Count both directions")
     expect tab.bounding_box(thanks).overlaps(tab.bounding_box(css(".shell > header")))
+    tab.back()
+    expect tab.bounding_box(thanks).y > 553.0 / 2.0
   })
 }
 
